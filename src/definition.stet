@@ -1,0 +1,66 @@
+// A macro, as plain data that can be edited and saved.
+
+import json { Json }
+
+// A macro refers to objects only by names of its own. It has nowhere to keep an identifier, so none
+// can get from a recording into a replay.
+pub data Macro<Action: Owned> {
+  name: Text,
+  // The objects that each target supplies.
+  parameters: List<Text> = [],
+  steps: List<Step<Action>> = [],
+  // The objects that are handed back, to the host or to a macro that calls this one.
+  results: List<Text> = [],
+}
+
+// In a call, `used` gives the other macro's parameters and `created` names its results.
+pub data Step<Action: Owned> {
+  operation: Operation<Action>,
+  used: List<Text> = [],
+  created: List<Text> = [],
+}
+
+pub type Operation<Action: Owned> = command(Action) | call(Text)
+
+pub Macro<Action: Json> is Json
+pub Step<Action: Json> is Json
+pub Operation<Action: Json> is Json
+
+// Steps are counted from 0.
+pub type WiringError =
+  | used_before_created(step: Int, object: Text)
+  | unknown_result(Text)
+  | duplicate_name(Text)
+
+WiringError is Shown {
+  fn text(self) -> Text {
+    match self {
+      :used_before_created(step, object) => "step {step + 1} uses {object}, which doesn't exist yet"
+      :unknown_result(object) => "the result {object} is never created"
+      :duplicate_name(object) => "two objects are named {object}"
+    }
+  }
+}
+
+// Fails unless each name stands for one object, which exists by the time it's used.
+pub fn Macro.check_wiring(self) fails WiringError {
+  var known = Set<Text>()
+  introduce(edit known, @parameters)
+  for at, step in @steps {
+    for object in step.used {
+      if not known.has(object) { fail :used_before_created(at, object) }
+    }
+
+    introduce(edit known, step.created)
+  }
+
+  for object in @results {
+    if not known.has(object) { fail :unknown_result(object) }
+  }
+}
+
+fn introduce(edit known: Set<Text>, objects: [Text]) fails WiringError {
+  for object in objects {
+    if not known.add(object) { fail :duplicate_name(object) }
+  }
+}

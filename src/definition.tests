@@ -1,0 +1,45 @@
+import json
+
+fn labeled_box() -> Macro<Text> {
+  Macro {
+    name: "labeled box",
+    parameters: ["shape"],
+    steps: [
+      Step { operation: :command("box"), used: ["shape"], created: ["box"] },
+      Step { operation: :call("label"), used: ["box"], created: ["label"] },
+      Step { operation: :command("align"), used: ["label", "shape"] },
+    ],
+    results: ["box"],
+  }
+}
+
+test "a macro is well wired if each object exists before it's used" {
+  expect labeled_box().check_wiring() succeeds
+  expect Macro<Text> { name: "empty" }.check_wiring() succeeds
+}
+
+test "a step can't use what it or a later step creates" {
+  var macro = labeled_box()
+  macro.steps.swap(1, 2)
+  expect macro.check_wiring() fails :used_before_created(1, "label")
+
+  macro = labeled_box()
+  macro.steps[0].used.push("box")
+  expect macro.check_wiring() fails :used_before_created(0, "box")
+}
+
+test "a result has to exist" {
+  expect Macro { ..labeled_box(), results: ["lid"] }.check_wiring() fails :unknown_result("lid")
+}
+
+test "two objects can't share a name" {
+  var macro = labeled_box()
+  macro.parameters.push(each("shape", "label"))
+  expect macro.check_wiring() fails :duplicate_name(_)
+}
+
+test "a macro is saved as JSON that a person can edit" {
+  saved = `{"name":"m","parameters":["a"],"steps":[{"operation":{"call":"n"},"used":["a"]}]}`
+  expect json.decode<Macro<Text>>(saved).steps == [Step { operation: :call("n"), used: ["a"] }]
+  expect json.decode<Macro<Text>>(json.encode(labeled_box())) == labeled_box()
+}
