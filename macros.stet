@@ -6,8 +6,13 @@
 pub module
 
 import ./src/definition
+import ./src/recording
 
 pub type Macro<Action: Owned> = definition.Macro<Action>
 pub type Step<Action: Owned> = definition.Step<Action>
 pub type Operation<Action: Owned> = definition.Operation<Action>
 pub type WiringError = definition.WiringError
+
+pub type Report<Action: Owned, Id: Owned> = recording.Report<Action, Id>
+pub type Recording<Action: Owned, Id: Owned> = recording.Recording<Action, Id>
+pub type NotAnInput = recording.NotAnInput
