@@ -6,6 +6,7 @@
 pub module
 
 import ./src/definition
+import ./src/recorder
 import ./src/recording
 
 pub type Macro<Action: Owned> = definition.Macro<Action>
@@ -13,6 +14,8 @@ pub type Step<Action: Owned> = definition.Step<Action>
 pub type Operation<Action: Owned> = definition.Operation<Action>
 pub type WiringError = definition.WiringError
 
+pub type Recorder<Action: Owned, Id: Owned> = recorder.Recorder<Action, Id>
 pub type Report<Action: Owned, Id: Owned> = recording.Report<Action, Id>
 pub type Recording<Action: Owned, Id: Owned> = recording.Recording<Action, Id>
+pub type NothingToRedo = recorder.NothingToRedo
 pub type NotAnInput = recording.NotAnInput

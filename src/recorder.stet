@@ -1,0 +1,63 @@
+// Follows the user's commands, undos and redos while a macro is being recorded.
+
+import ./recording { Recording, Report }
+
+pub type Recorder<Action: Owned, Id: Owned> {
+  // The commands that haven't been undone, oldest first.
+  pub readonly kept: List<Report<Action, Id>> = [],
+  // The commands that a redo would bring back, with the next one last.
+  undone: List<Report<Action, Id>> = [],
+  // How many commands from before the recording are undone. They're redone ahead of any of ours.
+  earlier_undone: Int = 0,
+}
+  claim @earlier_undone >= 0
+  claim @earlier_undone == 0 or @kept.is_empty()
+
+pub fn Recorder.new() -> Recorder<Action, Id> { Recorder {} }
+
+// Adds a command. As in any editor, what was undone can't be redone after that.
+pub fn Recorder.record(edit self, take report: Report<Action, Id>) {
+  claim identical(@kept, old @kept + [old report])
+  claim not @can_redo()
+
+  @kept.push(report)
+  @undone.clear()
+  @earlier_undone = 0
+}
+
+// Leaves out the latest command. Undoing one from before the recording doesn't change the macro.
+pub fn Recorder.undo(edit self) {
+  claim identical(@kept, (old @kept)[..max(old @kept.size - 1, 0)])
+
+  if @kept.pop() is some(report) { @undone.push(report) } else { @earlier_undone += 1 }
+}
+
+pub data NothingToRedo {}
+
+NothingToRedo is Shown {
+  fn text(self) -> Text { "the recorder didn't see that command being undone" }
+}
+
+// Whether the recorder saw an undo that a redo would take back.
+pub fn Recorder.can_redo(self) -> Bool { @earlier_undone > 0 or not @undone.is_empty() }
+
+// Takes back the latest undo. It fails if that came before the recording, since the macro would
+// miss a command that the user saw happen. The host should then `record` the command.
+pub fn Recorder.redo(edit self) fails NothingToRedo {
+  claim fails == not (old self).can_redo()
+  claim if fails { identical(self, old self) }
+
+  if @earlier_undone > 0 {
+    @earlier_undone -= 1
+  } else {
+    @kept.push(@undone.pop() else fail NothingToRedo {})
+  }
+}
+
+// Makes a macro of the commands so far. The recorder can go on afterward.
+pub fn Recorder.recording<Action: Owned + Copy, Id: Owned + Key + Copy>(
+  self,
+  name: Str,
+) -> Recording<Action, Id> {
+  Recording.of(name, @kept)
+}
