@@ -1,6 +1,7 @@
 // Turns the commands that a host reported into a macro.
 
 import ./definition { Macro, Operation, Step }
+import ./scratch { Footprint }
 
 // One command that succeeded, or one macro that the user ran. The action mustn't hold identifiers,
 // since only those in the lists are replaced in a replay.
@@ -9,6 +10,61 @@ pub data Report<Action: Owned, Id: Owned> {
   // A replay supplies and expects identifiers in the same order.
   used: List<Id> = [],
   created: List<Id> = [],
+  // The rest is only for finding scratch work. If nothing is reported as deleted, none is found.
+  deleted: List<Id> = [],
+  // The used objects that the command left as they were.
+  only_read: List<Id> = [],
+  // Whether it changed something that has no identifier, such as the clipboard or a file.
+  has_other_effects: Bool = false,
+}
+
+// A command that changed no object must have been run for some other effect, and a called macro may
+// have any.
+fn Report.is_essential<Action: Owned, Id: Owned>(self, changed: [Int]) -> Bool {
+  @has_other_effects or changed.is_empty() or @operation is :call(_)
+}
+
+type Object<Id: Owned> { id: Id, is_outside: Bool, is_deleted: Bool = false }
+
+// Numbers the objects of a recording. An identifier won't do for that, since a host may reuse one.
+type Objects<Id: Owned + Key> { all: List<Object<Id>> = [], newest: Map<Id, Int> = Map() }
+
+fn Objects.add<Id: Owned + Key + Copy>(edit self, id: Id, is_outside: Bool) -> Int {
+  number = @all.size
+  @all.push(Object { id, is_outside })
+  @newest[id] = number
+  number
+}
+
+fn Objects.number_of<Id: Owned + Key + Copy>(edit self, id: Id) -> Int {
+  if @newest.get(id) is some(number) { return number }
+  @add(id, is_outside: true)
+}
+
+fn Objects.follow<Id: Owned + Key + Copy, Action: Owned>(
+  edit self,
+  report: Report<Action, Id>,
+) -> Footprint {
+  only_read = Set.of(report.only_read)
+  var used = List<Int>(), changed = List<Int>()
+  for id in report.used {
+    object = @number_of(id)
+    used.push(object)
+    if not only_read.has(id) {
+      changed.push(object)
+      @all[object].is_deleted = false  // A command may bring an object back, as from a trash can.
+    }
+  }
+
+  for id in report.deleted {
+    object = @number_of(id)
+    changed.push(object)
+    @all[object].is_deleted = true
+  }
+
+  created = report.created.map(id => @add(id, is_outside: false))
+  changed.extend(created)
+  Footprint { used, created, changed, is_essential: report.is_essential(changed) }
 }
 
 pub data Recording<Action: Owned, Id: Owned> {
@@ -21,27 +77,33 @@ pub fn Recording.of<Action: Owned + Copy, Id: Owned + Key + Copy>(
   name: Str,
   reports: [Report<Action, Id>],
 ) -> Recording<Action, Id> {
-  var macro = Macro<Action> { name }, inputs = List<Id>(), names = Map<Id, Text>()
-  for report in reports {
-    var step = Step { operation: report.operation }
-    for id in report.used {
-      if not names.has(id) {
-        inputs.push(id)
-        names[id] = "input{inputs.size}"
-        macro.parameters.push(names[id])
-      }
+  var objects = Objects<Id> {}
+  footprints = reports.map(report => objects.follow(report))
+  is_temporary = objects.all.map(object => object.is_deleted and not object.is_outside)
+  is_needed = scratch.needed_steps(footprints, is_temporary)
 
-      step.used.push(names[id])
+  var macro = Macro<Action> { name }, inputs = List<Id>(), names = Map<Int, Text>()
+  for at, footprint in footprints {
+    if not is_needed[at] { continue }
+
+    // A needed step's objects come from needed steps, so one without a name is from outside.
+    for object in footprint.used {
+      if names.has(object) { continue }
+      inputs.push(objects.all[object].id)
+      names[object] = "input{inputs.size}"
+      macro.parameters.push(names[object])
     }
 
-    // If the host has reused an identifier, it stands for the new object from here on.
-    for id in report.created {
-      names[id] = "object{macro.results.size + 1}"
-      macro.results.push(names[id])
-      step.created.push(names[id])
+    for object in footprint.created {
+      names[object] = "object{names.size - inputs.size + 1}"
+      if not is_temporary[object] { macro.results.push(names[object]) }
     }
 
-    macro.steps.push(step)
+    macro.steps.push(Step {
+      operation: reports[at].operation,
+      used: footprint.used.map(object => names[object]),
+      created: footprint.created.map(object => names[object]),
+    })
   }
 
   Recording { macro, inputs }
