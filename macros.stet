@@ -6,6 +6,7 @@
 pub module
 
 import ./src/definition
+import ./src/library
 import ./src/recorder
 import ./src/recording
 
@@ -19,3 +20,6 @@ pub type Report<Action: Owned, Id: Owned> = recording.Report<Action, Id>
 pub type Recording<Action: Owned, Id: Owned> = recording.Recording<Action, Id>
 pub type NothingToRedo = recorder.NothingToRedo
 pub type NotAnInput = recording.NotAnInput
+
+pub type Library<Action: Owned> = library.Library<Action>
+pub type LibraryError = library.LibraryError

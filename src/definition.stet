@@ -22,6 +22,8 @@ pub data Step<Action: Owned> {
 
 pub type Operation<Action: Owned> = command(Action) | call(Text)
 
+pub fn Step.calls(self, macro: Str) -> Bool { @operation is :call(callee) and callee == macro }
+
 pub Macro<Action: Json> is Json
 pub Step<Action: Json> is Json
 pub Operation<Action: Json> is Json

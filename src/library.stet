@@ -1,0 +1,106 @@
+// A set of macros that may call each other, but never in a circle.
+
+import graph
+import ./definition { Macro, Step, WiringError }
+
+// Each macro comes after all that it calls, which leaves no room for a cycle. Macros are frozen so
+// that each replay can keep a copy of the library cheaply.
+pub type Library<Action: Owned> { by_name: Map<Text, Frozen<Macro<Action>>> = Map() }
+
+// Steps are counted from 0.
+pub type LibraryError =
+  | bad_wiring(macro: Text, problem: WiringError)
+  | duplicate_macro(Text)
+  | missing_macro(caller: Text, step: Int, callee: Text)
+  | mismatched_call(caller: Text, step: Int, callee: Text)
+  | cycle(List<Text>)  // Each calls the next, and the last calls the first.
+
+LibraryError is Shown {
+  fn text(self) -> Text {
+    match self {
+      :bad_wiring(macro, problem) => "in {macro}, {problem}"
+      :duplicate_macro(name) => "two macros are named {name}"
+      :missing_macro(caller, step, callee) => "step {step + 1} of {caller} needs the macro {callee}"
+      :mismatched_call(caller, step, callee) => {
+        "step {step + 1} of {caller} doesn't match the parameters and results of {callee}"
+      }
+      :cycle(names) => "a macro would call itself: {(names + names.first_items(1)).join(" -> ")}"
+    }
+  }
+}
+
+pub fn Library.new() -> Library<Action> { Library {} }
+
+// Takes the macros in any order. Use it to load saved ones, or to change several together.
+pub fn Library.of(take macros: List<Macro<Action>>) -> Library<Action> fails LibraryError {
+  var unordered = Map<Text, Frozen<Macro<Action>>>()
+  for macro in take macros {
+    name = copy macro.name
+    if unordered.put(name, Frozen.of(macro)) is not none { fail :duplicate_macro(name) }
+  }
+
+  in_call_order(unordered)
+}
+
+pub fn Library.get(self, name: Str) -> read Macro<Action>? { (try @by_name.get(name)).value }
+
+// Returns a copy of every macro, each after those that it calls.
+pub fn Library.macros<Action: Owned + Copy>(self) -> List<Macro<Action>> {
+  @by_name.map((_, macro) => macro.value)
+}
+
+// Adds a macro, or replaces the one of the same name. Its callers then run the new version.
+pub fn Library.define(edit self, take macro: Macro<Action>) fails LibraryError {
+  name = copy macro.name
+
+  // Nothing can be calling a new macro yet, so there's no need to look at the others.
+  if not @by_name.has(name) and not macro.steps.any(step => step.calls(name)) {
+    return @append(Frozen.of(macro))
+  }
+
+  var unordered = copy @by_name
+  unordered[name] = Frozen.of(macro)
+  self = in_call_order(unordered)
+}
+
+// Returns whether there was such a macro. It fails if another one calls it.
+pub fn Library.remove(edit self, name: Str) -> Bool fails LibraryError {
+  if not @by_name.has(name) { return false }
+  self = in_call_order(@by_name.filter((other, _) => other != name))
+  true
+}
+
+// The sort only proposes an order. It's `append` that decides whether each macro may go there.
+fn in_call_order<Action: Owned>(unordered: Map<Text, Frozen<Macro<Action>>>) -> Library<Action>
+    fails LibraryError {
+  var calls = List<(Text, Text)>()
+  for caller, macro in unordered {
+    for step in macro.steps {
+      if step.operation is :call(callee) and unordered.has(callee) { calls.push((caller, callee)) }
+    }
+  }
+
+  names = match graph.dependency_order(unordered.keys(), calls) {
+    :sorted(sorted) => sorted
+    :cycle(cycle) => fail :cycle(cycle)
+  }
+
+  var library = Library<Action> {}
+  for name in names { library.append(unordered[name]) }
+  library
+}
+
+fn Library.append(edit self, take macro: Frozen<Macro<Action>>) fails LibraryError {
+  require not @by_name.has(macro.name)
+
+  macro.check_wiring() catch problem { fail :bad_wiring(macro.name, problem) }
+  for at, step in macro.steps {
+    :call(name) = step.operation else continue
+    callee = @by_name.get(name) else fail :missing_macro(macro.name, at, name)
+    if step.used.size != callee.parameters.size or step.created.size != callee.results.size {
+      fail :mismatched_call(macro.name, at, name)
+    }
+  }
+
+  @by_name[macro.name] = macro
+}
