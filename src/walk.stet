@@ -1,0 +1,81 @@
+// Steps through a macro and those that it calls, for one target, and wires in identifiers.
+
+import ./definition { Macro }
+import ./library { Library }
+
+// A command for the host to run, which has to create `created_count` objects.
+pub data Command<Action: Owned, Id: Owned> { action: Action, used: List<Id>, created_count: Int }
+
+// A step of a macro, counted from 0.
+pub data Place { macro: Text, step: Int }
+
+pub type Progress<Action: Owned, Id: Owned> = command(Command<Action, Id>) | finished(List<Id>)
+
+// One call of a macro. It has names of its own, so two calls never share an object by accident.
+type Frame<Id: Owned> { place: Place, objects: Map<Text, Id> }
+
+// Calls are kept in a list and followed as they come up, so neither a deep nest of them nor one
+// that expands to a huge number of commands is a problem. Every method has to be given the same
+// library.
+pub type Walk<Id: Owned> { current: Frame<Id>, callers: List<Frame<Id>> = [] }
+
+pub fn Walk.new<Id: Owned + Copy, Action: Owned>(macro: Macro<Action>, target: [Id]) -> Walk<Id> {
+  Walk { current: Frame.new(macro, target) }
+}
+
+// Enters and leaves calls until it reaches a command, or the end and the macro's results.
+pub fn Walk.advance<Id: Owned + Copy, Action: Owned + Copy>(
+  edit self,
+  library: Library<Action>,
+) -> Progress<Action, Id> {
+  loop {
+    macro = find(library, @current.place.macro)
+    if macro.steps.get(@current.place.step) is some(step) {
+      used = @current.resolve(step.used)
+      match step.operation {
+        :command(action) => {
+          return :command(Command { action, used, created_count: step.created.size })
+        }
+        :call(name) => @callers.push(replace(edit @current, Frame.new(find(library, name), used)))
+      }
+    } else {
+      results = @current.resolve(macro.results)
+      @current = @callers.pop() else return :finished(results)
+      @complete_step(library, results)
+    }
+  }
+}
+
+// Moves past the current step, given the objects that it created.
+pub fn Walk.complete_step<Id: Owned + Copy, Action: Owned>(
+  edit self,
+  library: Library<Action>,
+  created: [Id],
+) {
+  step = find(library, @current.place.macro).steps[@current.place.step]
+  @current.bind(step.created, created)
+  @current.place.step += 1
+}
+
+// The current step, after the calls that led to it.
+pub fn Walk.path(self) -> List<Place> { @callers.map(frame => frame.place) + [@current.place] }
+
+fn find<Action: Owned>(library: Library<Action>, name: Str) -> read Macro<Action> {
+  library.get(name) else panic("a library has every macro that's called")
+}
+
+fn Frame.new<Id: Owned + Copy, Action: Owned>(macro: Macro<Action>, inputs: [Id]) -> Frame<Id> {
+  var frame = Frame<Id> { place: Place { macro: macro.name, step: 0 }, objects: Map() }
+  frame.bind(macro.parameters, inputs)
+  frame
+}
+
+fn Frame.bind<Id: Owned + Copy>(edit self, names: [Text], ids: [Id]) {
+  require names.size == ids.size
+
+  for at, name in names { @objects[name] = ids[at] }
+}
+
+fn Frame.resolve<Id: Owned + Copy>(self, names: [Text]) -> List<Id> {
+  names.map(name => @objects.get(name) else panic("a library's macros are well wired"))
+}
