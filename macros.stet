@@ -7,8 +7,11 @@ pub module
 
 import ./src/definition
 import ./src/library
+import ./src/outcome
 import ./src/recorder
 import ./src/recording
+import ./src/replay
+import ./src/walk
 
 pub type Macro<Action: Owned> = definition.Macro<Action>
 pub type Step<Action: Owned> = definition.Step<Action>
@@ -23,3 +26,13 @@ pub type NotAnInput = recording.NotAnInput
 
 pub type Library<Action: Owned> = library.Library<Action>
 pub type LibraryError = library.LibraryError
+
+pub type Replay<Action: Owned, Id: Owned> = replay.Replay<Action, Id>
+pub type OnFailure = replay.OnFailure
+pub type StartError = replay.StartError
+pub type Request<Action: Owned, Id: Owned> = replay.Request<Action, Id>
+pub type Command<Action: Owned, Id: Owned> = walk.Command<Action, Id>
+pub type Outcome<Id: Owned> = outcome.Outcome<Id>
+pub type Failure = outcome.Failure
+pub type Cause = outcome.Cause
+pub type Place = walk.Place

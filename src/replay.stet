@@ -1,0 +1,165 @@
+// Repeats a macro on a list of targets, under a savepoint for each.
+
+import ./library { Library }
+import ./outcome { Cause, Failure, Outcome }
+import ./walk { Command, Walk }
+
+// What the host has to do next. It answers each request with `succeeded` or `failed`.
+pub type Request<Action: Owned, Id: Owned> =
+  | begin(target: Int)  // Set a savepoint for the target at this position.
+  | apply(Command<Action, Id>)
+  | commit     // Keep the changes, and release the savepoint.
+  | roll_back  // Go back to the savepoint, and release it.
+
+pub type OnFailure = carry_on | stop
+
+pub type Replay<Action: Owned, Id: Owned> {
+  // This is a copy, so editing a macro doesn't affect a replay that's under way.
+  library: Library<Action>,
+  macro: Text,
+  targets: List<List<Id>>,
+  on_failure: OnFailure,
+  phase: Phase<Id> = :between_targets,
+  is_stopping: Bool = false,
+  // One for each target that's over, in order.
+  pub readonly outcomes: List<Outcome<Id>> = [],
+}
+
+type Phase<Id: Owned> =
+  // In these, it's the replay's turn.
+  | between_targets
+  | between_commands(Walk<Id>)
+  | rollback_due(Failure)
+  // In these, it's waiting for the host's answer.
+  | beginning
+  | applying(walk: Walk<Id>, created_count: Int)
+  | committing(results: List<Id>)
+  | rolling_back(Failure)
+
+pub type StartError =
+  | unknown_macro(Text)
+  | wrong_input_count(target: Int, expected: Int, found: Int)
+
+StartError is Shown {
+  fn text(self) -> Text {
+    match self {
+      :unknown_macro(name) => "there's no macro named {name}"
+      :wrong_input_count(target, expected, found) => {
+        "target {target + 1} has {found.with_noun("object", "objects")} instead of {expected}"
+      }
+    }
+  }
+}
+
+// Each target has an object for each of the macro's parameters.
+pub fn Replay.new(
+  take library: Library<Action>,
+  macro: Str,
+  take targets: List<List<Id>>,
+  on_failure: OnFailure = :carry_on,
+) -> Replay<Action, Id> fails StartError {
+  expected = (library.get(macro) else fail :unknown_macro(macro)).parameters.size
+  for at, target in targets {
+    if target.size != expected { fail :wrong_input_count(at, expected, target.size) }
+  }
+
+  Replay { library, macro, targets, on_failure }
+}
+
+// Whether a request has been handed out and not yet answered.
+pub fn Replay.is_waiting(self) -> Bool {
+  @phase is :beginning | :applying(_, _) | :committing(_) | :rolling_back(_)
+}
+
+// Hands out the next request, or none once every target has an outcome.
+pub fn Replay.next<Action: Owned + Copy, Id: Owned + Copy>(edit self) -> Request<Action, Id>? {
+  require not @is_waiting()
+
+  match replace(edit @phase, :between_targets) {
+    :between_targets => {
+      if @is_stopping { @outcomes.grow_to(@targets.size, :skipped) }
+      if @outcomes.size == @targets.size { return none }
+      @phase = :beginning
+      :begin(@outcomes.size)
+    }
+    :between_commands(_) if @is_stopping => @request_rollback(Failure { cause: :canceled })
+    :between_commands(walk) => @request_next_step(walk)
+    :rollback_due(failure) => @request_rollback(failure)
+    :beginning | :applying(_, _) | :committing(_) | :rolling_back(_) => panic("no answer yet")
+  }
+}
+
+fn Replay.request_next_step<Action: Owned + Copy, Id: Owned + Copy>(
+  edit self,
+  take walk: Walk<Id>,
+) -> Request<Action, Id> {
+  match walk.advance(@library) {
+    :command(command) => {
+      @phase = :applying(walk, command.created_count)
+      :apply(command)
+    }
+    :finished(results) => {
+      @phase = :committing(results)
+      :commit
+    }
+  }
+}
+
+fn Replay.request_rollback(edit self, take failure: Failure) -> Request<Action, Id> {
+  @phase = :rolling_back(failure)
+  :roll_back
+}
+
+// Says that the request was carried out. For a command, pass the objects that it created, in the
+// same order as when it was recorded.
+pub fn Replay.succeeded<Action: Owned, Id: Owned + Copy>(edit self, created: [Id] = []) {
+  require @is_waiting()
+
+  match replace(edit @phase, :between_targets) {
+    :beginning => {
+      macro = @library.get(@macro) else panic("`new` found the macro")
+      @phase = :between_commands(Walk.new(macro, @targets[@outcomes.size]))
+    }
+    // With more or fewer objects, there's no telling which ones the later steps meant.
+    :applying(walk, expected) if created.size != expected => {
+      cause = Cause.wrong_created_count(expected, created.size)
+      @phase = :rollback_due(Failure { cause, path: walk.path() })
+    }
+    :applying(walk, _) => {
+      var moved_on = walk
+      moved_on.complete_step(@library, created)
+      @phase = :between_commands(moved_on)
+    }
+    :committing(results) => @outcomes.push(:applied(results))
+    :rolling_back(failure) => @give_up_target(failure)
+    :between_targets | :between_commands(_) | :rollback_due(_) => panic("no request")
+  }
+}
+
+// Says that the request failed. A command may have done part of its work by then.
+pub fn Replay.failed(edit self, reason: Str) {
+  require @is_waiting()
+
+  match replace(edit @phase, :between_targets) {
+    :beginning => @give_up_target(Failure { cause: :begin_failed(reason) })
+    :applying(walk, _) => {
+      @phase = :rollback_due(Failure { cause: :command_failed(reason), path: walk.path() })
+    }
+    :committing(_) => @phase = :rollback_due(Failure { cause: :commit_failed(reason) })
+    // The document is now in an unknown state, so it isn't safe to go on.
+    :rolling_back(failure) => {
+      @outcomes.push(:rollback_failed(failure, reason))
+      @is_stopping = true
+    }
+    :between_targets | :between_commands(_) | :rollback_due(_) => panic("no request")
+  }
+}
+
+fn Replay.give_up_target(edit self, take failure: Failure) {
+  @outcomes.push(:failed(failure))
+  if @on_failure is :stop { @is_stopping = true }
+}
+
+// Has the current target rolled back, unless its commit was already handed out, and skips the rest.
+// The host still has to answer requests until `next` returns none.
+pub fn Replay.cancel(edit self) { @is_stopping = true }
