@@ -6,6 +6,7 @@
 pub module
 
 import ./src/definition
+import ./src/host
 import ./src/library
 import ./src/outcome
 import ./src/recorder
@@ -36,3 +37,5 @@ pub type Outcome<Id: Owned> = outcome.Outcome<Id>
 pub type Failure = outcome.Failure
 pub type Cause = outcome.Cause
 pub type Place = walk.Place
+pub trait Host = host.Host
+pub type HostError = host.HostError

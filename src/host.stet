@@ -1,0 +1,57 @@
+// Runs a whole replay, for a host that can carry out each request as it comes.
+
+import ./outcome { Outcome }
+import ./replay { Replay, Request }
+
+// Says why the host couldn't do what was asked.
+pub data HostError { reason: Text }
+
+HostError is Shown {
+  fn text(self) -> Text { @reason }
+}
+
+pub trait Host {
+  type Action: Owned + Copy
+  type Id: Owned + Copy
+
+  // Sets a savepoint. Only one is set at a time.
+  begin(edit self) fails HostError
+
+  // Runs a command, and returns the objects that it created.
+  apply(edit self, action: Self.Action, used: [Self.Id]) -> List<Self.Id> fails HostError
+
+  // Keeps the changes since the savepoint, and releases it.
+  commit(edit self) fails HostError
+
+  // Goes back to the savepoint, and releases it.
+  roll_back(edit self) fails HostError
+}
+
+// Has the host carry out every request in turn, and returns an outcome for each target.
+pub fn Host.run_replay(
+  edit self,
+  take replay: Replay<Self.Action, Self.Id>,
+) -> List<Outcome<Self.Id>> {
+  while replay.next() is some(request) {
+    created = @carry_out(request) catch error {
+      replay.failed(error.reason)
+      continue
+    }
+
+    replay.succeeded(created)
+  }
+
+  replay.outcomes
+}
+
+fn Host.carry_out(edit self, request: Request<Self.Action, Self.Id>) -> List<Self.Id>
+    fails HostError {
+  match request {
+    :begin(_) => @begin()
+    :apply(command) => return @apply(command.action, command.used)
+    :commit => @commit()
+    :roll_back => @roll_back()
+  }
+
+  []
+}

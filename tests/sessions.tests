@@ -1,0 +1,186 @@
+// Records generated sessions in a small editor, and compares their replays with doing the same
+// things by hand. It uses the package only as another program would.
+
+import macros { Host, HostError, Library, Macro, Recorder, Recording, Replay, Report }
+
+type Action = draw | duplicate | split | paint(u8) | blend | erase | cut | paste
+
+// An object's look spells out all that has happened to it, so any wrong wiring shows.
+data Document { looks: Map<Int, Text> = Map(), clipboard: Text = "" }
+
+type Editor {
+  document: Document = Document {},
+  savepoint: Document? = none,
+  reuses_ids: Bool,
+  next_id: Int = 0,
+  commands_run: Int = 0,
+  // The command with this number does its work and then fails.
+  failing_command: Int? = none,
+}
+
+fn Editor.add(edit self, look: Str) -> Int {
+  if @reuses_ids { @next_id = 0 }
+  while @document.looks.has(@next_id) { @next_id += 1 }
+  id = @next_id
+  @next_id += 1
+  @document.looks[id] = look
+  id
+}
+
+fn Editor.perform(edit self, action: Action, used: [Int]) -> Report<Action, Int> {
+  looks = used.map(id => @document.looks[id])
+  var report = Report<Action, Int> { operation: :command(action), used }
+  match action {
+    :draw => report.created = [@add("dot")]
+    :duplicate => {
+      report.created = [@add("copy({looks[0]})")]
+      report.only_read = used
+    }
+    :split => {
+      @document.looks[used[0]] = "rest({looks[0]})"
+      report.created = [@add("left({looks[0]})"), @add("right({looks[0]})")]
+    }
+    :paint(color) => @document.looks[used[0]] = "{color}({looks[0]})"
+    :blend => {
+      @document.looks[used[0]] = "blend({looks[0]}, {looks[1].first_bytes(60)})"
+      if used[0] != used[1] { report.only_read = [used[1]] }
+    }
+    :erase | :cut => {
+      @document.looks.retain((id, _) => id != used[0])
+      report.deleted = used
+    }
+    :paste => report.created = [@add("pasted({@document.clipboard})")]
+  }
+
+  if action is :cut {
+    @document.clipboard = looks[0]
+    report.has_other_effects = true
+  }
+
+  report
+}
+
+Editor is Host {
+  Action = Action
+  Id = Int
+
+  fn begin(edit self) {
+    expect @savepoint is none
+    @savepoint = @document
+  }
+
+  fn apply(edit self, action: Action, used: [Int]) -> List<Int> {
+    expect @savepoint is not none
+    report = @perform(action, used)
+    @commands_run += 1
+    if @failing_command == @commands_run { fail HostError { reason: "jammed" } }
+    report.created
+  }
+
+  fn commit(edit self) { expect @savepoint.take() is not none }
+  fn roll_back(edit self) { @document = @savepoint.take() else panic("no savepoint") }
+}
+
+// A Pick chooses among the objects that exist at the time, newest first.
+type Pick = Int where 0 <= it <= 3
+type Gesture = command(Action, Pick, Pick) | undo | redo
+
+data Version { document: Document, objects: List<Int> }
+
+// Makes the gestures on some objects, and on those that come of them. Undo restores a copy of the
+// document, so what's left owes nothing to the recorder.
+fn by_hand(edit editor: Editor, objects: [Int], gestures: [Gesture]) -> Recording<Action, Int> {
+  var recorder = Recorder<Action, Int>.new()
+  var versions: List<Version> = [Version { document: editor.document, objects }], now = 0
+  for gesture in gestures {
+    match gesture {
+      :command(action, first, second) => {
+        var existing = copy versions[now].objects
+        picks = match action {
+          :draw | :paste => List<Int>()
+          :blend => [first, second]
+          else => [first]
+        }
+
+        if existing.is_empty() and not picks.is_empty() { continue }
+        used = picks.map(pick => existing[existing.size - 1 - pick % existing.size])
+        report = editor.perform(action, used)
+        existing.retain(id => not report.deleted.has(id))
+        existing.extend(report.created)
+        now += 1
+        versions.truncate(now)
+        versions.push(Version { document: editor.document, objects: existing })
+        recorder.record(report)
+      }
+      :undo => if now > 0 {
+        now -= 1
+        recorder.undo()
+      }
+      :redo => if now < versions.size - 1 {
+        now += 1
+        recorder.redo()
+      }
+    }
+
+    editor.document = versions[now].document
+  }
+
+  recorder.recording("session")
+}
+
+// Leaves out the identifiers, which differ once abandoned work has used some up.
+fn Editor.appearance(self) -> (List<Text>, Text) { (@document.looks.values(), @document.clipboard) }
+
+fn check_session(gestures: [Gesture], reuses_ids: Bool, failing_command: Int?) {
+  var editor = Editor { reuses_ids }
+  pairs = ["a", "b", "c", "d"].map(name => [editor.add("{name}1"), editor.add("{name}2")].list())
+  recording = by_hand(edit editor, pairs[0], gestures)
+  others = pairs[1..]
+
+  var expected = copy editor
+  editor.failing_command = failing_command
+  targets = others.map(pair => recording.inputs.map(input => pair[input]))
+  outcomes = editor.run_replay(Replay.new(Library.of([recording.macro]), "session", targets))
+
+  expect outcomes.size == 3 and editor.savepoint is none
+  steps = recording.macro.steps.size
+  for at, pair in others {
+    if failing_command is some(number) and at * steps < number <= (at + 1) * steps {
+      expect outcomes[at] is :failed(failure) and failure.cause == :command_failed("jammed")
+    } else {
+      expect outcomes[at] is :applied(_)
+      _ = by_hand(edit expected, pair, gestures)
+    }
+  }
+
+  expect editor.appearance() == expected.appearance()
+}
+
+type CommandNumber = Int where 1 <= it <= 20
+
+test "a replay does what the user would have done by hand" (
+  gestures: [Gesture],
+  reuses_ids: Bool,
+  failing_command: CommandNumber?,
+) {
+  check_session(gestures, reuses_ids, failing_command)
+}
+
+const few_gestures: List<Gesture> = [
+  :command(:draw, 0, 0),
+  :command(:duplicate, 0, 0),
+  :command(:blend, 0, 1),
+  :command(:blend, 1, 0),
+  :command(:erase, 0, 0),
+  :command(:cut, 0, 0),
+  :undo,
+  :redo,
+]
+
+test "so does the replay of every short session" {
+  count = few_gestures.size
+  for number in 0..count.pow(4) {
+    gestures = List.filled_by(4, place => few_gestures[number / count.pow(place) % count])
+    check_session(gestures, reuses_ids: true, failing_command: none)
+  }
+}
