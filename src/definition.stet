@@ -66,3 +66,48 @@ fn introduce(edit known: Set<Text>, objects: [Text]) fails WiringError {
     if not known.add(object) { fail :duplicate_name(object) }
   }
 }
+
+// Renames a parameter or a created object wherever it appears, and returns whether there was one.
+pub fn Macro.rename_object(edit self, from: Str, to: Str) -> Bool fails WiringError {
+  claim if fails { identical(self, old self) }
+
+  if not @has_object(from) { return false }
+  if to != from and @has_object(to) { fail :duplicate_name(to) }
+  rename(edit @parameters, from, to)
+  rename(edit @results, from, to)
+  for edit step in @steps {
+    rename(edit step.used, from, to)
+    rename(edit step.created, from, to)
+  }
+
+  true
+}
+
+fn Macro.has_object(self, name: Str) -> Bool {
+  @parameters.has(name) or @steps.any(step => step.created.has(name))
+}
+
+fn rename(edit names: [Text], from: Str, to: Str) {
+  for edit name in names {
+    if name == from { name = to }
+  }
+}
+
+// Removes a step, along with the steps and results that can't do without what it created. Returns
+// the positions that the removed steps had. The parameters stay, so targets keep their shape.
+pub fn Macro.remove_with_dependents(edit self, position: Size) -> List<Int> {
+  require position < @steps.size
+
+  var lost = Set<Text>(), removed = List<Int>()
+  for at, step in take replace(edit @steps, []) {
+    if at == position or step.used.any(object => lost.has(object)) {
+      lost.extend(step.created)
+      removed.push(at)
+    } else {
+      @steps.push(step)
+    }
+  }
+
+  @results.retain(object => not lost.has(object))
+  removed
+}

@@ -43,3 +43,30 @@ test "a macro is saved as JSON that a person can edit" {
   expect json.decode<Macro<Text>>(saved).steps == [Step { operation: :call("n"), used: ["a"] }]
   expect json.decode<Macro<Text>>(json.encode(labeled_box())) == labeled_box()
 }
+
+test "an object is renamed everywhere" {
+  var macro = labeled_box()
+  expect macro.rename_object("box", "frame") and macro.rename_object("shape", "photo")
+  expect macro.parameters == ["photo"] and macro.results == ["frame"]
+  expect macro.steps.map(step => step.used) == [["photo"], ["frame"], ["label", "photo"]]
+  expect macro.steps.map(step => step.created) == [["frame"], ["label"], []]
+}
+
+test "a rename can't merge two objects" {
+  var macro = labeled_box()
+  expect macro.rename_object("box", each("shape", "label")) fails :duplicate_name(_)
+  expect macro.rename_object("box", "box") and not macro.rename_object("lid", "top")
+  expect macro == labeled_box()
+}
+
+test "removing a step removes just what depends on it" {
+  var macro = labeled_box()
+  macro.steps.push(Step { operation: :command("paint"), used: ["shape"] })
+  (position, removed, results) =
+    each<(Size, List<Int>, List<Text>)>((0, [0, 1, 2], []), (1, [1, 2], ["box"]), (2, [2], ["box"]))
+
+  expect macro.remove_with_dependents(position) == removed
+  expect macro.steps.size == 4 - removed.size and macro.results == results
+  expect macro.steps.last()?.operation == :command("paint")
+  expect macro.check_wiring() succeeds
+}
