@@ -1,0 +1,65 @@
+// Runs each part of the package at a size where quadratic time or deep recursion would show.
+
+import macros { Host, Library, Macro, Operation, Recorder, Replay, Report, Step }
+
+type Counter { next_id: Int = 1 }
+
+// Each command creates one object.
+Counter is Host {
+  Action = Int
+  Id = Int
+
+  fn begin(edit self) {}
+  fn commit(edit self) {}
+  fn roll_back(edit self) { panic("nothing fails here") }
+
+  fn apply(edit self, _action: Int, _used: [Int]) -> List<Int> {
+    @next_id += 1
+    [@next_id - 1]
+  }
+}
+
+fn count_commands(library: Library<Int>, macro: Str, targets: Size) -> Int {
+  var counter = Counter {}
+  _ = counter.run_replay(Replay.new(library, macro, List.filled(targets, [0].list())))
+  counter.next_id - 1
+}
+
+// Each object is made from the input and the one before it, between bits of scratch work.
+fn recorded(steps: Int) -> Library<Int> {
+  var recorder = Recorder<Int, Int>.new()
+  for id in 1..=steps {
+    recorder.record(Report { operation: :command(0), used: [0, id - 1], created: [id] })
+    recorder.record(Report { operation: :command(1), created: [-1] })
+    recorder.record(Report { operation: :command(2), used: [-1], deleted: [-1] })
+  }
+
+  Library.of([recorder.recording("recorded").macro])
+}
+
+fn wrapper(level: Int, operation: Operation<Int>) -> Macro<Int> {
+  step = Step { operation, used: ["a"], created: ["b"] }
+  Macro { name: "{level}", parameters: ["a"], steps: [step], results: ["b"] }
+}
+
+// Each macro calls the one before it. The first is defined again last, which checks them all.
+fn nested(depth: Int) -> Library<Int> {
+  var library = Library<Int>.new()
+  library.define(wrapper(0, :command(0)))
+  for level in 1..=depth { library.define(wrapper(level, :call("{level - 1}"))) }
+  library.define(wrapper(0, :command(1)))
+  library
+}
+
+fn measure<E>(title: Str, expected: Int, count: fn() -> Int fails E) {
+  start = Clock.monotonic()
+  found = count()
+  if found != expected { panic("{title}: {found} commands instead of {expected}") }
+  Console.print("{title}: {(Clock.monotonic() - start).ms()} ms")
+}
+
+fn main() {
+  measure("300,000 reports", 100_000, () => count_commands(recorded(100_000), "recorded", 1))
+  measure("100,000 targets", 900_000, () => count_commands(recorded(9), "recorded", 100_000))
+  measure("100,000 nested calls", 1, () => count_commands(nested(100_000), "100000", 1))
+}
