@@ -6,6 +6,11 @@ import ./definition { Macro, Step, WiringError }
 // Each macro comes after all that it calls, which leaves no room for a cycle. Macros are frozen so
 // that each replay can keep a copy of the library cheaply.
 pub type Library<Action: Owned> { by_name: Map<Text, Frozen<Macro<Action>>> = Map() }
+  claim every name, macro in @by_name {
+    every step in macro.steps {
+      if step.operation is :call(callee) { is_before(@by_name, callee, name) }
+    }
+  }
 
 // Steps are counted from 0.
 pub type LibraryError =
@@ -51,6 +56,8 @@ pub fn Library.macros<Action: Owned + Copy>(self) -> List<Macro<Action>> {
 
 // Adds a macro, or replaces the one of the same name. Its callers then run the new version.
 pub fn Library.define(edit self, take macro: Macro<Action>) fails LibraryError {
+  claim if fails { identical(self, old self) }
+
   name = copy macro.name
 
   // Nothing can be calling a new macro yet, so there's no need to look at the others.
@@ -65,6 +72,8 @@ pub fn Library.define(edit self, take macro: Macro<Action>) fails LibraryError {
 
 // Returns whether there was such a macro. It fails if another one calls it.
 pub fn Library.remove(edit self, name: Str) -> Bool fails LibraryError {
+  claim if fails { identical(self, old self) }
+
   if not @by_name.has(name) { return false }
   self = in_call_order(@by_name.filter((other, _) => other != name))
   true
@@ -103,4 +112,33 @@ fn Library.append(edit self, take macro: Frozen<Macro<Action>>) fails LibraryErr
   }
 
   @by_name[macro.name] = macro
+}
+
+spec fn is_before<V: Owned>(by_name: Map<Text, V>, first: Text, second: Text) -> Bool {
+  by_name.position(first) is some(i) and by_name.position(second) is some(j) and i < j
+}
+
+// Whether each of these macros has a step that calls the next.
+pub spec fn Library.is_call_chain(self, names: [Text]) -> Bool {
+  every i in 1..names.size {
+    @get(names[i - 1]) is some(caller)
+      and any step in caller.steps { step.operation is :call(callee) and callee == names[i] }
+  }
+}
+
+// No chain of calls, however long, comes back to the macro that it started from.
+pub proof fn no_macro_calls_itself(library: Library<Int>, names: [Text]) {
+  require names.size >= 2, library.is_call_chain(names)
+
+  claim names[names.size - 1] != names[0]
+
+  calls_lead_backward(library, names, names.size - 1)
+}
+
+proof fn calls_lead_backward(library: Library<Int>, names: [Text], at: Int) {
+  require 1 <= at < names.size, library.is_call_chain(names)
+
+  claim is_before(library.by_name, names[at], names[0])
+
+  if at > 1 { calls_lead_backward(library, names, at - 1) }
 }
