@@ -1,5 +1,7 @@
 // Repeats a macro on a list of targets, under a savepoint for each.
 
+part savepoint_law
+
 import ./library { Library }
 import ./outcome { Cause, Failure, Outcome }
 import ./walk { Command, Walk }

@@ -1,0 +1,101 @@
+// A law about a whole replay. Nothing calls this function, which is only here for its proof.
+
+part of replay
+
+// Anything that a host can do. An event that's out of turn is ignored.
+pub type Event = next | succeeded(List<Int>) | failed | cancel
+
+// The document as the host sees it, going only by the requests and its own answers.
+type Document =
+  | settled  // There's no savepoint, and nothing is half done.
+  | in_progress
+  | spoiled  // Something has failed since the savepoint.
+  | damaged  // A rollback has failed.
+
+table is_safe(document: Document, request: Request<Int, Int>?) -> Bool {
+  :settled     | some(:begin(_)) or none => true
+  :in_progress | some(:apply(_)) or some(:commit) or some(:roll_back) => true
+  :spoiled     | some(:roll_back)        => true
+  :damaged     | none                    => true
+  _            | _                       => false
+}
+
+table after_answer(document: Document, request: Request<Int, Int>, is_ok: Bool) -> Document {
+  _ | :begin(_)             | true  => :in_progress
+  _ | :apply(_)             | true  => document
+  _ | :commit or :roll_back | true  => :settled
+  _ | :begin(_)             | false => document
+  _ | :apply(_) or :commit  | false => :spoiled
+  _ | :roll_back            | false => :damaged
+}
+
+// Whatever the host does, each request is safe, and a target is reported as applied exactly when
+// its commit succeeded.
+pub fn targets_are_all_or_nothing(
+  library: Library<Int>,
+  macro: Str,
+  targets: List<List<Int>>,
+  on_failure: OnFailure,
+  events: [Event],
+) -> Bool {
+  claim result
+
+  var replay = Replay.new(library, macro, targets, on_failure) catch _ { return true }
+  var document = Document.settled, pending: Request<Int, Int>? = none
+  var current = 0, committed = List<Int>()
+  for event in events {
+    invariant agrees(replay, document, pending)
+    invariant replay.targets.size == targets.size and replay.outcomes.size <= targets.size
+    invariant if replay.phase is not :between_targets {
+      current == replay.outcomes.size and current < targets.size
+    }
+
+    invariant every at in committed { at < replay.outcomes.size }
+    invariant every at, outcome in replay.outcomes { (outcome is :applied(_)) == committed.has(at) }
+
+    match event {
+      :next => if pending is none {
+        pending = replay.next()
+        if not is_safe(document, pending) { return false }
+        if pending is none and replay.outcomes.size != targets.size { return false }
+        if pending is some(:begin(target)) { current = target }
+      }
+      :succeeded(created) => if pending.take() is some(request) {
+        replay.succeeded(created)
+        is_ok = if request is :apply(command) {
+          created.size == command.created_count
+        } else {
+          true
+        }
+
+        document = after_answer(document, request, is_ok)
+        if request is :commit { committed.push(current) }
+      }
+      :failed => if pending.take() is some(request) {
+        replay.failed("no")
+        document = after_answer(document, request, false)
+      }
+      :cancel => replay.cancel()
+    }
+  }
+
+  every at in 0..replay.outcomes.size { (replay.outcomes[at] is :applied(_)) == committed.has(at) }
+}
+
+spec fn agrees(replay: Replay<Int, Int>, document: Document, pending: Request<Int, Int>?) -> Bool {
+  match replay.phase {
+    :between_targets => {
+      pending is none and (document is :settled or (document is :damaged and replay.is_stopping))
+    }
+    :between_commands(_) => pending is none and document is :in_progress
+    :rollback_due(_) => pending is none and document is :spoiled
+    :beginning => pending is some(:begin(_)) and document is :settled
+    :applying(_, count) => {
+      pending is some(:apply(command))
+        and command.created_count == count
+        and document is :in_progress
+    }
+    :committing(_) => pending is some(:commit) and document is :in_progress
+    :rolling_back(_) => pending is some(:roll_back)
+  }
+}
