@@ -1,6 +1,6 @@
 // Repeats a macro on a list of targets, under a savepoint for each.
 
-part savepoint_law
+part identifier_law, savepoint_law
 
 import ./library { Library }
 import ./outcome { Cause, Failure, Outcome }
@@ -74,7 +74,9 @@ pub fn Replay.is_waiting(self) -> Bool {
 }
 
 // Hands out the next request, or none once every target has an outcome.
-pub fn Replay.next<Action: Owned + Copy, Id: Owned + Copy>(edit self) -> Request<Action, Id>? {
+pub fn Replay.next<Action: Owned + Copy, Id: Owned + Copy + Equal>(
+  edit self,
+) -> Request<Action, Id>? {
   require not @is_waiting()
 
   match replace(edit @phase, :between_targets) {
@@ -91,7 +93,7 @@ pub fn Replay.next<Action: Owned + Copy, Id: Owned + Copy>(edit self) -> Request
   }
 }
 
-fn Replay.request_next_step<Action: Owned + Copy, Id: Owned + Copy>(
+fn Replay.request_next_step<Action: Owned + Copy, Id: Owned + Copy + Equal>(
   edit self,
   take walk: Walk<Id>,
 ) -> Request<Action, Id> {
@@ -114,7 +116,7 @@ fn Replay.request_rollback(edit self, take failure: Failure) -> Request<Action, 
 
 // Says that the request was carried out. For a command, pass the objects that it created, in the
 // same order as when it was recorded.
-pub fn Replay.succeeded<Action: Owned, Id: Owned + Copy>(edit self, created: [Id] = []) {
+pub fn Replay.succeeded<Action: Owned, Id: Owned + Copy + Equal>(edit self, created: [Id] = []) {
   require @is_waiting()
 
   match replace(edit @phase, :between_targets) {

@@ -19,16 +19,36 @@ type Frame<Id: Owned> { place: Place, objects: Map<Text, Id> }
 // library.
 pub type Walk<Id: Owned> { current: Frame<Id>, callers: List<Frame<Id>> = [] }
 
-pub fn Walk.new<Id: Owned + Copy, Action: Owned>(macro: Macro<Action>, target: [Id]) -> Walk<Id> {
+pub fn Walk.new<Id: Owned + Copy + Equal, Action: Owned>(
+  macro: Macro<Action>,
+  target: [Id],
+) -> Walk<Id> {
+  claim every id: Id {
+    if result.holds(id) { target.has(id) }
+  }
+
   Walk { current: Frame.new(macro, target) }
 }
 
 // Enters and leaves calls until it reaches a command, or the end and the macro's results.
-pub fn Walk.advance<Id: Owned + Copy, Action: Owned + Copy>(
+pub fn Walk.advance<Id: Owned + Copy + Equal, Action: Owned + Copy>(
   edit self,
   library: Library<Action>,
 ) -> Progress<Action, Id> {
+  claim every id: Id {
+    if @holds(id) { (old self).holds(id) }
+  }
+
+  claim match result {
+    :command(command) => every id in command.used { (old self).holds(id) }
+    :finished(results) => every id in results { (old self).holds(id) }
+  }
+
   loop {
+    invariant every id: Id {
+      if @holds(id) { (old self).holds(id) }
+    }
+
     macro = find(library, @current.place.macro)
     if macro.steps.get(@current.place.step) is some(step) {
       used = @current.resolve(step.used)
@@ -47,11 +67,15 @@ pub fn Walk.advance<Id: Owned + Copy, Action: Owned + Copy>(
 }
 
 // Moves past the current step, given the objects that it created.
-pub fn Walk.complete_step<Id: Owned + Copy, Action: Owned>(
+pub fn Walk.complete_step<Id: Owned + Copy + Equal, Action: Owned>(
   edit self,
   library: Library<Action>,
   created: [Id],
 ) {
+  claim every id: Id {
+    if @holds(id) { (old self).holds(id) or created.has(id) }
+  }
+
   step = find(library, @current.place.macro).steps[@current.place.step]
   @current.bind(step.created, created)
   @current.place.step += 1
@@ -64,18 +88,46 @@ fn find<Action: Owned>(library: Library<Action>, name: Str) -> read Macro<Action
   library.get(name) else panic("a library has every macro that's called")
 }
 
-fn Frame.new<Id: Owned + Copy, Action: Owned>(macro: Macro<Action>, inputs: [Id]) -> Frame<Id> {
+fn Frame.new<Id: Owned + Copy + Equal, Action: Owned>(
+  macro: Macro<Action>,
+  inputs: [Id],
+) -> Frame<Id> {
+  claim every id: Id {
+    if result.holds(id) { inputs.has(id) }
+  }
+
   var frame = Frame<Id> { place: Place { macro: macro.name, step: 0 }, objects: Map() }
   frame.bind(macro.parameters, inputs)
   frame
 }
 
-fn Frame.bind<Id: Owned + Copy>(edit self, names: [Text], ids: [Id]) {
+fn Frame.bind<Id: Owned + Copy + Equal>(edit self, names: [Text], ids: [Id]) {
   require names.size == ids.size
 
-  for at, name in names { @objects[name] = ids[at] }
+  claim every id: Id {
+    if @holds(id) { (old self).holds(id) or ids.has(id) }
+  }
+
+  for at, name in names {
+    invariant every id: Id {
+      if @holds(id) { (old self).holds(id) or ids.has(id) }
+    }
+
+    @objects[name] = ids[at]
+  }
 }
 
-fn Frame.resolve<Id: Owned + Copy>(self, names: [Text]) -> List<Id> {
+fn Frame.resolve<Id: Owned + Copy + Equal>(self, names: [Text]) -> List<Id> {
+  claim every id in result { @holds(id) }
+
   names.map(name => @objects.get(name) else panic("a library's macros are well wired"))
+}
+
+// Whether the walk knows of this identifier, and so could hand it out.
+pub spec fn Walk.holds<Id: Owned + Equal>(self, id: Id) -> Bool {
+  @current.holds(id) or any frame in @callers { frame.holds(id) }
+}
+
+spec fn Frame.holds<Id: Owned + Equal>(self, id: Id) -> Bool {
+  any _, object in @objects { object == id }
 }

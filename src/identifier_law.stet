@@ -1,0 +1,57 @@
+// A law about a whole replay. Nothing calls this function, which is only here for its proof.
+
+part of replay
+
+// Whatever the host does, each identifier in a command or a result is one of the current target's,
+// or was created since that target's savepoint.
+pub fn identifiers_stay_with_their_target(
+  library: Library<Int>,
+  macro: Str,
+  targets: List<List<Int>>,
+  on_failure: OnFailure,
+  events: [Event],
+) -> Bool {
+  claim result
+
+  var replay = Replay.new(library, macro, targets, on_failure) catch _ { return true }
+  var allowed = List<Int>()
+  for event in events {
+    invariant replay.targets == targets
+    invariant holds_only(replay, allowed)
+
+    match event {
+      :next => if not replay.is_waiting() {
+        match replay.next() {
+          some(:begin(target)) => allowed = targets[target]
+          some(:apply(command)) => if not command.used.all(id => allowed.has(id)) { return false }
+          some(:commit) | some(:roll_back) | none => {}
+        }
+      }
+      :succeeded(created) => if replay.is_waiting() {
+        finished = replay.outcomes.size
+        if replay.phase is :applying(_, _) { allowed.extend(created) }
+        replay.succeeded(created)
+        if replay.outcomes.get(finished) is some(:applied(results)) {
+          if not results.all(id => allowed.has(id)) { return false }
+        }
+      }
+      :failed => if replay.is_waiting() { replay.failed("no") }
+      :cancel => replay.cancel()
+    }
+  }
+
+  true
+}
+
+spec fn holds_only(replay: Replay<Int, Int>, allowed: [Int]) -> Bool {
+  match replay.phase {
+    :beginning => replay.targets.get(replay.outcomes.size) is some(target) and target == allowed
+    :between_commands(walk) | :applying(walk, _) => {
+      every id: Int {
+        if walk.holds(id) { allowed.has(id) }
+      }
+    }
+    :committing(results) => every id in results { allowed.has(id) }
+    :between_targets | :rollback_due(_) | :rolling_back(_) => true
+  }
+}
