@@ -46,9 +46,27 @@ WiringError is Shown {
 
 // Fails unless each name stands for one object, which exists by the time it's used.
 pub fn Macro.check_wiring(self) fails WiringError {
+  claim if succeeds {
+    every at, step in @steps {
+      every object in step.used { @exists_before(object, at) }
+    }
+  }
+
+  claim if succeeds {
+    every object in @results { @exists_before(object, @steps.size) }
+  }
+
   var known = Set<Text>()
   introduce(edit known, @parameters)
   for at, step in @steps {
+    invariant every object: Text {
+      if known.has(object) { @exists_before(object, at) }
+    }
+
+    invariant every done in 0..at {
+      every object in @steps[done].used { @exists_before(object, done) }
+    }
+
     for object in step.used {
       if not known.has(object) { fail :used_before_created(at, object) }
     }
@@ -61,7 +79,15 @@ pub fn Macro.check_wiring(self) fails WiringError {
   }
 }
 
+spec fn Macro.exists_before(self, object: Text, step: Int) -> Bool {
+  @parameters.has(object) or any at, earlier in @steps { at < step and earlier.created.has(object) }
+}
+
 fn introduce(edit known: Set<Text>, objects: [Text]) fails WiringError {
+  claim every object: Text {
+    if known.has(object) { (old known).has(object) or objects.has(object) }
+  }
+
   for object in objects {
     if not known.add(object) { fail :duplicate_name(object) }
   }

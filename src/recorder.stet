@@ -61,3 +61,19 @@ pub fn Recorder.recording<Action: Owned + Copy, Id: Owned + Key + Copy>(
 ) -> Recording<Action, Id> {
   Recording.of(name, @kept)
 }
+
+// A law about several calls, which is only here for its proof: a command that's undone leaves no
+// trace, and a redo takes back exactly what the undo did.
+pub fn undo_and_redo_cancel_out(start: Recorder<Int, Int>, report: Report<Int, Int>) -> Bool {
+  claim succeeds and result
+
+  var undone = copy start
+  undone.record(report)
+  undone.undo()
+
+  var redone = copy start
+  redone.undo()
+  redone.redo()
+
+  undone.kept == start.kept and redone == start
+}
