@@ -63,10 +63,6 @@ pub fn Macro.check_wiring(self) fails WiringError {
       if known.has(object) { @exists_before(object, at) }
     }
 
-    invariant every done in 0..at {
-      every object in @steps[done].used { @exists_before(object, done) }
-    }
-
     for object in step.used {
       if not known.has(object) { fail :used_before_created(at, object) }
     }

@@ -45,10 +45,6 @@ pub fn Walk.advance<Id: Owned + Copy + Equal, Action: Owned + Copy>(
   }
 
   loop {
-    invariant every id: Id {
-      if @holds(id) { (old self).holds(id) }
-    }
-
     macro = find(library, @current.place.macro)
     if macro.steps.get(@current.place.step) is some(step) {
       used = @current.resolve(step.used)
@@ -108,13 +104,7 @@ fn Frame.bind<Id: Owned + Copy + Equal>(edit self, names: [Text], ids: [Id]) {
     if @holds(id) { (old self).holds(id) or ids.has(id) }
   }
 
-  for at, name in names {
-    invariant every id: Id {
-      if @holds(id) { (old self).holds(id) or ids.has(id) }
-    }
-
-    @objects[name] = ids[at]
-  }
+  for at, name in names { @objects[name] = ids[at] }
 }
 
 fn Frame.resolve<Id: Owned + Copy + Equal>(self, names: [Text]) -> List<Id> {
