@@ -6,6 +6,7 @@ import ./definition { Macro, Step, WiringError }
 // Each macro comes after all that it calls, which leaves no room for a cycle. Macros are frozen so
 // that each replay can keep a copy of the library cheaply.
 pub type Library<Action: Owned> { by_name: Map<Text, Frozen<Macro<Action>>> = Map() }
+  claim every name, macro in @by_name { macro.name == name }
   claim every name, macro in @by_name {
     every step in macro.steps {
       if step.operation is :call(callee) { is_before(@by_name, callee, name) }
