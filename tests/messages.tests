@@ -1,0 +1,30 @@
+// A host shows these to its user, so they count steps and targets from 1.
+
+import macros { Cause, Failure, LibraryError, StartError }
+
+fn library_message(error: LibraryError) -> Text { "{error}" }
+
+test library_message {
+  :bad_wiring("m", :used_before_created(0, "x")) => "in m, step 1 uses x, which doesn't exist yet"
+  :bad_wiring("m", :unknown_result("x"))         => "in m, the result x is never created"
+  :bad_wiring("m", :duplicate_name("x"))         => "in m, two objects are named x"
+  :duplicate_macro("m")                          => "two macros are named m"
+  :missing_macro("m", 1, "n")                    => "step 2 of m needs the macro n"
+  :mismatched_call("m", 1, "n")                  => "step 2 of m doesn't match the parameters and results of n"
+}
+
+fn start_message(error: StartError) -> Text { "{error}" }
+
+test start_message {
+  :unknown_macro("m")         => "there's no macro named m"
+  :wrong_input_count(0, 2, 1) => "target 1 has 1 object instead of 2"
+}
+
+fn failure_message(cause: Cause) -> Text { "{Failure { cause }}" }
+
+test failure_message {
+  :begin_failed("busy")      => "couldn't set a savepoint: busy"
+  :wrong_created_count(1, 2) => "created 2 objects instead of 1"
+  :commit_failed("full")     => "couldn't commit: full"
+  :canceled                  => "canceled"
+}
