@@ -12,3 +12,15 @@
 4. A target gets the whole macro or none of it, and a failure doesn't spoil the targets that are done.
 5. No macro can call itself, directly or through others.
 6. An edit that would break a macro, or one that calls it, is refused, and my saved macros stay as they were.
+
+## Other rules
+- Parameters are in order of first use. A recorded macro's results are the objects that it created and didn't delete, in order.
+- A created identifier stands for the new object from then on, even if the host had used it before.
+- Undoing a command from before the recording, or redoing that, doesn't change the macro. Redoing one that was undone before the recording fails.
+- A recorded call is never scratch work, and nor is a command that changed no object. A deleted object that a later command changes counts as brought back.
+- Macros call each other by name, so a caller runs the latest version. A replay keeps the versions that it started with.
+- If any target has the wrong number of identifiers, the replay doesn't start.
+- A command that creates more or fewer objects than its step names fails its target.
+- If a savepoint can't be set, that target fails with no rollback. If a rollback fails, the other targets are skipped.
+- A cancel doesn't take back a commit that was already handed out.
+- A macro doesn't know which steps delete. If an edit uses an object after its deletion, it's up to the host to fail that command.

@@ -1,2 +1,120 @@
 # macros
-Records a run of a user's commands as a macro, and replays it on other objects. SPEC.md has the brief.
+Records a run of a user's commands as a macro, and repeats it on other objects. Your program, the *host*, reports each command with the identifiers that it used and created. The package drops abandoned work, turns outside objects into parameters, and reconnects what the run itself created. A replay hands you the commands one at a time, under a savepoint for each target.
+
+Add it with `stet add DIR my/macros`, where DIR is this folder. You choose two types: an `Id` for your objects, and an `Action`, which is a command **without** its identifiers.
+
+```stet
+import my/macros { Host, HostError, Library, Recorder, Replay, Report }
+
+type Action = draw_box | fill(Text)
+type Canvas { objects: List<Text>, savepoint: List<Text> = [] }
+
+Canvas is Host {
+  Action = Action
+  Id = Int
+
+  fn begin(edit self) { @savepoint = @objects }
+  fn commit(edit self) { @savepoint.clear() }
+  fn roll_back(edit self) { @objects = @savepoint }
+
+  // Runs a command, and returns the objects that it created.
+  fn apply(edit self, action: Action, used: [Int]) -> List<Int> {
+    object = @objects.get(used[0]) else fail HostError { reason: "no such object" }
+    match action {
+      :draw_box => {
+        @objects.push("box around {object}")
+        [@objects.size - 1]
+      }
+      :fill(color) => {
+        @objects[used[0]] = "{color} {object}"
+        []
+      }
+    }
+  }
+}
+
+fn main() {
+  var canvas = Canvas { objects: ["pump", "valve", "tank"] }
+
+  // The user draws a box around the pump, and fills it.
+  var recorder = Recorder<Action, Int>.new()
+  box = canvas.apply(:draw_box, [0])
+  recorder.record(Report { operation: :command(:draw_box), used: [0], created: box })
+  _ = canvas.apply(:fill("blue"), box)
+  recorder.record(Report { operation: :command(:fill("blue")), used: box })
+
+  recording = recorder.recording("boxed")
+  library = Library.of([recording.macro])
+
+  // The same is done with objects 1, 99 and 2 in place of object 0.
+  replay = Replay.new(library, "boxed", recording.targets(0, [1, 99, 2]))
+  for outcome in canvas.run_replay(replay) {
+    match outcome {
+      :applied(results) => Console.print(canvas.objects[results[0]])
+      :failed(failure) => Console.print("rolled back: {failure}")
+      :rollback_failed(_, reason) => Console.print("left half done: {reason}")
+      :skipped => Console.print("not tried")
+    }
+  }
+}
+```
+It prints:
+```
+blue box around valve
+rolled back: step 1 of boxed: no such object
+blue box around tank
+```
+demo/main.stet goes further, with nine steps, an undo, edits, a macro that calls another, and forty targets.
+
+## Recording
+| Call | What it does |
+|-|-|
+| `recorder.record(report)` | Adds a command that succeeded. If the user ran a macro, send one report with `:call(name)`, its inputs as `used` and its results as `created`. |
+| `recorder.undo()`, `redo()` | Follow the user's undo and redo, one report at a time. If `redo` fails, or your redo gives objects new identifiers, `record` the command again. |
+| `recorder.recording(name)` | Returns the `macro` so far, and the `inputs` that its parameters stood for. |
+| `recording.targets(original, objects)` | Makes a target for each object, in place of one input. The other inputs, such as a layer, stay the same. |
+
+If your reports list what they `deleted`, scratch work is dropped too: objects that were made and deleted again without affecting any other. A command is assumed to change all that it uses, apart from what it lists as `only_read`. Once you report deletions, **set `has_other_effects` on a command such as cut or export**, or it may be dropped along with its object.
+
+## Editing
+A `Macro` is plain data, with `parameters`, `steps` and `results`, and its objects have names such as `input1` and `object2`. Insert, move or change steps as in any list. A step's `operation` is `:command(action)` or `:call(name)`. A macro is `Json` if your `Action` is.
+
+| Call | What it does |
+|-|-|
+| `macro.rename_object(from, to)` | Renames an object wherever it appears. |
+| `macro.remove_with_dependents(position)` | Removes a step and those that need what it created, and returns their positions. |
+| `macro.check_wiring()` | Fails if an object is used before it exists, or two share a name. |
+| `library.define(macro)`, `remove(name)` | Add, replace or remove a macro. They refuse bad wiring, a cycle, and a call that's left without a matching macro. |
+| `library.get(name)`, `macros()` | Return macros to show, edit or save. |
+| `Library.new()`, `Library.of(macros)` | Make a library. `of` takes macros in any order, so use it to load them, or to change a macro and its callers together. |
+
+## Replaying
+`Replay.new(library, name, targets)` takes a list of identifiers for each target, one for each parameter. Pass `on_failure: :stop` to skip the targets after one that fails.
+
+`host.run_replay(replay)` does the whole job. To show progress, wait for a server or offer a Cancel button, drive it yourself instead. Call `replay.next()` until it returns none, and answer each request with `replay.succeeded()` or `replay.failed(reason)` before you ask for another. `replay.outcomes` has one entry for each target that's over.
+
+| Request | What you do |
+|-|-|
+| `:begin(target)` | Set a savepoint. |
+| `:apply(command)` | Run `command.action` on `command.used`, and answer `succeeded(created)`. |
+| `:commit` | Keep the changes, and release the savepoint. |
+| `:roll_back` | Go back to the savepoint, and release it. |
+
+`replay.cancel()` has the current target rolled back and skips the rest, so keep answering after it. The package only asks for a rollback. Restoring the document is your job, as it is if you drop a replay partway.
+
+## What's proved
+These are proved with Int for `Action` and `Id`, for calls that return.
+- Whatever the host answers, each identifier in a replayed command or in a target's results is one of that target's own, or was reported as created since its savepoint.
+- Commands are handed out only under a savepoint. After a command or a commit fails, the next request is a rollback, and after a rollback fails there are no more. A replay doesn't end with a savepoint unresolved, unless its rollback failed.
+- When a replay ends, every target has an outcome, which is `:applied` exactly if its commit succeeded.
+- No chain of calls in a library leads back to the macro that it started from.
+- A `define`, `remove` or `rename_object` that fails changes nothing.
+- An undo takes just the latest command off the list that the macro is made from, and a redo right after it restores the recorder.
+- In a macro that passes `check_wiring`, each object exists before it's used.
+
+## What's only tested
+- That a replay runs *all* the steps, with the *right* identifiers, and that dropping scratch work loses nothing. Generated sessions in a small editor are replayed through `run_replay`, with failures, and compared with doing the same by hand.
+- That a library accepts every sound change and refuses broken calls, the editing helpers, JSON, canceling and stopping.
+- Size: 300,000 reports, 100,000 targets and calls nested 100,000 deep each take about a tenth of a second (test/large.stet). Replacing or removing a macro checks the whole library again.
+
+Calling `next` or answering out of turn is checked at run time, and panics.
