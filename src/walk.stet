@@ -23,6 +23,8 @@ pub fn Walk.new<Id: Owned + Copy + Equal, Action: Owned>(
   macro: Macro<Action>,
   target: [Id],
 ) -> Walk<Id> {
+  require target.size == macro.parameters.size
+
   claim every id: Id {
     if result.holds(id) { target.has(id) }
   }
