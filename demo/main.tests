@@ -17,3 +17,45 @@ test "the undone step is left out, and the locked valve leaves nothing behind" {
     "  #161 group of #41 #159 #160, in #0",
   ]
 }
+
+// Makes a box, a label and a group, and hands back only the group.
+fn warning_macro() -> Macro<Action> {
+  Macro {
+    name: "warning",
+    parameters: ["shape"],
+    steps: [
+      Step { operation: :command(:draw_box), used: ["shape"], created: ["box"] },
+      Step { operation: :command(:add_label), used: ["shape"], created: ["label"] },
+      Step { operation: :command(:group), used: ["shape", "box", "label"], created: ["group"] },
+    ],
+    results: ["group"],
+  }
+}
+
+// Records running the macro on a tank and padding the new label, and repeats that on three valves.
+fn pad_warnings(edit canvas: Canvas, warning: Macro<Action>) {
+  valves = List.filled_by(3, _ => canvas.add("valve"))
+  tank = canvas.add("tank")
+  var library = Library.of([warning]), recorder = Recorder<Action, Int>.new()
+
+  outcomes = canvas.run_replay(Replay.new(library, "warning", [[tank]]))
+  :applied(created) = outcomes[0] else panic("nothing is locked")
+  (box, label, group) = (tank + 1, tank + 2, tank + 3)
+  also_created = [box, label, group].filter(id => not created.has(id))
+  recorder.record(Report { operation: :call("warning"), used: [tank], created, also_created })
+  _ = perform(edit canvas, edit recorder, :pad(2), [label])
+
+  recording = recorder.recording("padded")
+  library.define(recording.macro)
+  _ = canvas.run_replay(Replay.new(library, "padded", recording.targets(tank, valves)))
+}
+
+fn Canvas.labels(self) -> List<Text> {
+  @objects.map(object => object.description).filter(text => text.starts_with("label"))
+}
+
+test "a replay leaves alone the label that a macro made during the recording" {
+  var canvas = Canvas {}
+  pad_warnings(edit canvas, warning_macro()) catch _ {}
+  expect canvas.labels() == [`label "tank", padded by 2`]
+}

@@ -10,6 +10,8 @@ pub data Report<Action: Owned, Id: Owned> {
   // A replay supplies and expects identifiers in the same order.
   used: List<Id> = [],
   created: List<Id> = [],
+  // The objects that a macro created besides its results.
+  also_created: List<Id> = [],
   // The rest is only for finding scratch work. If nothing is reported as deleted, none is found.
   deleted: List<Id> = [],
   // The used objects that the command left as they were.
