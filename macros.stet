@@ -23,6 +23,7 @@ pub type Recorder<Action: Owned, Id: Owned> = recorder.Recorder<Action, Id>
 pub type Report<Action: Owned, Id: Owned> = recording.Report<Action, Id>
 pub type Recording<Action: Owned, Id: Owned> = recording.Recording<Action, Id>
 pub type NothingToRedo = recorder.NothingToRedo
+pub type NotAResult = recording.NotAResult
 pub type NotAnInput = recording.NotAnInput
 
 pub type Library<Action: Owned> = library.Library<Action>

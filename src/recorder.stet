@@ -1,6 +1,6 @@
 // Follows the user's commands, undos and redos while a macro is being recorded.
 
-import ./recording { Recording, Report }
+import ./recording { NotAResult, Recording, Report }
 
 pub type Recorder<Action: Owned, Id: Owned> {
   // The commands that haven't been undone, oldest first.
@@ -58,7 +58,7 @@ pub fn Recorder.redo(edit self) fails NothingToRedo {
 pub fn Recorder.recording<Action: Owned + Copy, Id: Owned + Key + Copy>(
   self,
   name: Str,
-) -> Recording<Action, Id> {
+) -> Recording<Action, Id> fails NotAResult {
   Recording.of(name, @kept)
 }
 

@@ -75,10 +75,24 @@ pub data Recording<Action: Owned, Id: Owned> {
   inputs: List<Id>,
 }
 
+// A step uses an object that an earlier one created without handing it back, so a replay would have
+// no way to refer to it.
+pub data NotAResult {
+  // The position of the report that uses it, counted from 0.
+  step: Int,
+  // The macro that created it, or none if a command did.
+  callee: Text?,
+}
+
 pub fn Recording.of<Action: Owned + Copy, Id: Owned + Key + Copy>(
   name: Str,
   reports: [Report<Action, Id>],
-) -> Recording<Action, Id> {
+) -> Recording<Action, Id> fails NotAResult {
+  // Nothing that was made during the recording becomes an input.
+  claim if succeeds {
+    every input in result.inputs { is_used_before_made(reports, input) }
+  }
+
   var objects = Objects<Id> {}
   footprints = reports.map(report => objects.follow(report))
   is_temporary = objects.all.map(object => object.is_deleted and not object.is_outside)
@@ -109,6 +123,20 @@ pub fn Recording.of<Action: Owned + Copy, Id: Owned + Key + Copy>(
   }
 
   Recording { macro, inputs }
+}
+
+// Whether this identifier was used while it could only stand for an outside object.
+spec fn is_used_before_made<Action: Owned, Id: Owned + Equal>(
+  reports: [Report<Action, Id>],
+  id: Id,
+) -> Bool {
+  any at, report in reports {
+    report.used.has(id) and every earlier in 0..at { not reports[earlier].makes(id) }
+  }
+}
+
+spec fn Report.makes<Action: Owned, Id: Owned + Equal>(self, id: Id) -> Bool {
+  @created.has(id) or @also_created.has(id)
 }
 
 pub data NotAnInput {}

@@ -40,7 +40,15 @@ test "a macro that the user ran is recorded as a call" {
 
 type FewIds = Int where 0 <= it <= 4
 
-test "whatever is reported, the macro is well wired" (reports: List<Report<Bool, FewIds>>) {
+// The same reports, as if each step had handed back all that it created.
+fn handing_back_all<Action: Owned + Copy>(
+  reports: [Report<Action, FewIds>],
+) -> List<Report<Action, FewIds>> {
+  reports.map(one => Report { ..one, created: one.also_created + one.created, also_created: [] })
+}
+
+test "whatever is reported, the macro is well wired" (drawn: List<Report<Bool, FewIds>>) {
+  reports = handing_back_all(drawn)
   recording = Recording.of("m", reports)
   expect recording.macro.check_wiring() succeeds
   expect recording.inputs.size == recording.macro.parameters.size
@@ -50,6 +58,51 @@ test "whatever is reported, the macro is well wired" (reports: List<Report<Bool,
     first_use = reports.find_where(each_report => each_report.used.has(input)) else panic("unused")
     expect not reports[..first_use].any(earlier => earlier.created.has(input))
   }
+}
+
+// Names each created object after the place where it's created.
+fn with_plain_names(macro: Macro<Text>) -> Macro<Text> {
+  var renamed = copy macro
+  for at, maker in macro.steps {
+    for place, name in maker.created { _ = renamed.rename_object(name, "{at}.{place}") }
+  }
+
+  renamed
+}
+
+fn refusal_of(reports: [Report<Text, FewIds>]) -> NotAResult? {
+  _ = Recording.of("m", reports) catch refusal { return refusal }
+  none
+}
+
+test "an object that isn't handed back is refused at its first use, or else changes nothing" (
+  drawn: List<Report<Text, FewIds>>,
+) {
+  // Each step is named after its report's position.
+  var reports = copy drawn
+  for at, edit one in reports {
+    one.operation = if one.operation is :call(_) { :call("{at}") } else { :command("{at}") }
+  }
+
+  var expected = Recording.of("m", handing_back_all(reports)), withheld = Map<Text, Text?>()
+  for edit kept in expected.macro.steps {
+    at = reports.find_where(one => one.operation == kept.operation) else panic("not reported")
+    if kept.used.first_where(name => withheld.has(name)) is some(name) {
+      refusal = NotAResult { step: at, callee: withheld[name] }
+      expect refusal_of(reports) == refusal
+      return
+    }
+
+    for _ in reports[at].also_created {
+      withheld[kept.created.remove(0)] = if kept.operation is :call(callee) { callee } else { none }
+    }
+  }
+
+  expected.macro.results.retain(name => not withheld.has(name))
+  recording = Recording.of("m", reports)
+  expect recording.macro.check_wiring() succeeds
+  expect recording.inputs == expected.inputs
+  expect with_plain_names(recording.macro) == with_plain_names(expected.macro)
 }
 
 test "targets replace one input and keep the others" {

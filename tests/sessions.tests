@@ -1,7 +1,7 @@
 // Records generated sessions in a small editor, and compares their replays with doing the same
 // things by hand. It uses the package only as another program would.
 
-import macros { Host, HostError, Library, Macro, Recorder, Recording, Replay, Report }
+import macros { Host, HostError, Library, Macro, Recorder, Replay, Report, Step }
 
 type Action = draw | duplicate | split | paint(u8) | blend | erase | cut | paste
 
@@ -81,32 +81,52 @@ Editor is Host {
   fn roll_back(edit self) { @document = @savepoint.take() else panic("no savepoint") }
 }
 
+// Splits an object, and hands back only one of the two pieces.
+fn chip_macro() -> Macro<Action> {
+  step = Step<Action> { operation: :command(:split), used: ["whole"], created: ["left", "right"] }
+  Macro { name: "chip", parameters: ["whole"], steps: [step], results: ["left"] }
+}
+
+// Reports a split as a run of that macro.
+fn as_chip(split: Report<Action, Int>) -> Report<Action, Int> {
+  Report {
+    operation: :call("chip"),
+    used: split.used,
+    created: split.created[..1],
+    also_created: split.created[1..],
+  }
+}
+
 // A Pick chooses among the objects that exist at the time, newest first.
 type Pick = Int where 0 <= it <= 3
-type Gesture = command(Action, Pick, Pick) | undo | redo
+type Gesture = command(Action, Pick, Pick) | chip(Pick) | undo | redo
 
 data Version { document: Document, objects: List<Int> }
 
 // Makes the gestures on some objects, and on those that come of them. Undo restores a copy of the
 // document, so what's left owes nothing to the recorder.
-fn by_hand(edit editor: Editor, objects: [Int], gestures: [Gesture]) -> Recording<Action, Int> {
+fn by_hand(edit editor: Editor, objects: [Int], gestures: [Gesture]) -> Recorder<Action, Int> {
   var recorder = Recorder<Action, Int>.new()
   var versions: List<Version> = [Version { document: editor.document, objects }], now = 0
   for gesture in gestures {
     match gesture {
-      :command(action, first, second) => {
+      :command(_, first, _) | :chip(first) => {
         var existing = copy versions[now].objects
-        picks = match action {
-          :draw | :paste => List<Int>()
-          :blend => [first, second]
+        picks = match gesture {
+          :command(:draw | :paste, _, _) => List<Int>()
+          :command(:blend, _, second) => [first, second]
           else => [first]
         }
 
         if existing.is_empty() and not picks.is_empty() { continue }
         used = picks.map(pick => existing[existing.size - 1 - pick % existing.size])
-        report = editor.perform(action, used)
+        report = match gesture {
+          :command(action, _, _) => editor.perform(action, used)
+          else => as_chip(editor.perform(:split, used))
+        }
+
         existing.retain(id => not report.deleted.has(id))
-        existing.extend(report.created)
+        existing.extend(report.created + report.also_created)
         now += 1
         versions.truncate(now)
         versions.push(Version { document: editor.document, objects: existing })
@@ -125,22 +145,38 @@ fn by_hand(edit editor: Editor, objects: [Int], gestures: [Gesture]) -> Recordin
     editor.document = versions[now].document
   }
 
-  recorder.recording("session")
+  recorder
 }
 
 // Leaves out the identifiers, which differ once abandoned work has used some up.
 fn Editor.appearance(self) -> (List<Text>, Text) { (@document.looks.values(), @document.clipboard) }
 
+// Whether the latest object with this identifier is one that a macro didn't hand back.
+fn is_withheld(reports: [Report<Action, Int>], id: Int) -> Bool {
+  maker = reports.last_where(report => report.created.has(id) or report.also_created.has(id))
+  maker is some(report) and report.also_created.has(id)
+}
+
 fn check_session(gestures: [Gesture], reuses_ids: Bool, failing_command: Int?) {
   var editor = Editor { reuses_ids }
   pairs = ["a", "b", "c", "d"].map(name => [editor.add("{name}1"), editor.add("{name}2")].list())
-  recording = by_hand(edit editor, pairs[0], gestures)
+  recorder = by_hand(edit editor, pairs[0], gestures)
+  recording = recorder.recording("session") catch refusal {
+    expect refusal.callee == "chip"
+    expect recorder.kept[refusal.step].used.any(
+      id => is_withheld(recorder.kept[..refusal.step], id)
+    )
+    return
+  }
+
+  expect recording.inputs.all(input => pairs[0].has(input))
   others = pairs[1..]
 
   var expected = copy editor
   editor.failing_command = failing_command
   targets = others.map(pair => recording.inputs.map(input => pair[input]))
-  outcomes = editor.run_replay(Replay.new(Library.of([recording.macro]), "session", targets))
+  library = Library.of([chip_macro(), recording.macro])
+  outcomes = editor.run_replay(Replay.new(library, "session", targets))
 
   expect outcomes.size == 3 and editor.savepoint is none
   steps = recording.macro.steps.size
@@ -173,6 +209,8 @@ const few_gestures: List<Gesture> = [
   :command(:blend, 1, 0),
   :command(:erase, 0, 0),
   :command(:cut, 0, 0),
+  :chip(0),
+  :chip(1),
   :undo,
   :redo,
 ]
