@@ -56,6 +56,17 @@ fn Canvas.labels(self) -> List<Text> {
 
 test "a replay leaves alone the label that a macro made during the recording" {
   var canvas = Canvas {}
-  pad_warnings(edit canvas, warning_macro()) catch _ {}
+  expect pad_warnings(edit canvas, warning_macro()) fails macros.NotAResult {
+    step: 1,
+    callee: some("warning"),
+  }
+
   expect canvas.labels() == [`label "tank", padded by 2`]
+}
+
+test "once the macro hands back its label, each valve's own label is padded" {
+  var canvas = Canvas {}
+  pad_warnings(edit canvas, Macro { ..warning_macro(), results: ["label", "group"] })
+  expect canvas.labels()
+    == ["tank", "valve", "valve", "valve"].map(shape => "label \"{shape}\", padded by 2")
 }

@@ -54,7 +54,7 @@ pub fn Recorder.redo(edit self) fails NothingToRedo {
   }
 }
 
-// Makes a macro of the commands so far. The recorder can go on afterward.
+// Makes a macro of the commands so far. The recorder can go on afterward, even if this fails.
 pub fn Recorder.recording<Action: Owned + Copy, Id: Owned + Key + Copy>(
   self,
   name: Str,

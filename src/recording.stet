@@ -10,7 +10,8 @@ pub data Report<Action: Owned, Id: Owned> {
   // A replay supplies and expects identifiers in the same order.
   used: List<Id> = [],
   created: List<Id> = [],
-  // The objects that a macro created besides its results.
+  // The objects that a macro created besides its results. A replay can't refer to them, so no step
+  // may use one. An object that's in `created` too counts as a result.
   also_created: List<Id> = [],
   // The rest is only for finding scratch work. If nothing is reported as deleted, none is found.
   deleted: List<Id> = [],
@@ -26,26 +27,34 @@ fn Report.is_essential<Action: Owned, Id: Owned>(self, changed: [Int]) -> Bool {
   @has_other_effects or changed.is_empty() or @operation is :call(_)
 }
 
-type Object<Id: Owned> { id: Id, is_outside: Bool, is_deleted: Bool = false }
+fn Report.callee<Action: Owned, Id: Owned>(self) -> Text? {
+  if @operation is :call(name) { name } else { none }
+}
+
+// A withheld object was created by the report at that position, and not handed back.
+type Origin = outside | handed_back | withheld(by: Int)
+
+type Object<Id: Owned> { id: Id, origin: Origin, is_deleted: Bool = false }
 
 // Numbers the objects of a recording. An identifier won't do for that, since a host may reuse one.
 type Objects<Id: Owned + Key> { all: List<Object<Id>> = [], newest: Map<Id, Int> = Map() }
 
-fn Objects.add<Id: Owned + Key + Copy>(edit self, id: Id, is_outside: Bool) -> Int {
+fn Objects.add<Id: Owned + Key + Copy>(edit self, id: Id, origin: Origin) -> Int {
   number = @all.size
-  @all.push(Object { id, is_outside })
+  @all.push(Object { id, origin })
   @newest[id] = number
   number
 }
 
 fn Objects.number_of<Id: Owned + Key + Copy>(edit self, id: Id) -> Int {
   if @newest.get(id) is some(number) { return number }
-  @add(id, is_outside: true)
+  @add(id, :outside)
 }
 
 fn Objects.follow<Id: Owned + Key + Copy, Action: Owned>(
   edit self,
   report: Report<Action, Id>,
+  position: Int,
 ) -> Footprint {
   only_read = Set.of(report.only_read)
   var used = List<Int>(), changed = List<Int>()
@@ -64,7 +73,9 @@ fn Objects.follow<Id: Owned + Key + Copy, Action: Owned>(
     @all[object].is_deleted = true
   }
 
-  created = report.created.map(id => @add(id, is_outside: false))
+  // The results come last, so that they win if an identifier is in both lists.
+  for id in report.also_created { changed.push(@add(id, :withheld(position))) }
+  created = report.created.map(id => @add(id, :handed_back))
   changed.extend(created)
   Footprint { used, created, changed, is_essential: report.is_essential(changed) }
 }
@@ -84,6 +95,15 @@ pub data NotAResult {
   callee: Text?,
 }
 
+NotAResult is Shown {
+  fn text(self) -> Text {
+    "step {@step + 1} uses an object " + match @callee {
+      some(callee) => "made by {callee}, so the object has to be among that macro's results"
+      none => "that an earlier command made but didn't hand back"
+    }
+  }
+}
+
 pub fn Recording.of<Action: Owned + Copy, Id: Owned + Key + Copy>(
   name: Str,
   reports: [Report<Action, Id>],
@@ -93,19 +113,23 @@ pub fn Recording.of<Action: Owned + Copy, Id: Owned + Key + Copy>(
     every input in result.inputs { is_used_before_made(reports, input) }
   }
 
-  var objects = Objects<Id> {}
-  footprints = reports.map(report => objects.follow(report))
-  is_temporary = objects.all.map(object => object.is_deleted and not object.is_outside)
+  var objects = Objects<Id> {}, footprints = List<Footprint>()
+  for at, report in reports { footprints.push(objects.follow(report, at)) }
+  is_temporary = objects.all.map(object => object.is_deleted and object.origin is not :outside)
   is_needed = scratch.needed_steps(footprints, is_temporary)
 
   var macro = Macro<Action> { name }, inputs = List<Id>(), names = Map<Int, Text>()
   for at, footprint in footprints {
     if not is_needed[at] { continue }
 
-    // A needed step's objects come from needed steps, so one without a name is from outside.
     for object in footprint.used {
       if names.has(object) { continue }
-      inputs.push(objects.all[object].id)
+      match objects.all[object].origin {
+        :outside => inputs.push(objects.all[object].id)
+        :withheld(maker) => fail NotAResult { step: at, callee: reports[maker].callee() }
+        :handed_back => panic("a needed step's objects come from needed steps")
+      }
+
       names[object] = "input{inputs.size}"
       macro.parameters.push(names[object])
     }

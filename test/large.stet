@@ -37,6 +37,19 @@ fn recorded(steps: Int) -> Library<Int> {
   Library.of([recorder.recording("recorded").macro])
 }
 
+// Each call makes an object that it doesn't hand back, and that only scratch work reads.
+fn recorded_calls(calls: Int) -> Library<Int> {
+  var recorder = Recorder<Int, Int>.new()
+  for id in 1..=calls {
+    recorder.record(Report { operation: :call("0"), used: [0], also_created: [id] })
+    recorder.record(Report { operation: :command(1), used: [id], only_read: [id], created: [-1] })
+    recorder.record(Report { operation: :command(2), used: [-1], deleted: [-1] })
+  }
+
+  callee = Macro { ..wrapper(0, :command(0)), results: [] }
+  Library.of([callee, recorder.recording("calls").macro])
+}
+
 fn wrapper(level: Int, operation: Operation<Int>) -> Macro<Int> {
   step = Step { operation, used: ["a"], created: ["b"] }
   Macro { name: "{level}", parameters: ["a"], steps: [step], results: ["b"] }
@@ -60,6 +73,11 @@ fn measure<E>(title: Str, expected: Int, count: fn() -> Int fails E) {
 
 fn main() {
   measure("300,000 reports", 100_000, () => count_commands(recorded(100_000), "recorded", 1))
+  measure(
+    "100,000 recorded calls",
+    100_000,
+    () => count_commands(recorded_calls(100_000), "calls", 1),
+  )
   measure("100,000 targets", 900_000, () => count_commands(recorded(9), "recorded", 100_000))
   measure("100,000 nested calls", 1, () => count_commands(nested(100_000), "100000", 1))
 }

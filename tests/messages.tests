@@ -1,6 +1,6 @@
 // A host shows these to its user, so they count steps and targets from 1.
 
-import macros { Cause, Failure, LibraryError, StartError }
+import macros { Cause, Failure, LibraryError, NotAResult, StartError }
 
 fn library_message(error: LibraryError) -> Text { "{error}" }
 
@@ -11,6 +11,13 @@ test library_message {
   :duplicate_macro("m")                          => "two macros are named m"
   :missing_macro("m", 1, "n")                    => "step 2 of m needs the macro n"
   :mismatched_call("m", 1, "n")                  => "step 2 of m doesn't match the parameters and results of n"
+}
+
+fn recording_message(step: Int, callee: Text?) -> Text { "{NotAResult { step, callee }}" }
+
+test recording_message {
+  1, "tag" => "step 2 uses an object made by tag, so the object has to be among that macro's results"
+  1, none  => "step 2 uses an object that an earlier command made but didn't hand back"
 }
 
 fn start_message(error: StartError) -> Text { "{error}" }
