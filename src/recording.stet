@@ -38,15 +38,56 @@ type Object<Id: Owned> { id: Id, origin: Origin, is_deleted: Bool = false }
 
 // Numbers the objects of a recording. An identifier won't do for that, since a host may reuse one.
 type Objects<Id: Owned + Key> { all: List<Object<Id>> = [], newest: Map<Id, Int> = Map() }
+  claim every id, number in @newest { 0 <= number < @all.size and @all[number].id == id }
+
+// Whether the identifier now stands for an object that the recording made.
+spec fn Objects.is_made(self, id: Id) -> Bool {
+  @newest.get(id) is some(number) and @all[number].origin is not :outside
+}
+
+// Whether all that was known of where the objects came from still holds.
+spec fn Objects.extends(self, earlier: Objects<Id>) -> Bool {
+  @all.size >= earlier.all.size
+    and every at, object in earlier.all {
+      @all[at].id == object.id and @all[at].origin == object.origin
+    }
+    and every id: Id {
+      if earlier.is_made(id) { @is_made(id) }
+    }
+}
 
 fn Objects.add<Id: Owned + Key + Copy>(edit self, id: Id, origin: Origin) -> Int {
+  claim every other: Id {
+    @is_made(other) == if other == id { origin is not :outside } else { (old self).is_made(other) }
+  }
+
   number = @all.size
   @all.push(Object { id, origin })
   @newest[id] = number
   number
 }
 
+fn Objects.add_made<Id: Owned + Key + Copy>(edit self, ids: [Id], origin: Origin) -> List<Int> {
+  require origin is not :outside
+
+  claim @extends(old self)
+  claim every id in ids { @is_made(id) }
+
+  var numbers = List<Int>()
+  for at, id in ids {
+    invariant @extends(old self)
+    invariant every done in ids[..at] { @is_made(done) }
+
+    numbers.push(@add(id, origin))
+  }
+
+  numbers
+}
+
 fn Objects.number_of<Id: Owned + Key + Copy>(edit self, id: Id) -> Int {
+  claim @extends(old self)
+  claim @newest.get(id) == result
+
   if @newest.get(id) is some(number) { return number }
   @add(id, :outside)
 }
@@ -56,9 +97,27 @@ fn Objects.follow<Id: Owned + Key + Copy, Action: Owned>(
   report: Report<Action, Id>,
   position: Int,
 ) -> Footprint {
+  claim @extends(old self)
+  claim every id: Id {
+    if report.makes(id) { @is_made(id) }
+  }
+
+  claim every number in result.used {
+    @all.get(number) is some(object)
+      and report.used.has(object.id)
+      and not (object.origin is :outside and (old self).is_made(object.id))
+  }
+
   only_read = Set.of(report.only_read)
   var used = List<Int>(), changed = List<Int>()
   for id in report.used {
+    invariant @extends(old self)
+    invariant every number in used {
+      @all.get(number) is some(found)
+        and report.used.has(found.id)
+        and not (found.origin is :outside and (old self).is_made(found.id))
+    }
+
     object = @number_of(id)
     used.push(object)
     if not only_read.has(id) {
@@ -68,14 +127,16 @@ fn Objects.follow<Id: Owned + Key + Copy, Action: Owned>(
   }
 
   for id in report.deleted {
+    invariant @extends(old self)
+
     object = @number_of(id)
     changed.push(object)
     @all[object].is_deleted = true
   }
 
   // The results come last, so that they win if an identifier is in both lists.
-  for id in report.also_created { changed.push(@add(id, :withheld(position))) }
-  created = report.created.map(id => @add(id, :handed_back))
+  changed.extend(@add_made(report.also_created, :withheld(position)))
+  created = @add_made(report.created, :handed_back)
   changed.extend(created)
   Footprint { used, created, changed, is_essential: report.is_essential(changed) }
 }
@@ -114,7 +175,23 @@ pub fn Recording.of<Action: Owned + Copy, Id: Owned + Key + Copy>(
   }
 
   var objects = Objects<Id> {}, footprints = List<Footprint>()
-  for at, report in reports { footprints.push(objects.follow(report, at)) }
+  for at, report in reports {
+    invariant every earlier in 0..at {
+      every id: Id {
+        if reports[earlier].makes(id) { objects.is_made(id) }
+      }
+    }
+
+    invariant every footprint in footprints {
+      every number in footprint.used {
+        objects.all.get(number) is some(object)
+          and (object.origin is not :outside or is_used_before_made(reports, object.id))
+      }
+    }
+
+    footprints.push(objects.follow(report, at))
+  }
+
   is_temporary = objects.all.map(object => object.is_deleted and object.origin is not :outside)
   is_needed = scratch.needed_steps(footprints, is_temporary)
 

@@ -1,0 +1,127 @@
+// Recordings in which the user runs a macro that doesn't hand back all that it creates.
+
+import macros { Host, Library, Macro, NotAResult, Recorder, Replay, Report, Step }
+
+fn report(action: Str, used: [Int], created: [Int] = []) -> Report<Text, Int> {
+  Report { operation: :command(action), used, created }
+}
+
+fn step(action: Str, used: [Text], created: [Text] = []) -> Step<Text> {
+  Step { operation: :command(action), used, created }
+}
+
+fn tag() -> Macro<Text> {
+  steps = [step("box", ["shape"], ["box"]), step("label", ["shape"], ["label"])]
+  Macro { name: "tag", parameters: ["shape"], steps, results: ["box"] }
+}
+
+// The user runs tag on shape 1, and it makes box 10 and label 11.
+fn run_tag() -> Report<Text, Int> {
+  Report { operation: :call("tag"), used: [1], created: [10], also_created: [11] }
+}
+
+fn call_tag() -> Step<Text> {
+  Step { operation: :call("tag"), used: ["input1"], created: ["object1"] }
+}
+
+fn deletion(deleted: [Int]) -> Report<Text, Int> {
+  Report { ..report("delete", deleted[..1]), deleted }
+}
+
+fn recorded(reports: [Report<Text, Int>]) -> Recorder<Text, Int> {
+  var recorder = Recorder<Text, Int>.new()
+  for one in reports { recorder.record(one) }
+  recorder
+}
+
+type Journal { commands: List<Text> = [] }
+
+Journal is Host {
+  Action = Text
+  Id = Int
+
+  fn begin(edit self) {}
+  fn commit(edit self) {}
+  fn roll_back(edit self) { panic("nothing fails here") }
+
+  fn apply(edit self, action: Text, used: [Int]) -> List<Int> {
+    @commands.push("{action} {used[0]}")
+    match action {
+      "box" => [20]
+      "label" => [21]
+      else => []
+    }
+  }
+}
+
+test "using the label is refused, and the user can undo that and go on" {
+  var recorder = recorded([run_tag(), report("bold", [11])])
+  expect recorder.recording("m") fails NotAResult { step: 1, callee: some("tag") }
+
+  recorder.undo()
+  recorder.record(report("fill", [10]))
+  recording = recorder.recording("m")
+  expect recording.macro.steps == [call_tag(), step("fill", ["object1"])]
+  expect recording.inputs == [1]
+
+  var journal = Journal {}
+  library = Library.of([tag(), recording.macro])
+  outcomes = journal.run_replay(Replay.new(library, "m", recording.targets(1, [2])))
+  expect journal.commands == ["box 2", "label 2", "fill 20"]
+  expect outcomes == [:applied([20])]
+}
+
+test "only reading the label is refused too" {
+  recorder = recorded([run_tag(), Report { ..report("align", [5, 11]), only_read: [11] }])
+  expect recorder.recording("m") fails NotAResult { step: 1, callee: some("tag") }
+}
+
+test "scratch work that read the label is dropped, with no refusal" {
+  duplicate = Report { ..report("duplicate", [11], [12]), only_read: [11] }
+  recording = recorded([run_tag(), duplicate, deletion([12])]).recording("m")
+  expect recording.macro.steps == [call_tag()] and recording.inputs == [1]
+}
+
+test "the label may be deleted along with the box" {
+  recording = recorded([run_tag(), deletion([10, 11])]).recording("m")
+  expect recording.macro.steps == [call_tag(), step("delete", ["object1"])]
+  expect recording.inputs == [1] and recording.macro.results.is_empty()
+}
+
+test "an undone call has no hold on its label's identifier" {
+  var recorder = recorded([run_tag()])
+  recorder.undo()
+  recorder.record(report("circle", [1], [11]))
+  recorder.record(report("fill", [11]))
+  recording = recorder.recording("m")
+  expect recording.macro.steps
+    == [step("circle", ["input1"], ["object1"]), step("fill", ["object1"])]
+  expect recording.inputs == [1]
+}
+
+test "the label isn't taken for the outside object that had its identifier" {
+  recorder = recorded([deletion([11]), run_tag(), report("bold", [11])])
+  expect recorder.recording("m") fails NotAResult { step: 2, callee: some("tag") }
+}
+
+test "the label isn't scratch work, since a replay would still make it" {
+  expect recorded([run_tag(), deletion([11])]).recording("m") fails NotAResult { step: 1, .. }
+  recorder = recorded([run_tag(), report("bold", [11]), deletion([10, 11])])
+  expect recorder.recording("m") fails NotAResult { step: 1, .. }
+}
+
+test "a refusal counts scratch steps, and names the first use and the macro that made the object" {
+  frame = Report<Text, Int> { operation: :call("frame"), used: [11] }
+  reports = [report("dot", [], [9]), deletion([9]), run_tag(), frame, report("bold", [11])]
+  expect recorded(reports).recording("m") fails NotAResult { step: 3, callee: some("tag") }
+}
+
+test "a result may be listed among the other objects too" {
+  recorder = recorded([Report { ..run_tag(), also_created: [10, 11] }, report("fill", [10])])
+  expect recorder.recording("m").macro.steps == [call_tag(), step("fill", ["object1"])]
+}
+
+test "a label that isn't reported is taken for an outside object" {
+  recorder = recorded([Report { ..run_tag(), also_created: [] }, report("bold", [11])])
+  expect recorder.recording("m").inputs == [1, 11]
+}
