@@ -73,15 +73,7 @@ fn Objects.add_made<Id: Owned + Key + Copy>(edit self, ids: [Id], origin: Origin
   claim @extends(old self)
   claim every id in ids { @is_made(id) }
 
-  var numbers = List<Int>()
-  for at, id in ids {
-    invariant @extends(old self)
-    invariant every done in ids[..at] { @is_made(done) }
-
-    numbers.push(@add(id, origin))
-  }
-
-  numbers
+  ids.map(id => @add(id, origin))
 }
 
 fn Objects.number_of<Id: Owned + Key + Copy>(edit self, id: Id) -> Int {
@@ -111,13 +103,6 @@ fn Objects.follow<Id: Owned + Key + Copy, Action: Owned>(
   only_read = Set.of(report.only_read)
   var used = List<Int>(), changed = List<Int>()
   for id in report.used {
-    invariant @extends(old self)
-    invariant every number in used {
-      @all.get(number) is some(found)
-        and report.used.has(found.id)
-        and not (found.origin is :outside and (old self).is_made(found.id))
-    }
-
     object = @number_of(id)
     used.push(object)
     if not only_read.has(id) {
@@ -127,8 +112,6 @@ fn Objects.follow<Id: Owned + Key + Copy, Action: Owned>(
   }
 
   for id in report.deleted {
-    invariant @extends(old self)
-
     object = @number_of(id)
     changed.push(object)
     @all[object].is_deleted = true
