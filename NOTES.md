@@ -1,9 +1,7 @@
 # Notes
 
 ## Open questions
-- **Is work abandoned only when it's undone?** SPEC.md names only undo. We also count an object that was made and deleted again without affecting anything else. That only happens if the host reports deletions.
-- **Who makes the fresh identifiers?** The host does, as it runs each command, and the replay wires them into the later ones. They aren't tested for being new, since a host may reuse the identifier of an object that's gone.
-- **Do the other targets go on after one fails?** By default they do. The caller can ask to stop.
+- **How is a refused step numbered when scratch work comes before it?** We count every report that wasn't undone, scratch work included. There's no macro to look at yet, and that number tells the user how far to undo.
 
 ## Rules that must always hold
 1. A replayed step works on the target that I chose and on what this replay made for it, and never on an object from the recording or from another target.
@@ -12,12 +10,17 @@
 4. A target gets the whole macro or none of it, and a failure doesn't spoil the targets that are done.
 5. No macro can call itself, directly or through others.
 6. An edit that would break a macro, or one that calls it, is refused, and my saved macros stay as they were.
+7. Nothing that was reported as made during my recording, by me or by a macro that I ran, becomes an input of the recorded macro.
+8. A step that I kept is either replayed on the right objects or I'm told that it can't be. It's never silently left out.
 
 ## Other rules
 - Parameters are in order of first use. A recorded macro's results are the objects that it created and didn't delete, in order.
 - A created identifier stands for the new object from then on, even if the host had used it before.
+- The host makes a replay's identifiers. They aren't tested for being new, since a host may reuse the identifier of an object that's gone.
 - Undoing a command from before the recording, or redoing that, doesn't change the macro. Redoing one that was undone before the recording fails.
 - A recorded call is never scratch work, and nor is a command that changed no object. A deleted object that a later command changes counts as brought back.
+- What a recorded call made isn't scratch work either. So a step that uses and changes an object that the call didn't hand back is refused, even if that step or a later one deletes the object.
+- If a plain command reports `also_created`, those objects are treated like a call's, and a refusal names no macro.
 - Macros call each other by name, so a caller runs the latest version. A replay keeps the versions that it started with.
 - If any target has the wrong number of identifiers, the replay doesn't start.
 - A command that creates more or fewer objects than its step names fails its target.

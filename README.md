@@ -69,10 +69,18 @@ demo/main.stet goes further, with nine steps, an undo, edits, a macro that calls
 ## Recording
 | Call | What it does |
 |-|-|
-| `recorder.record(report)` | Adds a command that succeeded. If the user ran a macro, send one report with `:call(name)`, its inputs as `used` and its results as `created`. |
+| `recorder.record(report)` | Adds a command that succeeded. If the user ran a macro, send one report with `:call(name)`, its inputs as `used`, its results as `created`, and every other object that it created as `also_created`. |
 | `recorder.undo()`, `redo()` | Follow the user's undo and redo, one report at a time. If `redo` fails, or your redo gives objects new identifiers, `record` the command again. |
-| `recorder.recording(name)` | Returns the `macro` so far, and the `inputs` that its parameters stood for. |
+| `recorder.recording(name)` | Returns the `macro` so far, and the `inputs` that its parameters stood for. It can fail with `NotAResult`, as below. |
 | `recording.targets(original, objects)` | Makes a target for each object, in place of one input. The other inputs, such as a layer, stay the same. |
+
+**Report all that a macro created**, including through the macros that it calls. An object that you don't report is taken for an outside one: if a step uses it, it becomes an input, and a replay would work on the recording's own object. An `:applied` outcome lists only the results, so collect the identifiers as you run the commands. You can pass them all as `also_created`, since one that's in `created` too counts as a result.
+
+A replay can refer only to a called macro's results. So if a step that would stay in the macro uses one of the other objects, even just to read it, `recording` fails with `NotAResult`. Its `step` is the first such report's position in `recorder.kept`, and its `callee` is the macro that made the object:
+```
+step 2 uses an object made by tag, so the object has to be among that macro's results
+```
+The recorder is unchanged, so the user can undo and go on. Undone steps and dropped scratch work cause no refusal, and nor does a step that lists such an object as `deleted` without using it.
 
 If your reports list what they `deleted`, scratch work is dropped too: objects that were made and deleted again without affecting any other. A command is assumed to change all that it uses, apart from what it lists as `only_read`. Once you report deletions, **set `has_other_effects` on a command such as cut or export**, or it may be dropped along with its object.
 
@@ -107,6 +115,7 @@ These are proved with Int for `Action` and `Id`, for calls that return.
 - Whatever the host answers, each identifier in a replayed command or in a target's results is one of that target's own, or was reported as created since its savepoint.
 - Commands are handed out only under a savepoint. After a command or a commit fails, the next request is a rollback, and after a rollback fails there are no more. A replay doesn't end with a savepoint unresolved, unless its rollback failed.
 - When a replay ends, every target has an outcome, which is `:applied` exactly if its commit succeeded.
+- Each input of a recorded macro is an identifier that a kept report used before any listed it as `created` or `also_created`. For `created`, that's checked on every call, with a panic. Telling a made object from an outside one whose identifier it reuses is only tested.
 - No chain of calls in a library leads back to the macro that it started from.
 - A `define`, `remove` or `rename_object` that fails changes nothing.
 - An undo takes just the latest command off the list that the macro is made from, and a redo right after it restores the recorder.
@@ -114,7 +123,8 @@ These are proved with Int for `Action` and `Id`, for calls that return.
 
 ## What's only tested
 - That a replay runs *all* the steps, with the *right* identifiers, and that dropping scratch work loses nothing. Generated sessions in a small editor are replayed through `run_replay`, with failures, and compared with doing the same by hand.
+- That a recording is refused exactly when a step that would stay uses an object that wasn't handed back, that the first such step is named, and that otherwise no step is lost. Generated reports are compared with the same ones handing everything back.
 - That a library accepts every sound change and refuses broken calls, the editing helpers, JSON, canceling and stopping.
-- Size: 300,000 reports, 100,000 targets and calls nested 100,000 deep each take about a tenth of a second (test/large.stet). Replacing or removing a macro checks the whole library again.
+- Size: 300,000 reports, 100,000 recorded calls, 100,000 targets and calls nested 100,000 deep each take about a tenth of a second (test/large.stet). Replacing or removing a macro checks the whole library again.
 
 Calling `next` or answering out of turn is checked at run time, and panics.
