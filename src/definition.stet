@@ -46,22 +46,12 @@ WiringError is Shown {
 
 // Fails unless each name stands for one object, which exists by the time it's used.
 pub fn Macro.check_wiring(self) fails WiringError {
-  claim if succeeds {
-    every at, step in @steps {
-      every object in step.used { @exists_before(object, at) }
-    }
-  }
-
-  claim if succeeds {
-    every object in @results { @exists_before(object, @steps.size) }
-  }
+  claim succeeds == @is_well_wired()
 
   var known = Set<Text>()
   introduce(edit known, @parameters)
   for at, step in @steps {
-    invariant every object: Text {
-      if known.has(object) { @exists_before(object, at) }
-    }
+    invariant every object: Text { known.has(object) == @exists_before(object, at) }
 
     for object in step.used {
       if not known.has(object) { fail :used_before_created(at, object) }
@@ -75,13 +65,37 @@ pub fn Macro.check_wiring(self) fails WiringError {
   }
 }
 
-spec fn Macro.exists_before(self, object: Text, step: Int) -> Bool {
+pub spec fn Macro.is_well_wired(self) -> Bool { @uses_only_what_exists() and @has_distinct_names() }
+
+pub spec fn Macro.uses_only_what_exists(self) -> Bool {
+  (every object in @results { @exists_before(object, @steps.size) }) and every at, step in @steps {
+    every object in step.used { @exists_before(object, at) }
+  }
+}
+
+pub spec fn Macro.has_distinct_names(self) -> Bool {
+  are_distinct(@parameters) and every at, step in @steps {
+    are_distinct(step.created) and every object in step.created { not @exists_before(object, at) }
+  }
+}
+
+pub spec fn Macro.exists_before(self, object: Text, step: Int) -> Bool {
   @parameters.has(object) or any at, earlier in @steps { at < step and earlier.created.has(object) }
 }
 
+pub spec fn are_distinct(names: [Text]) -> Bool {
+  every at, name in names {
+    every earlier in 0..at { names[earlier] != name }
+  }
+}
+
 fn introduce(edit known: Set<Text>, objects: [Text]) fails WiringError {
-  claim every object: Text {
-    if known.has(object) { (old known).has(object) or objects.has(object) }
+  claim succeeds
+    == (are_distinct(objects) and every object in objects { not (old known).has(object) })
+  claim if succeeds {
+    every object: Text {
+      known.has(object) == ((old known).has(object) or objects.has(object))
+    }
   }
 
   for object in objects {

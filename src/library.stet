@@ -12,6 +12,10 @@ pub type Library<Action: Owned> { by_name: Map<Text, Frozen<Macro<Action>>> = Ma
       if step.operation is :call(callee) { is_before(@by_name, callee, name) }
     }
   }
+  claim every _, macro in @by_name { macro.is_well_wired() }
+  claim every _, macro in @by_name {
+    every step in macro.steps { matches_callee(@by_name, step) }
+  }
 
 // Steps are counted from 0.
 pub type LibraryError =
@@ -103,6 +107,10 @@ fn in_call_order<Action: Owned>(unordered: Map<Text, Frozen<Macro<Action>>>) -> 
 fn Library.append(edit self, take macro: Frozen<Macro<Action>>) fails LibraryError {
   require not @by_name.has(macro.name)
 
+  claim succeeds
+    == (old macro.is_well_wired()
+      and every step in old macro.steps { matches_callee(old @by_name, step) })
+
   macro.check_wiring() catch problem { fail :bad_wiring(macro.name, problem) }
   for at, step in macro.steps {
     :call(name) = step.operation else continue
@@ -113,6 +121,17 @@ fn Library.append(edit self, take macro: Frozen<Macro<Action>>) fails LibraryErr
   }
 
   @by_name[macro.name] = macro
+}
+
+// Whether a call gives an object for each of its macro's parameters, and a name for each result.
+spec fn matches_callee<Action: Owned>(
+  by_name: Map<Text, Frozen<Macro<Action>>>,
+  step: Step<Action>,
+) -> Bool {
+  :call(name) = step.operation else return true
+  by_name.get(name) is some(callee)
+    and step.used.size == callee.parameters.size
+    and step.created.size == callee.results.size
 }
 
 spec fn is_before<V: Owned>(by_name: Map<Text, V>, first: Text, second: Text) -> Bool {
