@@ -43,6 +43,12 @@ pub fn Library.new() -> Library<Action> { Library {} }
 
 // Takes the macros in any order. Use it to load saved ones, or to change several together.
 pub fn Library.of(take macros: List<Macro<Action>>) -> Library<Action> fails LibraryError {
+  claim if succeeds {
+    every macro in old macros {
+      result.get(macro.name) is some(kept) and identical(kept, macro)
+    }
+  }
+
   var unordered = Map<Text, Frozen<Macro<Action>>>()
   for macro in take macros {
     name = copy macro.name
@@ -62,6 +68,11 @@ pub fn Library.macros<Action: Owned + Copy>(self) -> List<Macro<Action>> {
 // Adds a macro, or replaces the one of the same name. Its callers then run the new version.
 pub fn Library.define(edit self, take macro: Macro<Action>) fails LibraryError {
   claim if fails { identical(self, old self) }
+  claim if succeeds {
+    @get(old macro.name) is some(kept) and identical(kept, old macro)
+  }
+
+  claim @differs_only_at(old macro.name, old self)
 
   name = copy macro.name
 
@@ -78,15 +89,32 @@ pub fn Library.define(edit self, take macro: Macro<Action>) fails LibraryError {
 // Returns whether there was such a macro. It fails if another one calls it.
 pub fn Library.remove(edit self, name: Str) -> Bool fails LibraryError {
   claim if fails { identical(self, old self) }
+  claim if succeeds {
+    @get(name) is none and result == ((old self).get(name) is not none)
+  }
+
+  claim @differs_only_at(name, old self)
 
   if not @by_name.has(name) { return false }
   self = in_call_order(@by_name.filter((other, _) => other != name))
   true
 }
 
+spec fn Library.differs_only_at(self, name: Str, earlier: Library<Action>) -> Bool {
+  every other: Text {
+    other == name or identical(@by_name.get(other), earlier.by_name.get(other))
+  }
+}
+
 // The sort only proposes an order. It's `append` that decides whether each macro may go there.
 fn in_call_order<Action: Owned>(unordered: Map<Text, Frozen<Macro<Action>>>) -> Library<Action>
     fails LibraryError {
+  proved require every name, macro in unordered { macro.name == name }
+
+  claim if succeeds {
+    every name: Text { identical(result.by_name.get(name), unordered.get(name)) }
+  }
+
   var calls = List<(Text, Text)>()
   for caller, macro in unordered {
     for step in macro.steps {
@@ -100,7 +128,16 @@ fn in_call_order<Action: Owned>(unordered: Map<Text, Frozen<Macro<Action>>>) -> 
   }
 
   var library = Library<Action> {}
-  for name in names { library.append(unordered[name]) }
+  for name in names {
+    invariant every other, macro in library.by_name { identical(unordered.get(other), some(macro)) }
+
+    library.append(unordered[name])
+  }
+
+  // Nothing is proved about the sort, and a name that it left out would lose a macro.
+  if library.by_name.size != unordered.size { panic("the sort lists every macro") }
+  proof pigeonhole(library.by_name.keys(), name => name, unordered.keys())
+  prove every name, _ in unordered { library.by_name.has(name) }
   library
 }
 
