@@ -105,7 +105,15 @@ fn introduce(edit known: Set<Text>, objects: [Text]) fails WiringError {
 
 // Renames a parameter or a created object wherever it appears, and returns whether there was one.
 pub fn Macro.rename_object(edit self, from: Str, to: Str) -> Bool fails WiringError {
-  claim if fails { identical(self, old self) }
+  spec was = old self
+  spec exists = was.exists_before(from, was.steps.size)
+
+  claim fails == (exists and to != from and was.exists_before(to, was.steps.size))
+  claim if fails or not exists { identical(self, was) } else { @is_renamed(was, from, to) }
+  claim if succeeds { result == exists }
+
+  // A rename never breaks a macro, or merges two of its objects.
+  claim if was.is_well_wired() { @is_well_wired() }
 
   if not @has_object(from) { return false }
   if to != from and @has_object(to) { fail :duplicate_name(to) }
@@ -116,7 +124,37 @@ pub fn Macro.rename_object(edit self, from: Str, to: Str) -> Bool fails WiringEr
     rename(edit step.created, from, to)
   }
 
+  proof renaming_keeps_wiring(self, was, from, to)
   true
+}
+
+spec fn Macro.is_renamed(self, was: Macro<Action>, from: Str, to: Str) -> Bool {
+  @name == was.name
+    and are_renamed(@parameters, was.parameters, from, to)
+    and are_renamed(@results, was.results, from, to)
+    and @steps.size == was.steps.size
+    and every at, step in @steps {
+      identical(step.operation, was.steps[at].operation)
+        and are_renamed(step.used, was.steps[at].used, from, to)
+        and are_renamed(step.created, was.steps[at].created, from, to)
+    }
+}
+
+spec fn are_renamed(names: [Text], were: [Text], from: Str, to: Str) -> Bool {
+  names.size == were.size and every at, name in names {
+    if were[at] == from { name == to } else { name == were[at] }
+  }
+}
+
+proof fn renaming_keeps_wiring<Action: Owned>(
+  macro: Macro<Action>,
+  was: Macro<Action>,
+  from: Str,
+  to: Str,
+) {
+  require macro.is_renamed(was, from, to), to == from or not was.exists_before(to, was.steps.size)
+
+  claim if was.is_well_wired() { macro.is_well_wired() }
 }
 
 fn Macro.has_object(self, name: Str) -> Bool {
@@ -124,6 +162,8 @@ fn Macro.has_object(self, name: Str) -> Bool {
 }
 
 fn rename(edit names: [Text], from: Str, to: Str) {
+  claim are_renamed(names, old names, from, to)
+
   for edit name in names {
     if name == from { name = to }
   }

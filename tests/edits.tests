@@ -1,0 +1,45 @@
+// Edits random macros, including ones that an earlier edit left badly wired.
+
+import macros { Macro }
+import random
+import ./samples { is_wired, random_macro, tamper }
+
+fn sample(seed: u64, is_tampered: Bool) -> Macro<Int> {
+  var rng = random.new(seed)
+  callee = random_macro(edit rng, "callee", [])
+  var macro = random_macro(edit rng, "m", [callee])
+  if is_tampered { tamper(edit rng, edit macro) }
+  macro
+}
+
+fn name_lists(macro: Macro<Int>) -> List<List<Text>> {
+  [macro.parameters, macro.results].list()
+    + macro.steps.map(step => step.used)
+    + macro.steps.map(step => step.created)
+}
+
+type Number = Int where 0 <= it <= 7
+
+test "a rename changes one name everywhere, and nothing else" (
+  seed: u64,
+  is_tampered: Bool,
+  numbers: (Number, Number),
+) {
+  before = sample(seed, is_tampered)
+  objects = before.parameters + before.steps.flat_map(step => step.created)
+  (from, to) = ("x{numbers.0}", "x{numbers.1}")
+
+  var macro = copy before
+  if not objects.has(from) {
+    expect not macro.rename_object(from, to) and macro == before
+  } else if objects.has(to) and to != from {
+    expect macro.rename_object(from, to) fails :duplicate_name(name) and name == to
+    expect macro == before
+  } else {
+    expect macro.rename_object(from, to)
+    expect name_lists(macro)
+      == name_lists(before).map(names => names.map(name => if name == from { to } else { name }))
+    expect macro.steps.map(step => step.operation) == before.steps.map(step => step.operation)
+    expect is_wired(macro) or not is_wired(before)
+  }
+}
