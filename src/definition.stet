@@ -174,8 +174,37 @@ fn rename(edit names: [Text], from: Str, to: Str) {
 pub fn Macro.remove_with_dependents(edit self, position: Size) -> List<Int> {
   require position < @steps.size
 
+  spec was = old self
+
+  claim result == range_list(0, was.steps.size).filter(at => was.needs(at, position))
+  claim identical(@steps, was.steps_left(position, was.steps.size))
+  claim @results
+    == was.results.filter(object => not was.lost_with(position, was.steps.size).has(object))
+  claim @name == was.name and @parameters == was.parameters
+
+  // No step or result is left without its object.
+  claim if was.is_well_wired() { @is_well_wired() }
+
   var lost = Set<Text>(), removed = List<Int>()
   for at, step in take replace(edit @steps, []) {
+    invariant removed == range_list(0, at).filter(done => was.needs(done, position))
+    invariant every object: Text { lost.has(object) == was.lost_with(position, at).has(object) }
+    invariant identical(@steps, was.steps_left(position, at))
+    invariant every object: Text {
+      if @exists_before(object, @steps.size) { was.exists_before(object, at) }
+    }
+
+    invariant every object: Text {
+      if was.exists_before(object, at) { lost.has(object) or @exists_before(object, @steps.size) }
+    }
+
+    invariant if was.is_well_wired() { @has_distinct_names() }
+    invariant if was.is_well_wired() {
+      every i, kept in @steps {
+        every object in kept.used { @exists_before(object, i) }
+      }
+    }
+
     if at == position or step.used.any(object => lost.has(object)) {
       lost.extend(step.created)
       removed.push(at)
@@ -186,4 +215,29 @@ pub fn Macro.remove_with_dependents(edit self, position: Size) -> List<Int> {
 
   @results.retain(object => not lost.has(object))
   removed
+}
+
+// Whether the step at `at` is the one at `position`, or uses an object that's lost with it.
+spec fn Macro.needs(self, at: Int, position: Int) -> Bool {
+  decreases (at, 1)
+
+  at == position
+    or (@steps.get(at) is some(step)
+      and any object in step.used { @lost_with(position, at).has(object) })
+}
+
+// What's created by the steps before `end` that need the one at `position`.
+spec fn Macro.lost_with(self, position: Int, end: Int) -> [Text] {
+  decreases (end, 0)
+
+  last = @steps.get(end - 1) else return []
+  earlier = @lost_with(position, end - 1)
+  if @needs(end - 1, position) { earlier + last.created } else { earlier }
+}
+
+// The steps before `end` that don't need the one at `position`.
+spec fn Macro.steps_left(self, position: Int, end: Int) -> [Step<Action>] {
+  last = @steps.get(end - 1) else return []
+  earlier = @steps_left(position, end - 1)
+  if @needs(end - 1, position) { earlier } else { earlier + [last] }
 }

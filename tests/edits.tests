@@ -43,3 +43,36 @@ test "a rename changes one name everywhere, and nothing else" (
     expect is_wired(macro) or not is_wired(before)
   }
 }
+
+// Goes by the wiring check alone: removes the step, and then whatever the check complains of.
+fn remove_by_hand(edit macro: Macro<Int>, position: Int) -> List<Int> {
+  var positions = List.filled_by(macro.steps.size, at => at), removed = List<Int>()
+  var next: Int? = position
+  loop {
+    if next.take() is some(at) {
+      _ = macro.steps.remove(at)
+      removed.push(positions.remove(at))
+    }
+
+    macro.check_wiring() catch problem {
+      match problem {
+        :used_before_created(at, _) => next = at
+        :unknown_result(lost) => macro.results.retain(name => name != lost)
+        :duplicate_name(_) => panic("the macro was well wired")
+      }
+
+      continue
+    }
+
+    return removed
+  }
+}
+
+test "removing a step takes just what would be left dangling" (seed: u64) {
+  before = sample(seed, is_tampered: false)
+  for position in 0..before.steps.size {
+    var macro = copy before, expected = copy before
+    expect macro.remove_with_dependents(position) == remove_by_hand(edit expected, position)
+    expect macro == expected and is_wired(macro)
+  }
+}
