@@ -1,0 +1,143 @@
+// Replays random macros that call each other, and compares every request and outcome with those of
+// a plain recursive interpreter.
+
+import macros { Command, Failure, Library, Macro, OnFailure, Outcome, Place, Replay, Request }
+import random
+import ./samples { random_macro }
+
+type Mishap = refusal | extra_object | missing_object | cancel
+
+// Notes each request, and has a mishap at those whose numbers it's given.
+type ScriptedHost {
+  mishaps: Map<Int, Mishap>,
+  requests: List<Request<Int, Int>> = [],
+  next_id: Int = 100,
+  is_canceled: Bool = false,
+}
+
+// Returns the objects that it created, or none if it refuses.
+fn ScriptedHost.answer(edit self, request: Request<Int, Int>) -> List<Int>? {
+  mishap = @mishaps.get(@requests.size)
+  @requests.push(request)
+  if mishap is some(:refusal) { return none }
+  if mishap is some(:cancel) { @is_canceled = true }
+
+  :apply(command) = request else return List<Int>()
+  var created = List.filled_by(command.created_count, at => @next_id + at)
+  @next_id += created.size
+  if mishap is some(:extra_object) { created.push(-1) }
+  if mishap is some(:missing_object) { _ = created.pop() }
+  created
+}
+
+fn ScriptedHost.reason(self) -> Text { "refused request {@requests.size - 1}" }
+
+fn interpret(
+  edit host: ScriptedHost,
+  saved: [Macro<Int>],
+  name: Str,
+  inputs: [Int],
+  callers: [Place],
+) -> List<Int> fails Failure {
+  macro = saved.first_where(one => one.name == name) else panic("no such macro")
+  var names = copy macro.parameters, ids = copy inputs
+  for at, step in macro.steps {
+    path = callers + [Place { macro: name, step: at }]
+    used = look_up(step.used, names, ids)
+    created = match step.operation {
+      :call(callee) => interpret(edit host, saved, callee, used, path)
+      :command(action) => {
+        if host.is_canceled { fail Failure { cause: :canceled } }
+        host.answer(:apply(Command { action, used, created_count: step.created.size }))
+          else fail Failure { cause: :command_failed(host.reason()), path }
+      }
+    }
+
+    if created.size != step.created.size {
+      fail Failure { cause: :wrong_created_count(step.created.size, created.size), path }
+    }
+
+    names.extend(step.created)
+    ids.extend(created)
+  }
+
+  look_up(macro.results, names, ids)
+}
+
+fn look_up(wanted: [Text], names: [Text], ids: [Int]) -> List<Int> {
+  wanted.map(name => ids[names.find(name) else panic("badly wired")])
+}
+
+fn interpret_target(
+  edit host: ScriptedHost,
+  saved: [Macro<Int>],
+  at: Int,
+  target: [Int],
+) -> Outcome<Int> {
+  if host.answer(:begin(at)) is none {
+    return :failed(Failure { cause: :begin_failed(host.reason()) })
+  }
+
+  interpret_and_commit(edit host, saved, target) catch failure {
+    if host.answer(:roll_back) is none { return :rollback_failed(failure, host.reason()) }
+    :failed(failure)
+  }
+}
+
+fn interpret_and_commit(
+  edit host: ScriptedHost,
+  saved: [Macro<Int>],
+  target: [Int],
+) -> Outcome<Int> {
+  results = interpret(edit host, saved, "top", target, [])
+  if host.is_canceled { fail Failure { cause: :canceled } }
+  if host.answer(:commit) is none { fail Failure { cause: :commit_failed(host.reason()) } }
+  :applied(results)
+}
+
+// Returns the number of requests.
+fn compare(saved: [Macro<Int>], on_failure: OnFailure, mishaps: Map<Int, Mishap>) -> Int {
+  parameters = saved[saved.size - 1].parameters
+  targets = List.filled_by(3, target => List.filled_by(parameters.size, at => 10 * target + at))
+
+  var model = ScriptedHost { mishaps }, outcomes = List<Outcome<Int>>()
+  for at, target in targets {
+    is_over = model.is_canceled
+      or outcomes.any(outcome => outcome is :rollback_failed(_, _))
+      or (on_failure is :stop and outcomes.any(outcome => outcome is :failed(_)))
+    outcomes.push(if is_over { :skipped } else { interpret_target(edit model, saved, at, target) })
+  }
+
+  var host = ScriptedHost { mishaps }
+  var replay = Replay.new(Library.of(saved), "top", targets, on_failure)
+  while replay.next() is some(request) {
+    answer = host.answer(request)
+    if host.is_canceled { replay.cancel() }
+    if answer is some(created) { replay.succeeded(created) } else { replay.failed(host.reason()) }
+  }
+
+  expect host.requests == model.requests
+  expect replay.outcomes == outcomes
+  host.requests.size
+}
+
+test "a replay of nested calls agrees with a plain interpreter, whatever goes wrong" (
+  seed: u64,
+  on_failure: OnFailure,
+) {
+  var rng = random.new(seed), saved = List<Macro<Int>>()
+  for name in ["a", "b", "c", "d", "top"] { saved.push(random_macro(edit rng, name, saved)) }
+
+  request_count = compare(saved, on_failure, Map())
+  for mishap in Mishap.all {
+    at = rng.below(request_count)
+    var mishaps = Map.of_pairs([(at, mishap)])
+
+    // A second one soon after may hit the rollback, or the next target.
+    if rng.chance(0.5) {
+      mishaps[at + rng.between(1, 3)] = Mishap.all[rng.below(Mishap.all.size)]
+    }
+
+    _ = compare(saved, on_failure, mishaps)
+  }
+}
