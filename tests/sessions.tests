@@ -5,8 +5,9 @@ import macros { Host, HostError, Library, Macro, Recorder, Replay, Report, Step 
 
 type Action = draw | duplicate | split | paint(u8) | blend | erase | cut | paste
 
-// An object's look spells out all that has happened to it, so any wrong wiring shows.
-data Document { looks: Map<Int, Text> = Map(), clipboard: Text = "" }
+// An object's look spells out all that has happened to it, so any wrong wiring shows. Looks are
+// frozen because each gesture copies the document.
+data Document { looks: Map<Int, Frozen<Text>> = Map(), clipboard: Text = "" }
 
 type Editor {
   document: Document = Document {},
@@ -18,17 +19,17 @@ type Editor {
   failing_command: Int? = none,
 }
 
-fn Editor.add(edit self, look: Str) -> Int {
+fn Editor.add(edit self, take look: Text) -> Int {
   if @reuses_ids { @next_id = 0 }
   while @document.looks.has(@next_id) { @next_id += 1 }
   id = @next_id
   @next_id += 1
-  @document.looks[id] = look
+  @document.looks[id] = Frozen.of(look)
   id
 }
 
 fn Editor.perform(edit self, action: Action, used: [Int]) -> Report<Action, Int> {
-  looks = used.map(id => @document.looks[id])
+  looks = used.map(id => @document.looks[id].value)
   var report = Report<Action, Int> { operation: :command(action), used }
   match action {
     :draw => report.created = [@add("dot")]
@@ -37,12 +38,12 @@ fn Editor.perform(edit self, action: Action, used: [Int]) -> Report<Action, Int>
       report.only_read = used
     }
     :split => {
-      @document.looks[used[0]] = "rest({looks[0]})"
+      @document.looks[used[0]] = Frozen.of("rest({looks[0]})")
       report.created = [@add("left({looks[0]})"), @add("right({looks[0]})")]
     }
-    :paint(color) => @document.looks[used[0]] = "{color}({looks[0]})"
+    :paint(color) => @document.looks[used[0]] = Frozen.of("{color}({looks[0]})")
     :blend => {
-      @document.looks[used[0]] = "blend({looks[0]}, {looks[1].first_bytes(60)})"
+      @document.looks[used[0]] = Frozen.of("blend({looks[0]}, {looks[1].first_bytes(60)})")
       if used[0] != used[1] { report.only_read = [used[1]] }
     }
     :erase | :cut => {
@@ -97,24 +98,89 @@ fn as_chip(split: Report<Action, Int>) -> Report<Action, Int> {
   }
 }
 
+// graft calls sprig, which calls chip. Each keeps some objects back, and they share their names.
+fn graft_macros() -> List<Macro<Action>> {
+  [
+    Macro {
+      name: "sprig",
+      parameters: ["left"],
+      steps: [
+        Step { operation: :command(:duplicate), used: ["left"], created: ["whole"] },
+        Step { operation: :call("chip"), used: ["whole"], created: ["right"] },
+      ],
+      results: ["right", "whole"],
+    },
+    Macro {
+      name: "graft",
+      parameters: ["whole", "right"],
+      steps: [
+        Step { operation: :call("sprig"), used: ["right"], created: ["twig", "spare"] },
+        Step { operation: :command(:blend), used: ["whole", "twig"] },
+        Step { operation: :command(:erase), used: ["spare"] },
+        Step { operation: :call("chip"), used: ["whole"], created: ["left"] },
+      ],
+      results: ["left", "twig"],
+    },
+  ]
+}
+
+// Does graft's work by hand, and reports it as a run of that macro.
+fn Editor.graft(edit self, base: Int, donor: Int) -> Report<Action, Int> {
+  spare = @perform(:duplicate, [donor]).created
+  twigs = @perform(:split, spare).created
+  _ = @perform(:blend, [base, twigs[0]])
+  _ = @perform(:erase, spare)
+  pieces = @perform(:split, [base]).created
+  Report {
+    operation: :call("graft"),
+    used: [base, donor],
+    created: [pieces[0], twigs[0]],
+    also_created: spare + twigs + pieces,
+  }
+}
+
+// The path to each command that a replay hands out, as in "session.2/chip.0".
+fn command_paths(macro: Macro<Action>) -> List<Text> {
+  var paths = List<Text>()
+  for at, step in macro.steps {
+    inner: List<Text> = match step.operation {
+      :command(_) => [""]
+      :call("chip") => ["/chip.0"]
+      :call(_) => [
+        "/graft.0/sprig.0", "/graft.0/sprig.1/chip.0", "/graft.1", "/graft.2", "/graft.3/chip.0",
+      ]
+    }
+
+    paths.append(inner.map(path => "{macro.name}.{at}{path}"))
+  }
+
+  paths
+}
+
 // A Pick chooses among the objects that exist at the time, newest first.
 type Pick = Int where 0 <= it <= 3
-type Gesture = command(Action, Pick, Pick) | chip(Pick) | undo | redo
+type Gesture = command(Action, Pick, Pick) | chip(Pick) | graft(Pick, Pick) | undo | redo
 
 data Version { document: Document, objects: List<Int> }
 
 // Makes the gestures on some objects, and on those that come of them. Undo restores a copy of the
-// document, so what's left owes nothing to the recorder.
-fn by_hand(edit editor: Editor, objects: [Int], gestures: [Gesture]) -> Recorder<Action, Int> {
+// document, so what's left owes nothing to the recorder. A careful user never picks an object that
+// a macro kept back. Without one, most long sessions would be refused and never replayed.
+fn by_hand(
+  edit editor: Editor,
+  objects: [Int],
+  gestures: [Gesture],
+  is_careful: Bool,
+) -> Recorder<Action, Int> {
   var recorder = Recorder<Action, Int>.new()
   var versions: List<Version> = [Version { document: editor.document, objects }], now = 0
   for gesture in gestures {
     match gesture {
-      :command(_, first, _) | :chip(first) => {
+      :command(_, first, _) | :chip(first) | :graft(first, _) => {
         var existing = copy versions[now].objects
         picks = match gesture {
           :command(:draw | :paste, _, _) => List<Int>()
-          :command(:blend, _, second) => [first, second]
+          :command(:blend, _, second) | :graft(_, second) => [first, second]
           else => [first]
         }
 
@@ -122,11 +188,16 @@ fn by_hand(edit editor: Editor, objects: [Int], gestures: [Gesture]) -> Recorder
         used = picks.map(pick => existing[existing.size - 1 - pick % existing.size])
         report = match gesture {
           :command(action, _, _) => editor.perform(action, used)
+          :graft(_, _) => editor.graft(used[0], used[1])
           else => as_chip(editor.perform(:split, used))
         }
 
         existing.retain(id => not report.deleted.has(id))
-        existing.extend(report.created + report.also_created)
+        existing.extend(report.created)
+        for id in report.also_created {
+          if not is_careful and editor.document.looks.has(id) { existing.push_unique(id) }
+        }
+
         now += 1
         versions.truncate(now)
         versions.push(Version { document: editor.document, objects: existing })
@@ -149,22 +220,25 @@ fn by_hand(edit editor: Editor, objects: [Int], gestures: [Gesture]) -> Recorder
 }
 
 // Leaves out the identifiers, which differ once abandoned work has used some up.
-fn Editor.appearance(self) -> (List<Text>, Text) { (@document.looks.values(), @document.clipboard) }
-
-// Whether the latest object with this identifier is one that a macro didn't hand back.
-fn is_withheld(reports: [Report<Action, Int>], id: Int) -> Bool {
-  maker = reports.last_where(report => report.created.has(id) or report.also_created.has(id))
-  maker is some(report) and report.also_created.has(id)
+fn Editor.appearance(self) -> (List<Frozen<Text>>, Text) {
+  (@document.looks.values(), @document.clipboard)
 }
 
-fn check_session(gestures: [Gesture], reuses_ids: Bool, failing_command: Int?) {
+// Whether the latest object with this identifier is one that this macro didn't hand back.
+fn is_withheld(reports: [Report<Action, Int>], id: Int, callee: Str) -> Bool {
+  maker = reports.last_where(report => report.created.has(id) or report.also_created.has(id))
+  maker is some(report) and not report.created.has(id) and report.operation == :call(callee)
+}
+
+fn check_session(gestures: [Gesture], reuses_ids: Bool, is_careful: Bool, failing_command: Int?) {
   var editor = Editor { reuses_ids }
   pairs = ["a", "b", "c", "d"].map(name => [editor.add("{name}1"), editor.add("{name}2")].list())
-  recorder = by_hand(edit editor, pairs[0], gestures)
+  recorder = by_hand(edit editor, pairs[0], gestures, is_careful)
   recording = recorder.recording("session") catch refusal {
-    expect refusal.callee == "chip"
+    expect not is_careful
+    callee = refusal.callee else panic("only macros keep objects back here")
     expect recorder.kept[refusal.step].used.any(
-      id => is_withheld(recorder.kept[..refusal.step], id)
+      id => is_withheld(recorder.kept[..refusal.step], id, callee)
     )
     return
   }
@@ -175,17 +249,19 @@ fn check_session(gestures: [Gesture], reuses_ids: Bool, failing_command: Int?) {
   var expected = copy editor
   editor.failing_command = failing_command
   targets = others.map(pair => recording.inputs.map(input => pair[input]))
-  library = Library.of([chip_macro(), recording.macro])
+  library = Library.of(graft_macros() + [chip_macro(), recording.macro])
   outcomes = editor.run_replay(Replay.new(library, "session", targets))
 
   expect outcomes.size == 3 and editor.savepoint is none
-  steps = recording.macro.steps.size
+  paths = command_paths(recording.macro)
   for at, pair in others {
-    if failing_command is some(number) and at * steps < number <= (at + 1) * steps {
-      expect outcomes[at] is :failed(failure) and failure.cause == :command_failed("jammed")
+    if failing_command is some(number) and paths.get(number - 1 - at * paths.size) is some(path) {
+      :failed(failure) = outcomes[at] else panic("target {at} should have failed")
+      expect failure.cause == :command_failed("jammed")
+      expect failure.path.map(place => "{place.macro}.{place.step}").join("/") == path
     } else {
       expect outcomes[at] is :applied(_)
-      _ = by_hand(edit expected, pair, gestures)
+      _ = by_hand(edit expected, pair, gestures, is_careful)
     }
   }
 
@@ -197,9 +273,10 @@ type CommandNumber = Int where 1 <= it <= 20
 test "a replay does what the user would have done by hand" (
   gestures: [Gesture],
   reuses_ids: Bool,
+  is_careful: Bool,
   failing_command: CommandNumber?,
 ) {
-  check_session(gestures, reuses_ids, failing_command)
+  check_session(gestures, reuses_ids, is_careful, failing_command)
 }
 
 const few_gestures: List<Gesture> = [
@@ -211,6 +288,7 @@ const few_gestures: List<Gesture> = [
   :command(:cut, 0, 0),
   :chip(0),
   :chip(1),
+  :graft(1, 0),
   :undo,
   :redo,
 ]
@@ -219,6 +297,6 @@ test "so does the replay of every short session" {
   count = few_gestures.size
   for number in 0..count.pow(4) {
     gestures = List.filled_by(4, place => few_gestures[number / count.pow(place) % count])
-    check_session(gestures, reuses_ids: true, failing_command: none)
+    check_session(gestures, reuses_ids: true, is_careful: false, failing_command: none)
   }
 }
