@@ -26,6 +26,14 @@ pub type Replay<Action: Owned, Id: Owned> {
   // One for each target that's over, in order.
   pub readonly outcomes: List<Outcome<Id>> = [],
 }
+  claim @library.get(@macro) is some(macro)
+    and every target in @targets { target.size == macro.parameters.size }
+  claim @outcomes.size < @targets.size
+    or (@outcomes.size == @targets.size and @phase is :between_targets)
+  claim if @phase is :between_commands(walk) { walk.fits(@library) }
+  claim if @phase is :applying(walk, count) {
+    walk.fits(@library) and walk.is_at_command(@library, count)
+  }
 
 type Phase<Id: Owned> =
   // In these, it's the replay's turn.
@@ -60,6 +68,11 @@ pub fn Replay.new(
   take targets: List<List<Id>>,
   on_failure: OnFailure = :carry_on,
 ) -> Replay<Action, Id> fails StartError {
+  claim never panics
+  claim succeeds
+    == ((old library).get(macro) is some(found)
+      and every target in old targets { target.size == found.parameters.size })
+
   expected = (library.get(macro) else fail :unknown_macro(macro)).parameters.size
   for at, target in targets {
     if target.size != expected { fail :wrong_input_count(at, expected, target.size) }
@@ -79,6 +92,8 @@ pub fn Replay.next<Action: Owned + Copy, Id: Owned + Copy + Equal>(
 ) -> Request<Action, Id>? {
   require not @is_waiting()
 
+  claim never panics
+
   match replace(edit @phase, :between_targets) {
     :between_targets => {
       if @is_stopping { @outcomes.grow_to(@targets.size, :skipped) }
@@ -97,6 +112,8 @@ fn Replay.request_next_step<Action: Owned + Copy, Id: Owned + Copy + Equal>(
   edit self,
   take walk: Walk<Id>,
 ) -> Request<Action, Id> {
+  proved require @outcomes.size < @targets.size and walk.fits(@library)
+
   match walk.advance(@library) {
     :command(command) => {
       @phase = :applying(walk, command.created_count)
@@ -110,6 +127,8 @@ fn Replay.request_next_step<Action: Owned + Copy, Id: Owned + Copy + Equal>(
 }
 
 fn Replay.request_rollback(edit self, take failure: Failure) -> Request<Action, Id> {
+  proved require @outcomes.size < @targets.size
+
   @phase = :rolling_back(failure)
   :roll_back
 }
@@ -118,6 +137,8 @@ fn Replay.request_rollback(edit self, take failure: Failure) -> Request<Action, 
 // same order as when it was recorded.
 pub fn Replay.succeeded<Action: Owned, Id: Owned + Copy + Equal>(edit self, created: [Id] = []) {
   require @is_waiting()
+
+  claim never panics
 
   match replace(edit @phase, :between_targets) {
     :beginning => {
@@ -144,6 +165,8 @@ pub fn Replay.succeeded<Action: Owned, Id: Owned + Copy + Equal>(edit self, crea
 pub fn Replay.failed(edit self, reason: Str) {
   require @is_waiting()
 
+  claim never panics
+
   match replace(edit @phase, :between_targets) {
     :beginning => @give_up_target(Failure { cause: :begin_failed(reason) })
     :applying(walk, _) => {
@@ -160,6 +183,8 @@ pub fn Replay.failed(edit self, reason: Str) {
 }
 
 fn Replay.give_up_target(edit self, take failure: Failure) {
+  proved require @outcomes.size < @targets.size and @phase is :between_targets
+
   @outcomes.push(:failed(failure))
   if @on_failure is :stop { @is_stopping = true }
 }

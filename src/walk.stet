@@ -1,6 +1,6 @@
 // Steps through a macro and those that it calls, for one target, and wires in identifiers.
 
-import ./definition { Macro }
+import ./definition { Macro, Step }
 import ./library { Library }
 
 // A command for the host to run, which has to create `created_count` objects.
@@ -37,6 +37,13 @@ pub fn Walk.advance<Id: Owned + Copy + Equal, Action: Owned + Copy>(
   edit self,
   library: Library<Action>,
 ) -> Progress<Action, Id> {
+  proved require @fits(library)
+
+  claim never panics
+  claim if result is :command(command) {
+    @fits(library) and @is_at_command(library, command.created_count)
+  }
+
   claim every id: Id {
     if @holds(id) { (old self).holds(id) }
   }
@@ -47,6 +54,8 @@ pub fn Walk.advance<Id: Owned + Copy + Equal, Action: Owned + Copy>(
   }
 
   loop {
+    invariant @fits(library)
+
     macro = find(library, @current.place.macro)
     if macro.steps.get(@current.place.step) is some(step) {
       used = @current.resolve(step.used)
@@ -70,6 +79,11 @@ pub fn Walk.complete_step<Id: Owned + Copy + Equal, Action: Owned>(
   library: Library<Action>,
   created: [Id],
 ) {
+  proved require @fits(library)
+  proved require @current.step(library) is some(step) and step.created.size == created.size
+
+  claim never panics
+  claim @fits(library)
   claim every id: Id {
     if @holds(id) { (old self).holds(id) or created.has(id) }
   }
@@ -90,6 +104,8 @@ fn Frame.new<Id: Owned + Copy + Equal, Action: Owned>(
   macro: Macro<Action>,
   inputs: [Id],
 ) -> Frame<Id> {
+  claim result.place.macro == macro.name and result.place.step == 0
+  claim every name in macro.parameters { result.objects.has(name) }
   claim every id: Id {
     if result.holds(id) { inputs.has(id) }
   }
@@ -101,6 +117,10 @@ fn Frame.new<Id: Owned + Copy + Equal, Action: Owned>(
 
 fn Frame.bind<Id: Owned + Copy + Equal>(edit self, names: [Text], ids: [Id]) {
   require names.size == ids.size
+
+  claim every name: Text {
+    @objects.has(name) == ((old @objects).has(name) or names.has(name))
+  }
 
   claim every id: Id {
     if @holds(id) { (old self).holds(id) or ids.has(id) }
@@ -122,4 +142,43 @@ pub spec fn Walk.holds<Id: Owned + Equal>(self, id: Id) -> Bool {
 
 spec fn Frame.holds<Id: Owned + Equal>(self, id: Id) -> Bool {
   any _, object in @objects { object == id }
+}
+
+// Whether the walk is partway through a macro of this library, with each caller at its call.
+pub spec fn Walk.fits<Id: Owned, Action: Owned>(self, library: Library<Action>) -> Bool {
+  @current.fits(library) and every at, caller in @callers {
+    caller.fits(library)
+      and caller.is_calling(library, (@callers.get(at + 1) else @current).place.macro)
+  }
+}
+
+pub spec fn Walk.is_at_command<Id: Owned, Action: Owned>(
+  self,
+  library: Library<Action>,
+  created_count: Int,
+) -> Bool {
+  @current.step(library) is some(step)
+    and step.operation is :command(_)
+    and step.created.size == created_count
+}
+
+// Whether the frame has an identifier for each object that exists by now.
+spec fn Frame.fits<Id: Owned, Action: Owned>(self, library: Library<Action>) -> Bool {
+  library.get(@place.macro) is some(macro)
+    and 0 <= @place.step <= macro.steps.size
+    and every name: Text {
+      if macro.exists_before(name, @place.step) { @objects.has(name) }
+    }
+}
+
+spec fn Frame.is_calling<Id: Owned, Action: Owned>(
+  self,
+  library: Library<Action>,
+  callee: Text,
+) -> Bool {
+  @step(library) is some(step) and step.operation is :call(name) and name == callee
+}
+
+spec fn Frame.step<Id: Owned, Action: Owned>(self, library: Library<Action>) -> Step<Action>? {
+  (try library.get(@place.macro)).steps.get(@place.step)
 }

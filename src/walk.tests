@@ -1,5 +1,3 @@
-import ./definition { Step }
-
 // Both macros have objects named "shape" and "box", to show that their names are kept apart.
 fn samples() -> Library<Text> {
   Library.of([
