@@ -175,6 +175,9 @@ spec fn is_before<V: Owned>(by_name: Map<Text, V>, first: Text, second: Text) ->
   by_name.position(first) is some(i) and by_name.position(second) is some(j) and i < j
 }
 
+// A macro only calls those of a lower rank.
+pub spec fn Library.rank(self, name: Text) -> Int { @by_name.position(name) else 0 }
+
 // Whether each of these macros has a step that calls the next.
 pub spec fn Library.is_call_chain(self, names: [Text]) -> Bool {
   every i in 1..names.size {

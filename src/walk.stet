@@ -1,7 +1,10 @@
 // Steps through a macro and those that it calls, for one target, and wires in identifiers.
 
+part walk_meaning
+
 import ./definition { Macro, Step }
 import ./library { Library }
+import ./meaning { Due, Ending, Run, look_up, run_from, with_names }
 
 // A command for the host to run, which has to create `created_count` objects.
 pub data Command<Action: Owned, Id: Owned> { action: Action, used: List<Id>, created_count: Int }
@@ -53,8 +56,21 @@ pub fn Walk.advance<Id: Owned + Copy + Equal, Action: Owned + Copy>(
     :finished(results) => every id in results { (old self).holds(id) }
   }
 
+  // No command is passed over, and the one that it stops at is the next that's due.
+  claim every run: Run<Action, Id> {
+    match result {
+      :command(_) => identical(@finish(library, run), (old self).finish(library, run))
+      :finished(results) => identical((old self).finish(library, run), Ending { run, results })
+    }
+  }
+
+  claim if result is :command(command) { @due(library) is some(due) and due.is_same(command) }
+
   loop {
     invariant @fits(library)
+    invariant every run: Run<Action, Id> {
+      identical(@finish(library, run), (old self).finish(library, run))
+    }
 
     macro = find(library, @current.place.macro)
     if macro.steps.get(@current.place.step) is some(step) {
@@ -84,6 +100,13 @@ pub fn Walk.complete_step<Id: Owned + Copy + Equal, Action: Owned>(
 
   claim never panics
   claim @fits(library)
+  claim every run: Run<Action, Id> {
+    identical(
+      @finish(library, run),
+      (old self).finish_after_step(library, Ending { run, results: created }),
+    )
+  }
+
   claim every id: Id {
     if @holds(id) { (old self).holds(id) or created.has(id) }
   }
@@ -105,6 +128,10 @@ fn Frame.new<Id: Owned + Copy + Equal, Action: Owned>(
   inputs: [Id],
 ) -> Frame<Id> {
   claim result.place.macro == macro.name and result.place.step == 0
+  claim identical(
+    SpecMap.of(result.objects),
+    with_names(SpecMap<Text, Id>(), macro.parameters, inputs),
+  )
   claim every name in macro.parameters { result.objects.has(name) }
   claim every id: Id {
     if result.holds(id) { inputs.has(id) }
@@ -118,6 +145,7 @@ fn Frame.new<Id: Owned + Copy + Equal, Action: Owned>(
 fn Frame.bind<Id: Owned + Copy + Equal>(edit self, names: [Text], ids: [Id]) {
   require names.size == ids.size
 
+  claim identical(SpecMap.of(@objects), with_names(SpecMap.of(old @objects), names, ids))
   claim every name: Text {
     @objects.has(name) == ((old @objects).has(name) or names.has(name))
   }
@@ -126,10 +154,18 @@ fn Frame.bind<Id: Owned + Copy + Equal>(edit self, names: [Text], ids: [Id]) {
     if @holds(id) { (old self).holds(id) or ids.has(id) }
   }
 
-  for at, name in names { @objects[name] = ids[at] }
+  for at, name in names {
+    invariant identical(
+      SpecMap.of(@objects),
+      with_names(SpecMap.of(old @objects), names[..at], ids),
+    )
+
+    @objects[name] = ids[at]
+  }
 }
 
 fn Frame.resolve<Id: Owned + Copy + Equal>(self, names: [Text]) -> List<Id> {
+  claim result == look_up(SpecMap.of(@objects), names)
   claim every id in result { @holds(id) }
 
   names.map(name => @objects.get(name) else panic("a library's macros are well wired"))
