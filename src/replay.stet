@@ -1,10 +1,11 @@
 // Repeats a macro on a list of targets, under a savepoint for each.
 
-part identifier_law, savepoint_law
+part identifier_law, order_law, savepoint_law
 
 import ./library { Library }
+import ./meaning { Due, Ending, Run, whole_run }
 import ./outcome { Cause, Failure, Outcome }
-import ./walk { Command, Walk }
+import ./walk { Command, Walk, due_comes_next }
 
 // What the host has to do next. It answers each request with `succeeded` or `failed`.
 pub type Request<Action: Owned, Id: Owned> =

@@ -1,0 +1,220 @@
+// A law about a whole replay. Nothing calls this function, which is only here for its proof.
+
+part of replay
+
+// The current target as the host sees it, going only by the requests and its own answers.
+data Attempt {
+  target: List<Int> = [],
+  // What each command that succeeded has created.
+  answers: List<List<Int>> = [],
+  has_failed_command: Bool = false,
+  // The commands that succeeded. Only the proof's invariant reads this.
+  done: ProofOnly<List<Due<Int, Int>>> = proof_only([]),
+}
+
+// Whatever the host does, it's handed the commands of `whole_run`, in order and with exactly those
+// identifiers, and it's only asked to commit after the last of them.
+pub fn every_step_is_replayed_in_order(
+  library: Library<Int>,
+  macro: Text,
+  targets: List<List<Int>>,
+  on_failure: OnFailure,
+  events: [Event],
+) -> ProofOnly<Bool> {
+  claim result
+
+  var replay = Replay.new(library, macro, targets, on_failure) catch _ { return proof_only(true) }
+  var attempt = Attempt {}
+  spec var is_right = true
+  for event in events {
+    invariant is_right and is_on_course(replay, attempt)
+    invariant identical(replay.library, library) and replay.macro == macro
+    invariant replay.targets == targets
+
+    spec expected = whole_run(library, macro, attempt.target, attempt.answers)
+    spec finished = replay.outcomes.size
+    match event {
+      :next => if not replay.is_waiting() {
+        request = attempt.ask(edit replay)
+        spec is_right = is_right and is_right_request(request, attempt, expected)
+      }
+      :succeeded(created) => if replay.is_waiting() { attempt.succeed(edit replay, created) }
+      :failed => if replay.is_waiting() { attempt.refuse(edit replay) }
+      :cancel => replay.cancel()
+    }
+
+    spec is_right = is_right and is_right_outcome(replay.outcomes.get(finished), attempt, expected)
+  }
+
+  proof_only(is_right)
+}
+
+spec fn is_right_request(
+  request: Request<Int, Int>?,
+  attempt: Attempt,
+  expected: Ending<Int, Int>,
+) -> Bool {
+  commands = expected.run.commands
+  match request {
+    some(:apply(command)) =>
+      commands.get(attempt.answers.size) is some(due) and due.is_same(command)
+    some(:commit) => attempt.answers.size == commands.size
+    some(:begin(_)) | some(:roll_back) | none => true
+  }
+}
+
+// A target's results are the macro's, and a failure's path is that of the command that failed.
+spec fn is_right_outcome(
+  outcome: Outcome<Int>?,
+  attempt: Attempt,
+  expected: Ending<Int, Int>,
+) -> Bool {
+  match outcome {
+    some(:applied(results)) => results == expected.results
+    some(:failed(failure)) | some(:rollback_failed(failure, _)) =>
+      is_right_path(failure, attempt, expected)
+    some(:skipped) | none => true
+  }
+}
+
+spec fn is_right_path(failure: Failure, attempt: Attempt, expected: Ending<Int, Int>) -> Bool {
+  if not attempt.has_failed_command { return failure.path.is_empty() }
+  expected.run.commands.get(attempt.answers.size) is some(due) and failure.path == due.path
+}
+
+fn Attempt.ask(edit self, edit replay: Replay<Int, Int>) -> Request<Int, Int>? {
+  proved require not replay.is_waiting() and is_on_course(replay, self)
+
+  claim is_on_course(replay, self) and is_same_job(replay, old replay)
+  claim is_right_request(result, self, (old self).expected(old replay))
+  claim replay.outcomes.get(old replay.outcomes.size) is none | some(:skipped)
+
+  if replay.phase is :between_commands(walk) {
+    proof next_is_expected(replay, self, walk)
+  }
+
+  request = replay.next()
+  if replay.phase is :applying(walk, _) {
+    proof next_is_expected(replay, self, walk)
+  }
+
+  if request is some(:begin(at)) { self = Attempt { target: replay.targets[at] } }
+  request
+}
+
+fn Attempt.succeed(edit self, edit replay: Replay<Int, Int>, created: [Int]) {
+  proved require replay.is_waiting() and is_on_course(replay, self)
+
+  claim is_on_course(replay, self) and is_same_job(replay, old replay)
+  claim is_right_outcome(
+    replay.outcomes.get(old replay.outcomes.size),
+    self,
+    (old self).expected(old replay),
+  )
+
+  if replay.phase is :applying(walk, count) {
+    proof next_is_expected(replay, self, walk)
+    if created.size == count {
+      proof answer_keeps_course(replay, self, walk, created)
+      @answers.push(created)
+      @done = proof_only(if walk.due(replay.library) is some(due) { @done + [due] } else { @done })
+    } else {
+      @has_failed_command = true
+    }
+  }
+
+  replay.succeeded(created)
+}
+
+fn Attempt.refuse(edit self, edit replay: Replay<Int, Int>) {
+  proved require replay.is_waiting() and is_on_course(replay, self)
+
+  claim is_on_course(replay, self) and is_same_job(replay, old replay)
+  claim is_right_outcome(
+    replay.outcomes.get(old replay.outcomes.size),
+    self,
+    (old self).expected(old replay),
+  )
+
+  if replay.phase is :applying(walk, _) {
+    proof next_is_expected(replay, self, walk)
+    @has_failed_command = true
+  }
+
+  replay.failed("no")
+}
+
+spec fn is_same_job(replay: Replay<Int, Int>, earlier: Replay<Int, Int>) -> Bool {
+  identical(replay.library, earlier.library)
+    and replay.macro == earlier.macro
+    and replay.targets == earlier.targets
+}
+
+spec fn Attempt.expected(self, replay: Replay<Int, Int>) -> Ending<Int, Int> {
+  whole_run(replay.library, replay.macro, @target, @answers)
+}
+
+spec fn is_on_course(replay: Replay<Int, Int>, attempt: Attempt) -> Bool {
+  match replay.phase {
+    :between_targets => true
+    :beginning => {
+      replay.targets.get(replay.outcomes.size) is some(target)
+        and identical(attempt, Attempt { target })
+    }
+    :between_commands(walk) | :applying(walk, _) => completes_run(replay, attempt, walk)
+    :committing(results) =>
+      not attempt.has_failed_command and results == attempt.expected(replay).results
+    :rollback_due(failure) | :rolling_back(failure) =>
+      is_right_path(failure, attempt, attempt.expected(replay))
+  }
+}
+
+// Whatever the host goes on to answer, what's done and what the walk has left make up the whole
+// run.
+spec fn completes_run(replay: Replay<Int, Int>, attempt: Attempt, walk: Walk<Int>) -> Bool {
+  not attempt.has_failed_command
+    and attempt.done.size == attempt.answers.size
+    and every run: Run<Int, Int> {
+      if attempt.answers.is_prefix_of(run.answers) and identical(run.commands, attempt.done) {
+        identical(
+          walk.finish(replay.library, run),
+          whole_run(replay.library, replay.macro, attempt.target, run.answers),
+        )
+      }
+    }
+}
+
+proof fn next_is_expected(replay: Replay<Int, Int>, attempt: Attempt, walk: Walk<Int>) {
+  require completes_run(replay, attempt, walk)
+
+  spec so_far = Run<Int, Int> { answers: attempt.answers, commands: attempt.done }
+
+  claim identical(walk.finish(replay.library, so_far), attempt.expected(replay))
+  claim if walk.due(replay.library) is some(due) {
+    identical(attempt.expected(replay).run.commands.get(attempt.answers.size), some(due))
+  }
+
+  due_comes_next(walk, replay.library, so_far)
+}
+
+proof fn answer_keeps_course(
+  replay: Replay<Int, Int>,
+  attempt: Attempt,
+  walk: Walk<Int>,
+  created: List<Int>,
+) {
+  require completes_run(replay, attempt, walk)
+
+  claim every run: Run<Int, Int> {
+    if walk.due(replay.library) is some(due)
+        and (attempt.answers + [created]).is_prefix_of(run.answers)
+        and identical(run.commands, attempt.done + [due]) {
+      identical(
+        walk.finish_after_step(replay.library, Ending { run, results: created }),
+        whole_run(replay.library, replay.macro, attempt.target, run.answers),
+      )
+    }
+  } by {
+    due_comes_next(walk, replay.library, Run { ..run, commands: attempt.done })
+  }
+}
