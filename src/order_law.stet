@@ -22,6 +22,7 @@ pub fn every_step_is_replayed_in_order(
   events: [Event],
 ) -> ProofOnly<Bool> {
   claim result
+  claim never panics
 
   var replay = Replay.new(library, macro, targets, on_failure) catch _ { return proof_only(true) }
   var attempt = Attempt {}

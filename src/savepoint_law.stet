@@ -12,12 +12,27 @@ type Document =
   | spoiled  // Something has failed since the savepoint.
   | damaged  // A rollback has failed.
 
-table is_safe(document: Document, request: Request<Int, Int>?) -> Bool {
-  :settled     | some(:begin(_)) or none => true
-  :in_progress | some(:apply(_)) or some(:commit) or some(:roll_back) => true
-  :spoiled     | some(:roll_back)        => true
-  :damaged     | none                    => true
-  _            | _                       => false
+// It's stopping after a cancel or a failed rollback, or under `:stop` once a target has failed.
+table is_allowed(document: Document, is_stopping: Bool, request: Request<Int, Int>?) -> Bool {
+  :settled     | false | some(:begin(_)) or none          => true
+  :settled     | true  | none                             => true
+  :in_progress | false | some(:apply(_)) or some(:commit) => true
+  :in_progress | true  | some(:roll_back)                 => true
+  :spoiled     | _     | some(:roll_back)                 => true
+  :damaged     | _     | none                             => true
+  _            | _     | _                                => false
+}
+
+// The outcome that an answer adds, if any.
+table is_true_outcome(request: Request<Int, Int>, is_ok: Bool, outcome: Outcome<Int>?) -> Bool {
+  :begin(_)  | true  | none                         => true
+  :begin(_)  | false | some(:failed(_))             => true
+  :apply(_)  | _     | none                         => true
+  :commit    | true  | some(:applied(_))            => true
+  :commit    | false | none                         => true
+  :roll_back | true  | some(:failed(_))             => true
+  :roll_back | false | some(:rollback_failed(_, _)) => true
+  _          | _     | _                            => false
 }
 
 table after_answer(document: Document, request: Request<Int, Int>, is_ok: Bool) -> Document {
@@ -29,8 +44,8 @@ table after_answer(document: Document, request: Request<Int, Int>, is_ok: Bool) 
   _ | :roll_back            | false => :damaged
 }
 
-// Whatever the host does, each request is safe, and a target is reported as applied exactly when
-// its commit succeeded.
+// Whatever the host does, each request is safe, and no target is rolled back or skipped without
+// cause. An outcome says what happened to its target, and never changes.
 pub fn targets_are_all_or_nothing(
   library: Library<Int>,
   macro: Str,
@@ -39,12 +54,15 @@ pub fn targets_are_all_or_nothing(
   events: [Event],
 ) -> Bool {
   claim result
+  claim never panics
 
   var replay = Replay.new(library, macro, targets, on_failure) catch _ { return true }
   var document = Document.settled, pending: Request<Int, Int>? = none
-  var current = 0, committed = List<Int>()
+  var current = 0, committed = List<Int>(), is_stopping = false
   for event in events {
     invariant agrees(replay, document, pending)
+    invariant replay.on_failure == on_failure
+    invariant replay.is_stopping == is_stopping
     invariant replay.targets.size == targets.size and replay.outcomes.size <= targets.size
     invariant if replay.phase is not :between_targets {
       current == replay.outcomes.size and current < targets.size
@@ -53,12 +71,17 @@ pub fn targets_are_all_or_nothing(
     invariant every at in committed { at < replay.outcomes.size }
     invariant every at, outcome in replay.outcomes { (outcome is :applied(_)) == committed.has(at) }
 
+    before = copy replay.outcomes
     match event {
       :next => if pending is none {
         pending = replay.next()
-        if not is_safe(document, pending) { return false }
+        if not is_allowed(document, is_stopping, pending) { return false }
         if pending is none and replay.outcomes.size != targets.size { return false }
         if pending is some(:begin(target)) { current = target }
+        if pending is not none and current != before.size { return false }
+        if not replay.outcomes[before.size..].all(added => is_stopping and added is :skipped) {
+          return false
+        }
       }
       :succeeded(created) => if pending.take() is some(request) {
         replay.succeeded(created)
@@ -69,13 +92,21 @@ pub fn targets_are_all_or_nothing(
         }
 
         document = after_answer(document, request, is_ok)
+        if not is_true_outcome(request, is_ok, replay.outcomes.get(before.size)) { return false }
         if request is :commit { committed.push(current) }
       }
       :failed => if pending.take() is some(request) {
         replay.failed("no")
         document = after_answer(document, request, false)
+        if not is_true_outcome(request, false, replay.outcomes.get(before.size)) { return false }
       }
       :cancel => replay.cancel()
+    }
+
+    if replay.outcomes.first_items(before.size) != before { return false }
+    has_failed = replay.outcomes.get(before.size) is some(:failed(_))
+    if event is :cancel or document is :damaged or (has_failed and on_failure is :stop) {
+      is_stopping = true
     }
   }
 
@@ -96,6 +127,6 @@ spec fn agrees(replay: Replay<Int, Int>, document: Document, pending: Request<In
         and document is :in_progress
     }
     :committing(_) => pending is some(:commit) and document is :in_progress
-    :rolling_back(_) => pending is some(:roll_back)
+    :rolling_back(_) => pending is some(:roll_back) and document is not :damaged
   }
 }
