@@ -94,6 +94,7 @@ pub fn Replay.next<Action: Owned + Copy, Id: Owned + Copy + Equal>(
   require not @is_waiting()
 
   claim never panics
+  claim terminates
 
   match replace(edit @phase, :between_targets) {
     :between_targets => {

@@ -43,6 +43,7 @@ pub fn Walk.advance<Id: Owned + Copy + Equal, Action: Owned + Copy>(
   proved require @fits(library)
 
   claim never panics
+  claim terminates
   claim if result is :command(command) {
     @fits(library) and @is_at_command(library, command.created_count)
   }
@@ -67,11 +68,13 @@ pub fn Walk.advance<Id: Owned + Copy + Equal, Action: Owned + Copy>(
   claim if result is :command(command) { @due(library) is some(due) and due.is_same(command) }
 
   loop {
+    decreases @moves_left(library)
     invariant @fits(library)
     invariant every run: Run<Action, Id> {
       identical(@finish(library, run), (old self).finish(library, run))
     }
 
+    spec moves = @moves_left(library)
     macro = find(library, @current.place.macro)
     if macro.steps.get(@current.place.step) is some(step) {
       used = @current.resolve(step.used)
@@ -86,6 +89,8 @@ pub fn Walk.advance<Id: Owned + Copy + Equal, Action: Owned + Copy>(
       @current = @callers.pop() else return :finished(results)
       @complete_step(library, results)
     }
+
+    prove @moves_left(library) < moves
   }
 }
 
@@ -100,6 +105,9 @@ pub fn Walk.complete_step<Id: Owned + Copy + Equal, Action: Owned>(
 
   claim never panics
   claim @fits(library)
+  claim identical(@callers, old @callers)
+  claim @current.place.macro == old @current.place.macro
+    and @current.place.step == old @current.place.step + 1
   claim every run: Run<Action, Id> {
     identical(
       @finish(library, run),

@@ -61,3 +61,22 @@ pub proof fn due_comes_next<Id: Owned, Action: Owned>(
     identical(walk.finish(library, run), walk.finish_after_step(library, run.after(due)))
   }
 }
+
+// Counts the steps and returns that are left, to show that a walk can't go around in circles.
+spec fn Walk.moves_left<Id: Owned, Action: Owned>(self, library: Library<Action>) -> Int {
+  claim result >= 0
+
+  moves_from(library, @current.place.macro, @current.place.step)
+    + @callers.sum(caller => moves_from(library, caller.place.macro, caller.place.step + 1))
+}
+
+spec fn moves_from<Action: Owned>(library: Library<Action>, name: Text, at: Int) -> Int {
+  decreases (library.rank(name), max((library.get(name)?.steps.size else 0) - at, 0))
+
+  claim result >= 1
+
+  macro = library.get(name) else return 1
+  step = macro.steps.get(at) else return 1
+  inside = if step.operation is :call(callee) { moves_from(library, callee, 0) } else { 0 }
+  1 + inside + moves_from(library, name, at + 1)
+}
