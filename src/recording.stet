@@ -72,6 +72,7 @@ fn Objects.add_made<Id: Owned + Key + Copy>(edit self, ids: [Id], origin: Origin
 
   claim @extends(old self)
   claim every id in ids { @is_made(id) }
+  claim every number in result { 0 <= number < @all.size }
 
   ids.map(id => @add(id, origin))
 }
@@ -92,6 +93,10 @@ fn Objects.follow<Id: Owned + Key + Copy, Action: Owned>(
   claim @extends(old self)
   claim every id: Id {
     if report.makes(id) { @is_made(id) }
+  }
+
+  claim every number: Int {
+    if result.touches(number) { 0 <= number < @all.size }
   }
 
   claim every number in result.used {
@@ -169,6 +174,12 @@ pub fn Recording.of<Action: Owned + Copy, Id: Owned + Key + Copy>(
       every number in footprint.used {
         objects.all.get(number) is some(object)
           and (object.origin is not :outside or is_used_before_made(reports, object.id))
+      }
+    }
+
+    invariant every footprint in footprints {
+      every number: Int {
+        if footprint.touches(number) { 0 <= number < objects.all.size }
       }
     }
 
