@@ -2,36 +2,17 @@
 
 part of recording
 
-// A withheld object was created by the report at that position, and not handed back.
-type Origin = outside | handed_back | withheld(by: Int)
+// An object that isn't from outside was created by the report at that position.
+type Origin = outside | handed_back(by: Int) | withheld(by: Int)
 
 type Object<Id: Owned> { id: Id, origin: Origin, is_deleted: Bool = false }
 
 // Numbers the objects of a recording. An identifier won't do for that, since a host may reuse one.
 type Objects<Id: Owned + Key> { all: List<Object<Id>> = [], newest: Map<Id, Int> = Map() }
   claim every id, number in @newest { 0 <= number < @all.size and @all[number].id == id }
-
-// Whether the identifier now stands for an object that the recording made.
-spec fn Objects.is_made(self, id: Id) -> Bool {
-  @newest.get(id) is some(number) and @all[number].origin is not :outside
-}
-
-// Whether all that was known of where the objects came from still holds.
-spec fn Objects.extends(self, earlier: Objects<Id>) -> Bool {
-  @all.size >= earlier.all.size
-    and every at, object in earlier.all {
-      @all[at].id == object.id and @all[at].origin == object.origin
-    }
-    and every id: Id {
-      if earlier.is_made(id) { @is_made(id) }
-    }
-}
+  claim every number, object in @all { @newest.get(object.id) is some(newest) and number <= newest }
 
 fn Objects.add<Id: Owned + Key + Copy>(edit self, id: Id, origin: Origin) -> Int {
-  claim every other: Id {
-    @is_made(other) == if other == id { origin is not :outside } else { (old self).is_made(other) }
-  }
-
   number = @all.size
   @all.push(Object { id, origin })
   @newest[id] = number
@@ -39,46 +20,55 @@ fn Objects.add<Id: Owned + Key + Copy>(edit self, id: Id, origin: Origin) -> Int
 }
 
 fn Objects.add_made<Id: Owned + Key + Copy>(edit self, ids: [Id], origin: Origin) -> List<Int> {
-  require origin is not :outside
+  claim @has_added(old self, ids, origin)
+  claim result.size == ids.size and every at, number in result { number == old @all.size + at }
+  claim every number in old @all.size..@all.size { result.has(number) }
 
-  claim @extends(old self)
-  claim every id in ids { @is_made(id) }
-  claim every number in result { 0 <= number < @all.size }
+  var numbers = List<Int>()
+  for at, id in ids {
+    invariant @has_added(old self, ids[..at], origin)
+    invariant numbers.size == at and every i, number in numbers { number == old @all.size + i }
 
-  ids.map(id => @add(id, origin))
+    numbers.push(@add(id, origin))
+  }
+
+  numbers
 }
 
 fn Objects.number_of<Id: Owned + Key + Copy>(edit self, id: Id) -> Int {
-  claim @extends(old self)
-  claim @newest.get(id) == result
-
   if @newest.get(id) is some(number) { return number }
   @add(id, :outside)
 }
 
-fn Objects.follow<Id: Owned + Key + Copy, Action: Owned>(
+// Returns the objects that the report used, and adds those that it may have altered to `changed`.
+fn Objects.follow_uses<Id: Owned + Key + Copy, Action: Owned>(
   edit self,
   report: Report<Action, Id>,
-  position: Int,
-) -> Footprint {
-  claim @extends(old self)
-  claim every id: Id {
-    if report.makes(id) { @is_made(id) }
-  }
+  edit changed: List<Int>,
+) -> List<Int> {
+  proved require @has_all(changed)
 
-  claim every number: Int {
-    if result.touches(number) { 0 <= number < @all.size }
-  }
-
-  claim every number in result.used {
-    @all.get(number) is some(object)
-      and report.used.has(object.id)
-      and not (object.origin is :outside and (old self).is_made(object.id))
-  }
+  claim @has_marked(
+    old self,
+    report.used.filter(id => not report.only_read.has(id)),
+    false,
+    changed,
+  )
+  claim result.size == report.used.size
+    and every at, number in result { @newest.get(report.used[at]) == number }
+  claim changed == old changed or any id in report.used { report.changes(id) }
 
   only_read = Set.of(report.only_read)
-  var used = List<Int>(), changed = List<Int>()
-  for id in report.used {
+  var used = List<Int>()
+  for at, id in report.used {
+    invariant @has_marked(
+      old self,
+      report.used[..at].filter(other => not report.only_read.has(other)),
+      false,
+      changed,
+    )
+    invariant used.size == at and every i, number in used { @newest.get(report.used[i]) == number }
+
     object = @number_of(id)
     used.push(object)
     if not only_read.has(id) {
@@ -87,15 +77,231 @@ fn Objects.follow<Id: Owned + Key + Copy, Action: Owned>(
     }
   }
 
-  for id in report.deleted {
+  used
+}
+
+fn Objects.follow_deletions<Id: Owned + Key + Copy>(edit self, ids: [Id], edit changed: List<Int>) {
+  proved require @has_all(changed)
+
+  claim @has_marked(old self, ids, true, changed)
+  claim every number in old changed { changed.has(number) }
+  claim changed.size == old changed.size + ids.size
+
+  for at, id in ids {
+    invariant @has_marked(old self, ids[..at], true, changed)
+
     object = @number_of(id)
     changed.push(object)
     @all[object].is_deleted = true
   }
+}
+
+fn Objects.follow<Id: Owned + Key + Copy, Action: Owned>(
+  edit self,
+  report: Report<Action, Id>,
+  position: Int,
+) -> Footprint {
+  proved require @are_made_before(position)
+
+  spec was = old self
+
+  claim @extends(was, position)
+  claim every id: Id {
+    @maker_of(id) == if report.makes(id) { some(position) } else { was.maker_of(id) }
+  }
+
+  claim every number, object in @all {
+    if object.is_deleted and object.origin is not :outside {
+      was.all.get(number) is some(earlier)
+        and if was.newest.get(object.id) == number and report.changes(object.id) {
+          report.deleted.has(object.id)
+        } else {
+          earlier.is_deleted
+        }
+    }
+  }
+
+  claim @has_all(result.used) and @has_all(result.changed)
+  claim result.used.size == report.used.size
+    and every at, id in report.used { @stands_for(result.used[at], id, was.maker_of(id)) }
+  claim every id: Id {
+    if report.changes(id) {
+      any number in result.changed { @stands_for(number, id, was.maker_of(id)) }
+    }
+  }
+
+  claim @lists_made(result, report, position)
+  claim result.is_essential or report.has_only_listed_effects()
+
+  var changed = List<Int>()
+  used = @follow_uses(report, edit changed)
+  @follow_deletions(report.deleted, edit changed)
+
+  spec marked = self
+  prove every id: Id { @maker_of(id) == was.maker_of(id) }
 
   // The results come last, so that they win if an identifier is in both lists.
   changed.extend(@add_made(report.also_created, :withheld(position)))
-  created = @add_made(report.created, :handed_back)
+  created = @add_made(report.created, :handed_back(position))
   changed.extend(created)
+
+  prove every id, number in marked.newest { @stands_for(number, id, was.maker_of(id)) }
+  prove every id: Id {
+    if report.changes(id) {
+      marked.newest.get(id) is some(number) and changed.has(number)
+    }
+  }
+
+  prove every number in marked.all.size..@all.size { changed.has(number) }
+  prove every id: Id {
+    if report.makes(id) {
+      @newest.get(id) is some(number) and changed.has(number) and @stands_for(number, id, position)
+    }
+  }
+
+  prove every id in report.deleted { report.changes(id) }
+  prove if report.deleted.first() is some(id) { report.changes(id) }
+  prove if report.created.first() is some(id) { report.makes(id) }
+  prove if report.also_created.first() is some(id) { report.makes(id) }
   Footprint { used, created, changed, is_essential: report.is_essential(changed) }
+}
+
+fn Objects.follow_all<Id: Owned + Key + Copy, Action: Owned>(
+  edit self,
+  reports: [Report<Action, Id>],
+) -> List<Footprint> {
+  proved require @all.is_empty()
+
+  claim result.size == reports.size and @has_followed(reports, result)
+
+  var footprints = List<Footprint>()
+  for at, report in reports {
+    invariant footprints.size == at and @has_followed(reports, footprints)
+
+    spec earlier = self
+    footprint = @follow(report, at)
+    proof numbers_stay_right(self, earlier, at)
+    prove @is_footprint(footprint, reports, at)
+    prove every i, other in footprints { @is_footprint(other, reports, i) } by {
+      footprint_stays_right(self, earlier, at, other, reports, i)
+    }
+
+    footprints.push(footprint)
+  }
+
+  footprints
+}
+
+spec fn Object.maker(self) -> Int? {
+  match @origin {
+    :outside => none
+    :handed_back(by) | :withheld(by) => by
+  }
+}
+
+spec fn Objects.maker_of(self, id: Id) -> Int? { @all[try @newest.get(id)].maker() }
+
+// Whether this is the number of the object with that identifier and maker. If a report lists an
+// identifier as made twice, the last one counts.
+spec fn Objects.stands_for(self, number: Int, id: Id, made_by: Int?) -> Bool {
+  @all.get(number) is some(object)
+    and object.id == id
+    and object.maker() == made_by
+    and every later, other in @all {
+      if other.id == id and other.maker() == made_by { later <= number }
+    }
+}
+
+spec fn Objects.has_all(self, numbers: [Int]) -> Bool {
+  every number in numbers { 0 <= number < @all.size }
+}
+
+spec fn Objects.are_made_before(self, end: Int) -> Bool {
+  every object in @all {
+    if object.maker() is some(made_by) { 0 <= made_by < end }
+  }
+}
+
+// Whether all that was known still holds, and any new object is from outside or from this report.
+spec fn Objects.extends(self, earlier: Objects<Id>, position: Int) -> Bool {
+  @all.size >= earlier.all.size and every number, object in @all {
+    match earlier.all.get(number) {
+      some(same) => object.id == same.id and object.origin == same.origin
+      none => object.maker() == position
+        or (object.origin is :outside and not earlier.newest.has(object.id))
+    }
+  }
+}
+
+spec fn Objects.has_added(self, earlier: Objects<Id>, ids: [Id], origin: Origin) -> Bool {
+  start = earlier.all.size
+  @all.size == start + ids.size
+    and (every number, object in @all {
+      object
+        == if number < start {
+          earlier.all[number]
+        } else {
+          Object { id: ids[number - start], origin }
+        }
+    })
+    and every id: Id {
+      if ids.has(id) {
+        @newest.get(id) is some(number) and number >= start
+      } else {
+        @newest.get(id) == earlier.newest.get(id)
+      }
+    }
+}
+
+// Whether just these objects were marked as deleted or not, and are in `changed`.
+spec fn Objects.has_marked(
+  self,
+  earlier: Objects<Id>,
+  ids: [Id],
+  is_deleted: Bool,
+  changed: [Int],
+) -> Bool {
+  @all.size >= earlier.all.size
+    and @has_all(changed)
+    and (every id, number in earlier.newest { @newest.get(id) == number })
+    and (every id in ids { @newest.get(id) is some(number) and changed.has(number) })
+    and every number, object in @all {
+      match earlier.all.get(number) {
+        some(same) => object
+          == if earlier.newest.get(same.id) == number and ids.has(same.id) {
+            Object { ..same, is_deleted }
+          } else {
+            same
+          }
+        none => object.origin is :outside
+      }
+    }
+}
+
+// Whether the footprint has all that the report at this position made.
+spec fn Objects.lists_made<Id: Owned + Key, Action: Owned>(
+  self,
+  footprint: Footprint,
+  report: Report<Action, Id>,
+  position: Int,
+) -> Bool {
+  footprint.created.size == report.created.size
+    and (every at, number in footprint.created {
+      number == footprint.created[0] + at
+        and @all.get(number) is some(object)
+        and object.id == report.created[at]
+        and object.origin is :handed_back(by)
+        and by == position
+    })
+    and (every number, object in @all {
+      if object.maker() == position {
+        footprint.changed.has(number)
+          and (object.origin is :withheld(_) or footprint.created.has(number))
+      }
+    })
+    and every id: Id {
+      if report.makes(id) {
+        any number in footprint.changed { @stands_for(number, id, position) }
+      }
+    }
 }

@@ -1,6 +1,6 @@
 // Turns the commands that a host reported into a macro.
 
-part objects
+part draft, objects, recording_proof, recording_rules
 
 import ./definition { Macro, Operation, Step }
 import ./scratch { Footprint }
@@ -66,76 +66,55 @@ pub fn Recording.of<Action: Owned + Copy, Id: Owned + Key + Copy>(
     every input in result.inputs { is_used_before_made(reports, input) }
   }
 
-  var objects = Objects<Id> {}, footprints = List<Footprint>()
-  for at, report in reports {
-    invariant every earlier in 0..at {
-      every id: Id {
-        if reports[earlier].makes(id) { objects.is_made(id) }
-      }
+  // Only scratch work is left out, and each other report becomes a step.
+  claim if succeeds {
+    any stays: List<Bool> {
+      drops_only_scratch(reports, stays) and result.repeats(reports, stays, reports.size)
     }
-
-    invariant every footprint in footprints {
-      every number in footprint.used {
-        objects.all.get(number) is some(object)
-          and (object.origin is not :outside or is_used_before_made(reports, object.id))
-      }
-    }
-
-    invariant every footprint in footprints {
-      every number: Int {
-        if footprint.touches(number) { 0 <= number < objects.all.size }
-      }
-    }
-
-    footprints.push(objects.follow(report, at))
   }
 
+  claim never panics
+
+  var objects = Objects<Id> {}
+  footprints = objects.follow_all(reports)
   is_temporary = objects.all.map(object => object.is_deleted and object.origin is not :outside)
   is_needed = scratch.needed_steps(footprints, is_temporary)
+  prove objects.can_do_with(is_needed, reports, footprints)
+  prove every at in 0..reports.size {
+    if not is_needed[at] { is_scratch_work(reports, is_needed, at) }
+  } by {
+    dropped_report_is_scratch(objects, is_needed, reports, footprints, at)
+  }
 
-  var macro = Macro<Action> { name }, inputs = List<Id>(), names = Map<Int, Text>()
+  prove drops_only_scratch(reports, is_needed)
+
+  var draft = Draft<Action, Id> { recording: Recording { macro: Macro { name }, inputs: [] } }
   for at, footprint in footprints {
+    invariant draft.recording.repeats(reports, is_needed, at)
+    invariant every input in draft.recording.inputs { is_used_before_made(reports, input) }
+    invariant every earlier in 0..at {
+      if is_needed[earlier] {
+        every object in footprints[earlier].created { draft.names.has(object) }
+      }
+    }
+
     if not is_needed[at] { continue }
 
-    for object in footprint.used {
-      if names.has(object) { continue }
-      match objects.all[object].origin {
-        :outside => inputs.push(objects.all[object].id)
-        :withheld(maker) => fail NotAResult { step: at, callee: reports[maker].callee() }
-        :handed_back => panic("a needed step's objects come from needed steps")
-      }
-
-      names[object] = "input{inputs.size}"
-      macro.parameters.push(names[object])
+    prove objects.is_footprint(footprint, reports, at)
+    prove every i, number in footprint.used {
+      objects.all[number].origin is not :handed_back(_) or draft.names.has(number)
+    } by {
+      maker_stays(objects, is_needed, reports, footprints, at, i)
     }
 
-    for object in footprint.created {
-      names[object] = "object{names.size - inputs.size + 1}"
-      if not is_temporary[object] { macro.results.push(names[object]) }
+    if draft.add_inputs(footprint.used, objects) is some(by) {
+      fail NotAResult { step: at, callee: reports[by].callee() }
     }
 
-    macro.steps.push(Step {
-      operation: reports[at].operation,
-      used: footprint.used.map(object => names[object]),
-      created: footprint.created.map(object => names[object]),
-    })
+    draft.add_step(reports[at].operation, footprint, is_temporary)
   }
 
-  Recording { macro, inputs }
-}
-
-// Whether this identifier was used while it could only stand for an outside object.
-spec fn is_used_before_made<Action: Owned, Id: Owned + Equal>(
-  reports: [Report<Action, Id>],
-  id: Id,
-) -> Bool {
-  any at, report in reports {
-    report.used.has(id) and every earlier in 0..at { not reports[earlier].makes(id) }
-  }
-}
-
-spec fn Report.makes<Action: Owned, Id: Owned + Equal>(self, id: Id) -> Bool {
-  @created.has(id) or @also_created.has(id)
+  draft.recording
 }
 
 pub data NotAnInput {}

@@ -1,0 +1,155 @@
+// Ties the numbered objects to the rules in recording_rules.stet.
+
+part of recording
+
+// Whether the objects and footprints are right for as many reports as there are footprints.
+spec fn Objects.has_followed<Id: Owned + Key, Action: Owned>(
+  self,
+  reports: [Report<Action, Id>],
+  footprints: [Footprint],
+) -> Bool {
+  end = footprints.size
+  end <= reports.size
+    and @are_made_before(end)
+    and (every id: Id { @maker_of(id) == maker(reports, id, end) })
+    and (every at, footprint in footprints { @is_footprint(footprint, reports, at) })
+    and every number, object in @all {
+      if object.is_deleted and object.maker() is some(made_by) {
+        @stands_for(number, object.id, made_by) and is_gone(reports, object.id, made_by, end)
+      }
+    }
+}
+
+spec fn Objects.is_footprint<Id: Owned + Key, Action: Owned>(
+  self,
+  footprint: Footprint,
+  reports: [Report<Action, Id>],
+  at: Int,
+) -> Bool {
+  report = reports.get(at) else return false
+  @has_all(footprint.used)
+    and @has_all(footprint.changed)
+    and footprint.used.size == report.used.size
+    and (every i, id in report.used { @stands_for(footprint.used[i], id, maker(reports, id, at)) })
+    and (every id: Id {
+      if report.changes(id) {
+        any number in footprint.changed { @stands_for(number, id, maker(reports, id, at)) }
+      }
+    })
+    and @lists_made(footprint, report, at)
+    and (footprint.is_essential or report.has_only_listed_effects())
+}
+
+proof fn footprint_stays_right<Id: Owned + Key, Action: Owned>(
+  objects: Objects<Id>,
+  earlier: Objects<Id>,
+  position: Int,
+  footprint: Footprint,
+  reports: [Report<Action, Id>],
+  at: Int,
+) {
+  require objects.extends(earlier, position), earlier.are_made_before(position)
+  require earlier.is_footprint(footprint, reports, at), at < position
+
+  claim objects.is_footprint(footprint, reports, at)
+
+  numbers_stay_right(objects, earlier, position)
+}
+
+proof fn numbers_stay_right<Id: Owned + Key>(
+  objects: Objects<Id>,
+  earlier: Objects<Id>,
+  position: Int,
+) {
+  require objects.extends(earlier, position), earlier.are_made_before(position)
+
+  claim every number, object in earlier.all {
+    if earlier.stands_for(number, object.id, object.maker()) {
+      objects.stands_for(number, object.id, object.maker())
+    }
+  }
+}
+
+spec fn Objects.can_do_with<Id: Owned + Key, Action: Owned>(
+  self,
+  stays: [Bool],
+  reports: [Report<Action, Id>],
+  footprints: [Footprint],
+) -> Bool {
+  footprints.size == reports.size
+    and @has_followed(reports, footprints)
+    and stays.size == reports.size
+    and every at, footprint in footprints {
+      stays[at]
+        or (not footprint.is_essential and every number in footprint.changed {
+          @all.get(number) is some(object)
+            and object.is_deleted
+            and object.origin is not :outside
+            and every other in 0..stays.size {
+              not (stays[other] and footprints[other].touches(number))
+            }
+        })
+    }
+}
+
+proof fn dropped_object_is_scratch<Id: Owned + Key, Action: Owned>(
+  objects: Objects<Id>,
+  stays: [Bool],
+  reports: [Report<Action, Id>],
+  footprints: [Footprint],
+  at: Int,
+  number: Int,
+) {
+  require objects.can_do_with(stays, reports, footprints)
+  require stays.get(at) == false, footprints[at].changed.has(number)
+
+  claim objects.all.get(number) is some(object)
+    and object.maker() is some(made_by)
+    and is_scratch_object(reports, stays, object.id, made_by)
+}
+
+proof fn dropped_report_is_scratch<Id: Owned + Key, Action: Owned>(
+  objects: Objects<Id>,
+  stays: [Bool],
+  reports: [Report<Action, Id>],
+  footprints: [Footprint],
+  at: Int,
+) {
+  require objects.can_do_with(stays, reports, footprints), stays.get(at) == false
+
+  claim is_scratch_work(reports, stays, at)
+
+  prove objects.is_footprint(footprints[at], reports, at)
+  prove every number in footprints[at].changed {
+    objects.all.get(number) is some(object)
+      and object.maker() is some(made_by)
+      and is_scratch_object(reports, stays, object.id, made_by)
+  } by {
+    dropped_object_is_scratch(objects, stays, reports, footprints, at, number)
+  }
+}
+
+proof fn maker_stays<Id: Owned + Key, Action: Owned>(
+  objects: Objects<Id>,
+  stays: [Bool],
+  reports: [Report<Action, Id>],
+  footprints: [Footprint],
+  at: Int,
+  i: Int,
+) {
+  require objects.can_do_with(stays, reports, footprints)
+  require stays.get(at) == true, 0 <= i < footprints[at].used.size
+
+  spec number = footprints[at].used[i]
+
+  claim if objects.all.get(number)?.origin is some(:handed_back(by)) {
+    0 <= by < at and stays[by] and footprints[by].created.has(number)
+  }
+
+  prove objects.is_footprint(footprints[at], reports, at)
+  if objects.all[number].origin is :handed_back(by) {
+    prove maker(reports, reports[at].used[i], at) == by
+    prove objects.is_footprint(footprints[by], reports, by)
+    prove footprints[by].changed.has(number) and footprints[at].touches(number)
+  }
+}

@@ -1,0 +1,119 @@
+// What a recording has to be, in terms of the reports alone. Only claims use it.
+
+part of recording
+
+spec fn Report.makes<Action: Owned, Id: Owned + Equal>(self, id: Id) -> Bool {
+  @created.has(id) or @also_created.has(id)
+}
+
+spec fn Report.changes<Action: Owned, Id: Owned + Equal>(self, id: Id) -> Bool {
+  @deleted.has(id) or (@used.has(id) and not @only_read.has(id))
+}
+
+// Whether it's a plain command that made or changed some object, and did nothing else.
+spec fn Report.has_only_listed_effects<Action: Owned, Id: Owned + Equal>(self) -> Bool {
+  @operation is :command(_) and not @has_other_effects and any id: Id { @makes(id) or @changes(id) }
+}
+
+// Whether this identifier was used while it could only stand for an outside object.
+spec fn is_used_before_made<Action: Owned, Id: Owned + Equal>(
+  reports: [Report<Action, Id>],
+  id: Id,
+) -> Bool {
+  any at, report in reports {
+    report.used.has(id) and every earlier in 0..at { not reports[earlier].makes(id) }
+  }
+}
+
+// The latest report before `end` that made an object with this identifier. The two together tell
+// one object from another.
+spec fn maker<Action: Owned, Id: Owned + Equal>(
+  reports: [Report<Action, Id>],
+  id: Id,
+  end: Int,
+) -> Int? {
+  claim if result is some(at) { 0 <= at < end }
+  claim if result is none and end <= reports.size {
+    every earlier in 0..end { not reports[earlier].makes(id) }
+  }
+
+  last = try reports.get(end - 1)
+  if last.makes(id) { end - 1 } else { maker(reports, id, end - 1) }
+}
+
+// Whether the last change to an object before `end` was its deletion.
+spec fn is_gone<Action: Owned, Id: Owned + Equal>(
+  reports: [Report<Action, Id>],
+  id: Id,
+  made_by: Int,
+  end: Int,
+) -> Bool {
+  last = reports.get(end - 1) else return false
+  if last.changes(id) and maker(reports, id, end - 1) == made_by { return last.deleted.has(id) }
+  is_gone(reports, id, made_by, end - 1)
+}
+
+// Whether an object is gone by the end, and no report that stays made, used or deleted it.
+spec fn is_scratch_object<Action: Owned, Id: Owned + Equal>(
+  reports: [Report<Action, Id>],
+  stays: [Bool],
+  id: Id,
+  made_by: Int,
+) -> Bool {
+  is_gone(reports, id, made_by, reports.size)
+    and stays.get(made_by) == false
+    and every at, report in reports {
+      if (report.used.has(id) or report.deleted.has(id)) and maker(reports, id, at) == made_by {
+        stays.get(at) == false
+      }
+    }
+}
+
+// Whether a report is of a plain command that made or changed scratch objects, and nothing else.
+spec fn is_scratch_work<Action: Owned, Id: Owned + Equal>(
+  reports: [Report<Action, Id>],
+  stays: [Bool],
+  at: Int,
+) -> Bool {
+  report = reports.get(at) else return false
+  report.has_only_listed_effects()
+    and (every id: Id {
+      if report.makes(id) { is_scratch_object(reports, stays, id, at) }
+    })
+    and every id: Id {
+      if report.changes(id) {
+        maker(reports, id, at) is some(made_by) and is_scratch_object(reports, stays, id, made_by)
+      }
+    }
+}
+
+spec fn drops_only_scratch<Action: Owned, Id: Owned + Equal>(
+  reports: [Report<Action, Id>],
+  stays: [Bool],
+) -> Bool {
+  stays.size == reports.size
+    and every at in 0..reports.size { stays[at] or is_scratch_work(reports, stays, at) }
+}
+
+// How many of the reports before `end` stay.
+spec fn steps_before(stays: [Bool], end: Int) -> Int {
+  claim result >= 0
+
+  last = stays.get(end - 1) else return 0
+  steps_before(stays, end - 1) + if last { 1 } else { 0 }
+}
+
+// Whether the macro has a step for each report before `end` that stays, in order, and no other.
+spec fn Recording.repeats<Action: Owned, Id: Owned + Equal>(
+  self,
+  reports: [Report<Action, Id>],
+  stays: [Bool],
+  end: Int,
+) -> Bool {
+  @macro.steps.size == steps_before(stays, end) and every at, report in reports {
+    if at < end and stays.get(at) == true {
+      @macro.steps.get(steps_before(stays, at)) is some(step)
+        and identical(step.operation, report.operation)
+    }
+  }
+}
