@@ -2,7 +2,7 @@
 
 part draft, objects, recording_proof, recording_rules
 
-import ./definition { Macro, Operation, Step }
+import ./definition { Macro, Operation, Step, are_distinct }
 import ./scratch { Footprint }
 
 // One command that succeeded, or one macro that the user ran. The action mustn't hold identifiers,
@@ -66,11 +66,17 @@ pub fn Recording.of<Action: Owned + Copy, Id: Owned + Key + Copy>(
     every input in result.inputs { is_used_before_made(reports, input) }
   }
 
-  // Only scratch work is left out, and each other report becomes a step.
+  // Only scratch work is left out, and each other report becomes a step on the same objects.
   claim if succeeds {
     any stays: List<Bool> {
-      drops_only_scratch(reports, stays) and result.repeats(reports, stays, reports.size)
+      drops_only_scratch(reports, stays)
+        and result.repeats(reports, stays, reports.size)
+        and result.reconnects(reports, stays)
     }
+  }
+
+  claim if succeeds {
+    result.macro.is_well_wired() and result.macro.parameters.size == result.inputs.size
   }
 
   claim never panics
@@ -79,24 +85,14 @@ pub fn Recording.of<Action: Owned + Copy, Id: Owned + Key + Copy>(
   footprints = objects.follow_all(reports)
   is_temporary = objects.all.map(object => object.is_deleted and object.origin is not :outside)
   is_needed = scratch.needed_steps(footprints, is_temporary)
-  prove objects.can_do_with(is_needed, reports, footprints)
-  prove every at in 0..reports.size {
-    if not is_needed[at] { is_scratch_work(reports, is_needed, at) }
-  } by {
-    dropped_report_is_scratch(objects, is_needed, reports, footprints, at)
-  }
-
-  prove drops_only_scratch(reports, is_needed)
+  proof only_scratch_is_dropped(objects, is_needed, reports, footprints)
 
   var draft = Draft<Action, Id> { recording: Recording { macro: Macro { name }, inputs: [] } }
   for at, footprint in footprints {
     invariant draft.recording.repeats(reports, is_needed, at)
     invariant every input in draft.recording.inputs { is_used_before_made(reports, input) }
-    invariant every earlier in 0..at {
-      if is_needed[earlier] {
-        every object in footprints[earlier].created { draft.names.has(object) }
-      }
-    }
+    invariant draft.names_inputs(objects) and draft.has_steps_for(footprints, is_needed, at)
+    invariant every number, _ in draft.names { (objects.all.get(number)?.maker() else -1) < at }
 
     if not is_needed[at] { continue }
 
@@ -111,9 +107,14 @@ pub fn Recording.of<Action: Owned + Copy, Id: Owned + Key + Copy>(
       fail NotAResult { step: at, callee: reports[by].callee() }
     }
 
-    draft.add_step(reports[at].operation, footprint, is_temporary)
+    prove every number in footprint.created {
+      objects.all.get(number)?.origin is some(:handed_back(_))
+    }
+
+    draft.add_step(reports[at].operation, footprint, objects)
   }
 
+  proof names_are_right(draft, objects, is_needed, reports, footprints)
   draft.recording
 }
 

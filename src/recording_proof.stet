@@ -70,6 +70,8 @@ proof fn numbers_stay_right<Id: Owned + Key>(
   }
 }
 
+// Whether each report that doesn't stay changed only temporary objects, which none that stays
+// touches.
 spec fn Objects.can_do_with<Id: Owned + Key, Action: Owned>(
   self,
   stays: [Bool],
@@ -129,6 +131,23 @@ proof fn dropped_report_is_scratch<Id: Owned + Key, Action: Owned>(
   }
 }
 
+proof fn only_scratch_is_dropped<Id: Owned + Key, Action: Owned>(
+  objects: Objects<Id>,
+  stays: [Bool],
+  reports: [Report<Action, Id>],
+  footprints: [Footprint],
+) {
+  require objects.can_do_with(stays, reports, footprints)
+
+  claim drops_only_scratch(reports, stays)
+
+  prove every at in 0..reports.size {
+    if not stays[at] { is_scratch_work(reports, stays, at) }
+  } by {
+    dropped_report_is_scratch(objects, stays, reports, footprints, at)
+  }
+}
+
 proof fn maker_stays<Id: Owned + Key, Action: Owned>(
   objects: Objects<Id>,
   stays: [Bool],
@@ -151,5 +170,54 @@ proof fn maker_stays<Id: Owned + Key, Action: Owned>(
     prove maker(reports, reports[at].used[i], at) == by
     prove objects.is_footprint(footprints[by], reports, by)
     prove footprints[by].changed.has(number) and footprints[at].touches(number)
+  }
+}
+
+proof fn name_is_right<Id: Owned + Key, Action: Owned>(
+  draft: Draft<Action, Id>,
+  objects: Objects<Id>,
+  stays: [Bool],
+  reports: [Report<Action, Id>],
+  footprints: [Footprint],
+  at: Int,
+  i: Int,
+) {
+  require objects.can_do_with(stays, reports, footprints)
+  require draft.names_inputs(objects), draft.has_steps_for(footprints, stays, reports.size)
+  require stays.get(at) == true, 0 <= i < reports[at].used.size
+
+  spec id = reports[at].used[i]
+
+  claim draft.recording.macro.steps.get(steps_before(stays, at)) is some(step)
+    and step.used.get(i) is some(name)
+    and draft.recording.is_name_of(name, id, maker(reports, id, at), reports, stays)
+
+  maker_stays(objects, stays, reports, footprints, at, i)
+  prove objects.is_footprint(footprints[at], reports, at)
+  if maker(reports, id, at) is some(by) { prove objects.is_footprint(footprints[by], reports, by) }
+}
+
+proof fn names_are_right<Id: Owned + Key, Action: Owned>(
+  draft: Draft<Action, Id>,
+  objects: Objects<Id>,
+  stays: [Bool],
+  reports: [Report<Action, Id>],
+  footprints: [Footprint],
+) {
+  require objects.can_do_with(stays, reports, footprints)
+  require draft.names_inputs(objects), draft.has_steps_for(footprints, stays, reports.size)
+
+  claim draft.recording.reconnects(reports, stays)
+
+  prove every at, report in reports {
+    every i, id in report.used {
+      if stays[at] {
+        draft.recording.macro.steps.get(steps_before(stays, at)) is some(step)
+          and step.used.get(i) is some(name)
+          and draft.recording.is_name_of(name, id, maker(reports, id, at), reports, stays)
+      }
+    }
+  } by {
+    name_is_right(draft, objects, stays, reports, footprints, at, i)
   }
 }

@@ -117,3 +117,42 @@ spec fn Recording.repeats<Action: Owned, Id: Owned + Equal>(
     }
   }
 }
+
+// Whether each step names the very objects that its report used.
+spec fn Recording.reconnects<Action: Owned, Id: Owned + Equal>(
+  self,
+  reports: [Report<Action, Id>],
+  stays: [Bool],
+) -> Bool {
+  every at, report in reports {
+    if stays.get(at) == true {
+      @macro.steps.get(steps_before(stays, at)) is some(step)
+        and step.used.size == report.used.size
+        and step.created.size == report.created.size
+        and every i, id in report.used {
+          @is_name_of(step.used[i], id, maker(reports, id, at), reports, stays)
+        }
+    }
+  }
+}
+
+// An outside object goes by its input's parameter, and any other by the name that its maker gave
+// it.
+spec fn Recording.is_name_of<Action: Owned, Id: Owned + Equal>(
+  self,
+  name: Text,
+  id: Id,
+  made_by: Int?,
+  reports: [Report<Action, Id>],
+  stays: [Bool],
+) -> Bool {
+  at = made_by else return is_paired(name, id, @macro.parameters, @inputs)
+  stays.get(at) == true
+    and reports.get(at) is some(report)
+    and @macro.steps.get(steps_before(stays, at)) is some(step)
+    and is_paired(name, id, step.created, report.created)
+}
+
+spec fn is_paired<Id: Owned + Equal>(name: Text, id: Id, names: [Text], ids: [Id]) -> Bool {
+  any at, other in ids { other == id and names.get(at) == name }
+}
