@@ -120,3 +120,11 @@ test "a bad target is refused before any is changed" {
   var replay = Replay<Text, Int>.new(samples(), "frame", [])
   expect replay.next() is none
 }
+
+test "a replay keeps the macros that it started with" {
+  var library = samples()
+  var replay = Replay<Text, Int>.new(library, "frame", [[1]])
+  library.define(Macro { name: "frame", parameters: ["shape"] })
+  expect library.get("frame")?.steps.size == 0
+  expect play(edit replay) == "begin 0; box [1]; align [101, 1]; commit"
+}

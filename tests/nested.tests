@@ -1,7 +1,9 @@
 // Replays random macros that call each other, and compares every request and outcome with those of
 // a plain recursive interpreter.
 
-import macros { Command, Failure, Library, Macro, OnFailure, Outcome, Place, Replay, Request }
+import macros {
+  Command, Failure, Host, HostError, Library, Macro, OnFailure, Outcome, Place, Replay, Request,
+}
 import random
 import ./samples { random_macro }
 
@@ -11,14 +13,20 @@ type Mishap = refusal | extra_object | missing_object | cancel
 type ScriptedHost {
   mishaps: Map<Int, Mishap>,
   requests: List<Request<Int, Int>> = [],
+  answers: List<List<Int>?> = [],
   next_id: Int = 100,
   is_canceled: Bool = false,
 }
 
 // Returns the objects that it created, or none if it refuses.
 fn ScriptedHost.answer(edit self, request: Request<Int, Int>) -> List<Int>? {
-  mishap = @mishaps.get(@requests.size)
+  answer = @carry_out(request, @mishaps.get(@requests.size))
   @requests.push(request)
+  @answers.push(answer)
+  answer
+}
+
+fn ScriptedHost.carry_out(edit self, request: Request<Int, Int>, mishap: Mishap?) -> List<Int>? {
   if mishap is some(:refusal) { return none }
   if mishap is some(:cancel) { @is_canceled = true }
 
@@ -31,6 +39,39 @@ fn ScriptedHost.answer(edit self, request: Request<Int, Int>) -> List<Int>? {
 }
 
 fn ScriptedHost.reason(self) -> Text { "refused request {@requests.size - 1}" }
+
+// Expects the requests that a ScriptedHost was given, and repeats its answers.
+type Understudy { script: ScriptedHost, turn: Int = 0 }
+
+fn Understudy.repeat_answer(edit self) -> List<Int> fails HostError {
+  @turn += 1
+  @script.answers[@turn - 1] else fail HostError { reason: "refused request {@turn - 1}" }
+}
+
+Understudy is Host {
+  Action = Int
+  Id = Int
+
+  fn begin(edit self) {
+    expect @script.requests[@turn] is :begin(_)
+    _ = @repeat_answer()
+  }
+
+  fn apply(edit self, action: Int, used: [Int]) -> List<Int> {
+    expect @script.requests[@turn] is :apply(due) and due.action == action and due.used == used
+    @repeat_answer()
+  }
+
+  fn commit(edit self) {
+    expect @script.requests[@turn] is :commit
+    _ = @repeat_answer()
+  }
+
+  fn roll_back(edit self) {
+    expect @script.requests[@turn] is :roll_back
+    _ = @repeat_answer()
+  }
+}
 
 fn interpret(
   edit host: ScriptedHost,
@@ -118,6 +159,15 @@ fn compare(saved: [Macro<Int>], on_failure: OnFailure, mishaps: Map<Int, Mishap>
 
   expect host.requests == model.requests
   expect replay.outcomes == outcomes
+
+  // `run_replay` has no way to cancel.
+  if not model.is_canceled {
+    var understudy = Understudy { script: model }
+    expect understudy.run_replay(Replay.new(Library.of(saved), "top", targets, on_failure))
+      == outcomes
+    expect understudy.turn == model.requests.size
+  }
+
   host.requests.size
 }
 
