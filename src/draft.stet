@@ -19,6 +19,7 @@ type Draft<Action: Owned, Id: Owned> {
     every name in step.created { is_object_name(name, @names.size - @recording.inputs.size) }
   }
 
+// Whether it's "input" and a number that's no more than `last`.
 spec fn is_input_name(name: Text, last: Int) -> Bool {
   name.size > 5
     and name[0] == 'i'
@@ -36,19 +37,13 @@ spec fn is_object_name(name: Text, last: Int) -> Bool {
 fn input_name(number: Int) -> Text {
   claim is_input_name(result, number) and not is_input_name(result, number - 1)
 
-  name = "input{number}"
-  prove name.bytes[5..] == signed_decimal(number)
-  proof int_reads_back(number, 0)
-  name
+  "input{number}"
 }
 
 fn object_name(number: Int) -> Text {
   claim is_object_name(result, number) and not is_object_name(result, number - 1)
 
-  name = "object{number}"
-  prove name.bytes[6..] == signed_decimal(number)
-  proof int_reads_back(number, 0)
-  name
+  "object{number}"
 }
 
 // Makes a parameter of each outside object that isn't one yet. If it comes to an object that wasn't

@@ -16,7 +16,6 @@ pub fn identifiers_stay_with_their_target(
   var replay = Replay.new(library, macro, targets, on_failure) catch _ { return true }
   var allowed = List<Int>()
   for event in events {
-    invariant replay.targets == targets
     invariant holds_only(replay, allowed)
 
     match event {

@@ -24,15 +24,7 @@ fn Objects.add_made<Id: Owned + Key + Copy>(edit self, ids: [Id], origin: Origin
   claim result.size == ids.size and every at, number in result { number == old @all.size + at }
   claim every number in old @all.size..@all.size { result.has(number) }
 
-  var numbers = List<Int>()
-  for at, id in ids {
-    invariant @has_added(old self, ids[..at], origin)
-    invariant numbers.size == at and every i, number in numbers { number == old @all.size + i }
-
-    numbers.push(@add(id, origin))
-  }
-
-  numbers
+  ids.map(id => @add(id, origin))
 }
 
 fn Objects.number_of<Id: Owned + Key + Copy>(edit self, id: Id) -> Int {
@@ -159,7 +151,6 @@ fn Objects.follow<Id: Owned + Key + Copy, Action: Owned>(
     }
   }
 
-  prove every id in report.deleted { report.changes(id) }
   prove if report.deleted.first() is some(id) { report.changes(id) }
   prove if report.created.first() is some(id) { report.makes(id) }
   prove if report.also_created.first() is some(id) { report.makes(id) }
@@ -182,9 +173,6 @@ fn Objects.follow_all<Id: Owned + Key + Copy, Action: Owned>(
     footprint = @follow(report, at)
     proof numbers_stay_right(self, earlier, at)
     prove @is_footprint(footprint, reports, at)
-    prove every i, other in footprints { @is_footprint(other, reports, i) } by {
-      footprint_stays_right(self, earlier, at, other, reports, i)
-    }
 
     footprints.push(footprint)
   }

@@ -28,9 +28,9 @@ pub fn every_step_is_replayed_in_order(
   var attempt = Attempt {}
   spec var is_right = true
   for event in events {
+    // This is the heart of the proof: each event keeps the replay on course.
     invariant is_right and is_on_course(replay, attempt)
     invariant identical(replay.library, library) and replay.macro == macro
-    invariant replay.targets == targets
 
     spec expected = whole_run(library, macro, attempt.target, attempt.answers)
     spec finished = replay.outcomes.size
@@ -89,10 +89,6 @@ fn Attempt.ask(edit self, edit replay: Replay<Int, Int>) -> Request<Int, Int>? {
   claim is_on_course(replay, self) and is_same_job(replay, old replay)
   claim is_right_request(result, self, (old self).expected(old replay))
   claim replay.outcomes.get(old replay.outcomes.size) is none | some(:skipped)
-
-  if replay.phase is :between_commands(walk) {
-    proof next_is_expected(replay, self, walk)
-  }
 
   request = replay.next()
   if replay.phase is :applying(walk, _) {
@@ -194,8 +190,6 @@ proof fn next_is_expected(replay: Replay<Int, Int>, attempt: Attempt, walk: Walk
   claim if walk.due(replay.library) is some(due) {
     identical(attempt.expected(replay).run.commands.get(attempt.answers.size), some(due))
   }
-
-  due_comes_next(walk, replay.library, so_far)
 }
 
 proof fn answer_keeps_course(

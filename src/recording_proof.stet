@@ -40,22 +40,6 @@ spec fn Objects.is_footprint<Id: Owned + Key, Action: Owned>(
     and (footprint.is_essential or report.has_only_listed_effects())
 }
 
-proof fn footprint_stays_right<Id: Owned + Key, Action: Owned>(
-  objects: Objects<Id>,
-  earlier: Objects<Id>,
-  position: Int,
-  footprint: Footprint,
-  reports: [Report<Action, Id>],
-  at: Int,
-) {
-  require objects.extends(earlier, position), earlier.are_made_before(position)
-  require earlier.is_footprint(footprint, reports, at), at < position
-
-  claim objects.is_footprint(footprint, reports, at)
-
-  numbers_stay_right(objects, earlier, position)
-}
-
 proof fn numbers_stay_right<Id: Owned + Key>(
   objects: Objects<Id>,
   earlier: Objects<Id>,
@@ -121,7 +105,6 @@ proof fn dropped_report_is_scratch<Id: Owned + Key, Action: Owned>(
 
   claim is_scratch_work(reports, stays, at)
 
-  prove objects.is_footprint(footprints[at], reports, at)
   prove every number in footprints[at].changed {
     objects.all.get(number) is some(object)
       and object.maker() is some(made_by)
@@ -165,10 +148,7 @@ proof fn maker_stays<Id: Owned + Key, Action: Owned>(
     0 <= by < at and stays[by] and footprints[by].created.has(number)
   }
 
-  prove objects.is_footprint(footprints[at], reports, at)
   if objects.all[number].origin is :handed_back(by) {
-    prove maker(reports, reports[at].used[i], at) == by
-    prove objects.is_footprint(footprints[by], reports, by)
     prove footprints[by].changed.has(number) and footprints[at].touches(number)
   }
 }
@@ -194,7 +174,6 @@ proof fn name_is_right<Id: Owned + Key, Action: Owned>(
 
   maker_stays(objects, stays, reports, footprints, at, i)
   prove objects.is_footprint(footprints[at], reports, at)
-  if maker(reports, id, at) is some(by) { prove objects.is_footprint(footprints[by], reports, by) }
 }
 
 proof fn names_are_right<Id: Owned + Key, Action: Owned>(

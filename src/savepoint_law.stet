@@ -61,7 +61,6 @@ pub fn targets_are_all_or_nothing(
   var current = 0, committed = List<Int>(), is_stopping = false
   for event in events {
     invariant agrees(replay, document, pending)
-    invariant replay.on_failure == on_failure
     invariant replay.is_stopping == is_stopping
     invariant replay.targets.size == targets.size and replay.outcomes.size <= targets.size
     invariant if replay.phase is not :between_targets {

@@ -30,19 +30,7 @@ pub fn needed_steps(steps: [Footprint], is_temporary: [Bool]) -> List<Bool> {
 
   var changed_by = List.filled(is_temporary.size, List<Int>()), pending = List<Int>()
   for at, step in steps {
-    invariant changed_by.size == is_temporary.size
-    invariant every object, changers in changed_by {
-      every changer: Int {
-        changers.has(changer) == (0 <= changer < at and steps[changer].changed.has(object))
-      }
-    }
-
-    invariant every other: Int {
-      pending.has(other) == (0 <= other < at and steps[other].lasts(is_temporary))
-    }
-
     for i, object in step.changed {
-      invariant changed_by.size == is_temporary.size
       invariant every other, changers in changed_by {
         every changer: Int {
           changers.has(changer)
@@ -61,7 +49,6 @@ pub fn needed_steps(steps: [Footprint], is_temporary: [Bool]) -> List<Bool> {
 
   var is_needed = List.filled(steps.size, false)
   while pending.pop() is some(at) {
-    invariant is_needed.size == steps.size and changed_by.size == is_temporary.size
     invariant lists_changers(changed_by, steps, is_needed, pending)
     invariant every other in pending {
       0 <= other < steps.size and is_unavoidable(other, steps, is_temporary)
@@ -80,21 +67,18 @@ pub fn needed_steps(steps: [Footprint], is_temporary: [Bool]) -> List<Bool> {
     if is_needed[at] { continue }
     is_needed[at] = true
 
-    // Emptying each list keeps the time linear when many steps touch the same object.
-    spec waiting = pending
     touched = steps[at].used + steps[at].changed
     for i, object in touched {
-      invariant changed_by.size == is_temporary.size
       invariant lists_changers(changed_by, steps, is_needed, pending)
       invariant every other in pending {
         0 <= other < steps.size and is_unavoidable(other, steps, is_temporary)
       }
 
-      invariant every other in waiting { pending.has(other) }
       invariant every j in 0..i {
         changed_by.get(touched[j]) is some(changers) and changers.is_empty()
       }
 
+      // Emptying each list keeps the time linear when many steps touch the same object.
       pending.append(replace(edit changed_by[object], []))
     }
   }
