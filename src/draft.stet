@@ -75,7 +75,7 @@ fn Draft.add_inputs<Action: Owned, Id: Owned + Key + Copy>(
   }
 
   claim match result {
-    some(by) => any object in objects.all { object.maker() == by }
+    some(by) => any number in used { objects.all[number].origin == :withheld(by) }
     none => every number in used { @names.has(number) }
   }
 

@@ -284,7 +284,11 @@ spec fn Objects.lists_made<Id: Owned + Key, Action: Owned>(
     and (every number, object in @all {
       if object.maker() == position {
         footprint.changed.has(number)
-          and (object.origin is :withheld(_) or footprint.created.has(number))
+          and if object.origin is :withheld(_) {
+            every later in footprint.created { number < later }
+          } else {
+            footprint.created.has(number)
+          }
       }
     })
     and every id: Id {

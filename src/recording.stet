@@ -79,6 +79,8 @@ pub fn Recording.of<Action: Owned + Copy, Id: Owned + Key + Copy>(
     result.macro.is_well_wired() and result.macro.parameters.size == result.inputs.size
   }
 
+  // It's only refused for a step that uses an object which wasn't handed back.
+  claim if fails refusal { uses_withheld_object(reports, refusal.step) }
   claim never panics
 
   var objects = Objects<Id> {}
@@ -131,6 +133,18 @@ pub fn Recording.targets<Action: Owned, Id: Owned + Equal + Copy>(
   original: Id,
   objects: [Id],
 ) -> List<List<Id>> fails NotAnInput {
+  claim fails == not @inputs.has(original)
+  claim if succeeds { result.size == objects.size }
+
+  // Each target has its own object wherever the recording had the original.
+  claim if succeeds {
+    every at, target in result {
+      target.size == @inputs.size and every i, input in @inputs {
+        target.get(i) == if input == original { objects.get(at) } else { @inputs.get(i) }
+      }
+    }
+  }
+
   // Without this, every target would repeat the macro on the recording's own inputs.
   if not @inputs.has(original) { fail NotAnInput {} }
   objects.map(object => @inputs.map(input => if input == original { object } else { input }))

@@ -41,6 +41,15 @@ spec fn maker<Action: Owned, Id: Owned + Equal>(
   if last.makes(id) { end - 1 } else { maker(reports, id, end - 1) }
 }
 
+spec fn uses_withheld_object<Action: Owned, Id: Owned + Equal>(
+  reports: [Report<Action, Id>],
+  at: Int,
+) -> Bool {
+  reports.get(at) is some(report) and any id in report.used {
+    maker(reports, id, at) is some(made_by) and not reports[made_by].created.has(id)
+  }
+}
+
 // Whether the last change to an object before `end` was its deletion.
 spec fn is_gone<Action: Owned, Id: Owned + Equal>(
   reports: [Report<Action, Id>],

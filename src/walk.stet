@@ -128,6 +128,8 @@ pub fn Walk.complete_step<Id: Owned + Copy + Equal, Action: Owned>(
 pub fn Walk.path(self) -> List<Place> { @callers.map(frame => frame.place) + [@current.place] }
 
 fn find<Action: Owned>(library: Library<Action>, name: Str) -> read Macro<Action> {
+  proved require library.get(name) is not none
+
   library.get(name) else panic("a library has every macro that's called")
 }
 

@@ -27,7 +27,8 @@ fn samples() -> Library<Text> {
 
 // Numbers new objects from 100.
 fn transcript(library: Library<Text>, name: Str, target: [Int]) -> List<Text> {
-  var walk = Walk.new(find(library, name), target), lines = List<Text>(), next_id = 100
+  macro = library.get(name) else return ["no macro named {name}"]
+  var walk = Walk.new(macro, target), lines = List<Text>(), next_id = 100
   loop {
     match walk.advance(library) {
       :command(command) => {
