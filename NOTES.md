@@ -2,6 +2,7 @@
 
 ## Open questions
 - **How is a refused step numbered when scratch work comes before it?** We count every report that wasn't undone, scratch work included. There's no macro to look at yet, and that number tells the user how far to undo.
+- **If a recorded call hands back an object that it was given, is that the same object or a new one?** Its report looks just like that of a call which replaced the object and reused its identifier, so we take it for a new one. The steps replay on the right objects either way. But the object has two names, so if the user made it and deletes it after the call, the first name is still among the macro's results.
 
 ## Rules that must always hold
 1. A replayed step works on the target that I chose and on what this replay made for it, and never on an object from the recording or from another target.
@@ -27,3 +28,4 @@
 - If a savepoint can't be set, that target fails with no rollback. If a rollback fails, the other targets are skipped.
 - A cancel doesn't take back a commit that was already handed out.
 - A macro doesn't know which steps delete. If an edit uses an object after its deletion, it's up to the host to fail that command.
+- An object may be renamed to a name that steps use but that nothing creates, as after an edit. Those steps then use that object.

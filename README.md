@@ -111,20 +111,39 @@ A `Macro` is plain data, with `parameters`, `steps` and `results`, and its objec
 `replay.cancel()` has the current target rolled back and skips the rest, so keep answering after it. The package only asks for a rollback. Restoring the document is your job, as it is if you drop a replay partway.
 
 ## What's proved
-These are proved with Int for `Action` and `Id`, for calls that return.
-- Whatever the host answers, each identifier in a replayed command or in a target's results is one of that target's own, or was reported as created since its savepoint.
-- Commands are handed out only under a savepoint. After a command or a commit fails, the next request is a rollback, and after a rollback fails there are no more. A replay doesn't end with a savepoint unresolved, unless its rollback failed.
-- When a replay ends, every target has an outcome, which is `:applied` exactly if its commit succeeded.
-- Each input of a recorded macro is an identifier that a kept report used before any listed it as `created` or `also_created`. For `created`, that's checked on every call, with a panic. Telling a made object from an outside one whose identifier it reuses is only tested.
-- No chain of calls in a library leads back to the macro that it started from.
-- A `define`, `remove` or `rename_object` that fails changes nothing.
+These are proved with Int for `Id`, and Int or the demo's type for `Action`. They're about calls that return, and they take the host's reports and answers at their word.
+
+**Recording** (the rules are in src/recording_rules.stet)
 - An undo takes just the latest command off the list that the macro is made from, and a redo right after it restores the recorder.
-- In a macro that passes `check_wiring`, each object exists before it's used.
+- Each report on that list becomes a step, in order, unless it's scratch work: a plain command with no other effects, which made or changed only objects that were made while recording, ended up deleted, and weren't made, used or deleted by any step that stays.
+- Each step names the objects that its report used, even if an identifier was reused. An object that was made while recording goes by the name that its own step gave it, and only an outside one goes by a parameter.
+- Each input is an identifier that a report used before any listed it as `created` or `also_created`.
+- A recorded macro passes `check_wiring`. Making one never panics, and it's only refused if the step that's named uses an object that wasn't handed back.
+- `targets` puts each object in place of the original, and keeps the other inputs.
+
+**Editing**
+- `check_wiring` passes exactly if each object exists before it's used, and no two share a name.
+- `rename_object` changes that name everywhere, and nothing else. It fails exactly if that would merge two objects.
+- `remove_with_dependents` removes just the step, the steps that need it directly or through others, and the results that they created. Both edits leave a well wired macro well wired.
+- Every macro in a library is well wired, and each call matches the parameters and results of a macro that's there. No chain of calls leads back to the macro that it started from.
+- A `define`, `remove` or `rename_object` that fails changes nothing.
+- A `define` or `remove` that succeeds saves or removes that macro and changes no other, and `Library.of` keeps each macro that it's given. That sorting the macros leaves none out is checked on every call, with a panic.
+
+**Replaying**, whatever the host answers and whenever it cancels (the laws are in src/*_law.stet)
+- A target is handed the commands of its macro and of those that it calls, each once and in order, and the commit comes only after the last. Each identifier in a command or in the results is exactly the one that its name stands for in that call. src/meaning.stet defines this as a plain recursion.
+- Each such identifier is one of that target's own, or was reported as created since its savepoint.
+- If a command fails, the failure's `path` is that command's step, after the calls that led to it. Any other failure has no path.
+- Commands are handed out only under a savepoint. After a command or a commit fails, the next request is a rollback, and after a rollback fails there are no more. A replay doesn't end with a savepoint unresolved, unless its rollback failed.
+- A target is only rolled back after a failure or a cancel. It's only skipped after a cancel, a failed rollback, or a failure under `:stop`, and after those no target is begun.
+- When a replay ends, every target has an outcome, in order. It's `:applied` exactly if its commit succeeded, and `:rollback_failed` exactly if its rollback failed.
+- `Replay.new` accepts any macro in the library with targets of the right size. `next`, `succeeded` and `failed` never panic if they're called in turn, and `next` never loops forever.
+
+Calling `next` or answering out of turn is checked at run time, and panics. So does removing a step that isn't there.
 
 ## What's only tested
-- That a replay runs *all* the steps, with the *right* identifiers, and that dropping scratch work loses nothing. Generated sessions in a small editor are replayed through `run_replay`, with failures, and compared with doing the same by hand.
-- That a recording is refused exactly when a step that would stay uses an object that wasn't handed back, that the first such step is named, and that otherwise no step is lost. Generated reports are compared with the same ones handing everything back.
-- That a library accepts every sound change and refuses broken calls, the editing helpers, JSON, canceling and stopping.
-- Size: 300,000 reports, 100,000 recorded calls, 100,000 targets and calls nested 100,000 deep each take about a tenth of a second (test/large.stet). Replacing or removing a macro checks the whole library again.
-
-Calling `next` or answering out of turn is checked at run time, and panics.
+- That recording and then replaying gives the document that the user would have made by hand. The two halves are proved separately, and no proof knows what a command does. Generated sessions in a small editor, with undos, failures and calls three deep, are replayed and compared with doing the same by hand (tests/sessions.tests).
+- That *all* scratch work is dropped, which objects are a recorded macro's results, the order of its parameters, and that a refusal names the first step that would stay and the right macro. Random reports are compared with a plain version (tests/recordings.tests).
+- That a library accepts every sound change, and that a refusal gives a true reason. Random macros with parameters and results are compared with a plain list (tests/libraries.tests).
+- That `run_replay` passes each request and answer on faithfully, and a failure's `cause`. Random calls up to five deep, with each kind of failure, are compared with a plain interpreter (tests/nested.tests).
+- JSON, and the messages.
+- Size: 300,000 reports, 100,000 recorded calls, 100,000 targets and calls nested 100,000 deep each take a tenth or two of a second (test/large.stet). Replacing or removing a macro checks the whole library again.

@@ -125,3 +125,11 @@ test "a label that isn't reported is taken for an outside object" {
   recorder = recorded([Report { ..run_tag(), also_created: [] }, report("bold", [11])])
   expect recorder.recording("m").inputs == [1, 11]
 }
+
+// This is an open question in NOTES.md.
+test "an object that a call hands straight back counts as a new one" {
+  pass_on = Report<Text, Int> { operation: :call("pass on"), used: [5], created: [5] }
+  macro = recorded([report("dot", [], [5]), pass_on, deletion([5])]).recording("m").macro
+  expect macro.steps.map(kept => kept.used) == [[], ["object1"], ["object2"]]
+  expect macro.results == ["object1"]
+}
