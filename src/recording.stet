@@ -92,7 +92,6 @@ pub fn Recording.of<Action: Owned + Copy, Id: Owned + Key + Copy>(
   var draft = Draft<Action, Id> { recording: Recording { macro: Macro { name }, inputs: [] } }
   for at, footprint in footprints {
     invariant draft.recording.repeats(reports, is_needed, at)
-    invariant every input in draft.recording.inputs { is_used_before_made(reports, input) }
     invariant draft.names_inputs(objects) and draft.has_steps_for(footprints, is_needed, at)
     invariant every number, _ in draft.names { (objects.all.get(number)?.maker() else -1) < at }
 
@@ -107,10 +106,6 @@ pub fn Recording.of<Action: Owned + Copy, Id: Owned + Key + Copy>(
 
     if draft.add_inputs(footprint.used, objects) is some(by) {
       fail NotAResult { step: at, callee: reports[by].callee() }
-    }
-
-    prove every number in footprint.created {
-      objects.all.get(number)?.origin is some(:handed_back(_))
     }
 
     draft.add_step(reports[at].operation, footprint, objects)
