@@ -141,7 +141,7 @@ These are proved with Int for `Id`, and Int or the demo's type for `Action`. The
 Calling `next` or answering out of turn is checked at run time, and panics. So does removing a step that isn't there.
 
 ## What's only tested
-- That recording and then replaying gives the document that the user would have made by hand. The two halves are proved separately, and no proof knows what a command does. Generated sessions in a small editor, with undos, failures and calls three deep, are replayed and compared with doing the same by hand (tests/sessions.tests).
+- That recording and then replaying gives the document that the user would have made by hand. Undoing, making the macro and replaying it are proved separately, and no proof joins them up or knows what a command does. Generated sessions in a small editor, with undos, failures and calls three deep, are replayed and compared with doing the same by hand (tests/sessions.tests).
 - That *all* scratch work is dropped, which objects are a recorded macro's results, the order of its parameters, and that a refusal names the first step that would stay and the right macro. Random reports are compared with a plain version (tests/recordings.tests).
 - That a library accepts every sound change, and that a refusal gives a true reason. Random macros with parameters and results are compared with a plain list (tests/libraries.tests).
 - That `run_replay` passes each request and answer on faithfully, and a failure's `cause`. Random calls up to five deep, with each kind of failure, are compared with a plain interpreter (tests/nested.tests).

@@ -103,6 +103,10 @@ pub fn targets_are_all_or_nothing(
     }
 
     if replay.outcomes.first_items(before.size) != before { return false }
+    added_count = replay.outcomes.size - before.size
+    if event is :cancel and added_count > 0 { return false }
+    if event is :succeeded(_) | :failed and added_count > 1 { return false }
+
     has_failed = replay.outcomes.get(before.size) is some(:failed(_))
     if event is :cancel or document is :damaged or (has_failed and on_failure is :stop) {
       is_stopping = true
