@@ -1,0 +1,41 @@
+// Replays on a host that gives a new object the identifier of one that's gone.
+
+import macros { Host, HostError, Library, Macro, Replay, Step }
+
+type Sheet { objects: Map<Int, Text>, savepoint: Map<Int, Text> = Map() }
+
+Sheet is Host {
+  Action = Text
+  Id = Int
+
+  fn begin(edit self) { @savepoint = @objects }
+  fn commit(edit self) {}
+  fn roll_back(edit self) { @objects = @savepoint }
+
+  // A punch uses up its cutter, and makes an object with the lowest free identifier.
+  fn apply(edit self, _action: Text, used: [Int]) -> List<Int> {
+    cutter = @objects.swap_remove(used[1]) else fail HostError { reason: "no cutter" }
+    shape = @objects.get(used[0]) else fail HostError { reason: "no shape" }
+    var id = 0
+    while @objects.has(id) { id += 1 }
+    @objects[id] = "{shape} minus {cutter}"
+    [id]
+  }
+}
+
+fn sheet_with(objects: [Text]) -> Sheet {
+  Sheet { objects: Map.of_pairs(List.filled_by(objects.size, id => (id, objects[id]))) }
+}
+
+fn punches(take targets: List<List<Int>>) -> Replay<Text, Int> {
+  step = Step<Text> { operation: :command("punch"), used: ["shape", "cutter"], created: ["part"] }
+  macro = Macro { name: "m", parameters: ["shape", "cutter"], steps: [step], results: ["part"] }
+  Replay.new(Library.of([macro]), "m", targets)
+}
+
+test "a finished target's object isn't taken for the input that had its identifier" {
+  var sheet = sheet_with(["star", "a", "b", "c"])
+  outcomes = sheet.run_replay(punches([[1, 0], [2, 0], [3, 0]]))
+  expect sheet.objects == sheet_with(["a minus star", "a", "b", "c"]).objects
+  expect outcomes is [:applied(_), :failed(_), :failed(_)]
+}
