@@ -2,8 +2,8 @@
 
 part of replay
 
-// Whatever the host does, each identifier in a command or a result is one of the current target's,
-// or was created since that target's savepoint.
+// Whatever the host does, each identifier in a command or a result was created since the current
+// target's savepoint, or is one of that target's that no finished target has created.
 pub fn identifiers_stay_with_their_target(
   library: Library<Int>,
   macro: Str,
@@ -14,24 +14,32 @@ pub fn identifiers_stay_with_their_target(
   claim result
 
   var replay = Replay.new(library, macro, targets, on_failure) catch _ { return true }
-  var allowed = List<Int>()
+  var allowed = List<Int>(), made = List<Int>(), committed = List<Int>()
   for event in events {
     invariant holds_only(replay, allowed)
 
     match event {
       :next => if not replay.is_waiting() {
         match replay.next() {
-          some(:begin(target)) => allowed = targets[target]
+          some(:begin(target)) => {
+            allowed = targets[target].filter(id => not committed.has(id))
+            made.clear()
+          }
           some(:apply(command)) => if not command.used.all(id => allowed.has(id)) { return false }
           some(:commit) | some(:roll_back) | none => {}
         }
       }
       :succeeded(created) => if replay.is_waiting() {
         finished = replay.outcomes.size
-        if replay.phase is :applying(_, _) { allowed.extend(created) }
+        if replay.phase is :applying(_, _) {
+          allowed.extend(created)
+          made.extend(created)
+        }
+
         replay.succeeded(created)
         if replay.outcomes.get(finished) is some(:applied(results)) {
           if not results.all(id => allowed.has(id)) { return false }
+          committed.extend(made)
         }
       }
       :failed => if replay.is_waiting() { replay.failed("no") }

@@ -72,6 +72,7 @@ Editor is Host {
 
   fn apply(edit self, action: Action, used: [Int]) -> List<Int> {
     expect @savepoint is not none
+    if not used.all(id => @document.looks.has(id)) { fail HostError { reason: "it's gone" } }
     report = @perform(action, used)
     @commands_run += 1
     if @failing_command == @commands_run { fail HostError { reason: "jammed" } }
@@ -299,4 +300,33 @@ test "so does the replay of every short session" {
     gestures = List.filled_by(4, place => few_gestures[number / count.pow(place) % count])
     check_session(gestures, reuses_ids: true, is_careful: false, failing_command: none)
   }
+}
+
+// Says which targets were applied, and how the document looks afterward.
+fn replay_on_four(
+  macro: Macro<Action>,
+  targets: [List<Int>],
+  reuses_ids: Bool,
+) -> (List<Bool>, (List<Frozen<Text>>, Text)) {
+  var editor = Editor { reuses_ids }
+  for name in ["a", "b", "c", "d"] { _ = editor.add(name) }
+  library = Library.of(graft_macros() + [chip_macro(), macro])
+  outcomes = editor.run_replay(Replay.new(library, macro.name, targets))
+  (outcomes.map(outcome => outcome is :applied(_)), editor.appearance())
+}
+
+type Offset = Int where 1 <= it <= 3
+
+// Targets may share objects, but none lists one twice. That's an open question in NOTES.md.
+test "reusing identifiers doesn't change what a replay does to targets that overlap" (
+  gestures: [Gesture],
+  picks: [(Pick, Offset); 3],
+) {
+  var editor = Editor { reuses_ids: false }
+  originals = [editor.add("a"), editor.add("b")]
+  recording = by_hand(edit editor, originals, gestures, is_careful: true).recording("session")
+  pairs = picks.map(((first, offset)) => [first, (first + offset) % 4])
+  targets = pairs.map(pair => recording.inputs.map(input => pair[input]))
+  expect replay_on_four(recording.macro, targets, reuses_ids: true)
+    == replay_on_four(recording.macro, targets, reuses_ids: false)
 }
