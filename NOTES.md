@@ -18,6 +18,7 @@
 - Parameters are in order of first use. A recorded macro's results are the objects that it created and didn't delete, in order.
 - A created identifier stands for the new object from then on, even if the host had used it before.
 - The host makes a replay's identifiers. They aren't tested for being new, since a host may reuse the identifier of an object that's gone.
+- A target that fails with `:input_gone` is begun and rolled back like any other. It fails even if no step uses that parameter.
 - Undoing a command from before the recording, or redoing that, doesn't change the macro. Redoing one that was undone before the recording fails.
 - A recorded call is never scratch work, and nor is a command that changed no object. A deleted object that a later command changes counts as brought back.
 - What a recorded call made isn't scratch work either. So a step that uses and changes an object that the call didn't hand back is refused, even if that step or a later one deletes the object.

@@ -1,7 +1,7 @@
 # macros
 Records a run of a user's commands as a macro, and repeats it on other objects. Your program, the *host*, reports each command with the identifiers that it used and created. The package drops abandoned work, turns outside objects into parameters, and reconnects what the run itself created. A replay hands you the commands one at a time, under a savepoint for each target.
 
-Add it with `stet add DIR my/macros`, where DIR is this folder. You choose two types: an `Id` for your objects, and an `Action`, which is a command **without** its identifiers.
+Add it with `stet add DIR my/macros`, where DIR is this folder. You choose two types: an `Id` for your objects, which has to be a `Key`, and an `Action`, which is a command **without** its identifiers.
 
 ```stet
 import my/macros { Host, HostError, Library, Recorder, Replay, Report }
@@ -99,6 +99,8 @@ A `Macro` is plain data, with `parameters`, `steps` and `results`, and its objec
 ## Replaying
 `Replay.new(library, name, targets)` takes a list of identifiers for each target, one for each parameter. Pass `on_failure: :stop` to skip the targets after one that fails.
 
+Targets may share objects, and you may reuse the identifier of an object that's gone. If an applied target has created an object with an identifier that a later one lists, the later one fails with `:input_gone` before any of its commands is run. So list an object as `created` only if it's new, and not if a command changed it in place.
+
 `host.run_replay(replay)` does the whole job. To show progress, wait for a server or offer a Cancel button, drive it yourself instead. Call `replay.next()` until it returns none, and answer each request with `replay.succeeded()` or `replay.failed(reason)` before you ask for another. `replay.outcomes` has one entry for each target that's over.
 
 | Request | What you do |
@@ -131,10 +133,10 @@ These are proved with Int for `Id`, and Int or the demo's type for `Action`. The
 
 **Replaying**, whatever the host answers and whenever it cancels (the laws are in src/*_law.stet)
 - A target is handed the commands of its macro and of those that it calls, each once and in order, and the commit comes only after the last. Each identifier in a command or in the results is exactly the one that its name stands for in that call. src/meaning.stet defines this as a plain recursion.
-- Each such identifier is one of that target's own, or was reported as created since its savepoint.
+- Each such identifier was reported as created since that target's savepoint, or is one of the target's own that no applied target has created.
 - If a command fails, the failure's `path` is that command's step, after the calls that led to it. Any other failure has no path.
 - Commands are handed out only under a savepoint. After a command or a commit fails, the next request is a rollback, and after a rollback fails there are no more. A replay doesn't end with a savepoint unresolved, unless its rollback failed.
-- A target is only rolled back after a failure or a cancel. It's only skipped after a cancel, a failed rollback, or a failure under `:stop`, and after those no target is begun.
+- A target is only rolled back after a failure or a cancel, or if an applied target has created one of its identifiers. It's only skipped after a cancel, a failed rollback, or a failure under `:stop`, and after those no target is begun.
 - When a replay ends, every target has an outcome, in order. It's `:applied` exactly if its commit succeeded, and `:rollback_failed` exactly if its rollback failed.
 - `Replay.new` accepts any macro in the library with targets of the right size. `next`, `succeeded` and `failed` never panic if they're called in turn, and `next` never loops forever.
 

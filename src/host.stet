@@ -12,7 +12,7 @@ HostError is Shown {
 
 pub trait Host {
   type Action: Owned + Copy
-  type Id: Owned + Copy + Equal
+  type Id: Owned + Copy + Key
 
   // Sets a savepoint. Only one is set at a time.
   begin(edit self) fails HostError

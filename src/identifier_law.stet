@@ -16,7 +16,8 @@ pub fn identifiers_stay_with_their_target(
   var replay = Replay.new(library, macro, targets, on_failure) catch _ { return true }
   var allowed = List<Int>(), made = List<Int>(), committed = List<Int>()
   for event in events {
-    invariant holds_only(replay, allowed)
+    invariant holds_only(replay, allowed, made)
+    invariant every id in committed { replay.committed.has(id) }
 
     match event {
       :next => if not replay.is_waiting() {
@@ -50,15 +51,19 @@ pub fn identifiers_stay_with_their_target(
   true
 }
 
-spec fn holds_only(replay: Replay<Int, Int>, allowed: [Int]) -> Bool {
+spec fn holds_only(replay: Replay<Int, Int>, allowed: [Int], made: [Int]) -> Bool {
   match replay.phase {
-    :beginning => replay.targets.get(replay.outcomes.size) is some(target) and target == allowed
+    :beginning => {
+      made.is_empty()
+        and replay.targets.get(replay.outcomes.size) is some(target)
+        and every id in target { allowed.has(id) or replay.committed.has(id) }
+    }
     :between_commands(walk) | :applying(walk, _) => {
-      every id: Int {
+      made == replay.uncommitted and every id: Int {
         if walk.holds(id) { allowed.has(id) }
       }
     }
-    :committing(results) => every id in results { allowed.has(id) }
+    :committing(results) => made == replay.uncommitted and every id in results { allowed.has(id) }
     :between_targets | :rollback_due(_) | :rolling_back(_) => true
   }
 }

@@ -11,9 +11,10 @@ pub type Outcome<Id: Owned> =
 // `path` is the step at fault, after the calls that led to it. It's empty if no step was.
 pub data Failure { cause: Cause, path: List<Place> = [] }
 
-// Each Text is the reason that the host gave.
+// The Text of each case that failed is the reason that the host gave.
 pub type Cause =
   | begin_failed(Text)
+  | input_gone(parameter: Text)  // An earlier target created an object with its identifier.
   | command_failed(Text)
   | wrong_created_count(expected: Int, found: Int)
   | commit_failed(Text)
@@ -23,6 +24,7 @@ Failure is Shown {
   fn text(self) -> Text {
     what = match @cause {
       :begin_failed(reason) => "couldn't set a savepoint: {reason}"
+      :input_gone(parameter) => "an earlier target deleted or replaced the object for {parameter}"
       :command_failed(reason) => reason
       :wrong_created_count(expected, found) => {
         "created {found.with_noun("object", "objects")} instead of {expected}"

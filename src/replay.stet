@@ -16,7 +16,7 @@ pub type Request<Action: Owned, Id: Owned> =
 
 pub type OnFailure = carry_on | stop
 
-pub type Replay<Action: Owned, Id: Owned> {
+pub type Replay<Action: Owned, Id: Owned + Key> {
   // This is a copy, so editing a macro doesn't affect a replay that's under way.
   library: Library<Action>,
   macro: Text,
@@ -24,6 +24,9 @@ pub type Replay<Action: Owned, Id: Owned> {
   on_failure: OnFailure,
   phase: Phase<Id> = :between_targets,
   is_stopping: Bool = false,
+  // What the current target's commands have created, and what those of the applied targets did.
+  uncommitted: List<Id> = [],
+  committed: Set<Id> = Set(),
   // One for each target that's over, in order.
   pub readonly outcomes: List<Outcome<Id>> = [],
 }
@@ -88,7 +91,7 @@ pub fn Replay.is_waiting(self) -> Bool {
 }
 
 // Hands out the next request, or none once every target has an outcome.
-pub fn Replay.next<Action: Owned + Copy, Id: Owned + Copy + Equal>(
+pub fn Replay.next<Action: Owned + Copy, Id: Owned + Copy + Key>(
   edit self,
 ) -> Request<Action, Id>? {
   require not @is_waiting()
@@ -110,7 +113,7 @@ pub fn Replay.next<Action: Owned + Copy, Id: Owned + Copy + Equal>(
   }
 }
 
-fn Replay.request_next_step<Action: Owned + Copy, Id: Owned + Copy + Equal>(
+fn Replay.request_next_step<Action: Owned + Copy, Id: Owned + Copy + Key>(
   edit self,
   take walk: Walk<Id>,
 ) -> Request<Action, Id> {
@@ -137,16 +140,13 @@ fn Replay.request_rollback(edit self, take failure: Failure) -> Request<Action, 
 
 // Says that the request was carried out. For a command, pass the objects that it created, in the
 // same order as when it was recorded.
-pub fn Replay.succeeded<Action: Owned, Id: Owned + Copy + Equal>(edit self, created: [Id] = []) {
+pub fn Replay.succeeded<Action: Owned, Id: Owned + Copy + Key>(edit self, created: [Id] = []) {
   require @is_waiting()
 
   claim never panics
 
   match replace(edit @phase, :between_targets) {
-    :beginning => {
-      macro = @library.get(@macro) else panic("`new` found the macro")
-      @phase = :between_commands(Walk.new(macro, @targets[@outcomes.size]))
-    }
+    :beginning => @start_target()
     // With more or fewer objects, there's no telling which ones the later steps meant.
     :applying(walk, expected) if created.size != expected => {
       cause = Cause.wrong_created_count(expected, created.size)
@@ -156,10 +156,29 @@ pub fn Replay.succeeded<Action: Owned, Id: Owned + Copy + Equal>(edit self, crea
       var moved_on = walk
       moved_on.complete_step(@library, created)
       @phase = :between_commands(moved_on)
+      @uncommitted.extend(created)
     }
-    :committing(results) => @outcomes.push(:applied(results))
+    :committing(results) => {
+      @committed.extend(@uncommitted)
+      @outcomes.push(:applied(results))
+    }
     :rolling_back(failure) => @give_up_target(failure)
     :between_targets | :between_commands(_) | :rollback_due(_) => panic("no request")
+  }
+}
+
+fn Replay.start_target<Action: Owned, Id: Owned + Copy + Key>(edit self) {
+  proved require @outcomes.size < @targets.size
+
+  @uncommitted.clear()
+  macro = @library.get(@macro) else panic("`new` found the macro")
+  target = @targets[@outcomes.size]
+
+  // The targets were chosen before the replay began. If one of their identifiers has been given out
+  // since, its object is gone, and the host would take it for an earlier target's new one.
+  @phase = match target.find_where(id => @committed.has(id)) {
+    some(at) => :rollback_due(Failure { cause: :input_gone(macro.parameters[at]) })
+    none => :between_commands(Walk.new(macro, target))
   }
 }
 

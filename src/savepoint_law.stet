@@ -9,7 +9,7 @@ pub type Event = next | succeeded(List<Int>) | failed | cancel
 type Document =
   | settled  // There's no savepoint, and nothing is half done.
   | in_progress
-  | spoiled  // Something has failed since the savepoint.
+  | spoiled  // Something has failed since the savepoint, or one of the target's objects is gone.
   | damaged  // A rollback has failed.
 
 // It's stopping after a cancel or a failed rollback, or under `:stop` once a target has failed.
@@ -59,10 +59,13 @@ pub fn targets_are_all_or_nothing(
   var replay = Replay.new(library, macro, targets, on_failure) catch _ { return true }
   var document = Document.settled, pending: Request<Int, Int>? = none
   var current = 0, committed = List<Int>(), is_stopping = false
+  var made = List<Int>(), taken = List<Int>()
   for event in events {
     invariant agrees(replay, document, pending)
     invariant replay.is_stopping == is_stopping
-    invariant replay.targets.size == targets.size and replay.outcomes.size <= targets.size
+    invariant replay.targets == targets and replay.outcomes.size <= targets.size
+    invariant every id: Int { replay.committed.has(id) == taken.has(id) }
+    invariant if document is :in_progress { replay.uncommitted == made }
     invariant if replay.phase is not :between_targets {
       current == replay.outcomes.size and current < targets.size
     }
@@ -92,7 +95,18 @@ pub fn targets_are_all_or_nothing(
 
         document = after_answer(document, request, is_ok)
         if not is_true_outcome(request, is_ok, replay.outcomes.get(before.size)) { return false }
-        if request is :commit { committed.push(current) }
+        match request {
+          :begin(_) => {
+            made.clear()
+            if targets[current].any(id => taken.has(id)) { document = :spoiled }
+          }
+          :apply(_) => made.extend(created)
+          :commit => {
+            committed.push(current)
+            taken.extend(made)
+          }
+          :roll_back => {}
+        }
       }
       :failed => if pending.take() is some(request) {
         replay.failed("no")

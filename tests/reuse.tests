@@ -1,6 +1,6 @@
 // Replays on a host that gives a new object the identifier of one that's gone.
 
-import macros { Host, HostError, Library, Macro, Replay, Step }
+import macros { Failure, Host, HostError, Library, Macro, Replay, Step }
 
 type Sheet { objects: Map<Int, Text>, savepoint: Map<Int, Text> = Map() }
 
@@ -37,5 +37,22 @@ test "a finished target's object isn't taken for the input that had its identifi
   var sheet = sheet_with(["star", "a", "b", "c"])
   outcomes = sheet.run_replay(punches([[1, 0], [2, 0], [3, 0]]))
   expect sheet.objects == sheet_with(["a minus star", "a", "b", "c"]).objects
-  expect outcomes is [:applied(_), :failed(_), :failed(_)]
+
+  gone = Failure { cause: :input_gone("cutter") }
+  expect outcomes == [:applied([0]), :failed(gone), :failed(gone)]
+}
+
+test "a target that's rolled back gives up the identifiers that it took" {
+  var replay = punches([[1, 0], [2, 3], [4, 0]])
+  _ = replay.next()
+  replay.succeeded()
+  _ = replay.next()
+  replay.succeeded([0])
+  expect replay.next() is some(:commit)
+  replay.failed("full")
+
+  var sheet = sheet_with(["star", "a", "b", "moon", "c"])
+  sheet.savepoint = sheet.objects
+  expect sheet.run_replay(replay) is [:failed(_), :applied(_), :applied(_)]
+  expect sheet.objects == sheet_with(["c minus star", "a", "b", "b minus moon", "c"]).objects
 }
