@@ -126,10 +126,21 @@ test "a label that isn't reported is taken for an outside object" {
   expect recorder.recording("m").inputs == [1, 11]
 }
 
-// This is an open question in NOTES.md.
-test "an object that a call hands straight back counts as a new one" {
-  pass_on = Report<Text, Int> { operation: :call("pass on"), used: [5], created: [5] }
-  macro = recorded([report("dot", [], [5]), pass_on, deletion([5])]).recording("m").macro
+fn pass_on(object: Int) -> Report<Text, Int> {
+  Report { operation: :call("pass on"), used: [object], created: [object] }
+}
+
+test "an object that a call hands straight back isn't a result once it's deleted" {
+  macro = recorded([report("dot", [], [5]), pass_on(5), deletion([5])]).recording("m").macro
   expect macro.steps.map(kept => kept.used) == [[], ["object1"], ["object2"]]
-  expect macro.results == ["object1"]
+  expect macro.results.is_empty()
+}
+
+test "an object that a call hands straight back is only one result" {
+  expect recorded([report("dot", [], [5]), pass_on(5)]).recording("m").macro.results == ["object2"]
+}
+
+test "an object that a call hands back twice isn't a result once it's deleted" {
+  twice = Report { ..run_tag(), created: [10, 10] }
+  expect recorded([twice, deletion([10])]).recording("m").macro.results.is_empty()
 }
