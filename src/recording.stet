@@ -67,11 +67,13 @@ pub fn Recording.of<Action: Owned + Copy, Id: Owned + Key + Copy>(
   }
 
   // Only scratch work is left out, and each other report becomes a step on the same objects.
+  // The results are what's left of the objects that they made.
   claim if succeeds {
     any stays: List<Bool> {
       drops_only_scratch(reports, stays)
         and result.repeats(reports, stays, reports.size)
         and result.reconnects(reports, stays)
+        and result.hands_back_what_is_left(reports, stays)
     }
   }
 

@@ -145,6 +145,35 @@ spec fn Recording.reconnects<Action: Owned, Id: Owned + Equal>(
   }
 }
 
+// Whether the results are the objects that were handed back while recording and are still there.
+spec fn Recording.hands_back_what_is_left<Action: Owned, Id: Owned + Equal>(
+  self,
+  reports: [Report<Action, Id>],
+  stays: [Bool],
+) -> Bool {
+  (every name in @macro.results { any id: Id { @is_result_for(name, id, reports, stays) } })
+    and every id: Id {
+      if is_left(reports, id) { any name in @macro.results { @is_result_for(name, id, reports, stays) } }
+    }
+}
+
+spec fn Recording.is_result_for<Action: Owned, Id: Owned + Equal>(
+  self,
+  name: Text,
+  id: Id,
+  reports: [Report<Action, Id>],
+  stays: [Bool],
+) -> Bool {
+  is_left(reports, id) and @is_name_of(name, id, maker(reports, id, reports.size), reports, stays)
+}
+
+// Whether, at the end, this identifier stands for an object that was handed back and isn't gone.
+spec fn is_left<Action: Owned, Id: Owned + Equal>(reports: [Report<Action, Id>], id: Id) -> Bool {
+  maker(reports, id, reports.size) is some(made_by)
+    and reports[made_by].created.has(id)
+    and not is_gone(reports, id, made_by, reports.size)
+}
+
 // An outside object goes by its input's parameter, and any other by the name that its maker gave
 // it.
 spec fn Recording.is_name_of<Action: Owned, Id: Owned + Equal>(

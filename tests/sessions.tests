@@ -140,6 +140,21 @@ fn Editor.graft(edit self, base: Int, donor: Int) -> Report<Action, Int> {
   }
 }
 
+// Paints an object, and hands that same object back twice.
+fn polish_macro() -> Macro<Action> {
+  step = Step<Action> { operation: :command(:paint(0)), used: ["whole"] }
+  Macro { name: "polish", parameters: ["whole"], steps: [step], results: ["whole", "whole"] }
+}
+
+// Reports a paint as a run of that macro.
+fn as_polish(paint: Report<Action, Int>) -> Report<Action, Int> {
+  Report { operation: :call("polish"), used: paint.used, created: paint.used + paint.used }
+}
+
+fn library_with(macro: Macro<Action>) -> Library<Action> {
+  Library.of(graft_macros() + [chip_macro(), polish_macro(), macro])
+}
+
 // The path to each command that a replay hands out, as in "session.2/chip.0".
 fn command_paths(macro: Macro<Action>) -> List<Text> {
   var paths = List<Text>()
@@ -147,6 +162,7 @@ fn command_paths(macro: Macro<Action>) -> List<Text> {
     inner: List<Text> = match step.operation {
       :command(_) => [""]
       :call("chip") => ["/chip.0"]
+      :call("polish") => ["/polish.0"]
       :call(_) => [
         "/graft.0/sprig.0", "/graft.0/sprig.1/chip.0", "/graft.1", "/graft.2", "/graft.3/chip.0",
       ]
@@ -160,7 +176,14 @@ fn command_paths(macro: Macro<Action>) -> List<Text> {
 
 // A Pick chooses among the objects that exist at the time, newest first.
 type Pick = Int where 0 <= it <= 3
-type Gesture = command(Action, Pick, Pick) | chip(Pick) | graft(Pick, Pick) | undo | redo
+
+type Gesture =
+  | command(Action, Pick, Pick)
+  | chip(Pick)
+  | graft(Pick, Pick)
+  | polish(Pick)
+  | undo
+  | redo
 
 data Version { document: Document, objects: List<Int> }
 
@@ -177,7 +200,7 @@ fn by_hand(
   var versions: List<Version> = [Version { document: editor.document, objects }], now = 0
   for gesture in gestures {
     match gesture {
-      :command(_, first, _) | :chip(first) | :graft(first, _) => {
+      :command(_, first, _) | :chip(first) | :graft(first, _) | :polish(first) => {
         var existing = copy versions[now].objects
         picks = match gesture {
           :command(:draw | :paste, _, _) => List<Int>()
@@ -190,11 +213,12 @@ fn by_hand(
         report = match gesture {
           :command(action, _, _) => editor.perform(action, used)
           :graft(_, _) => editor.graft(used[0], used[1])
+          :polish(_) => as_polish(editor.perform(:paint(0), used))
           else => as_chip(editor.perform(:split, used))
         }
 
         existing.retain(id => not report.deleted.has(id))
-        existing.extend(report.created)
+        for id in report.created { existing.push_unique(id) }
         for id in report.also_created {
           if not is_careful and editor.document.looks.has(id) { existing.push_unique(id) }
         }
@@ -225,10 +249,25 @@ fn Editor.appearance(self) -> (List<Frozen<Text>>, Text) {
   (@document.looks.values(), @document.clipboard)
 }
 
+fn latest_maker(reports: [Report<Action, Int>], id: Int) -> Report<Action, Int>? {
+  reports.last_where(report => report.created.has(id) or report.also_created.has(id))
+}
+
 // Whether the latest object with this identifier is one that this macro didn't hand back.
 fn is_withheld(reports: [Report<Action, Int>], id: Int, callee: Str) -> Bool {
-  maker = reports.last_where(report => report.created.has(id) or report.also_created.has(id))
-  maker is some(report) and not report.created.has(id) and report.operation == :call(callee)
+  latest_maker(reports, id) is some(report)
+    and not report.created.has(id)
+    and report.operation == :call(callee)
+}
+
+// The objects that these reports handed to the user, and that are still in the document.
+fn Editor.left_by(self, reports: [Report<Action, Int>]) -> List<Int> {
+  @document.looks.keys()
+    .filter(id => latest_maker(reports, id) is some(report) and report.created.has(id))
+}
+
+fn Editor.sorted_looks(self, objects: [Int]) -> List<Text> {
+  objects.map(id => "{@document.looks.get(id)?.value else "gone"}").sorted()
 }
 
 fn check_session(gestures: [Gesture], reuses_ids: Bool, is_careful: Bool, failing_command: Int?) {
@@ -250,8 +289,7 @@ fn check_session(gestures: [Gesture], reuses_ids: Bool, is_careful: Bool, failin
   var expected = copy editor
   editor.failing_command = failing_command
   targets = others.map(pair => recording.inputs.map(input => pair[input]))
-  library = Library.of(graft_macros() + [chip_macro(), recording.macro])
-  outcomes = editor.run_replay(Replay.new(library, "session", targets))
+  outcomes = editor.run_replay(Replay.new(library_with(recording.macro), "session", targets))
 
   expect outcomes.size == 3 and editor.savepoint is none
   paths = command_paths(recording.macro)
@@ -261,8 +299,9 @@ fn check_session(gestures: [Gesture], reuses_ids: Bool, is_careful: Bool, failin
       expect failure.cause == :command_failed("jammed")
       expect failure.path.map(place => "{place.macro}.{place.step}").join("/") == path
     } else {
-      expect outcomes[at] is :applied(_)
-      _ = by_hand(edit expected, pair, gestures, is_careful)
+      :applied(results) = outcomes[at] else panic("target {at} should have been applied")
+      reports = by_hand(edit expected, pair, gestures, is_careful).kept
+      expect editor.sorted_looks(results) == expected.sorted_looks(expected.left_by(reports))
     }
   }
 
@@ -290,6 +329,7 @@ const few_gestures: List<Gesture> = [
   :chip(0),
   :chip(1),
   :graft(1, 0),
+  :polish(0),
   :undo,
   :redo,
 ]
@@ -310,8 +350,7 @@ fn replay_on_four(
 ) -> (List<Bool>, (List<Frozen<Text>>, Text)) {
   var editor = Editor { reuses_ids }
   for name in ["a", "b", "c", "d"] { _ = editor.add(name) }
-  library = Library.of(graft_macros() + [chip_macro(), macro])
-  outcomes = editor.run_replay(Replay.new(library, macro.name, targets))
+  outcomes = editor.run_replay(Replay.new(library_with(macro), macro.name, targets))
   (outcomes.map(outcome => outcome is :applied(_)), editor.appearance())
 }
 
