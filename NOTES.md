@@ -2,7 +2,6 @@
 
 ## Open questions
 - **How is a refused step numbered when scratch work comes before it?** We count every report that wasn't undone, scratch work included. There's no macro to look at yet, and that number tells the user how far to undo.
-- **If a recorded call hands back an object that it was given, is that the same object or a new one?** Its report looks just like that of a call which replaced the object and reused its identifier, so we take it for a new one. The steps replay on the right objects either way. But the object has two names, so if the user made it and deletes it after the call, the first name is still among the macro's results.
 
 ## Rules that must always hold
 1. A replayed step works on the target that I chose and on what this replay made for it, and never on an object from the recording or from another target.
@@ -15,8 +14,8 @@
 8. A step that I kept is either replayed on the right objects or I'm told that it can't be. It's never silently left out.
 
 ## Other rules
-- Parameters are in order of first use. A recorded macro's results are the objects that it created and didn't delete, in order.
-- A created identifier stands for the new object from then on, even if the host had used it before.
+- Parameters are in order of first use. A recorded macro's results are the objects that it created or that a call handed back, in order, unless they were deleted or their identifier was given out again.
+- A created identifier stands for the new object from then on, even if the host had used it before. So if a recorded call hands back an object that it was given, later steps and the results use the call's name for it.
 - The host makes a replay's identifiers. They aren't tested for being new, since a host may reuse the identifier of an object that's gone.
 - A target that fails with `:input_gone` is begun and rolled back like any other. It fails even if no step uses that parameter.
 - Undoing a command from before the recording, or redoing that, doesn't change the macro. Redoing one that was undone before the recording fails.

@@ -120,6 +120,7 @@ These are proved with Int for `Id`, and Int or the demo's type for `Action`. The
 - Each report on that list becomes a step, in order, unless it's scratch work: a plain command with no other effects, which made or changed only objects that were made while recording, ended up deleted, and weren't made, used or deleted by any step that stays.
 - Each step names the objects that its report used, even if an identifier was reused. An object that was made while recording goes by the name that its own step gave it, and only an outside one goes by a parameter.
 - Each input is an identifier that a report used before any listed it as `created` or `also_created`.
+- The macro's results are the objects that were listed as `created`, apart from any that ended up deleted or whose identifier a later report gave out again.
 - A recorded macro passes `check_wiring`. Making one never panics, and it's only refused if the step that's named uses an object that wasn't handed back.
 - `targets` puts each object in place of the original, and keeps the other inputs.
 
@@ -144,7 +145,7 @@ Calling `next` or answering out of turn is checked at run time, and panics. So d
 
 ## What's only tested
 - That recording and then replaying gives the document that the user would have made by hand. Undoing, making the macro and replaying it are proved separately, and no proof joins them up or knows what a command does. Generated sessions in a small editor, with undos, failures and calls three deep, are replayed and compared with doing the same by hand (tests/sessions.tests).
-- That *all* scratch work is dropped, which objects are a recorded macro's results, the order of its parameters, and that a refusal names the first step that would stay and the right macro. Random reports are compared with a plain version (tests/recordings.tests).
+- That *all* scratch work is dropped, the order of a recorded macro's parameters and results, that none is listed twice, and that a refusal names the first step that would stay and the right macro. Random reports are compared with a plain version (tests/recordings.tests).
 - That a library accepts every sound change, and that a refusal gives a true reason. Random macros with parameters and results are compared with a plain list (tests/libraries.tests).
 - That `run_replay` passes each request and answer on faithfully, and a failure's `cause`. Random calls up to five deep, with each kind of failure, are compared with a plain interpreter (tests/nested.tests).
 - JSON, and the messages.

@@ -62,6 +62,7 @@ fn Draft.add_inputs<Action: Owned, Id: Owned + Key + Copy>(
 
   claim never panics
   claim @names_inputs(objects)
+  claim @recording.macro.results == old @recording.macro.results
   claim every number, _ in @names {
     (old @names).has(number) or objects.all.get(number)?.origin is some(:outside)
   }
@@ -116,13 +117,13 @@ fn Draft.add_step<Action: Owned, Id: Owned + Key + Copy>(
     objects.all.get(number)?.origin is some(:handed_back(_))
   }
 
-  proved require @names_inputs(objects)
+  proved require @names_inputs(objects) and @lists_results(objects)
   proved require every at, number in footprint.created {
     number == footprint.created[0] + at and not @names.has(number)
   }
 
   claim never panics
-  claim @names_inputs(objects)
+  claim @names_inputs(objects) and @lists_results(objects)
   claim every number, name in old @names { @names.get(number) == name }
   claim every number: Int {
     @names.has(number) == ((old @names).has(number) or footprint.created.has(number))
@@ -140,6 +141,7 @@ fn Draft.add_step<Action: Owned, Id: Owned + Key + Copy>(
     }
 
     invariant @names.size == old @names.size + at
+    invariant @lists_results(objects)
     invariant every number, name in old @names { @names.get(number) == name }
     invariant every i in 0..at {
       @names.get(footprint.created[i]) is some(name)
@@ -153,7 +155,7 @@ fn Draft.add_step<Action: Owned, Id: Owned + Key + Copy>(
     }
 
     @names[object] = object_name(@names.size - @recording.inputs.size + 1)
-    if not objects.all[object].is_deleted { @recording.macro.results.push(@names[object]) }
+    if objects.remains(object) { @recording.macro.results.push(@names[object]) }
   }
 
   @recording.macro.steps.push(Step {
@@ -172,6 +174,20 @@ spec fn Draft.names_inputs<Action: Owned, Id: Owned + Key>(self, objects: Object
       :withheld(_) => false
     }
   }
+}
+
+// Whether the results are the names of the objects that were handed back and remain.
+spec fn Draft.lists_results<Action: Owned, Id: Owned + Key>(self, objects: Objects<Id>) -> Bool {
+  (every name in @recording.macro.results {
+    any number, other in @names { other == name and objects.is_result(number) }
+  })
+    and every number, name in @names {
+      if objects.is_result(number) { @recording.macro.results.has(name) }
+    }
+}
+
+spec fn Objects.is_result<Id: Owned + Key>(self, number: Int) -> Bool {
+  @all.get(number)?.origin is some(:handed_back(_)) and @remains(number)
 }
 
 spec fn Draft.is_step_for(self, step: Step<Action>, footprint: Footprint) -> Bool {

@@ -32,6 +32,12 @@ fn Objects.number_of<Id: Owned + Key + Copy>(edit self, id: Id) -> Int {
   @add(id, :outside)
 }
 
+// Whether an object is still there at the end. If its identifier was given out again, then either
+// it's gone, or a call handed it back and it lives on under a later number.
+fn Objects.remains<Id: Owned + Key>(self, number: Int) -> Bool {
+  @all.get(number) is some(object) and not object.is_deleted and @newest.get(object.id) == number
+}
+
 // Returns the objects that the report used, and adds those that it may have altered to `changed`.
 fn Objects.follow_uses<Id: Owned + Key + Copy, Action: Owned>(
   edit self,
@@ -110,6 +116,18 @@ fn Objects.follow<Id: Owned + Key + Copy, Action: Owned>(
         } else {
           earlier.is_deleted
         }
+    }
+  }
+
+  claim every id, number in @newest {
+    if @all[number].origin is not :outside and not @all[number].is_deleted {
+      report.makes(id)
+        or (was.newest.get(id) == number
+          and if report.changes(id) {
+            not report.deleted.has(id)
+          } else {
+            not was.all[number].is_deleted
+          })
     }
   }
 

@@ -95,6 +95,7 @@ pub fn Recording.of<Action: Owned + Copy, Id: Owned + Key + Copy>(
   for at, footprint in footprints {
     invariant draft.recording.repeats(reports, is_needed, at)
     invariant draft.names_inputs(objects) and draft.has_steps_for(footprints, is_needed, at)
+    invariant draft.lists_results(objects)
     invariant every number, _ in draft.names { (objects.all.get(number)?.maker() else -1) < at }
 
     if not is_needed[at] { continue }
@@ -114,6 +115,7 @@ pub fn Recording.of<Action: Owned + Copy, Id: Owned + Key + Copy>(
   }
 
   proof names_are_right(draft, objects, is_needed, reports, footprints)
+  proof results_are_right(draft, objects, is_needed, reports, footprints)
   draft.recording
 }
 

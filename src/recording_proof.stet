@@ -13,6 +13,11 @@ spec fn Objects.has_followed<Id: Owned + Key, Action: Owned>(
     and @are_made_before(end)
     and (every id: Id { @maker_of(id) == maker(reports, id, end) })
     and (every at, footprint in footprints { @is_footprint(footprint, reports, at) })
+    and (every id, number in @newest {
+      if @all[number].maker() is some(made_by) and is_gone(reports, id, made_by, end) {
+        @all[number].is_deleted
+      }
+    })
     and every number, object in @all {
       if object.is_deleted and object.maker() is some(made_by) {
         @stands_for(number, object.id, made_by) and is_gone(reports, object.id, made_by, end)
@@ -198,5 +203,53 @@ proof fn names_are_right<Id: Owned + Key, Action: Owned>(
     }
   } by {
     name_is_right(draft, objects, stays, reports, footprints, at, i)
+  }
+}
+
+proof fn results_are_right<Id: Owned + Key, Action: Owned>(
+  draft: Draft<Action, Id>,
+  objects: Objects<Id>,
+  stays: [Bool],
+  reports: [Report<Action, Id>],
+  footprints: [Footprint],
+) {
+  require objects.can_do_with(stays, reports, footprints)
+  require draft.lists_results(objects), draft.has_steps_for(footprints, stays, reports.size)
+
+  claim draft.recording.hands_back_what_is_left(reports, stays)
+
+  prove every id, number in objects.newest {
+    if objects.is_result(number) {
+      draft.names.get(number) is some(name)
+        and draft.recording.is_result_for(name, id, reports, stays)
+    }
+  } by {
+    result_is_right(draft, objects, stays, reports, footprints, number)
+  }
+
+  prove every id: Id {
+    if is_left(reports, id) {
+      objects.newest.get(id) is some(number) and objects.is_result(number)
+    }
+  }
+}
+
+proof fn result_is_right<Id: Owned + Key, Action: Owned>(
+  draft: Draft<Action, Id>,
+  objects: Objects<Id>,
+  stays: [Bool],
+  reports: [Report<Action, Id>],
+  footprints: [Footprint],
+  number: Int,
+) {
+  require objects.can_do_with(stays, reports, footprints)
+  require draft.has_steps_for(footprints, stays, reports.size), objects.is_result(number)
+
+  claim draft.names.get(number) is some(name)
+    and draft.recording.is_result_for(name, objects.all[number].id, reports, stays)
+
+  if objects.all[number].origin is :handed_back(by) {
+    prove objects.is_footprint(footprints[by], reports, by)
+    prove footprints[by].created.has(number) and stays[by]
   }
 }

@@ -57,6 +57,8 @@ spec fn is_gone<Action: Owned, Id: Owned + Equal>(
   made_by: Int,
   end: Int,
 ) -> Bool {
+  claim if result { made_by < end - 1 }
+
   last = reports.get(end - 1) else return false
   if last.changes(id) and maker(reports, id, end - 1) == made_by { return last.deleted.has(id) }
   is_gone(reports, id, made_by, end - 1)
@@ -151,9 +153,13 @@ spec fn Recording.hands_back_what_is_left<Action: Owned, Id: Owned + Equal>(
   reports: [Report<Action, Id>],
   stays: [Bool],
 ) -> Bool {
-  (every name in @macro.results { any id: Id { @is_result_for(name, id, reports, stays) } })
+  (every name in @macro.results {
+    any id: Id { @is_result_for(name, id, reports, stays) }
+  })
     and every id: Id {
-      if is_left(reports, id) { any name in @macro.results { @is_result_for(name, id, reports, stays) } }
+      if is_left(reports, id) {
+        any name in @macro.results { @is_result_for(name, id, reports, stays) }
+      }
     }
 }
 

@@ -38,6 +38,11 @@ fn is_temporary(reports: [Report<Int, Int>], object: Object) -> Bool {
   false
 }
 
+// Whether some identifier still stands for the object at the end.
+fn is_latest(reports: [Report<Int, Int>], object: Object) -> Bool {
+  objects_of(reports, reports.size, reports.flat_map(report => all_made(report))).has(object)
+}
+
 fn kept_positions(reports: [Report<Int, Int>]) -> List<Int> {
   var kept = List<Int>(), touched = Set<Object>()
   for _ in reports {
@@ -77,7 +82,9 @@ fn plain_recording(reports: [Report<Int, Int>]) -> Recording<Int, Int> fails Not
     for object in made_by(reports, at).last_items(reports[at].created.size) {
       handed_back.push(object)
       step.created.push("object{handed_back.size}")
-      if not is_temporary(reports, object) { macro.results.push("object{handed_back.size}") }
+      if not is_temporary(reports, object) and is_latest(reports, object) {
+        macro.results.push("object{handed_back.size}")
+      }
     }
 
     macro.steps.push(step)
