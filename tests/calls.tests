@@ -144,3 +144,11 @@ test "an object that a call hands back twice isn't a result once it's deleted" {
   twice = Report { ..run_tag(), created: [10, 10] }
   expect recorded([twice, deletion([10])]).recording("m").macro.results.is_empty()
 }
+
+test "scratch work is dropped even if a call borrows its identifier for a while" {
+  duplicate = Report { ..report("duplicate", [2], [12]), only_read: [2] }
+  tag_with_guide = Report { ..run_tag(), also_created: [11, 12], deleted: [12] }
+  recording = recorded([duplicate, deletion([12]), tag_with_guide]).recording("m")
+  expect recording.inputs == [1]
+  expect recording.macro.steps == [call_tag()]
+}
