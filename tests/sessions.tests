@@ -1,7 +1,7 @@
 // Records generated sessions in a small editor, and compares their replays with doing the same
 // things by hand. It uses the package only as another program would.
 
-import macros { Host, HostError, Library, Macro, Recorder, Replay, Report, Step }
+import macros { Host, HostError, Library, Macro, Recorder, Recording, Replay, Report, Step }
 
 type Action = draw | duplicate | split | paint(u8) | blend | erase | cut | paste
 
@@ -137,6 +137,7 @@ fn Editor.graft(edit self, base: Int, donor: Int) -> Report<Action, Int> {
     used: [base, donor],
     created: [pieces[0], twigs[0]],
     also_created: spare + twigs + pieces,
+    deleted: spare,
   }
 }
 
@@ -342,6 +343,16 @@ test "so does the replay of every short session" {
   }
 }
 
+fn recorded_on_two(gestures: [Gesture], reuses_ids: Bool) -> Recording<Action, Int> {
+  var editor = Editor { reuses_ids }
+  originals = [editor.add("a"), editor.add("b")]
+  by_hand(edit editor, originals, gestures, is_careful: true).recording("session")
+}
+
+test "reusing identifiers doesn't change what's recorded" (gestures: [Gesture]) {
+  expect recorded_on_two(gestures, reuses_ids: true) == recorded_on_two(gestures, reuses_ids: false)
+}
+
 // Says which targets were applied, and how the document looks afterward.
 fn replay_on_four(
   macro: Macro<Action>,
@@ -361,9 +372,7 @@ test "reusing identifiers doesn't change what a replay does to targets that over
   gestures: [Gesture],
   picks: [(Pick, Offset); 3],
 ) {
-  var editor = Editor { reuses_ids: false }
-  originals = [editor.add("a"), editor.add("b")]
-  recording = by_hand(edit editor, originals, gestures, is_careful: true).recording("session")
+  recording = recorded_on_two(gestures, reuses_ids: false)
   pairs = picks.map(((first, offset)) => [first, (first + offset) % 4])
   targets = pairs.map(pair => recording.inputs.map(input => pair[input]))
   expect replay_on_four(recording.macro, targets, reuses_ids: true)
