@@ -21,6 +21,7 @@
 - Undoing a command from before the recording, or redoing that, doesn't change the macro. Redoing one that was undone before the recording fails.
 - A recorded call is never scratch work, and nor is a command that changed no object. A deleted object that a later command changes counts as brought back.
 - What a recorded call made isn't scratch work either. So a step that uses and changes an object that the call didn't hand back is refused, even if that step or a later one deletes the object.
+- A report's deletions come before its creations, so an identifier in both stands for a new object that's still there. A call may list objects of its own as `deleted`, and that keeps no earlier scratch work in the macro.
 - If a plain command reports `also_created`, those objects are treated like a call's, and a refusal names no macro.
 - Macros call each other by name, so a caller runs the latest version. A replay keeps the versions that it started with.
 - If any target has the wrong number of identifiers, the replay doesn't start.

@@ -112,7 +112,7 @@ fn Objects.follow<Id: Owned + Key + Copy, Action: Owned>(
     if object.is_deleted and object.origin is not :outside {
       was.all.get(number) is some(earlier)
         and if was.newest.get(object.id) == number and report.changes(object.id) {
-          report.deleted.has(object.id)
+          report.deletes(object.id)
         } else {
           earlier.is_deleted
         }
@@ -124,7 +124,7 @@ fn Objects.follow<Id: Owned + Key + Copy, Action: Owned>(
       report.makes(id)
         or (was.newest.get(id) == number
           and if report.changes(id) {
-            not report.deleted.has(id)
+            not report.deletes(id)
           } else {
             not was.all[number].is_deleted
           })
@@ -145,7 +145,8 @@ fn Objects.follow<Id: Owned + Key + Copy, Action: Owned>(
 
   var changed = List<Int>()
   used = @follow_uses(report, edit changed)
-  @follow_deletions(report.deleted, edit changed)
+  deleted = report.earlier_deleted()
+  @follow_deletions(deleted, edit changed)
 
   spec marked = self
   prove every id: Id { @maker_of(id) == was.maker_of(id) }
@@ -169,7 +170,7 @@ fn Objects.follow<Id: Owned + Key + Copy, Action: Owned>(
     }
   }
 
-  prove if report.deleted.first() is some(id) { report.changes(id) }
+  prove if deleted.first() is some(id) { report.changes(id) }
   prove if report.created.first() is some(id) { report.makes(id) }
   prove if report.also_created.first() is some(id) { report.makes(id) }
   Footprint { used, created, changed, is_essential: report.is_essential(changed) }

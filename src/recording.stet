@@ -15,7 +15,8 @@ pub data Report<Action: Owned, Id: Owned> {
   // The objects that a macro created besides its results. A replay can't refer to them, so no step
   // may use one. An object that's in `created` too counts as a result.
   also_created: List<Id> = [],
-  // The rest is only for finding scratch work. If nothing is reported as deleted, none is found.
+  // The rest is for finding scratch work, and leaving deleted objects out of the results. If
+  // nothing is reported as deleted, none is found.
   deleted: List<Id> = [],
   // The used objects that the command left as they were.
   only_read: List<Id> = [],
@@ -27,6 +28,16 @@ pub data Report<Action: Owned, Id: Owned> {
 // have any.
 fn Report.is_essential<Action: Owned, Id: Owned>(self, changed: [Int]) -> Bool {
   @has_other_effects or changed.is_empty() or @operation is :call(_)
+}
+
+// What it deleted of the objects that came before it. A macro may make an object and delete it
+// again, which says nothing about an earlier one that had the same identifier.
+fn Report.earlier_deleted<Action: Owned, Id: Owned + Key + Copy>(self) -> List<Id> {
+  claim every id: Id { result.has(id) == @deletes(id) }
+
+  if @operation is :command(_) { return @deleted }
+  made = Set.of(@created + @also_created)
+  @deleted.filter(id => not made.has(id))
 }
 
 fn Report.callee<Action: Owned, Id: Owned>(self) -> Text? {

@@ -6,8 +6,14 @@ spec fn Report.makes<Action: Owned, Id: Owned + Equal>(self, id: Id) -> Bool {
   @created.has(id) or @also_created.has(id)
 }
 
+// Whether it deleted the object that had this identifier before it. A call that also made an object
+// with that identifier may have deleted that one instead.
+spec fn Report.deletes<Action: Owned, Id: Owned + Equal>(self, id: Id) -> Bool {
+  @deleted.has(id) and not (@operation is :call(_) and @makes(id))
+}
+
 spec fn Report.changes<Action: Owned, Id: Owned + Equal>(self, id: Id) -> Bool {
-  @deleted.has(id) or (@used.has(id) and not @only_read.has(id))
+  @deletes(id) or (@used.has(id) and not @only_read.has(id))
 }
 
 // Whether it's a plain command that made or changed some object, and did nothing else.
@@ -60,7 +66,7 @@ spec fn is_gone<Action: Owned, Id: Owned + Equal>(
   claim if result { made_by < end - 1 }
 
   last = reports.get(end - 1) else return false
-  if last.changes(id) and maker(reports, id, end - 1) == made_by { return last.deleted.has(id) }
+  if last.changes(id) and maker(reports, id, end - 1) == made_by { return last.deletes(id) }
   is_gone(reports, id, made_by, end - 1)
 }
 
@@ -74,7 +80,7 @@ spec fn is_scratch_object<Action: Owned, Id: Owned + Equal>(
   is_gone(reports, id, made_by, reports.size)
     and stays.get(made_by) == false
     and every at, report in reports {
-      if (report.used.has(id) or report.deleted.has(id)) and maker(reports, id, at) == made_by {
+      if (report.used.has(id) or report.deletes(id)) and maker(reports, id, at) == made_by {
         stays.get(at) == false
       }
     }

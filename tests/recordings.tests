@@ -8,6 +8,11 @@ type Object = outside(id: Int) | made(by: Int, place: Int)
 
 fn all_made(report: Report<Int, Int>) -> List<Int> { report.also_created + report.created }
 
+// A call may list objects of its own as deleted.
+fn earlier_deleted(report: Report<Int, Int>) -> List<Int> {
+  report.deleted.filter(id => report.operation is :command(_) or not all_made(report).has(id))
+}
+
 fn made_by(reports: [Report<Int, Int>], at: Int) -> List<Object> {
   List.filled_by(all_made(reports[at]).size, place => Object.made(at, place))
 }
@@ -24,14 +29,15 @@ fn objects_of(reports: [Report<Int, Int>], at: Int, ids: [Int]) -> List<Object> 
 
 fn changed_by(reports: [Report<Int, Int>], at: Int) -> List<Object> {
   altered = reports[at].used.filter(id => not reports[at].only_read.has(id))
-  objects_of(reports, at, altered + reports[at].deleted) + made_by(reports, at)
+  objects_of(reports, at, altered + earlier_deleted(reports[at])) + made_by(reports, at)
 }
 
 // Whether the object was made, and the last change to it was its deletion.
 fn is_temporary(reports: [Report<Int, Int>], object: Object) -> Bool {
   for at in reverse 0..reports.size {
     if changed_by(reports, at).has(object) {
-      return object is :made(_, _) and objects_of(reports, at, reports[at].deleted).has(object)
+      return object is :made(_, _)
+        and objects_of(reports, at, earlier_deleted(reports[at])).has(object)
     }
   }
 
