@@ -130,7 +130,7 @@ These are proved with Int for `Id`, and Int or the demo's type for `Action`. The
 - `remove_with_dependents` removes just the step, the steps that need it directly or through others, and the results that they created. Both edits leave a well wired macro well wired.
 - Every macro in a library is well wired, and each call matches the parameters and results of a macro that's there. No chain of calls leads back to the macro that it started from.
 - A `define`, `remove` or `rename_object` that fails changes nothing.
-- A `define` or `remove` that succeeds saves or removes that macro and changes no other, and `Library.of` keeps each macro that it's given. That sorting the macros leaves none out is checked on every call, with a panic.
+- A `define` or `remove` that succeeds saves or removes that macro and changes no other. `Library.of` keeps each macro that it's given, and `macros()` returns them all. That sorting the macros leaves none out is checked on every call, with a panic.
 
 **Replaying**, whatever the host answers and whenever it cancels (the laws are in src/*_law.stet)
 - A target is handed the commands of its macro and of those that it calls, each once and in order, and the commit comes only after the last. Each identifier in a command or in the results is exactly the one that its name stands for in that call. src/meaning.stet defines this as a plain recursion.

@@ -62,6 +62,14 @@ pub fn Library.get(self, name: Str) -> read Macro<Action>? { (try @by_name.get(n
 
 // Returns a copy of every macro, each after those that it calls.
 pub fn Library.macros<Action: Owned + Copy>(self) -> List<Macro<Action>> {
+  // Saving these loses no macro, and adds none.
+  claim every macro in result { @get(macro.name) is some(kept) and identical(kept, macro) }
+  claim every name: Text {
+    if @get(name) is not none {
+      any macro in result { macro.name == name }
+    }
+  }
+
   @by_name.map((_, macro) => macro.value)
 }
 
