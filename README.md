@@ -70,9 +70,11 @@ demo/main.stet goes further, with nine steps, an undo, edits, a macro that calls
 | Call | What it does |
 |-|-|
 | `recorder.record(report)` | Adds a command that succeeded. If the user ran a macro, send one report with `:call(name)`, its inputs as `used`, its results as `created`, and every other object that it created as `also_created`. |
-| `recorder.undo()`, `redo()` | Follow the user's undo and redo, one report at a time. If `redo` fails, or your redo gives objects new identifiers, `record` the command again. |
+| `recorder.undo()`, `redo()` | Follow the user's undo and redo, one report at a time. If `redo` fails, `record` the command again. If your redo gives a recorded command's objects new identifiers, call `record` in place of `redo`. |
 | `recorder.recording(name)` | Returns the `macro` so far, and the `inputs` that its parameters stood for. It can fail with `NotAResult`, as below. |
 | `recording.targets(original, objects)` | Makes a target for each object, in place of one input. The other inputs, such as a layer, stay the same. |
+
+**Each report has to be one entry on your undo stack**, since `undo` takes back the latest report, even an export. If an undo brings an object back under a new identifier, go on reporting its old one, or it's taken for an outside object. If that doesn't suit you, keep the list of reports yourself, and call `Recording.of(name, reports)`.
 
 **Report all that a macro created**, including through the macros that it calls. An object that you don't report is taken for an outside one: if a step uses it, it becomes an input, and a replay would work on the recording's own object. An `:applied` outcome lists only the results, so collect the identifiers as you run the commands. You can pass them all as `also_created`, since one that's in `created` too counts as a result.
 
@@ -128,7 +130,7 @@ These are proved with Int for `Id`, and Int or the demo's type for `Action`. The
 - `check_wiring` passes exactly if each object exists before it's used, and no two share a name.
 - `rename_object` changes that name everywhere, and nothing else. It fails exactly if that would merge two objects.
 - `remove_with_dependents` removes just the step, the steps that need it directly or through others, and the results that they created. Both edits leave a well wired macro well wired.
-- Every macro in a library is well wired, and each call matches the parameters and results of a macro that's there. No chain of calls leads back to the macro that it started from.
+- Every macro in a library is well wired, and each call has the right number of parameters and results for a macro that's there. No chain of calls leads back to the macro that it started from.
 - A `define`, `remove` or `rename_object` that fails changes nothing.
 - A `define` or `remove` that succeeds saves or removes that macro and changes no other. `Library.of` keeps each macro that it's given, and `macros()` returns them all. That sorting the macros leaves none out is checked on every call, with a panic.
 
@@ -141,10 +143,12 @@ These are proved with Int for `Id`, and Int or the demo's type for `Action`. The
 - When a replay ends, every target has an outcome, in order. It's `:applied` exactly if its commit succeeded, and `:rollback_failed` exactly if its rollback failed.
 - `Replay.new` accepts any macro in the library with targets of the right size. `next`, `succeeded` and `failed` never panic if they're called in turn, and `next` never loops forever.
 
+These laws are about identifiers, since a replay isn't told what a command deletes. If a target deletes one of its own objects and a later step uses it, that step is still handed out, with an identifier that you may have reused by then.
+
 Calling `next` or answering out of turn is checked at run time, and panics. So does removing a step that isn't there.
 
 ## What's only tested
-- That recording and then replaying gives the document that the user would have made by hand. Undoing, making the macro and replaying it are proved separately, and no proof joins them up or knows what a command does. Generated sessions in a small editor, with undos, failures and calls three deep, are replayed and compared with doing the same by hand (tests/sessions.tests).
+- That recording and then replaying gives the document that the user would have made by hand. Undoing, making the macro and replaying it are proved separately, and no proof joins them up or knows what a command does. Generated sessions in a small editor, with undos, failures and calls three deep, are replayed and compared with doing the same by hand (tests/sessions.tests). They also have to come out the same whether or not the editor reuses identifiers, even on targets that overlap.
 - That *all* scratch work is dropped, the order of a recorded macro's parameters and results, that none is listed twice, and that a refusal names the first step that would stay and the right macro. Random reports are compared with a plain version (tests/recordings.tests).
 - That a library accepts every sound change, and that a refusal gives a true reason. Random macros with parameters and results are compared with a plain list (tests/libraries.tests).
 - That `run_replay` passes each request and answer on faithfully, and a failure's `cause`. Random calls up to five deep, with each kind of failure, are compared with a plain interpreter (tests/nested.tests).
