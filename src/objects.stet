@@ -149,7 +149,6 @@ fn Objects.follow<Id: Owned + Key + Copy, Action: Owned>(
   @follow_deletions(deleted, edit changed)
 
   spec marked = self
-  prove every id: Id { @maker_of(id) == was.maker_of(id) }
 
   // The results come last, so that they win if an identifier is in both lists.
   changed.extend(@add_made(report.also_created, :withheld(position)))

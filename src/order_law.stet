@@ -31,6 +31,8 @@ pub fn every_step_is_replayed_in_order(
     // This is the heart of the proof: each event keeps the replay on course.
     invariant is_right and is_on_course(replay, attempt)
     invariant identical(replay.library, library) and replay.macro == macro
+
+    // An attempt takes its target from the replay, so this ties it to what the caller gave.
     invariant replay.targets == targets
 
     spec expected = whole_run(library, macro, attempt.target, attempt.answers)

@@ -106,7 +106,6 @@ pub fn Recording.of<Action: Owned + Copy, Id: Owned + Key + Copy>(
   for at, footprint in footprints {
     invariant draft.recording.repeats(reports, is_needed, at)
     invariant draft.names_inputs(objects) and draft.has_steps_for(footprints, is_needed, at)
-    invariant draft.lists_results(objects)
     invariant every number, _ in draft.names { (objects.all.get(number)?.maker() else -1) < at }
 
     if not is_needed[at] { continue }

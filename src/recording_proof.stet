@@ -250,6 +250,5 @@ proof fn result_is_right<Id: Owned + Key, Action: Owned>(
 
   if objects.all[number].origin is :handed_back(by) {
     prove objects.is_footprint(footprints[by], reports, by)
-    prove footprints[by].created.has(number) and stays[by]
   }
 }
