@@ -378,3 +378,11 @@ test "reusing identifiers doesn't change what a replay does to targets that over
   expect replay_on_four(recording.macro, targets, reuses_ids: true)
     == replay_on_four(recording.macro, targets, reuses_ids: false)
 }
+
+test "a target's own new object isn't taken for an input that an earlier target deleted" {
+  gestures: List<Gesture> = [:graft(0, 0), :command(:erase, 0, 0), :command(:cut, 2, 0)]
+  macro = recorded_on_two(gestures, reuses_ids: false).macro
+  (applied, appearance) = replay_on_four(macro, [[1, 0], [1, 0]], reuses_ids: true)
+  expect applied == [true, false]
+  expect appearance == replay_on_four(macro, [[1, 0]], reuses_ids: true).1
+}
