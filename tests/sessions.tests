@@ -365,16 +365,25 @@ fn replay_on_four(
   (outcomes.map(outcome => outcome is :applied(_)), editor.appearance())
 }
 
-type Offset = Int where 1 <= it <= 3
-
-// Targets may share objects, but none lists one twice. That's an open question in NOTES.md.
+// Targets may share objects, or list one twice.
 test "reusing identifiers doesn't change what a replay does to targets that overlap" (
   gestures: [Gesture],
-  picks: [(Pick, Offset); 3],
+  pairs: [[Pick; 2]; 3],
 ) {
+  check_overlap(gestures, pairs)
+}
+
+test "nor does it for any short session" {
+  count = few_gestures.size
+  for number in 0..count.pow(3) {
+    gestures = List.filled_by(3, place => few_gestures[number / count.pow(place) % count])
+    check_overlap(gestures, [[0, 1], [0, 1], [2, 2]])
+  }
+}
+
+fn check_overlap(gestures: [Gesture], pairs: [[Pick; 2]]) {
   recording = recorded_on_two(gestures, reuses_ids: false)
-  pairs = picks.map(((first, offset)) => [first, (first + offset) % 4])
-  targets = pairs.map(pair => recording.inputs.map(input => pair[input]))
+  targets = pairs.map(pair => recording.inputs.map(input => Int(pair[input])))
   expect replay_on_four(recording.macro, targets, reuses_ids: true)
     == replay_on_four(recording.macro, targets, reuses_ids: false)
 }
