@@ -4,7 +4,7 @@
 - **How is a refused step numbered when scratch work comes before it?** We count every report that wasn't undone, scratch work included. There's no macro to look at yet, and that number tells the user how far to undo.
 - **Should a host be able to report a command that can't be undone, such as an export?** Today an undo takes the latest report. After box, export and an undo of the box, the macro would keep the box and lose the export. The alternative is a flag on the report that has `undo` pass over it.
 - **Should a host be able to say that an undo or a redo gave an object a new identifier?** Today it has to go on reporting the old one. If an undone delete brings the box back under a new one, that's taken for an outside object, and replays work on the recording's box. The alternative is a call that tells the recorder of the change.
-- **Should a step fail if it uses an object that its own target has deleted?** That takes an edit, or a target that lists an object twice or along with its group. Today it's up to the host, which can't tell once it has reused the identifier, so the step works on one of that target's new objects. The alternative is to fail the target, as we do when an earlier target took the identifier.
+- **Should a target fail if its macro hands back an object that it deleted?** That takes an edit, or a recording whose deletions weren't reported. Today the target is applied, and that result is the old identifier, which a new object may have by then. Failing it would break some macros of hosts that don't report deletions.
 - **Is it right to fail later targets when a command replaces a shared input and keeps its identifier?** We take it for a new object, so they fail with `:input_gone`. Going on could suit a command such as "merge into the layer", but we can't tell that from one that used the input up.
 - **Should calls match a macro's parameters and results by name?** Today only their number is checked, so saving a macro with two parameters swapped silently changes what its callers do.
 - **Should `remove_with_dependents` refuse a macro in which two steps create the same name?** Today, removing a pasted copy of a step also removes the later steps that use that name, though the original still creates it.
@@ -35,5 +35,5 @@
 - A command that creates more or fewer objects than its step names fails its target.
 - If a savepoint can't be set, that target fails with no rollback. If a rollback fails, the other targets are skipped.
 - A cancel doesn't take back a commit that was already handed out.
-- A macro doesn't know which steps delete. If an edit uses an object after its deletion, it's up to the host to fail that command.
+- A macro doesn't know which steps delete. If a step uses an object after its deletion, it's up to the host to fail that command, unless the replay has seen the identifier go to a new object.
 - An object may be renamed to a name that steps use but that nothing creates, as after an edit. Those steps then use that object.

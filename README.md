@@ -101,7 +101,7 @@ A `Macro` is plain data, with `parameters`, `steps` and `results`, and its objec
 ## Replaying
 `Replay.new(library, name, targets)` takes a list of identifiers for each target, one for each parameter. Pass `on_failure: :stop` to skip the targets after one that fails.
 
-Targets may share objects, and you may reuse the identifier of an object that's gone. If an applied target has created an object with an identifier that a later one lists, the later one fails with `:input_gone` before any of its commands is run. So list an object as `created` only if it's new, and not if a command changed it in place.
+Targets may share objects, and you may reuse the identifier of an object that's gone. If an applied target has created an object with an identifier that a later one lists, the later one fails with `:input_gone` before any of its commands is run. And if a target's own command takes the identifier of an object that a later step uses, that step fails with `:object_gone`. So list an object as `created` only if it's new, and not if a command changed it in place.
 
 `host.run_replay(replay)` does the whole job. To show progress, wait for a server or offer a Cancel button, drive it yourself instead. Call `replay.next()` until it returns none, and answer each request with `replay.succeeded()` or `replay.failed(reason)` before you ask for another. `replay.outcomes` has one entry for each target that's over.
 
@@ -137,13 +137,14 @@ These are proved with Int for `Id`, and Int or the demo's type for `Action`. The
 **Replaying**, whatever the host answers and whenever it cancels (the laws are in src/*_law.stet)
 - A target is handed the commands of its macro and of those that it calls, each once and in order, and the commit comes only after the last. Each identifier in a command or in the results is exactly the one that its name stands for in that call. src/meaning.stet defines this as a plain recursion.
 - Each such identifier was reported as created since that target's savepoint, or is one of the target's own that no applied target has created.
-- If a command fails, the failure's `path` is that command's step, after the calls that led to it. Any other failure has no path.
+- No command is handed an object whose identifier the target has since given to a newer one. The command is held back with `:object_gone` instead, and only then.
+- If a command fails or is held back, the failure's `path` is that command's step, after the calls that led to it. Any other failure has no path.
 - Commands are handed out only under a savepoint. After a command or a commit fails, the next request is a rollback, and after a rollback fails there are no more. A replay doesn't end with a savepoint unresolved, unless its rollback failed.
-- A target is only rolled back after a failure or a cancel, or if an applied target has created one of its identifiers. It's only skipped after a cancel, a failed rollback, or a failure under `:stop`, and after those no target is begun.
+- A target is only rolled back after a failure, a cancel or a command that's held back, or if an applied target has created one of its identifiers. It's only skipped after a cancel, a failed rollback, or a failure under `:stop`, and after those no target is begun.
 - When a replay ends, every target has an outcome, in order. It's `:applied` exactly if its commit succeeded, and `:rollback_failed` exactly if its rollback failed.
 - `Replay.new` accepts any macro in the library with targets of the right size. `next`, `succeeded` and `failed` never panic if they're called in turn, and `next` never loops forever.
 
-These laws are about identifiers, since a replay isn't told what a command deletes. If a target deletes one of its own objects and a later step uses it, that step is still handed out, with an identifier that you may have reused by then.
+These laws are about identifiers, since a replay isn't told what a command deletes. A step that uses a deleted object is still handed out if the replay hasn't seen its identifier reused, so fail it. And a macro that lists a deleted object as a result hands back its old identifier.
 
 Calling `next` or answering out of turn is checked at run time, and panics. So does removing a step that isn't there.
 

@@ -59,11 +59,12 @@ spec fn holds_only(replay: Replay<Int, Int>, allowed: [Int], made: [Int]) -> Boo
         and every id in target { allowed.has(id) or replay.committed.has(id) }
     }
     :between_commands(walk) | :applying(walk, _) => {
-      made == replay.uncommitted and every id: Int {
-        if walk.holds(id) { allowed.has(id) }
+      made == replay.uncommitted.ids and every object: Handle<Int> {
+        if walk.holds(object) { allowed.has(object.id) }
       }
     }
-    :committing(results) => made == replay.uncommitted and every id in results { allowed.has(id) }
+    :committing(results) => made == replay.uncommitted.ids
+      and every id in results { allowed.has(id) }
     :between_targets | :rollback_due(_) | :rolling_back(_) => true
   }
 }

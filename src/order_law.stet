@@ -4,16 +4,19 @@ part of replay
 
 // The current target as the host sees it, going only by the requests and its own answers.
 data Attempt {
-  target: List<Int> = [],
-  // What each command that succeeded has created.
-  answers: List<List<Int>> = [],
+  target: List<Handle<Int>> = [],
+  // What each command that succeeded has created, and all of those identifiers in one list.
+  answers: List<List<Handle<Int>>> = [],
+  made: List<Int> = [],
+  // Whether a command failed, or was held back because an object was gone.
   has_failed_command: Bool = false,
   // The commands that succeeded. Only the proof's invariant reads this.
-  done: ProofOnly<List<Due<Int, Int>>> = proof_only([]),
+  done: ProofOnly<List<Due<Int, Handle<Int>>>> = proof_only([]),
 }
 
 // Whatever the host does, it's handed the commands of `whole_run`, in order and with exactly those
-// identifiers, and it's only asked to commit after the last of them.
+// identifiers, and it's only asked to commit after the last of them. A command is held back just if
+// one of its objects has lost its identifier to a newer one.
 pub fn every_step_is_replayed_in_order(
   library: Library<Int>,
   macro: Text,
@@ -56,12 +59,14 @@ pub fn every_step_is_replayed_in_order(
 spec fn is_right_request(
   request: Request<Int, Int>?,
   attempt: Attempt,
-  expected: Ending<Int, Int>,
+  expected: Ending<Int, Handle<Int>>,
 ) -> Bool {
   commands = expected.run.commands
   match request {
-    some(:apply(command)) =>
-      commands.get(attempt.answers.size) is some(due) and due.is_same(command)
+    some(:apply(command)) => commands.get(attempt.answers.size) is some(due)
+      and (due.action, due.created_count) == (command.action, command.created_count)
+      and due.used.map(object => object.id) == command.used
+      and not attempt.has_lost_any(due.used)
     some(:commit) => attempt.answers.size == commands.size
     some(:begin(_)) | some(:roll_back) | none => true
   }
@@ -71,19 +76,32 @@ spec fn is_right_request(
 spec fn is_right_outcome(
   outcome: Outcome<Int>?,
   attempt: Attempt,
-  expected: Ending<Int, Int>,
+  expected: Ending<Int, Handle<Int>>,
 ) -> Bool {
   match outcome {
-    some(:applied(results)) => results == expected.results
+    some(:applied(results)) => results == expected.results.map(object => object.id)
     some(:failed(failure)) | some(:rollback_failed(failure, _)) =>
       is_right_path(failure, attempt, expected)
     some(:skipped) | none => true
   }
 }
 
-spec fn is_right_path(failure: Failure, attempt: Attempt, expected: Ending<Int, Int>) -> Bool {
-  if not attempt.has_failed_command { return failure.path.is_empty() }
-  expected.run.commands.get(attempt.answers.size) is some(due) and failure.path == due.path
+spec fn is_right_path(
+  failure: Failure,
+  attempt: Attempt,
+  expected: Ending<Int, Handle<Int>>,
+) -> Bool {
+  if not attempt.has_failed_command {
+    return failure.path.is_empty() and failure.cause is not :object_gone
+  }
+
+  expected.run.commands.get(attempt.answers.size) is some(due)
+    and failure.path == due.path
+    and (failure.cause is not :object_gone or attempt.has_lost_any(due.used))
+}
+
+spec fn Attempt.has_lost_any(self, objects: [Handle<Int>]) -> Bool {
+  any object in objects { is_replaced(object, @made) }
 }
 
 fn Attempt.ask(edit self, edit replay: Replay<Int, Int>) -> Request<Int, Int>? {
@@ -93,12 +111,27 @@ fn Attempt.ask(edit self, edit replay: Replay<Int, Int>) -> Request<Int, Int>? {
   claim is_right_request(result, self, (old self).expected(old replay))
   claim replay.outcomes.get(old replay.outcomes.size) is none | some(:skipped)
 
+  // A replay drops its walk when it holds a command back, so look at that command first.
+  if replay.phase is :between_commands(walk) {
+    var ahead = copy walk
+    if ahead.advance(replay.library) is :command(_) {
+      proof next_is_expected(replay, self, ahead)
+    }
+  }
+
   request = replay.next()
+  if replay.phase is :rolling_back(Failure { cause: :object_gone, .. }) {
+    @has_failed_command = true
+  }
+
   if replay.phase is :applying(walk, _) {
     proof next_is_expected(replay, self, walk)
   }
 
-  if request is some(:begin(at)) { self = Attempt { target: replay.targets[at] } }
+  if request is some(:begin(at)) {
+    self = Attempt { target: replay.targets[at].map(id => Handle { id, since: 0 }) }
+  }
+
   request
 }
 
@@ -115,8 +148,11 @@ fn Attempt.succeed(edit self, edit replay: Replay<Int, Int>, created: [Int]) {
   if replay.phase is :applying(walk, count) {
     proof next_is_expected(replay, self, walk)
     if created.size == count {
-      proof answer_keeps_course(replay, self, walk, created)
-      @answers.push(created)
+      since = @made.size + created.size
+      answer = created.map(id => Handle { id, since })
+      proof answer_keeps_course(replay, self, walk, answer)
+      @answers.push(answer)
+      @made.extend(created)
       @done = proof_only(if walk.due(replay.library) is some(due) { @done + [due] } else { @done })
     } else {
       @has_failed_command = true
@@ -150,7 +186,7 @@ spec fn is_same_job(replay: Replay<Int, Int>, earlier: Replay<Int, Int>) -> Bool
     and replay.targets == earlier.targets
 }
 
-spec fn Attempt.expected(self, replay: Replay<Int, Int>) -> Ending<Int, Int> {
+spec fn Attempt.expected(self, replay: Replay<Int, Int>) -> Ending<Int, Handle<Int>> {
   whole_run(replay.library, replay.macro, @target, @answers)
 }
 
@@ -159,11 +195,13 @@ spec fn is_on_course(replay: Replay<Int, Int>, attempt: Attempt) -> Bool {
     :between_targets => true
     :beginning => {
       replay.targets.get(replay.outcomes.size) is some(target)
-        and identical(attempt, Attempt { target })
+        and identical(attempt, Attempt { target: target.map(id => Handle { id, since: 0 }) })
     }
-    :between_commands(walk) | :applying(walk, _) => completes_run(replay, attempt, walk)
-    :committing(results) =>
-      not attempt.has_failed_command and results == attempt.expected(replay).results
+    :between_commands(walk) | :applying(walk, _) => {
+      replay.uncommitted.ids == attempt.made and completes_run(replay, attempt, walk)
+    }
+    :committing(results) => not attempt.has_failed_command
+      and results == attempt.expected(replay).results.map(object => object.id)
     :rollback_due(failure) | :rolling_back(failure) =>
       is_right_path(failure, attempt, attempt.expected(replay))
   }
@@ -171,10 +209,10 @@ spec fn is_on_course(replay: Replay<Int, Int>, attempt: Attempt) -> Bool {
 
 // Whatever the host goes on to answer, what's done and what the walk has left make up the whole
 // run.
-spec fn completes_run(replay: Replay<Int, Int>, attempt: Attempt, walk: Walk<Int>) -> Bool {
+spec fn completes_run(replay: Replay<Int, Int>, attempt: Attempt, walk: Walk<Handle<Int>>) -> Bool {
   not attempt.has_failed_command
     and attempt.done.size == attempt.answers.size
-    and every run: Run<Int, Int> {
+    and every run: Run<Int, Handle<Int>> {
       if attempt.answers.is_prefix_of(run.answers) and identical(run.commands, attempt.done) {
         identical(
           walk.finish(replay.library, run),
@@ -184,10 +222,10 @@ spec fn completes_run(replay: Replay<Int, Int>, attempt: Attempt, walk: Walk<Int
     }
 }
 
-proof fn next_is_expected(replay: Replay<Int, Int>, attempt: Attempt, walk: Walk<Int>) {
+proof fn next_is_expected(replay: Replay<Int, Int>, attempt: Attempt, walk: Walk<Handle<Int>>) {
   require completes_run(replay, attempt, walk)
 
-  spec so_far = Run<Int, Int> { answers: attempt.answers, commands: attempt.done }
+  spec so_far = Run<Int, Handle<Int>> { answers: attempt.answers, commands: attempt.done }
 
   claim identical(walk.finish(replay.library, so_far), attempt.expected(replay))
   claim if walk.due(replay.library) is some(due) {
@@ -198,12 +236,12 @@ proof fn next_is_expected(replay: Replay<Int, Int>, attempt: Attempt, walk: Walk
 proof fn answer_keeps_course(
   replay: Replay<Int, Int>,
   attempt: Attempt,
-  walk: Walk<Int>,
-  created: List<Int>,
+  walk: Walk<Handle<Int>>,
+  created: List<Handle<Int>>,
 ) {
   require completes_run(replay, attempt, walk)
 
-  claim every run: Run<Int, Int> {
+  claim every run: Run<Int, Handle<Int>> {
     if walk.due(replay.library) is some(due)
         and (attempt.answers + [created]).is_prefix_of(run.answers)
         and identical(run.commands, attempt.done + [due]) {

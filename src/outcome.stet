@@ -15,6 +15,7 @@ pub data Failure { cause: Cause, path: List<Place> = [] }
 pub type Cause =
   | begin_failed(Text)
   | input_gone(parameter: Text)  // An earlier target created an object with its identifier.
+  | object_gone  // The step uses an object whose identifier has since gone to a new one.
   | command_failed(Text)
   | wrong_created_count(expected: Int, found: Int)
   | commit_failed(Text)
@@ -25,6 +26,7 @@ Failure is Shown {
     what = match @cause {
       :begin_failed(reason) => "couldn't set a savepoint: {reason}"
       :input_gone(parameter) => "an earlier target deleted or replaced the object for {parameter}"
+      :object_gone => "one of its objects was deleted or replaced"
       :command_failed(reason) => reason
       :wrong_created_count(expected, found) => {
         "created {found.with_noun("object", "objects")} instead of {expected}"

@@ -2,6 +2,7 @@
 
 part identifier_law, order_law, savepoint_law
 
+import ./creations { Creations, Handle, handles, ids_of, is_replaced }
 import ./library { Library }
 import ./meaning { Due, Ending, Run, whole_run }
 import ./outcome { Cause, Failure, Outcome }
@@ -25,7 +26,7 @@ pub type Replay<Action: Owned, Id: Owned + Key> {
   phase: Phase<Id> = :between_targets,
   is_stopping: Bool = false,
   // What the current target's commands have created, and what those of the applied targets did.
-  uncommitted: List<Id> = [],
+  uncommitted: Creations<Id> = Creations.new(),
   committed: Set<Id> = Set(),
   // One for each target that's over, in order.
   pub readonly outcomes: List<Outcome<Id>> = [],
@@ -42,11 +43,11 @@ pub type Replay<Action: Owned, Id: Owned + Key> {
 type Phase<Id: Owned> =
   // In these, it's the replay's turn.
   | between_targets
-  | between_commands(Walk<Id>)
+  | between_commands(Walk<Handle<Id>>)
   | rollback_due(Failure)
   // In these, it's waiting for the host's answer.
   | beginning
-  | applying(walk: Walk<Id>, created_count: Int)
+  | applying(walk: Walk<Handle<Id>>, created_count: Int)
   | committing(results: List<Id>)
   | rolling_back(Failure)
 
@@ -115,17 +116,23 @@ pub fn Replay.next<Action: Owned + Copy, Id: Owned + Copy + Key>(
 
 fn Replay.request_next_step<Action: Owned + Copy, Id: Owned + Copy + Key>(
   edit self,
-  take walk: Walk<Id>,
+  take walk: Walk<Handle<Id>>,
 ) -> Request<Action, Id> {
   proved require @outcomes.size < @targets.size and walk.fits(@library)
 
   match walk.advance(@library) {
     :command(command) => {
-      @phase = :applying(walk, command.created_count)
-      :apply(command)
+      // The host couldn't refuse this itself, since it would find the newer object.
+      if command.used.any(object => @uncommitted.has_replaced(object)) {
+        return @request_rollback(Failure { cause: :object_gone, path: walk.path() })
+      }
+
+      Command { action, used, created_count } = take command
+      @phase = :applying(walk, created_count)
+      :apply(Command { action, used: ids_of(used), created_count })
     }
     :finished(results) => {
-      @phase = :committing(results)
+      @phase = :committing(ids_of(results))
       :commit
     }
   }
@@ -154,12 +161,11 @@ pub fn Replay.succeeded<Action: Owned, Id: Owned + Copy + Key>(edit self, create
     }
     :applying(walk, _) => {
       var moved_on = walk
-      moved_on.complete_step(@library, created)
+      moved_on.complete_step(@library, @uncommitted.add(created))
       @phase = :between_commands(moved_on)
-      @uncommitted.extend(created)
     }
     :committing(results) => {
-      @committed.extend(@uncommitted)
+      @committed.extend(@uncommitted.ids)
       @outcomes.push(:applied(results))
     }
     :rolling_back(failure) => @give_up_target(failure)
@@ -170,7 +176,7 @@ pub fn Replay.succeeded<Action: Owned, Id: Owned + Copy + Key>(edit self, create
 fn Replay.start_target<Action: Owned, Id: Owned + Copy + Key>(edit self) {
   proved require @outcomes.size < @targets.size
 
-  @uncommitted.clear()
+  @uncommitted = Creations.new()
   macro = @library.get(@macro) else panic("`new` found the macro")
   target = @targets[@outcomes.size]
 
@@ -178,7 +184,7 @@ fn Replay.start_target<Action: Owned, Id: Owned + Copy + Key>(edit self) {
   // since, its object is gone, and the host would take it for an earlier target's new one.
   @phase = match target.find_where(id => @committed.has(id)) {
     some(at) => :rollback_due(Failure { cause: :input_gone(macro.parameters[at]) })
-    none => :between_commands(Walk.new(macro, target))
+    none => :between_commands(Walk.new(macro, handles(target, 0)))
   }
 }
 

@@ -65,7 +65,7 @@ pub fn targets_are_all_or_nothing(
     invariant replay.is_stopping == is_stopping
     invariant replay.targets == targets and replay.outcomes.size <= targets.size
     invariant every id: Int { replay.committed.has(id) == taken.has(id) }
-    invariant if document is :in_progress { replay.uncommitted == made }
+    invariant if document is :in_progress { replay.uncommitted.ids == made }
     invariant if replay.phase is not :between_targets {
       current == replay.outcomes.size and current < targets.size
     }
@@ -77,6 +77,13 @@ pub fn targets_are_all_or_nothing(
     match event {
       :next => if pending is none {
         pending = replay.next()
+
+        // The order law says just when a step's object counts as gone.
+        if document is :in_progress
+            and replay.phase is :rolling_back(Failure { cause: :object_gone, .. }) {
+          document = :spoiled
+        }
+
         if not is_allowed(document, is_stopping, pending) { return false }
         if pending is none and replay.outcomes.size != targets.size { return false }
         if pending is some(:begin(target)) { current = target }

@@ -32,6 +32,7 @@ fn failure_message(cause: Cause) -> Text { "{Failure { cause }}" }
 test failure_message {
   :begin_failed("busy")      => "couldn't set a savepoint: busy"
   :input_gone("cutter")      => "an earlier target deleted or replaced the object for cutter"
+  :object_gone               => "one of its objects was deleted or replaced"
   :wrong_created_count(1, 2) => "created 2 objects instead of 1"
   :commit_failed("full")     => "couldn't commit: full"
   :canceled                  => "canceled"

@@ -1,6 +1,6 @@
 // Replays on a host that gives a new object the identifier of one that's gone.
 
-import macros { Failure, Host, HostError, Library, Macro, Replay, Step }
+import macros { Failure, Host, HostError, Library, Macro, Place, Replay, Step }
 
 type Sheet { objects: Map<Int, Text>, savepoint: Map<Int, Text> = Map() }
 
@@ -55,4 +55,17 @@ test "a target that's rolled back gives up the identifiers that it took" {
   sheet.savepoint = sheet.objects
   expect sheet.run_replay(replay) is [:failed(_), :applied(_), :applied(_)]
   expect sheet.objects == sheet_with(["c minus star", "a", "b", "b minus moon", "c"]).objects
+}
+
+test "a step isn't run on an object that a called macro used up" {
+  punch = Step<Text> { operation: :command("punch"), used: ["shape", "cutter"], created: ["part"] }
+  call = Step<Text> { operation: :call("once"), used: ["shape", "cutter"] }
+  once = Macro { name: "once", parameters: ["shape", "cutter"], steps: [punch] }
+  library = Library.of([once, Macro { ..once, name: "twice", steps: [call, call] }])
+
+  var sheet = sheet_with(["star", "a"])
+  path: List<Place> = [Place { macro: "twice", step: 1 }, Place { macro: "once", step: 0 }]
+  expect sheet.run_replay(Replay.new(library, "twice", [[1, 0]]))
+    == [:failed(Failure { cause: :object_gone, path })]
+  expect sheet.objects == sheet_with(["star", "a"]).objects
 }
