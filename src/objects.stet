@@ -170,7 +170,6 @@ fn Objects.follow<Id: Owned + Key + Copy, Action: Owned>(
   }
 
   prove if deleted.first() is some(id) { report.changes(id) }
-  prove if report.created.first() is some(id) { report.makes(id) }
   prove if report.also_created.first() is some(id) { report.makes(id) }
   Footprint { used, created, changed, is_essential: report.is_essential(changed) }
 }
