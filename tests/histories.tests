@@ -1,0 +1,172 @@
+// Records random commands, undos and redos in an editor that gives an object any free identifier,
+// even when an undo brings it back. The editor also knows each object by a serial number that never
+// changes. The recorder, which only sees identifiers, has to make the macro that those would give.
+
+import macros { Recorder, Recording, Report }
+import random { Rng }
+
+// A command, and the objects that existed before and after it. All are serial numbers.
+data Change { report: Report<Int, Int>, before: List<Int>, after: List<Int> }
+
+type Editor {
+  rng: Rng,
+  reports_deletions: Bool,
+  // Each object's latest identifier, by its serial number.
+  ids: List<Int> = [0, 1, 2, 3],
+  existing: List<Int> = [0, 1, 2, 3],
+  done: List<Change> = [],
+  undone: List<Change> = [],
+  recorder: Recorder<Int, Int> = Recorder.new(),
+  // The reports that the macro should be made from, and what they were before each undo.
+  expected: List<Report<Int, Int>> = [],
+  before_undos: List<List<Report<Int, Int>>> = [],
+}
+
+fn Editor.some_of(edit self, objects: [Int], chance: F64) -> List<Int> {
+  objects.filter(_ => @rng.chance(chance))
+}
+
+fn Editor.is_free(self, id: Int) -> Bool { not @existing.any(object => @ids[object] == id) }
+
+// There are few identifiers to choose from, so they're often reused.
+fn Editor.place(edit self, object: Int) {
+  free = List.filled_by(@existing.size + 2, id => id).filter(id => @is_free(id))
+  @ids[object] = free[@rng.below(free.size)]
+  @existing.push(object)
+}
+
+fn Editor.create(edit self, count: Int) -> List<Int> {
+  objects = List.filled_by(count, at => @ids.size + at)
+  @ids.grow_by(count, 0)
+  for object in objects { @place(object) }
+  objects
+}
+
+fn Editor.ids_of(self, objects: [Int]) -> List<Int> { objects.map(object => @ids[object]) }
+
+fn Editor.record(edit self, take report: Report<Int, Int>) {
+  if not @reports_deletions { report.deleted.clear() }
+  @recorder.record(Report {
+    operation: report.operation,
+    used: @ids_of(report.used),
+    created: @ids_of(report.created),
+    also_created: @ids_of(report.also_created),
+    deleted: @ids_of(report.deleted),
+    only_read: @ids_of(report.only_read),
+    has_other_effects: report.has_other_effects,
+  })
+
+  @expected.push(report)
+  @before_undos.clear()
+}
+
+fn Editor.perform(edit self, action: Int) {
+  before = copy @existing
+  used = @some_of(before, 0.4)
+  var report = Report<Int, Int> { operation: :command(action), used }
+  report.has_other_effects = @rng.chance(0.1)
+  report.deleted =
+    @some_of(if @reports_deletions and @rng.chance(0.2) { before } else { used }, 0.5)
+  survivors = used.filter(object => not report.deleted.has(object))
+  report.only_read = @some_of(survivors, 0.6)
+  @existing.retain(object => not report.deleted.has(object))
+  report.created = @create(@rng.below(3))
+
+  // A call may keep an object back, and hand back some that it was given.
+  if @rng.chance(0.2) {
+    report.operation = :call("{action}")
+    report.also_created = @create(if @rng.chance(0.2) { 1 } else { 0 })
+    if not @reports_deletions { report.also_created.extend(report.created) }
+    report.created.append(@some_of(survivors, 0.7))
+  }
+
+  @done.push(Change { report, before, after: @existing })
+  @undone.clear()
+  @record(report)
+}
+
+fn Editor.undo(edit self) {
+  change = @done.pop() else return
+  var returning = copy change.report.deleted
+
+  // It may also undo a change to an object by making the object again.
+  for object in @some_of(change.report.used, 0.2) {
+    if not @ids_of(returning).has(@ids[object]) { returning.push(object) }
+  }
+
+  var pairs = List<(Int, Int)>()
+  @existing = change.before.filter(object => not returning.has(object))
+  for object in returning {
+    old_id = @ids[object]
+    @place(object)
+    if @ids[object] != old_id or not change.report.deleted.has(object) {
+      pairs.push((old_id, @ids[object]))
+    }
+  }
+
+  @before_undos.push(@expected)
+  @expected.retain(report => report.operation != change.report.operation)
+  @recorder.undo()  // A host has no way to pass the pairs on yet.
+  @undone.push(change)
+}
+
+fn Editor.redo(edit self) {
+  change = @undone.pop() else return
+  made = change.after.filter(object => not change.before.has(object))
+  @existing.retain(object => change.after.has(object))
+  if made.all(object => @is_free(@ids[object])) and @before_undos.pop() is some(reports) {
+    @existing.extend(made)
+    @expected = reports
+    @recorder.redo()
+  } else {
+    for object in made { @place(object) }
+    @record(change.report)
+  }
+
+  @done.push(change)
+}
+
+fn Editor.check(self) {
+  expect @recorder.can_redo() == not @before_undos.is_empty()
+  expect @recorder.kept.map(report => report.operation) == @expected.map(report => report.operation)
+  var expected = Recording.of("m", @expected) catch refusal {
+    expect @recorder.recording("m") fails found and found == refusal
+    return
+  }
+
+  recording = @recorder.recording("m")
+
+  // Without deletions, only a reused identifier shows that a result is gone.
+  if not @reports_deletions {
+    expected.macro.results.retain(name => recording.macro.results.has(name))
+  }
+
+  expect recording.macro == expected.macro
+  expect recording.inputs == @ids_of(expected.inputs)
+  for at, input in expected.inputs {
+    if not @existing.has(input) { continue }
+    var target = copy recording.inputs
+    target[at] = 99
+    expect recording.targets(@ids[input], [99]) == [target]
+  }
+}
+
+fn check_history(seed: u64, reports_deletions: Bool) {
+  var editor = Editor { rng: random.new(seed), reports_deletions }
+  for action in 0..30 {
+    match editor.rng.below(10) {
+      0..=2 => editor.perform(action)
+      3..=6 => editor.undo()
+      else => editor.redo()
+    }
+
+    editor.check()
+  }
+}
+
+test "the macro is what it would have been had no identifier changed" (
+  seed: u64,
+  reports_deletions: Bool,
+) {
+  for offset in 0..10 { check_history(seed +% u64(offset), reports_deletions) }
+}
