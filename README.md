@@ -71,10 +71,13 @@ demo/main.stet goes further, with nine steps, an undo, edits, a macro that calls
 |-|-|
 | `recorder.record(report)` | Adds a command that succeeded. If the user ran a macro, send one report with `:call(name)`, its inputs as `used`, its results as `created`, and every other object that it created as `also_created`. |
 | `recorder.undo()`, `redo()` | Follow the user's undo and redo, one report at a time. If `redo` fails, `record` the command again. If your redo gives a recorded command's objects new identifiers, call `record` in place of `redo`. |
+| `recorder.undo([(10, 20)])` | An undo that brought objects back under new identifiers, as pairs of old and new. |
 | `recorder.recording(name)` | Returns the `macro` so far, and the `inputs` that its parameters stood for. It can fail with `NotAResult`, as below. |
 | `recording.targets(original, objects)` | Makes a target for each object, in place of one input. The other inputs, such as a layer, stay the same. |
 
-**Each report has to be one entry on your undo stack**, since `undo` takes back the latest report, even an export. If an undo brings an object back under a new identifier, go on reporting its old one, or it's taken for an outside object. If that doesn't suit you, keep the list of reports yourself, and call `Recording.of(name, reports)`.
+**Each report has to be one entry on your undo stack**, since `undo` takes back the latest report, even an export. If that doesn't suit you, keep the list of reports yourself, and call `Recording.of(name, reports)`.
+
+**Tell `undo` which objects came back under new identifiers**, or they're taken for outside objects. The pairs count all at once, so two objects may trade identifiers. Use the new ones in later reports. The macro is what it would have been had none changed, and `inputs` and `targets` go by the identifiers that the objects have now.
 
 **Report all that a macro created**, including through the macros that it calls. An object that you don't report is taken for an outside one: if a step uses it, it becomes an input, and a replay would work on the recording's own object. An `:applied` outcome lists only the results, so collect the identifiers as you run the commands. You can pass them all as `also_created`, since one that's in `created` too counts as a result.
 
@@ -118,13 +121,15 @@ Targets may share objects, and you may reuse the identifier of an object that's 
 These are proved with Int for `Id`, and Int or the demo's type for `Action`. They're about calls that return, and they take the host's reports and answers at their word.
 
 **Recording** (the rules are in src/recording_rules.stet)
-- An undo takes just the latest command off the list that the macro is made from, and a redo right after it restores the recorder.
+- An undo takes just the latest command off the list that the macro is made from, and a redo right after it restores that list and the objects that each report meant, if no identifier changed. Which object an identifier means after that is only tested.
 - Each report on that list becomes a step, in order, unless it's scratch work: a plain command with no other effects, which made or changed only objects that were made while recording, ended up deleted, and weren't made, used or deleted by any step that stays.
 - Each step names the objects that its report used, even if an identifier was reused. An object that was made while recording goes by the name that its own step gave it, and only an outside one goes by a parameter.
 - Each input is an identifier that a report used before any listed it as `created` or `also_created`.
 - The macro's results are the objects that were listed as `created`, apart from any that ended up deleted or whose identifier a later report gave out again.
 - A recorded macro passes `check_wiring`. Making one never panics, and it's only refused if the step that's named uses an object that wasn't handed back.
-- `targets` puts each object in place of the original, and keeps the other inputs.
+- `targets` puts each object in place of the original, and keeps the other inputs, including any that the recording lists as `superseded`.
+
+Once an undo has changed an identifier, the macro is made from a copy of the list in which that change is hidden. The rules hold for that copy, and making it is only tested.
 
 **Editing**
 - `check_wiring` passes exactly if each object exists before it's used, and no two share a name.
@@ -150,6 +155,7 @@ Calling `next` or answering out of turn is checked at run time, and panics. So d
 
 ## What's only tested
 - That recording and then replaying gives the document that the user would have made by hand. Undoing, making the macro and replaying it are proved separately, and no proof joins them up or knows what a command does. Generated sessions in a small editor, with undos, failures and calls three deep, are replayed and compared with doing the same by hand (tests/sessions.tests). They also have to come out the same whether or not the editor reuses identifiers, even on targets that overlap.
+- That changed identifiers don't change the macro, so that no undo makes an input of an object that was made while recording, and that `inputs` and `targets` follow them. Random histories in an editor that hands out any free identifier are compared with the same ones in serial numbers (tests/histories.tests).
 - That *all* scratch work is dropped, the order of a recorded macro's parameters and results, that none is listed twice, and that a refusal names the first step that would stay and the right macro. Random reports are compared with a plain version (tests/recordings.tests).
 - That a library accepts every sound change, and that a refusal gives a true reason. Random macros with parameters and results are compared with a plain list (tests/libraries.tests).
 - That `run_replay` passes each request and answer on faithfully, and a failure's `cause`. Random calls up to five deep, with each kind of failure, are compared with a plain interpreter (tests/nested.tests).

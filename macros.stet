@@ -19,7 +19,7 @@ pub type Step<Action: Owned> = definition.Step<Action>
 pub type Operation<Action: Owned> = definition.Operation<Action>
 pub type WiringError = definition.WiringError
 
-pub type Recorder<Action: Owned, Id: Owned> = recorder.Recorder<Action, Id>
+pub type Recorder<Action: Owned, Id: Owned + Key> = recorder.Recorder<Action, Id>
 pub type Report<Action: Owned, Id: Owned> = recording.Report<Action, Id>
 pub type Recording<Action: Owned, Id: Owned> = recording.Recording<Action, Id>
 pub type NothingToRedo = recorder.NothingToRedo

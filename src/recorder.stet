@@ -1,35 +1,48 @@
 // Follows the user's commands, undos and redos while a macro is being recorded.
 
+import ./identities { Identities, Trace }
 import ./recording { NotAResult, Recording, Report }
 
-pub type Recorder<Action: Owned, Id: Owned> {
-  // The commands that haven't been undone, oldest first.
+pub type Recorder<Action: Owned, Id: Owned + Key> {
+  // The commands that haven't been undone, oldest first, with the identifiers that they were
+  // reported with.
   pub readonly kept: List<Report<Action, Id>> = [],
+  // Which objects each of those reports meant.
+  traces: List<Trace> = [],
+  identities: Identities<Id> = Identities.new(),
   // The commands that a redo would bring back, with the next one last.
-  undone: List<Report<Action, Id>> = [],
+  undone: List<(Report<Action, Id>, Trace)> = [],
   // How many commands from before the recording are undone. They're redone ahead of any of ours.
   earlier_undone: Int = 0,
 }
+  claim @traces.size == @kept.size
   claim @earlier_undone >= 0
   claim @earlier_undone == 0 or @kept.is_empty()
 
 pub fn Recorder.new() -> Recorder<Action, Id> { Recorder {} }
 
 // Adds a command. As in any editor, what was undone can't be redone after that.
-pub fn Recorder.record(edit self, take report: Report<Action, Id>) {
+pub fn Recorder.record<Action: Owned, Id: Owned + Key + Copy>(
+  edit self,
+  take report: Report<Action, Id>,
+) {
   claim identical(@kept, old @kept + [old report])
   claim not @can_redo()
 
+  @traces.push(@identities.follow(report))
   @kept.push(report)
   @undone.clear()
   @earlier_undone = 0
 }
 
 // Leaves out the latest command. Undoing one from before the recording doesn't change the macro.
-pub fn Recorder.undo(edit self) {
+// `returned` has the old and the new identifier of each object that came back under a new one.
+pub fn Recorder.undo<Action: Owned, Id: Owned + Key + Copy>(edit self, returned: [(Id, Id)] = []) {
   claim identical(@kept, (old @kept)[..max(old @kept.size - 1, 0)])
 
-  if @kept.pop() is some(report) { @undone.push(report) } else { @earlier_undone += 1 }
+  latest = @traces.pop() else Trace {}
+  @identities.undo(latest, returned)
+  if @kept.pop() is some(report) { @undone.push((report, latest)) } else { @earlier_undone += 1 }
 }
 
 pub data NothingToRedo {}
@@ -43,14 +56,17 @@ pub fn Recorder.can_redo(self) -> Bool { @earlier_undone > 0 or not @undone.is_e
 
 // Takes back the latest undo. It fails if that came before the recording, since the macro would
 // miss a command that the user saw happen. The host should then `record` the command.
-pub fn Recorder.redo(edit self) fails NothingToRedo {
+pub fn Recorder.redo<Action: Owned, Id: Owned + Key + Copy>(edit self) fails NothingToRedo {
   claim fails == not (old self).can_redo()
   claim if fails { identical(self, old self) }
 
   if @earlier_undone > 0 {
     @earlier_undone -= 1
   } else {
-    @kept.push(@undone.pop() else fail NothingToRedo {})
+    (report, redone) = @undone.pop() else fail NothingToRedo {}
+    @identities.redo(redone)
+    @kept.push(report)
+    @traces.push(redone)
   }
 }
 
@@ -59,7 +75,15 @@ pub fn Recorder.recording<Action: Owned + Copy, Id: Owned + Key + Copy>(
   self,
   name: Str,
 ) -> Recording<Action, Id> fails NotAResult {
-  Recording.of(name, @kept)
+  if not @identities.have_changed { return Recording.of(name, @kept) }
+
+  reports = List.filled_by(@kept.size, at => @identities.aliased(@kept[at], @traces[at]))
+  Recording { macro, inputs, .. } = Recording.of(name, reports)
+  Recording {
+    macro,
+    inputs: @identities.ids_of(inputs),
+    superseded: @identities.superseded(inputs),
+  }
 }
 
 // A law about several calls, which is only here for its proof: a command that's undone leaves no
@@ -75,5 +99,7 @@ pub fn undo_and_redo_cancel_out(start: Recorder<Int, Int>, report: Report<Int, I
   redone.undo()
   redone.redo()
 
-  undone.kept == start.kept and redone == start
+  undone.kept == start.kept
+    and Recorder { ..redone, identities: start.identities } == start
+    and redone.identities.has_same_objects(start.identities)
 }

@@ -46,8 +46,10 @@ fn Report.callee<Action: Owned, Id: Owned>(self) -> Text? {
 
 pub data Recording<Action: Owned, Id: Owned> {
   macro: Macro<Action>,
-  // The object that each of the macro's parameters stood for while it was being recorded.
+  // The object that each of the macro's parameters stood for, by its latest identifier.
   inputs: List<Id>,
+  // The positions of any inputs that are gone, and whose identifier an undo gave to another input.
+  superseded: Set<Int> = Set(),
 }
 
 // A step uses an object that an earlier one created without handing it back, so a replay would have
@@ -149,12 +151,19 @@ pub fn Recording.targets<Action: Owned, Id: Owned + Equal + Copy>(
   claim if succeeds {
     every at, target in result {
       target.size == @inputs.size and every i, input in @inputs {
-        target.get(i) == if input == original { objects.get(at) } else { @inputs.get(i) }
+        target.get(i)
+          == if input == original and not @superseded.has(i) {
+            objects.get(at)
+          } else {
+            @inputs.get(i)
+          }
       }
     }
   }
 
   // Without this, every target would repeat the macro on the recording's own inputs.
   if not @inputs.has(original) { fail NotAnInput {} }
-  objects.map(object => @inputs.map(input => if input == original { object } else { input }))
+  objects.map(object => List.filled_by(@inputs.size, at => {
+    if @inputs[at] == original and not @superseded.has(at) { object } else { @inputs[at] }
+  }))
 }

@@ -11,6 +11,8 @@ data Change { report: Report<Int, Int>, before: List<Int>, after: List<Int> }
 type Editor {
   rng: Rng,
   reports_deletions: Bool,
+  // Whether it undoes a change by making the object again, and redoes a call by running it again.
+  rebuilds: Bool,
   // Each object's latest identifier, by its serial number.
   ids: List<Int> = [0, 1, 2, 3],
   existing: List<Int> = [0, 1, 2, 3],
@@ -72,12 +74,17 @@ fn Editor.perform(edit self, action: Int) {
   @existing.retain(object => not report.deleted.has(object))
   report.created = @create(@rng.below(3))
 
-  // A call may keep an object back, and hand back some that it was given.
+  // A call may keep an object back, hand back some that it was given, and delete one of its own.
   if @rng.chance(0.2) {
     report.operation = :call("{action}")
     report.also_created = @create(if @rng.chance(0.2) { 1 } else { 0 })
     if not @reports_deletions { report.also_created.extend(report.created) }
     report.created.append(@some_of(survivors, 0.7))
+
+    guides = @create(@rng.below(2))
+    report.also_created.extend(guides)
+    report.deleted.extend(guides)
+    @existing.retain(object => not guides.has(object))
   }
 
   @done.push(Change { report, before, after: @existing })
@@ -87,11 +94,9 @@ fn Editor.perform(edit self, action: Int) {
 
 fn Editor.undo(edit self) {
   change = @done.pop() else return
-  var returning = copy change.report.deleted
-
-  // It may also undo a change to an object by making the object again.
-  for object in @some_of(change.report.used, 0.2) {
-    if not @ids_of(returning).has(@ids[object]) { returning.push(object) }
+  var returning = change.report.deleted.filter(object => change.before.has(object))
+  for object in @some_of(change.report.used, 0.4) {
+    if @rebuilds and not @ids_of(change.report.deleted).has(@ids[object]) { returning.push(object) }
   }
 
   var pairs = List<(Int, Int)>()
@@ -106,23 +111,25 @@ fn Editor.undo(edit self) {
 
   @before_undos.push(@expected)
   @expected.retain(report => report.operation != change.report.operation)
-  @recorder.undo()  // A host has no way to pass the pairs on yet.
+  @recorder.undo(pairs)
   @undone.push(change)
 }
 
 fn Editor.redo(edit self) {
   change = @undone.pop() else return
-  made = change.after.filter(object => not change.before.has(object))
+  all_made = (change.after + change.report.deleted).filter(object => not change.before.has(object))
+  made = all_made.filter(object => @rebuilds or change.after.has(object))
   @existing.retain(object => change.after.has(object))
   if made.all(object => @is_free(@ids[object])) and @before_undos.pop() is some(reports) {
     @existing.extend(made)
     @expected = reports
     @recorder.redo()
   } else {
-    for object in made { @place(object) }
+    for object in all_made { @place(object) }
     @record(change.report)
   }
 
+  @existing.retain(object => change.after.has(object))
   @done.push(change)
 }
 
@@ -151,8 +158,8 @@ fn Editor.check(self) {
   }
 }
 
-fn check_history(seed: u64, reports_deletions: Bool) {
-  var editor = Editor { rng: random.new(seed), reports_deletions }
+fn check_history(seed: u64, reports_deletions: Bool, rebuilds: Bool) {
+  var editor = Editor { rng: random.new(seed), reports_deletions, rebuilds }
   for action in 0..30 {
     match editor.rng.below(10) {
       0..=2 => editor.perform(action)
@@ -167,6 +174,9 @@ fn check_history(seed: u64, reports_deletions: Bool) {
 test "the macro is what it would have been had no identifier changed" (
   seed: u64,
   reports_deletions: Bool,
+  rebuilds: Bool,
 ) {
-  for offset in 0..10 { check_history(seed +% u64(offset), reports_deletions) }
+  for offset in 0..10 {
+    check_history(seed +% u64(offset), reports_deletions, rebuilds)
+  }
 }

@@ -16,9 +16,6 @@ fn recorded(reports: [Report<Text, Int>]) -> Recorder<Text, Int> {
   recorder
 }
 
-// A host has no way to pass the pairs on yet.
-fn undo_with(edit recorder: Recorder<Text, Int>, _returned: [(Int, Int)]) { recorder.undo() }
-
 // The macro's steps, as in "box input1, fill object1".
 fn steps(recorder: Recorder<Text, Int>) -> Text {
   recorder.recording("m").macro.steps
@@ -46,7 +43,7 @@ Journal is Host {
 
 test "a box that comes back under a new identifier is still the macro's own" {
   var recorder = recorded([command("box", [1], [10]), deletion([10])])
-  undo_with(edit recorder, [(10, 20)])
+  recorder.undo([(10, 20)])
   recorder.record(command("fill", [20]))
   recording = recorder.recording("m")
   expect steps(recorder) == "box input1, fill object1"
@@ -64,7 +61,7 @@ test "a box that comes back under a new identifier is still the macro's own" {
 test "two objects may trade identifiers" {
   var recorder =
     recorded([command("box", [1], [10]), command("label", [10], [11]), deletion([10, 11])])
-  undo_with(edit recorder, [(10, 11), (11, 10)])
+  recorder.undo([(10, 11), (11, 10)])
   recorder.record(command("bold", [10]))
   expect steps(recorder) == "box input1, label object1, bold object2"
   expect recorder.recording("m").macro.results == ["object1", "object2"]
@@ -73,7 +70,7 @@ test "two objects may trade identifiers" {
 test "an input may come back under the identifier of scratch work" {
   circle = Report { ..command("circle", [1], [10]), only_read: [1] }
   var recorder = recorded([command("move", [1, 5]), circle, deletion([10]), deletion([5])])
-  undo_with(edit recorder, [(5, 10)])
+  recorder.undo([(5, 10)])
   recorder.record(command("lock", [10]))
   recording = recorder.recording("m")
   expect steps(recorder) == "move input1 input2, lock input2"
@@ -81,8 +78,94 @@ test "an input may come back under the identifier of scratch work" {
 
   // This time, 10 is the circle, since that's what came back. The layer keeps its identifier.
   recorder.undo()
-  undo_with(edit recorder, [(10, 30)])
+  recorder.undo([(10, 30)])
   recorder.record(command("align", [30, 10]))
   expect steps(recorder) == "move input1 input2, circle input1, align object1 input2"
   expect recorder.recording("m").inputs == [1, 10]
+}
+
+test "an object keeps its new identifier when a call that only handed it back is undone" {
+  pass_on = Report<Text, Int> { operation: :call("pass on"), used: [10], created: [10] }
+  var recorder = recorded([command("box", [1], [10]), pass_on, deletion([10])])
+  recorder.undo([(10, 20)])
+  recorder.undo()
+  recorder.record(command("fill", [20]))
+  expect steps(recorder) == "box input1, fill object1"
+}
+
+test "a target doesn't take the place of a deleted input that had the same identifier" {
+  var recorder = recorded([command("move", [6]), deletion([5]), deletion([6])])
+  recorder.undo([(6, 5)])
+  recording = recorder.recording("m")
+  expect steps(recorder) == "move input1, delete input2"
+  expect recording.inputs == [5, 5] and recording.targets(5, [8]) == [[8, 5]]
+}
+
+test "undoing a command from before the recording may change an input's identifier" {
+  var recorder = recorded([command("move", [5])])
+  recorder.undo()
+  recorder.undo([(5, 9)])
+  recorder.redo()
+  recorder.redo()
+  recorder.record(command("lock", [9]))
+  expect steps(recorder) == "move input1, lock input1" and recorder.recording("m").inputs == [9]
+}
+
+test "an identifier that an object has given up may be reused while that object exists" {
+  var recorder = recorded([deletion([10]), command("box", [1], [10]), deletion([10])])
+  recorder.undo([(10, 20)])
+  recorder.record(command("dot", [1], [10]))
+  recorder.record(command("align", [20, 10]))
+  expect steps(recorder) == "delete input1, box input2, dot input2, align object1 object2"
+}
+
+test "an object that a call deleted comes back, though the call reused its identifier" {
+  call = Report<Text, Int> { operation: :call("relabel"), used: [1], deleted: [10], created: [10] }
+  var recorder = recorded([command("label", [1], [10]), call, deletion([1, 10])])
+  recorder.undo([(1, 10), (10, 20)])
+  recorder.undo([(10, 30)])
+  recorder.record(command("align", [30, 10]))
+  expect steps(recorder) == "label input1, align object1 input1"
+}
+
+test "redoing a call doesn't bring back an object that it made and deleted" {
+  call = Report<Text, Int> {
+    operation: :call("tidy"),
+    used: [1],
+    also_created: [12],
+    deleted: [12],
+  }
+
+  var recorder = recorded([command("box", [1], [10]), call, deletion([10])])
+  recorder.undo([(10, 12)])
+  recorder.undo()
+  recorder.redo()
+  recorder.record(command("fill", [12]))
+  expect steps(recorder) == "box input1, tidy input1, fill object1"
+}
+
+test "an object that a call deleted isn't mistaken for a long gone one" {
+  call = Report<Text, Int> {
+    operation: :call("tidy"),
+    used: [10],
+    also_created: [12],
+    deleted: [10, 12],
+  }
+
+  var recorder = recorded([deletion([12]), command("box", [1], [10]), call])
+  recorder.undo([(10, 12)])
+  recorder.redo()
+  recorder.undo([(12, 20)])
+  recorder.record(command("fill", [20]))
+  expect steps(recorder) == "delete input1, box input2, fill object1"
+}
+
+test "a result that's in also_created too is one object, and gives up its old identifier" {
+  call = Report<Text, Int> { operation: :call("tag"), used: [1], created: [10], also_created: [10] }
+  var recorder = recorded([call, deletion([10])])
+  recorder.undo([(10, 20)])
+  recorder.undo([(1, 10)])
+  recorder.redo()
+  recorder.record(command("align", [20, 10]))
+  expect steps(recorder) == "tag input1, align object1 input1"
 }
