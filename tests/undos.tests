@@ -16,6 +16,11 @@ fn recorded(reports: [Report<Text, Int>]) -> Recorder<Text, Int> {
   recorder
 }
 
+// A host has no way to say that it isn't on the undo stack yet.
+fn record_export(edit recorder: Recorder<Text, Int>, object: Int) {
+  recorder.record(Report { ..command("export", [object]), only_read: [object] })
+}
+
 // The macro's steps, as in "box input1, fill object1".
 fn steps(recorder: Recorder<Text, Int>) -> Text {
   recorder.recording("m").macro.steps
@@ -168,4 +173,33 @@ test "a result that's in also_created too is one object, and gives up its old id
   recorder.redo()
   recorder.record(command("align", [20, 10]))
   expect steps(recorder) == "tag input1, align object1 input1"
+}
+
+test "an undo passes over an export, and a redo restores the order" {
+  var recorder = recorded([command("box", [1], [10]), command("fill", [10])])
+  record_export(edit recorder, 10)
+  recorder.undo()
+  expect steps(recorder) == "box input1, export object1"
+
+  recorder.redo()
+  expect steps(recorder) == "box input1, fill object1, export object1"
+}
+
+test "an export doesn't prevent a redo, which then goes at the end" {
+  var recorder = recorded([command("box", [1], [10]), command("fill", [10])])
+  recorder.undo()
+  record_export(edit recorder, 10)
+  recorder.redo()
+  expect steps(recorder) == "box input1, export object1, fill object1"
+}
+
+test "an export is left out along with the command that made its object" {
+  var recorder = recorded([command("fill", [1]), command("box", [1], [10])])
+  record_export(edit recorder, 10)
+  record_export(edit recorder, 1)
+  recorder.undo()
+  expect steps(recorder) == "fill input1, export input1" and recorder.recording("m").inputs == [1]
+
+  recorder.redo()
+  expect steps(recorder) == "fill input1, box input1, export object1, export input1"
 }
