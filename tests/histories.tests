@@ -1,12 +1,20 @@
 // Records random commands, undos and redos in an editor that gives an object any free identifier,
 // even when an undo brings it back. The editor also knows each object by a serial number that never
 // changes. The recorder, which only sees identifiers, has to make the macro that those would give.
+// It also has exports, which aren't on its undo stack.
 
 import macros { Recorder, Recording, Report }
 import random { Rng }
 
 // A command, and the objects that existed before and after it. All are serial numbers.
 data Change { report: Report<Int, Int>, before: List<Int>, after: List<Int> }
+
+// `reports` is the list as it was before the undo, which took `removed` out of it.
+data Undo {
+  reports: List<Report<Int, Int>>,
+  removed: List<Report<Int, Int>>,
+  has_export_since: Bool = false,
+}
 
 type Editor {
   rng: Rng,
@@ -19,9 +27,9 @@ type Editor {
   done: List<Change> = [],
   undone: List<Change> = [],
   recorder: Recorder<Int, Int> = Recorder.new(),
-  // The reports that the macro should be made from, and what they were before each undo.
+  // The reports that the macro should be made from, and the undos that the recorder can take back.
   expected: List<Report<Int, Int>> = [],
-  before_undos: List<List<Report<Int, Int>>> = [],
+  undos: List<Undo> = [],
 }
 
 fn Editor.some_of(edit self, objects: [Int], chance: F64) -> List<Int> {
@@ -59,7 +67,7 @@ fn Editor.record(edit self, take report: Report<Int, Int>) {
   })
 
   @expected.push(report)
-  @before_undos.clear()
+  @undos.clear()
 }
 
 fn Editor.perform(edit self, action: Int) {
@@ -92,6 +100,19 @@ fn Editor.perform(edit self, action: Int) {
   @record(report)
 }
 
+fn Editor.export_some(edit self, action: Int) {
+  used = @some_of(@existing, 0.4)
+  @expected.push(Report { operation: :command(action), used, only_read: used })
+  for edit undo in @undos { undo.has_export_since = true }
+
+  // A host has no way to say that it isn't on the undo stack yet.
+  @recorder.record(Report {
+    operation: :command(action),
+    used: @ids_of(used),
+    only_read: @ids_of(used),
+  })
+}
+
 fn Editor.undo(edit self) {
   change = @done.pop() else return
   var returning = change.report.deleted.filter(object => change.before.has(object))
@@ -109,8 +130,13 @@ fn Editor.undo(edit self) {
     }
   }
 
-  @before_undos.push(@expected)
-  @expected.retain(report => report.operation != change.report.operation)
+  made = change.after.filter(object => not change.before.has(object))
+  removed = @expected.filter(report => {
+    report.operation == change.report.operation or report.used.any(object => made.has(object))
+  })
+
+  @undos.push(Undo { reports: @expected, removed })
+  @expected.retain(report => not removed.has(report))
   @recorder.undo(pairs)
   @undone.push(change)
 }
@@ -120,9 +146,9 @@ fn Editor.redo(edit self) {
   all_made = (change.after + change.report.deleted).filter(object => not change.before.has(object))
   made = all_made.filter(object => @rebuilds or change.after.has(object))
   @existing.retain(object => change.after.has(object))
-  if made.all(object => @is_free(@ids[object])) and @before_undos.pop() is some(reports) {
+  if made.all(object => @is_free(@ids[object])) and @undos.pop() is some(undo) {
     @existing.extend(made)
-    @expected = reports
+    @expected = if undo.has_export_since { @expected + undo.removed } else { undo.reports }
     @recorder.redo()
   } else {
     for object in all_made { @place(object) }
@@ -134,7 +160,7 @@ fn Editor.redo(edit self) {
 }
 
 fn Editor.check(self) {
-  expect @recorder.can_redo() == not @before_undos.is_empty()
+  expect @recorder.can_redo() == not @undos.is_empty()
   expect @recorder.kept.map(report => report.operation) == @expected.map(report => report.operation)
   var expected = Recording.of("m", @expected) catch refusal {
     expect @recorder.recording("m") fails found and found == refusal
@@ -161,17 +187,18 @@ fn Editor.check(self) {
 fn check_history(seed: u64, reports_deletions: Bool, rebuilds: Bool) {
   var editor = Editor { rng: random.new(seed), reports_deletions, rebuilds }
   for action in 0..30 {
-    match editor.rng.below(10) {
+    match editor.rng.below(12) {
       0..=2 => editor.perform(action)
       3..=6 => editor.undo()
-      else => editor.redo()
+      7..=9 => editor.redo()
+      else => editor.export_some(action)
     }
 
     editor.check()
   }
 }
 
-test "the macro is what it would have been had no identifier changed" (
+test "the macro is what the editor kept, as if no identifier had changed" (
   seed: u64,
   reports_deletions: Bool,
   rebuilds: Bool,
