@@ -2,7 +2,7 @@
 
 ## Open questions
 - **How is a refused step numbered when scratch work comes before it?** We count every report that wasn't undone, scratch work included. There's no macro to look at yet, and that number tells the user how far to undo.
-- **Should a host be able to report a command that can't be undone, such as an export?** Today an undo takes the latest report. After box, export and an undo of the box, the macro would keep the box and lose the export. The alternative is a flag on the report that has `undo` pass over it.
+- **Should a host be able to say what a command from before the recording made?** Today the recorder can't know. So if the user exports an object and then undoes the earlier command that made it, the export stays, with that object as an input. And if another outside object then comes back with the same identifier, the two may be confused. The alternative is for `undo` to take a list of the objects that went away.
 - **Which identifier should a deleted input have?** It keeps its last one in `inputs` and in each target, though another object may have that by now, and a replay would then work on that one. If it's another input, `targets` replaces only the one that got the identifier last, and `superseded` lists the rest. The alternative is for `targets` to refuse to share an input that's gone.
 - **Should a target fail if its macro hands back an object that it deleted?** That takes an edit, or a recording whose deletions weren't reported. Today the target is applied, and that result is the old identifier, which a new object may have by then. Failing it would break some macros of hosts that don't report deletions.
 - **Is it right to fail later targets when a command replaces a shared input and keeps its identifier?** We take it for a new object, so they fail with `:input_gone`. Going on could suit a command such as "merge into the layer", but we can't tell that from one that used the input up.
@@ -20,6 +20,7 @@
 7. Nothing that was reported as made during my recording, by me or by a macro that I ran, becomes an input of the recorded macro.
 8. A step that I kept is either replayed on the right objects or I'm told that it can't be. It's never silently left out.
 9. No undo turns an object that I made while recording into an input.
+10. An undo leaves out what my editor took back. If anything else has to go with it, I can be told.
 
 ## Other rules
 - Parameters are in order of first use. A recorded macro's results are the objects that it created or that a call handed back, in order, unless they were deleted or their identifier was given out again.
@@ -28,7 +29,8 @@
 - A target that fails with `:input_gone` is begun and rolled back like any other. It fails even if no step uses that parameter.
 - Undoing a command from before the recording, or redoing that, doesn't change the macro. Redoing one that was undone before the recording fails.
 - In an undo's pairs, the old identifier is the last one that the object had. If several objects had it last, it means the one that the undone command deleted or used, and otherwise the one that has it now.
-- `recorder.kept` has each report as it was given, even if its objects have new identifiers by now.
+- `recorder.kept` and `undo` give each report with the identifiers that it came with, even if its objects have new ones by now.
+- A macro that only reads, and has no results, may be recorded as not on the undo stack too.
 - A call that lists an identifier as both used and created has handed that object back, so the object outlasts an undo of the call. If it's in `deleted` or `also_created` too, the call made a new one.
 - A recorded call is never scratch work, and nor is a command that changed no object. A deleted object that a later command changes counts as brought back.
 - What a recorded call made isn't scratch work either. So a step that uses and changes an object that the call didn't hand back is refused, even if that step or a later one deletes the object.

@@ -70,12 +70,17 @@ demo/main.stet goes further, with nine steps, an undo, edits, a macro that calls
 | Call | What it does |
 |-|-|
 | `recorder.record(report)` | Adds a command that succeeded. If the user ran a macro, send one report with `:call(name)`, its inputs as `used`, its results as `created`, and every other object that it created as `also_created`. |
-| `recorder.undo()`, `redo()` | Follow the user's undo and redo, one report at a time. If `redo` fails, `record` the command again. If your redo gives a recorded command's objects new identifiers, call `record` in place of `redo`. |
+| `recorder.record_without_undo(operation, used)` | Adds a command that isn't on your undo stack, such as an export. It may only read its objects. |
+| `recorder.undo()`, `redo()` | Follow the user's undo and redo, one command at a time. `undo` returns any other reports that had to go with it. If `redo` fails, `record` the command again. If your redo gives a recorded command's objects new identifiers, call `record` in place of `redo`. |
 | `recorder.undo([(10, 20)])` | An undo that brought objects back under new identifiers, as pairs of old and new. |
 | `recorder.recording(name)` | Returns the `macro` so far, and the `inputs` that its parameters stood for. It can fail with `NotAResult`, as below. |
 | `recording.targets(original, objects)` | Makes a target for each object, in place of one input. The other inputs, such as a layer, stay the same. |
 
-**Each report has to be one entry on your undo stack**, since `undo` takes back the latest report, even an export. If that doesn't suit you, keep the list of reports yourself, and call `Recording.of(name, reports)`.
+**Each `record` has to be one entry on your undo stack.** If that doesn't suit you, keep the list of reports yourself, and call `Recording.of(name, reports)`. For an export, or any other command that you give to `record_without_undo`:
+- An undo passes over it, and recording it doesn't prevent a redo.
+- If an undo takes back the command or call that made one of its objects, it's left out too. `undo` returns its report, so **tell the user**. `redo` brings it back, but a `record` in place of that doesn't.
+- A redo restores the order as it was. But if such a command was recorded since that undo, what's redone goes at the end.
+- **A replayed export doesn't show work that was undone after it.** After box, fill, export and undo, the user's file has a filled box, and a replay's has a blank one.
 
 **Tell `undo` which objects came back under new identifiers**, or they're taken for outside objects. The pairs count all at once, so two objects may trade identifiers. Use the new ones in later reports. The macro is what it would have been had none changed, and `inputs` and `targets` go by the identifiers that the objects have now.
 
@@ -121,7 +126,8 @@ Targets may share objects, and you may reuse the identifier of an object that's 
 These are proved with Int for `Id`, and Int or the demo's type for `Action`. They're about calls that return, and they take the host's reports and answers at their word.
 
 **Recording** (the rules are in src/recording_rules.stet)
-- An undo takes just the latest command off the list that the macro is made from, and a redo right after it restores that list and the objects that each report meant, if no identifier changed. Which object an identifier means after that is only tested.
+- An undo takes the latest command that can be undone off the list that the macro is made from. Nothing else goes but the later commands that were found to use an object which it made, and it returns just those. Finding which object an identifier means is only tested.
+- If that undo changed no identifier, a redo right after it restores the list, in order, and the objects that each report meant.
 - Each report on that list becomes a step, in order, unless it's scratch work: a plain command with no other effects, which made or changed only objects that were made while recording, ended up deleted, and weren't made, used or deleted by any step that stays.
 - Each step names the objects that its report used, even if an identifier was reused. An object that was made while recording goes by the name that its own step gave it, and only an outside one goes by a parameter.
 - Each input is an identifier that a report used before any listed it as `created` or `also_created`.
@@ -155,7 +161,7 @@ Calling `next` or answering out of turn is checked at run time, and panics. So d
 
 ## What's only tested
 - That recording and then replaying gives the document that the user would have made by hand. Undoing, making the macro and replaying it are proved separately, and no proof joins them up or knows what a command does. Generated sessions in a small editor, with undos, failures and calls three deep, are replayed and compared with doing the same by hand (tests/sessions.tests). They also have to come out the same whether or not the editor reuses identifiers, even on targets that overlap.
-- That changed identifiers don't change the macro, so that no undo makes an input of an object that was made while recording, and that `inputs` and `targets` follow them. Random histories in an editor that hands out any free identifier are compared with the same ones in serial numbers (tests/histories.tests).
+- That changed identifiers don't change the macro, so that no undo makes an input of an object that was made while recording, and that `inputs` and `targets` follow them. So is the order after several undos and redos. Random histories with exports, in an editor that hands out any free identifier, are compared with the same ones in serial numbers (tests/histories.tests).
 - That *all* scratch work is dropped, the order of a recorded macro's parameters and results, that none is listed twice, and that a refusal names the first step that would stay and the right macro. Random reports are compared with a plain version (tests/recordings.tests).
 - That a library accepts every sound change, and that a refusal gives a true reason. Random macros with parameters and results are compared with a plain list (tests/libraries.tests).
 - That `run_replay` passes each request and answer on faithfully, and a failure's `cause`. Random calls up to five deep, with each kind of failure, are compared with a plain interpreter (tests/nested.tests).

@@ -1,23 +1,37 @@
 // Follows the user's commands, undos and redos while a macro is being recorded.
 
+import ./definition { Operation }
 import ./identities { Identities, Trace }
+import ./positions { Positions, parts_settle_the_whole }
 import ./recording { NotAResult, Recording, Report }
 
 pub type Recorder<Action: Owned, Id: Owned + Key> {
   // The commands that haven't been undone, oldest first, with the identifiers that they were
   // reported with.
   pub readonly kept: List<Report<Action, Id>> = [],
-  // Which objects each of those reports meant.
-  traces: List<Trace> = [],
+  // What else is known about each of those.
+  entries: List<Entry> = [],
   identities: Identities<Id> = Identities.new(),
-  // The commands that a redo would bring back, with the next one last.
-  undone: List<(Report<Action, Id>, Trace)> = [],
+  // What each redo would bring back, with the next one last.
+  undone: List<Undone<Action, Id>> = [],
   // How many commands from before the recording are undone. They're redone ahead of any of ours.
   earlier_undone: Int = 0,
 }
-  claim @traces.size == @kept.size
+  claim @entries.size == @kept.size
   claim @earlier_undone >= 0
-  claim @earlier_undone == 0 or @kept.is_empty()
+  claim @earlier_undone == 0 or every entry in @entries { not entry.is_undoable }
+
+type Entry { objects: Trace, is_undoable: Bool }
+
+// What one undo took out: the undone command, and then those that were left out with it.
+type Undone<Action: Owned, Id: Owned> {
+  reports: List<Report<Action, Id>>,
+  entries: List<Entry>,
+  positions: Positions,
+  // How many reports were kept. If there are more by its redo, some were recorded since.
+  kept_count: Int,
+}
+  claim @entries.size == @reports.size
 
 pub fn Recorder.new() -> Recorder<Action, Id> { Recorder {} }
 
@@ -29,20 +43,94 @@ pub fn Recorder.record<Action: Owned, Id: Owned + Key + Copy>(
   claim identical(@kept, old @kept + [old report])
   claim not @can_redo()
 
-  @traces.push(@identities.follow(report))
+  @entries.push(Entry { objects: @identities.follow(report), is_undoable: true })
   @kept.push(report)
   @undone.clear()
   @earlier_undone = 0
 }
 
-// Leaves out the latest command. Undoing one from before the recording doesn't change the macro.
-// `returned` has the old and the new identifier of each object that came back under a new one.
-pub fn Recorder.undo<Action: Owned, Id: Owned + Key + Copy>(edit self, returned: [(Id, Id)] = []) {
-  claim identical(@kept, (old @kept)[..max(old @kept.size - 1, 0)])
+// Adds a command that isn't on the host's undo stack, such as an export. It only reads its objects.
+pub fn Recorder.record_without_undo<Action: Owned, Id: Owned + Key + Copy>(
+  edit self,
+  take operation: Operation<Action>,
+  used: [Id],
+) {
+  claim @kept.last() is some(added)
+    and identical(@kept, old @kept + [added])
+    and identical(added.operation, old operation)
+    and added.used == used
+    and added.has_other_effects
 
-  latest = @traces.pop() else Trace {}
-  @identities.undo(latest, returned)
-  if @kept.pop() is some(report) { @undone.push((report, latest)) } else { @earlier_undone += 1 }
+  // It changes neither what an undo would take back, nor what a redo would bring back.
+  claim @latest_undoable() == (old self).latest_undoable()
+  claim identical(@undone, old @undone) and @earlier_undone == old @earlier_undone
+
+  report = Report<Action, Id> { operation, used, only_read: used, has_other_effects: true }
+  @entries.push(Entry { objects: @identities.follow(report), is_undoable: false })
+  @kept.push(report)
+}
+
+fn Recorder.latest_undoable(self) -> Int? { @entries.find_last_where(entry => entry.is_undoable) }
+
+// Leaves out the latest command that's on the undo stack. Any command that read an object which it
+// made is left out too, and those are returned. Undoing one from before the recording doesn't
+// change the macro.
+//
+// `returned` has the old and the new identifier of each object that came back under a new one.
+pub fn Recorder.undo<Action: Owned + Copy, Id: Owned + Key + Copy>(
+  edit self,
+  returned: [(Id, Id)] = [],
+) -> ignorable List<Report<Action, Id>> {
+  spec was = old self
+
+  claim if every entry in was.entries { not entry.is_undoable } {
+    identical(@kept, was.kept) and result.is_empty()
+  }
+
+  claim if was.entries.last()?.is_undoable == true {
+    identical(@kept, was.kept[..was.kept.size - 1]) and result.is_empty()
+  }
+
+  // Only the undone command and those that need it go, and the host is told of the latter.
+  claim every latest in 0..was.kept.size {
+    if was.is_next_to_undo(latest) {
+      any gone: Positions {
+        (every at in 0..was.kept.size { gone.has(at) == was.needs(at, latest) })
+          and gone.splits(was.kept, [was.kept[latest]] + result, @kept)
+          and any entries: List<Entry> { gone.splits(was.entries, entries, @entries) }
+      }
+    }
+  }
+
+  start = @latest_undoable() else {
+    @identities.undo(Trace {}, returned)
+    @earlier_undone += 1
+    return []
+  }
+
+  @identities.undo(@entries[start].objects, returned)
+  made = Set.of(@entries[start].objects.made)
+  positions = Positions.among(start, @kept.size, at => {
+    at == start or @entries[at].objects.used.any(object => made.has(object))
+  })
+
+  reports = positions.take_out(edit @kept)
+  entries = positions.take_out(edit @entries)
+  left_out = copy reports[1..]
+  @undone.push(Undone { reports, entries, positions, kept_count: @kept.size })
+  left_out
+}
+
+spec fn Recorder.is_next_to_undo(self, position: Int) -> Bool {
+  every at, entry in @entries { at < position or entry.is_undoable == (at == position) }
+}
+
+// Whether the report at `at` is the one at `position`, or a later one that uses what that made.
+spec fn Recorder.needs(self, at: Int, position: Int) -> Bool {
+  user = @entries.get(at) else return false
+  maker = @entries.get(position) else return false
+  at == position
+    or (at > position and any object in user.objects.used { maker.objects.made.has(object) })
 }
 
 pub data NothingToRedo {}
@@ -60,13 +148,29 @@ pub fn Recorder.redo<Action: Owned, Id: Owned + Key + Copy>(edit self) fails Not
   claim fails == not (old self).can_redo()
   claim if fails { identical(self, old self) }
 
+  // The reports go back where they were, unless some were recorded since.
+  claim if old @earlier_undone == 0 and (old @undone).last() is some(next) {
+    if old @kept.size == next.kept_count {
+      next.positions.splits(@kept, next.reports, old @kept)
+    } else {
+      identical(@kept, old @kept + next.reports)
+    }
+  }
+
   if @earlier_undone > 0 {
     @earlier_undone -= 1
+    return
+  }
+
+  Undone { reports, entries, positions, kept_count } = @undone.pop() else fail NothingToRedo {}
+  @identities.redo(entries[0].objects)
+  if @kept.size == kept_count {
+    positions.put_back(edit @kept, reports)
+    positions.put_back(edit @entries, entries)
   } else {
-    (report, redone) = @undone.pop() else fail NothingToRedo {}
-    @identities.redo(redone)
-    @kept.push(report)
-    @traces.push(redone)
+    // What was recorded since didn't see this command's work, so it has to come first.
+    @kept.append(reports)
+    @entries.append(entries)
   }
 }
 
@@ -77,7 +181,7 @@ pub fn Recorder.recording<Action: Owned + Copy, Id: Owned + Key + Copy>(
 ) -> Recording<Action, Id> fails NotAResult {
   if not @identities.have_changed { return Recording.of(name, @kept) }
 
-  reports = List.filled_by(@kept.size, at => @identities.aliased(@kept[at], @traces[at]))
+  reports = List.filled_by(@kept.size, at => @identities.aliased(@kept[at], @entries[at].objects))
   Recording { macro, inputs, .. } = Recording.of(name, reports)
   Recording {
     macro,
@@ -97,7 +201,19 @@ pub fn undo_and_redo_cancel_out(start: Recorder<Int, Int>, report: Report<Int, I
 
   var redone = copy start
   redone.undo()
+  spec between = redone
   redone.redo()
+
+  prove if between.earlier_undone == 0 {
+    identical(redone.kept, start.kept) and identical(redone.entries, start.entries)
+  } by {
+    if between.undone.last() is some(last) {
+      parts_settle_the_whole(last.positions, start.kept, redone.kept, last.reports, between.kept)
+      parts_settle_the_whole(
+        last.positions, start.entries, redone.entries, last.entries, between.entries,
+      )
+    }
+  }
 
   undone.kept == start.kept
     and Recorder { ..redone, identities: start.identities } == start

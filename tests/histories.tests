@@ -3,7 +3,7 @@
 // changes. The recorder, which only sees identifiers, has to make the macro that those would give.
 // It also has exports, which aren't on its undo stack.
 
-import macros { Recorder, Recording, Report }
+import macros { Operation, Recorder, Recording, Report }
 import random { Rng }
 
 // A command, and the objects that existed before and after it. All are serial numbers.
@@ -104,13 +104,7 @@ fn Editor.export_some(edit self, action: Int) {
   used = @some_of(@existing, 0.4)
   @expected.push(Report { operation: :command(action), used, only_read: used })
   for edit undo in @undos { undo.has_export_since = true }
-
-  // A host has no way to say that it isn't on the undo stack yet.
-  @recorder.record(Report {
-    operation: :command(action),
-    used: @ids_of(used),
-    only_read: @ids_of(used),
-  })
+  @recorder.record_without_undo(:command(action), @ids_of(used))
 }
 
 fn Editor.undo(edit self) {
@@ -137,7 +131,8 @@ fn Editor.undo(edit self) {
 
   @undos.push(Undo { reports: @expected, removed })
   @expected.retain(report => not removed.has(report))
-  @recorder.undo(pairs)
+  left_out = @recorder.undo(pairs)
+  expect operations(left_out) == operations(removed[1..])
   @undone.push(change)
 }
 
@@ -159,9 +154,13 @@ fn Editor.redo(edit self) {
   @done.push(change)
 }
 
+fn operations(reports: [Report<Int, Int>]) -> List<Operation<Int>> {
+  reports.map(report => report.operation)
+}
+
 fn Editor.check(self) {
   expect @recorder.can_redo() == not @undos.is_empty()
-  expect @recorder.kept.map(report => report.operation) == @expected.map(report => report.operation)
+  expect operations(@recorder.kept) == operations(@expected)
   var expected = Recording.of("m", @expected) catch refusal {
     expect @recorder.recording("m") fails found and found == refusal
     return
