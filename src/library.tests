@@ -80,3 +80,41 @@ test "a change is refused exactly when it leaves a cycle or a missing macro" (ch
     }
   }
 }
+
+fn punch() -> Macro<Int> {
+  step = Step<Int> { operation: :command(1), used: ["shape", "cutter"], created: ["part", "chip"] }
+  Macro { name: "punch", parameters: step.used, steps: [step], results: step.created }
+}
+
+fn plate() -> Macro<Int> {
+  Macro {
+    name: "plate",
+    parameters: ["sheet", "die"],
+    steps: [
+      Step { operation: :call("punch"), used: ["sheet", "die"], created: ["plate", "waste"] },
+    ],
+  }
+}
+
+test "a macro's parameters or results can only be reordered if nothing calls it" {
+  reordered = each(
+    Macro { ..punch(), parameters: ["cutter", "shape"] },
+    Macro { ..punch(), results: ["chip", "part"] },
+  )
+
+  var library = Library.of([punch(), plate()])
+  expect library.define(reordered) fails _
+  expect library.macros() == [punch(), plate()]
+
+  expect library.remove("plate")
+  library.define(reordered)
+  expect library.macros() == [reordered]
+  expect Library.of([reordered, plate()]) succeeds
+}
+
+test "a called macro's parameter or result can be given a new name" {
+  var library = Library.of([punch(), plate()]), renamed = punch()
+  expect renamed.rename_object(each("cutter", "chip"), "tool")
+  library.define(renamed)
+  expect library.get("punch") == renamed
+}
