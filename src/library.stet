@@ -82,6 +82,15 @@ pub fn Library.define(edit self, take macro: Macro<Action>) fails LibraryError {
 
   claim @differs_only_at(old macro.name, old self)
 
+  // Calls go by position, so no name is saved where it would get or give another of a caller's
+  // objects.
+  claim if succeeds
+      and (old self).get(old macro.name) is some(was)
+      and (old self).is_called(was.name) {
+    keep_their_places(old macro.parameters, was.parameters)
+      and keep_their_places(old macro.results, was.results)
+  }
+
   name = copy macro.name
 
   // Nothing can be calling a new macro yet, so there's no need to look at the others.
@@ -106,6 +115,17 @@ pub fn Library.remove(edit self, name: Str) -> Bool fails LibraryError {
   if not @by_name.has(name) { return false }
   self = in_call_order(@by_name.filter((other, _) => other != name))
   true
+}
+
+spec fn Library.is_called(self, name: Str) -> Bool {
+  any _, caller in @by_name {
+    any step in caller.steps { step.calls(name) }
+  }
+}
+
+// Whether each name is either new, or in a position that it had before.
+spec fn keep_their_places(names: [Text], were: [Text]) -> Bool {
+  every at, name in names { not were.has(name) or were.get(at) == name }
 }
 
 spec fn Library.differs_only_at(self, name: Str, earlier: Library<Action>) -> Bool {
