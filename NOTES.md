@@ -6,7 +6,6 @@
 - **Which identifier should a deleted input have?** It keeps its last one in `inputs` and in each target, though another object may have that by now, and a replay would then work on that one. If it's another input, `targets` replaces only the one that got the identifier last, and `superseded` lists the rest. The alternative is for `targets` to refuse to share an input that's gone.
 - **Should a target fail if its macro hands back an object that it deleted?** That takes an edit, or a recording whose deletions weren't reported. Today the target is applied, and that result is the old identifier, which a new object may have by then. Failing it would break some macros of hosts that don't report deletions.
 - **Is it right to fail later targets when a command replaces a shared input and keeps its identifier?** We take it for a new object, so they fail with `:input_gone`. Going on could suit a command such as "merge into the layer", but we can't tell that from one that used the input up.
-- **Should calls match a macro's parameters and results by name?** Today only their number is checked, so saving a macro with two parameters swapped silently changes what its callers do.
 - **Should `remove_with_dependents` refuse a macro in which two steps create the same name?** Today, removing a pasted copy of a step also removes the later steps that use that name, though the original still creates it.
 - **Should a saved macro with an unknown field be refused?** Today JSON with `"step"` for `"steps"` loads as an empty macro. Refusing it would also refuse files from a later version.
 
@@ -21,6 +20,7 @@
 8. A step that I kept is either replayed on the right objects or I'm told that it can't be. It's never silently left out.
 9. No undo turns an object that I made while recording into an input.
 10. An undo leaves out what my editor took back. If anything else has to go with it, I can be told.
+11. Saving one macro with the same names in another order never changes what its callers do.
 
 ## Other rules
 - Parameters are in order of first use. A recorded macro's results are the objects that it created or that a call handed back, in order, unless they were deleted or their identifier was given out again.
@@ -37,6 +37,7 @@
 - A report's deletions come before its creations, so an identifier in both stands for a new object that's still there. A call may list objects of its own as `deleted`, and that keeps no earlier scratch work in the macro.
 - If a plain command reports `also_created`, those objects are treated like a call's, and a refusal names no macro.
 - Macros call each other by name, so a caller runs the latest version. A replay keeps the versions that it started with.
+- A save is only refused as `:reordered` if nothing else is wrong with it.
 - If any target has the wrong number of identifiers, the replay doesn't start.
 - A command that creates more or fewer objects than its step names fails its target.
 - If a savepoint can't be set, that target fails with no rollback. If a rollback fails, the other targets are skipped.

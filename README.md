@@ -106,6 +106,8 @@ A `Macro` is plain data, with `parameters`, `steps` and `results`, and its objec
 | `library.get(name)`, `macros()` | Return macros to show, edit or save. |
 | `Library.new()`, `Library.of(macros)` | Make a library. `of` takes macros in any order, so use it to load them, or to change a macro and its callers together. |
 
+Calls pass objects by position. So `define` refuses to replace a macro that another calls if one of its old parameters or results is now at a position where it wasn't before. The refusal is `:reordered`, and names a caller, its step and the macro. Giving one a new name is fine. To reorder a macro along with its callers, use `Library.of`. **A parameter or result that's renamed and moved in one save isn't noticed.**
+
 ## Replaying
 `Replay.new(library, name, targets)` takes a list of identifiers for each target, one for each parameter. Pass `on_failure: :stop` to skip the targets after one that fails.
 
@@ -142,6 +144,7 @@ Once an undo has changed an identifier, the macro is made from a copy of the lis
 - `rename_object` changes that name everywhere, and nothing else. It fails exactly if that would merge two objects.
 - `remove_with_dependents` removes just the step, the steps that need it directly or through others, and the results that they created. Both edits leave a well wired macro well wired.
 - Every macro in a library is well wired, and each call has the right number of parameters and results for a macro that's there. No chain of calls leads back to the macro that it started from.
+- If a macro has a caller, no `define` moves a name to another position among its parameters, or among its results.
 - A `define`, `remove` or `rename_object` that fails changes nothing.
 - A `define` or `remove` that succeeds saves or removes that macro and changes no other. `Library.of` keeps each macro that it's given, and `macros()` returns them all. That sorting the macros leaves none out is checked on every call, with a panic.
 

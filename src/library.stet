@@ -23,6 +23,7 @@ pub type LibraryError =
   | duplicate_macro(Text)
   | missing_macro(caller: Text, step: Int, callee: Text)
   | mismatched_call(caller: Text, step: Int, callee: Text)
+  | reordered(caller: Text, step: Int, callee: Text)
   | cycle(List<Text>)  // Each calls the next, and the last calls the first.
 
 LibraryError is Shown {
@@ -33,6 +34,9 @@ LibraryError is Shown {
       :missing_macro(caller, step, callee) => "step {step + 1} of {caller} needs the macro {callee}"
       :mismatched_call(caller, step, callee) => {
         "step {step + 1} of {caller} doesn't match the parameters and results of {callee}"
+      }
+      :reordered(caller, step, callee) => {
+        "step {step + 1} of {caller} relies on the order of the parameters and results of {callee}"
       }
       :cycle(names) => "a macro would call itself: {(names + names.first_items(1)).join(" -> ")}"
     }
@@ -73,7 +77,8 @@ pub fn Library.macros<Action: Owned + Copy>(self) -> List<Macro<Action>> {
   @by_name.map((_, macro) => macro.value)
 }
 
-// Adds a macro, or replaces the one of the same name. Its callers then run the new version.
+// Adds a macro, or replaces the one of the same name. Its callers then run the new version, so if
+// it has any, its parameters and results can't be reordered.
 pub fn Library.define(edit self, take macro: Macro<Action>) fails LibraryError {
   claim if fails { identical(self, old self) }
   claim if succeeds {
@@ -84,12 +89,7 @@ pub fn Library.define(edit self, take macro: Macro<Action>) fails LibraryError {
 
   // Calls go by position, so no name is saved where it would get or give another of a caller's
   // objects.
-  claim if succeeds
-      and (old self).get(old macro.name) is some(was)
-      and (old self).is_called(was.name) {
-    keep_their_places(old macro.parameters, was.parameters)
-      and keep_their_places(old macro.results, was.results)
-  }
+  claim if succeeds { (old self).suits_callers(old macro) }
 
   name = copy macro.name
 
@@ -100,7 +100,29 @@ pub fn Library.define(edit self, take macro: Macro<Action>) fails LibraryError {
 
   var unordered = copy @by_name
   unordered[name] = Frozen.of(macro)
-  self = in_call_order(unordered)
+  changed = in_call_order(unordered)
+  @check_order(unordered[name].value)
+  self = changed
+}
+
+// Fails if saving the macro would move a parameter or a result that a caller relies on.
+fn Library.check_order(self, macro: Macro<Action>) fails LibraryError {
+  claim succeeds == @suits_callers(macro)
+
+  was = @get(macro.name) else return
+  if has_moved_name(macro.parameters, was.parameters)
+      or has_moved_name(macro.results, was.results) {
+    for _, caller in @by_name {
+      if caller.steps.find_where(step => step.calls(macro.name)) is some(at) {
+        fail :reordered(caller.name, at, macro.name)
+      }
+    }
+  }
+}
+
+fn has_moved_name(names: [Text], were: [Text]) -> Bool {
+  known = Set.of(were)
+  any at, name in names { known.has(name) and were.get(at) != name }
 }
 
 // Returns whether there was such a macro. It fails if another one calls it.
@@ -115,6 +137,13 @@ pub fn Library.remove(edit self, name: Str) -> Bool fails LibraryError {
   if not @by_name.has(name) { return false }
   self = in_call_order(@by_name.filter((other, _) => other != name))
   true
+}
+
+spec fn Library.suits_callers(self, macro: Macro<Action>) -> Bool {
+  was = @get(macro.name) else return true
+  not @is_called(macro.name)
+    or (keep_their_places(macro.parameters, was.parameters)
+      and keep_their_places(macro.results, was.results))
 }
 
 spec fn Library.is_called(self, name: Str) -> Bool {

@@ -103,7 +103,7 @@ test "a macro's parameters or results can only be reordered if nothing calls it"
   )
 
   var library = Library.of([punch(), plate()])
-  expect library.define(reordered) fails _
+  expect library.define(reordered) fails :reordered("plate", 0, "punch")
   expect library.macros() == [punch(), plate()]
 
   expect library.remove("plate")

@@ -36,6 +36,7 @@ fn has_fault(list: [Macro<Int>], refusal: LibraryError) -> Bool {
         and named(list, name) is some(callee)
         and not fits(step, callee)
     }
+    :reordered(_, _, _) => false
     :cycle(names) => {
       not names.is_empty() and every at, name in names {
         named(list, name) is some(macro)
@@ -43,6 +44,23 @@ fn has_fault(list: [Macro<Int>], refusal: LibraryError) -> Bool {
       }
     }
   }
+}
+
+// Whether a name from the old list is now somewhere that it wasn't.
+fn moves_a_name(before: [Text], after: [Text]) -> Bool {
+  before.any(name => not places(before, name).has_all(places(after, name)))
+}
+
+fn places(names: [Text], name: Str) -> Set<Int> {
+  Set.of(List.filled_by(names.size, at => at).filter(at => names[at] == name))
+}
+
+fn reorders_for_a_caller(saved: [Macro<Int>], proposed: [Macro<Int>], name: Str) -> Bool {
+  named(saved, name) is some(before)
+    and named(proposed, name) is some(after)
+    and saved.any(macro => macro.steps.any(step => step.operation == :call(name)))
+    and (moves_a_name(before.parameters, after.parameters)
+      or moves_a_name(before.results, after.results))
 }
 
 fn refusal_of(change: fn() fails LibraryError) -> LibraryError? {
@@ -64,6 +82,12 @@ test "a change is refused exactly when it would break a macro, and for a true re
       var callees = copy saved
       if rng.chance(0.1) { callees.push(random_macro(edit rng, "m{rng.below(5)}", [])) }
       var macro = random_macro(edit rng, name, callees)
+      if rng.chance(0.3) and named(saved, name) is some(same) {
+        macro = same
+        rng.shuffle(edit macro.parameters)
+        rng.shuffle(edit macro.results)
+      }
+
       if rng.chance(0.3) { tamper(edit rng, edit macro) }
       proposed.push(macro)
       refusal_of(() => library.define(macro))
@@ -71,12 +95,21 @@ test "a change is refused exactly when it would break a macro, and for a true re
 
     rng.shuffle(edit proposed)
     is_sound = proposed.all(macro => can_run(proposed, macro, proposed.size))
-    for answer in [refusal, refusal_of(() => { _ = Library.of(proposed) })] {
+    var answers: List<LibraryError?> = [refusal_of(() => { _ = Library.of(proposed) })]
+    if is_sound and reorders_for_a_caller(saved, proposed, name) {
+      expect refusal is some(:reordered(caller, at, callee))
+        and callee == name
+        and call_at(saved, caller, at, name) is not none
+    } else {
+      answers.push(refusal)
+    }
+
+    for answer in answers {
       expect (answer is none) == is_sound
       if answer is some(reason) { expect has_fault(proposed, reason) }
     }
 
-    if is_sound { saved = proposed }
+    if refusal is none { saved = proposed }
     expect library.macros().sorted_by(macro => macro.name[..])
       == saved.sorted_by(macro => macro.name[..])
   }
