@@ -70,3 +70,26 @@ test "removing a step removes just what depends on it" {
   expect macro.steps.last()?.operation == :command("paint")
   expect macro.check_wiring() succeeds
 }
+
+fn box() -> Step<Text> {
+  Step { operation: :command("box"), used: ["s"], created: ["b"] }
+}
+
+fn fill() -> Step<Text> { Step { operation: :command("fill"), used: ["b"] } }
+
+fn boxing(take steps: List<Step<Text>>) -> Macro<Text> {
+  Macro { name: "m", parameters: ["s"], steps, results: ["b"] }
+}
+
+test "either copy of a pasted step can be removed by itself" {
+  var macro = boxing([box(), box(), fill()])
+  position = each<Size>(1, 0)
+  expect macro.remove_with_dependents(position) == [position]
+  expect macro == boxing([box(), fill()])
+}
+
+test "a later copy supplies the result, but not the steps before it" {
+  var macro = boxing([box(), fill(), box()])
+  expect macro.remove_with_dependents(0) == [0, 1]
+  expect macro == boxing([box()])
+}
