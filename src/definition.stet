@@ -182,6 +182,15 @@ pub fn Macro.remove_with_dependents(edit self, position: Size) -> List<Int> {
     == was.results.filter(object => not was.lost_with(position, was.steps.size).has(object))
   claim @name == was.name and @parameters == was.parameters
 
+  // No result goes while its object is still there, and a step that adds no name goes by itself.
+  claim every object in was.results {
+    if @exists_before(object, @steps.size) { @results.has(object) }
+  }
+
+  claim if every object in was.steps[position].created { was.exists_before(object, position) } {
+    result == [position]
+  }
+
   // No step or result is left without its object.
   claim if was.is_well_wired() { @is_well_wired() }
 

@@ -1,6 +1,6 @@
 // Edits random macros, including ones that an earlier edit left badly wired.
 
-import macros { Macro }
+import macros { Macro, Step }
 import random
 import ./samples { is_wired, random_macro, tamper }
 
@@ -74,5 +74,42 @@ test "removing a step takes just what would be left dangling" (seed: u64) {
     var macro = copy before, expected = copy before
     expect macro.remove_with_dependents(position) == remove_by_hand(edit expected, position)
     expect macro == expected and is_wired(macro)
+  }
+}
+
+fn supplies(parameters: [Text], steps: [Step<Int>], name: Str) -> Bool {
+  parameters.has(name) or steps.any(step => step.created.has(name))
+}
+
+test "in any macro, a step or a result goes exactly if an object that it had is no longer there" (
+  seed: u64,
+  is_tampered: Bool,
+  pastes: [(Number, Number); 2],
+) {
+  var before = sample(seed, is_tampered)
+  for (from, to) in pastes {
+    if before.steps.get(from) is some(step) {
+      before.steps.insert(to % (before.steps.size + 1), step)
+    }
+  }
+
+  for position in 0..before.steps.size {
+    var macro = copy before
+    removed = macro.remove_with_dependents(position)
+
+    // The results are checked as if a last step used them.
+    for at, used in before.steps.map(step => step.used) + [before.results] {
+      earlier = macro.steps[..at - removed.count(other => other < at)]
+      left = used.filter(name => {
+        supplies(macro.parameters, earlier, name)
+          or not supplies(before.parameters, before.steps[..at], name)
+      })
+
+      if at == before.steps.size {
+        expect macro.results == left
+      } else {
+        expect removed.has(at) == (at == position or left != used)
+      }
+    }
   }
 }
