@@ -6,7 +6,6 @@
 - **Which identifier should a deleted input have?** It keeps its last one in `inputs` and in each target, though another object may have that by now, and a replay would then work on that one. If it's another input, `targets` replaces only the one that got the identifier last, and `superseded` lists the rest. The alternative is for `targets` to refuse to share an input that's gone.
 - **Should a target fail if its macro hands back an object that it deleted?** That takes an edit, or a recording whose deletions weren't reported. Today the target is applied, and that result is the old identifier, which a new object may have by then. Failing it would break some macros of hosts that don't report deletions.
 - **Is it right to fail later targets when a command replaces a shared input and keeps its identifier?** We take it for a new object, so they fail with `:input_gone`. Going on could suit a command such as "merge into the layer", but we can't tell that from one that used the input up.
-- **Should `remove_with_dependents` refuse a macro in which two steps create the same name?** Today, removing a pasted copy of a step also removes the later steps that use that name, though the original still creates it.
 - **Should a saved macro with an unknown field be refused?** Today JSON with `"step"` for `"steps"` loads as an empty macro. Refusing it would also refuse files from a later version.
 
 ## Rules that must always hold

@@ -100,7 +100,7 @@ A `Macro` is plain data, with `parameters`, `steps` and `results`, and its objec
 | Call | What it does |
 |-|-|
 | `macro.rename_object(from, to)` | Renames an object wherever it appears. |
-| `macro.remove_with_dependents(position)` | Removes a step and those that need what it created, and returns their positions. |
+| `macro.remove_with_dependents(position)` | Removes a step and those that need what it created, and returns their positions. A step or a result stays if a parameter or an earlier step that stays supplies the same name, so you can take out a pasted copy. |
 | `macro.check_wiring()` | Fails if an object is used before it exists, or two share a name. |
 | `library.define(macro)`, `remove(name)` | Add, replace or remove a macro. They refuse bad wiring, a cycle, and a call that's left without a matching macro. |
 | `library.get(name)`, `macros()` | Return macros to show, edit or save. |
@@ -142,7 +142,7 @@ Once an undo has changed an identifier, the macro is made from a copy of the lis
 **Editing**
 - `check_wiring` passes exactly if each object exists before it's used, and no two share a name.
 - `rename_object` changes that name everywhere, and nothing else. It fails exactly if that would merge two objects.
-- `remove_with_dependents` removes just the step, the steps that need it directly or through others, and the results that they created. Both edits leave a well wired macro well wired.
+- `remove_with_dependents` removes just the step, the steps that need it directly or through others, and the results that only they created. A step doesn't need it for a name that a parameter or an earlier step that stays supplies. Both edits leave a well wired macro well wired.
 - Every macro in a library is well wired, and each call has the right number of parameters and results for a macro that's there. No chain of calls leads back to the macro that it started from.
 - If a macro has a caller, no `define` moves a name to another position among its parameters, or among its results.
 - A `define`, `remove` or `rename_object` that fails changes nothing.

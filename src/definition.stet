@@ -170,16 +170,19 @@ fn rename(edit names: [Text], from: Str, to: Str) {
 }
 
 // Removes a step, along with the steps and results that can't do without what it created. Returns
-// the positions that the removed steps had. The parameters stay, so targets keep their shape.
+// the positions that the removed steps had. The parameters stay, so targets keep their shape. A
+// name isn't lost if a parameter or a step that stays supplies it too, as after a paste.
 pub fn Macro.remove_with_dependents(edit self, position: Size) -> List<Int> {
   require position < @steps.size
 
   spec was = old self
+  spec adds_no_name = every object in was.steps[position].created {
+    was.exists_before(object, position)
+  }
 
   claim result == range_list(0, was.steps.size).filter(at => was.needs(at, position))
   claim identical(@steps, was.steps_left(position, was.steps.size))
-  claim @results
-    == was.results.filter(object => not was.lost_with(position, was.steps.size).has(object))
+  claim @results == was.results.filter(object => not was.loses(object, position, was.steps.size))
   claim @name == was.name and @parameters == was.parameters
 
   // No result goes while its object is still there, and a step that adds no name goes by itself.
@@ -187,24 +190,38 @@ pub fn Macro.remove_with_dependents(edit self, position: Size) -> List<Int> {
     if @exists_before(object, @steps.size) { @results.has(object) }
   }
 
-  claim if every object in was.steps[position].created { was.exists_before(object, position) } {
-    result == [position]
-  }
+  claim if adds_no_name { result == [position] }
 
   // No step or result is left without its object.
   claim if was.is_well_wired() { @is_well_wired() }
 
-  var lost = Set<Text>(), removed = List<Int>()
+  var dropped = Set<Text>(), supplied = Set.of(@parameters), removed = List<Int>()
   for at, step in take replace(edit @steps, []) {
     invariant removed == range_list(0, at).filter(done => was.needs(done, position))
-    invariant every object: Text { lost.has(object) == was.lost_with(position, at).has(object) }
+    invariant every object: Text {
+      dropped.has(object) == was.created_by(position, at, going: true).has(object)
+    }
+
+    invariant every object: Text {
+      supplied.has(object)
+        == (@parameters.has(object) or was.created_by(position, at, going: false).has(object))
+    }
+
     invariant identical(@steps, was.steps_left(position, at))
+    invariant every object: Text { supplied.has(object) == @exists_before(object, @steps.size) }
+    invariant at > position or (dropped.is_empty() and removed.is_empty())
+    invariant if at > position and adds_no_name {
+      removed == [position] and every object in dropped { supplied.has(object) }
+    }
+
     invariant every object: Text {
       if @exists_before(object, @steps.size) { was.exists_before(object, at) }
     }
 
     invariant every object: Text {
-      if was.exists_before(object, at) { lost.has(object) or @exists_before(object, @steps.size) }
+      if was.exists_before(object, at) {
+        dropped.has(object) or @exists_before(object, @steps.size)
+      }
     }
 
     invariant if was.is_well_wired() { @has_distinct_names() }
@@ -214,34 +231,49 @@ pub fn Macro.remove_with_dependents(edit self, position: Size) -> List<Int> {
       }
     }
 
-    if at == position or step.used.any(object => lost.has(object)) {
-      lost.extend(step.created)
+    if at == position or step.used.any(object => dropped.has(object) and not supplied.has(object)) {
+      dropped.extend(step.created)
       removed.push(at)
     } else {
+      supplied.extend(step.created)
       @steps.push(step)
     }
   }
 
-  @results.retain(object => not lost.has(object))
+  prove every object: Text {
+    was.loses(object, position, was.steps.size)
+      == (dropped.has(object) and not supplied.has(object))
+  }
+
+  @results.retain(object => supplied.has(object) or not dropped.has(object))
   removed
 }
 
 // Whether the step at `at` is the one at `position`, or uses an object that's lost with it.
 spec fn Macro.needs(self, at: Int, position: Int) -> Bool {
-  decreases (at, 1)
+  decreases (at, 2)
 
   at == position
-    or (@steps.get(at) is some(step)
-      and any object in step.used { @lost_with(position, at).has(object) })
+    or (@steps.get(at) is some(step) and any object in step.used { @loses(object, position, at) })
 }
 
-// What's created by the steps before `end` that need the one at `position`.
-spec fn Macro.lost_with(self, position: Int, end: Int) -> [Text] {
+// Whether a step that goes creates it before `end`, and neither a parameter nor a step that stays
+// supplies it by then.
+spec fn Macro.loses(self, object: Text, position: Int, end: Int) -> Bool {
+  decreases (end, 1)
+
+  @created_by(position, end, going: true).has(object)
+    and not @parameters.has(object)
+    and not @created_by(position, end, going: false).has(object)
+}
+
+// What's created before `end` by the steps that go with the one at `position`, or by the others.
+spec fn Macro.created_by(self, position: Int, end: Int, going: Bool) -> [Text] {
   decreases (end, 0)
 
   last = @steps.get(end - 1) else return []
-  earlier = @lost_with(position, end - 1)
-  if @needs(end - 1, position) { earlier + last.created } else { earlier }
+  earlier = @created_by(position, end - 1, going)
+  if @needs(end - 1, position) == going { earlier + last.created } else { earlier }
 }
 
 // The steps before `end` that don't need the one at `position`.
