@@ -1,12 +1,8 @@
 # Notes
 
 ## Open questions
-- **How is a refused step numbered when scratch work comes before it?** We count every report that wasn't undone, scratch work included. There's no macro to look at yet, and that number tells the user how far to undo.
 - **Should a host be able to say what a command from before the recording made?** Today the recorder can't know. So if the user exports an object and then undoes the earlier command that made it, the export stays, with that object as an input. And if another outside object then comes back with the same identifier, the two may be confused. The alternative is for `undo` to take a list of the objects that went away.
 - **Which identifier should a deleted input have?** It keeps its last one in `inputs` and in each target, though another object may have that by now, and a replay would then work on that one. If it's another input, `targets` replaces only the one that got the identifier last, and `superseded` lists the rest. The alternative is for `targets` to refuse to share an input that's gone.
-- **Should a target fail if its macro hands back an object that it deleted?** That takes an edit, or a recording whose deletions weren't reported. Today the target is applied, and that result is the old identifier, which a new object may have by then. Failing it would break some macros of hosts that don't report deletions.
-- **Is it right to fail later targets when a command replaces a shared input and keeps its identifier?** We take it for a new object, so they fail with `:input_gone`. Going on could suit a command such as "merge into the layer", but we can't tell that from one that used the input up.
-- **Should a saved macro with an unknown field be refused?** Today JSON with `"step"` for `"steps"` loads as an empty macro. Refusing it would also refuse files from a later version.
 
 ## Rules that must always hold
 1. A replayed step works on the target that I chose and on what this replay made for it, and never on an object from the recording or from another target.
@@ -26,6 +22,8 @@
 - A created identifier stands for the new object from then on, even if the host had used it before. So if a recorded call hands back an object that it was given, later steps and the results use the call's name for it.
 - The host makes a replay's identifiers. They aren't tested for being new, since a host may reuse the identifier of an object that's gone.
 - A target that fails with `:input_gone` is begun and rolled back like any other. It fails even if no step uses that parameter.
+- A command that replaces a shared input and keeps its identifier has made a new object, so the later targets that share it fail.
+- A target whose macro hands back an object that it deleted is still applied.
 - Undoing a command from before the recording, or redoing that, doesn't change the macro. Redoing one that was undone before the recording fails.
 - In an undo's pairs, the old identifier is the last one that the object had. If several objects had it last, it means the one that the undone command deleted or used, and otherwise the one that has it now.
 - `recorder.kept` and `undo` give each report with the identifiers that it came with, even if its objects have new ones by now.
@@ -35,6 +33,7 @@
 - What a recorded call made isn't scratch work either. So a step that uses and changes an object that the call didn't hand back is refused, even if that step or a later one deletes the object.
 - A report's deletions come before its creations, so an identifier in both stands for a new object that's still there. A call may list objects of its own as `deleted`, and that keeps no earlier scratch work in the macro.
 - If a plain command reports `also_created`, those objects are treated like a call's, and a refusal names no macro.
+- A refused step's number counts every report that hasn't been undone or left out, including scratch work and commands that aren't on the undo stack.
 - Macros call each other by name, so a caller runs the latest version. A replay keeps the versions that it started with.
 - A save is only refused as `:reordered` if nothing else is wrong with it.
 - If any target has the wrong number of identifiers, the replay doesn't start.

@@ -95,7 +95,7 @@ The recorder is unchanged, so the user can undo and go on. Undone steps and drop
 If your reports list what they `deleted`, scratch work is dropped too: objects that were made and deleted again without affecting any other. A command is assumed to change all that it uses, apart from what it lists as `only_read`. Once you report deletions, **set `has_other_effects` on a command such as cut or export**, or it may be dropped along with its object.
 
 ## Editing
-A `Macro` is plain data, with `parameters`, `steps` and `results`, and its objects have names such as `input1` and `object2`. Insert, move or change steps as in any list. A step's `operation` is `:command(action)` or `:call(name)`. A macro is `Json` if your `Action` is.
+A `Macro` is plain data, with `parameters`, `steps` and `results`, and its objects have names such as `input1` and `object2`. Insert, move or change steps as in any list. A step's `operation` is `:command(action)` or `:call(name)`. A macro is `Json` if your `Action` is. **Load one with `json.decode_strict`**, which catches a misspelled field. `json.decode` skips it, so `"step"` for `"steps"` would load as an empty macro.
 
 | Call | What it does |
 |-|-|

@@ -44,6 +44,14 @@ test "a macro is saved as JSON that a person can edit" {
   expect json.decode<Macro<Text>>(json.encode(labeled_box())) == labeled_box()
 }
 
+test "strict decoding catches a misspelled field, and reads what was saved" {
+  misspelled =
+    each(`{"name":"m","step":[]}`, `{"name":"m","steps":[{"operation":{"call":"n"},"use":["a"]}]}`)
+  expect json.decode<Macro<Text>>(misspelled) succeeds
+  expect json.decode_strict<Macro<Text>>(misspelled) fails _
+  expect json.decode_strict<Macro<Text>>(json.encode(labeled_box())) == labeled_box()
+}
+
 test "an object is renamed everywhere" {
   var macro = labeled_box()
   expect macro.rename_object("box", "frame") and macro.rename_object("shape", "photo")
