@@ -169,4 +169,4 @@ Calling `next` or answering out of turn is checked at run time, and panics. So d
 - That a library accepts every sound change, and that a refusal gives a true reason. Random macros with parameters and results are compared with a plain list (tests/libraries.tests).
 - That `run_replay` passes each request and answer on faithfully, and a failure's `cause`. Random calls up to five deep, with each kind of failure, are compared with a plain interpreter (tests/nested.tests).
 - JSON, and the messages.
-- Size: 300,000 reports, 100,000 recorded calls, 100,000 targets and calls nested 100,000 deep each take a tenth or two of a second (test/large.stet). Replacing or removing a macro checks the whole library again.
+- Size: 300,000 reports, calls nested 100,000 deep, and 100,000 recorded calls, changed identifiers, left-out exports, removed steps or targets each take under half a second (test/large.stet). An undo or a redo goes through every export that it passes over. Replacing or removing a macro checks the whole library again.

@@ -50,6 +50,44 @@ fn recorded_calls(calls: Int) -> Library<Int> {
   Library.of([callee, recorder.recording("calls").macro])
 }
 
+// Every box is made as object 1, and then deleted and brought back under an identifier of its own.
+// At the end, all of it is undone and redone.
+fn brought_back(boxes: Int) -> Library<Int> {
+  var recorder = Recorder<Int, Int>.new()
+  for id in 2..boxes + 2 {
+    recorder.record(Report { operation: :command(0), used: [0], created: [1] })
+    recorder.record(Report { operation: :command(1), used: [1], deleted: [1] })
+    recorder.undo([(1, id)])
+    recorder.record(Report { operation: :command(2), used: [id], created: [-id] })
+  }
+
+  for _ in 0..2 * boxes { recorder.undo() }
+  while recorder.can_redo() { recorder.redo() }
+  Library.of([recorder.recording("back").macro])
+}
+
+// One undo leaves out every second export, and its redo brings them back.
+fn count_left_out(pairs: Int) -> Int {
+  var recorder = Recorder<Int, Int>.new()
+  recorder.record(Report { operation: :command(0), used: [0], created: [1] })
+  for at in 0..2 * pairs { recorder.record_without_undo(:command(1), [at % 2]) }
+  left_out = recorder.undo()
+  recorder.redo()
+  left_out.size
+}
+
+// Each step uses what the one before it created, so removing the first removes them all.
+fn count_removed(steps: Size) -> Int {
+  var macro = Macro<Int> { name: "chain", parameters: ["0"] }
+  macro.steps = List.filled_by(steps, at => Step {
+    operation: :command(0),
+    used: ["{at}"],
+    created: ["{at + 1}"],
+  })
+
+  macro.remove_with_dependents(0).size
+}
+
 fn wrapper(level: Int, operation: Operation<Int>) -> Macro<Int> {
   step = Step { operation, used: ["a"], created: ["b"] }
   Macro { name: "{level}", parameters: ["a"], steps: [step], results: ["b"] }
@@ -78,6 +116,13 @@ fn main() {
     100_000,
     () => count_commands(recorded_calls(100_000), "calls", 1),
   )
+  measure(
+    "100,000 new identifiers",
+    200_000,
+    () => count_commands(brought_back(100_000), "back", 1),
+  )
+  measure("100,000 exports left out", 100_000, () => count_left_out(100_000))
+  measure("100,000 steps removed", 100_000, () => count_removed(100_000))
   measure("100,000 targets", 900_000, () => count_commands(recorded(9), "recorded", 100_000))
   measure("100,000 nested calls", 1, () => count_commands(nested(100_000), "100000", 1))
 }
