@@ -71,7 +71,7 @@ demo/main.stet goes further, with nine steps, an undo, edits, a macro that calls
 |-|-|
 | `recorder.record(report)` | Adds a command that succeeded. If the user ran a macro, send one report with `:call(name)`, its inputs as `used`, its results as `created`, and every other object that it created as `also_created`. |
 | `recorder.record_without_undo(operation, used)` | Adds a command that isn't on your undo stack, such as an export. It may only read its objects. |
-| `recorder.undo()`, `redo()` | Follow the user's undo and redo, one command at a time. `undo` returns any other reports that had to go with it. If `redo` fails, `record` the command again. If your redo gives a recorded command's objects new identifiers, call `record` in place of `redo`. |
+| `recorder.undo()`, `redo()` | Follow the user's undo and redo, one command at a time. `undo` returns any other reports that had to go with it. If `redo` fails, `record` the command again. If your redo gives a recorded command's objects other identifiers than they had last, call `record` in place of `redo`. |
 | `recorder.undo([(10, 20)])` | An undo that brought objects back under new identifiers, as pairs of old and new. |
 | `recorder.recording(name)` | Returns the `macro` so far, and the `inputs` that its parameters stood for. It can fail with `NotAResult`, as below. |
 | `recording.targets(original, objects)` | Makes a target for each object, in place of one input. The other inputs, such as a layer, stay the same. |
