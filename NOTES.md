@@ -1,8 +1,7 @@
 # Notes
 
 ## Open questions
-- **Should a host be able to say what a command from before the recording made?** Today the recorder can't know. So if the user exports an object and then undoes the earlier command that made it, the export stays, with that object as an input. And if another outside object then comes back with the same identifier, the two may be confused. The alternative is for `undo` to take a list of the objects that went away.
-- **Which identifier should a deleted input have?** It keeps its last one in `inputs` and in each target, though another object may have that by now, and a replay would then work on that one. If it's another input, `targets` replaces only the one that got the identifier last, and `superseded` lists the rest. The alternative is for `targets` to refuse to share an input that's gone.
+- **Is a replay still "without settings" if a call in it passes one?** It's taken not to be. Say that `trio` passes `caption` to `tag`, and I join the tip of `tag`'s label to `caption` and save `tag`. The tip then gets what `trio` passes, even for a target of `trio` that gives nothing. The alternative is for `define` to refuse that save.
 
 ## Rules that must always hold
 1. A replayed step works on the target that I chose and on what this replay made for it, and never on an object from the recording or from another target.
@@ -16,6 +15,8 @@
 9. No undo turns an object that I made while recording into an input.
 10. An undo leaves out what my editor took back. If anything else has to go with it, I can be told.
 11. Saving one macro with the same names in another order never changes what its callers do.
+12. Each value that a replayed command gets is its step's fixed one, or what its own target or call gave for that setting, or else the default. It never comes from another target or call.
+13. Making or removing a setting never changes what a replay without settings does.
 
 ## Other rules
 - Parameters are in order of first use. A recorded macro's results are the objects that it created or that a call handed back, in order, unless they were deleted or their identifier was given out again.
@@ -36,9 +37,14 @@
 - A refused step's number counts every report that hasn't been undone or left out, including scratch work and commands that aren't on the undo stack.
 - Macros call each other by name, so a caller runs the latest version. A replay keeps the versions that it started with.
 - A save is only refused as `:reordered` if nothing else is wrong with it.
-- If any target has the wrong number of identifiers, the replay doesn't start.
+- If any target has the wrong number of identifiers, the replay doesn't start. The error is about the first target with that fault or an unknown setting, and its identifiers are checked first.
 - A command that creates more or fewer objects than its step names fails its target.
 - If a savepoint can't be set, that target fails with no rollback. If a rollback fails, the other targets are skipped.
 - A cancel doesn't take back a commit that was already handed out.
 - A macro doesn't know which steps delete. If a step uses an object after its deletion, it's up to the host to fail that command, unless the replay has seen the identifier go to a new object.
 - An object may be renamed to a name that steps use but that nothing creates, as after an edit. Those steps then use that object.
+- An input is gone if the reports that weren't undone leave it deleted, or if one of them, even scratch work, made an object with its identifier, or if an undo gave that to another object. It keeps its last identifier in `inputs`.
+- If several inputs have one identifier, `targets` replaces the one that got it last, and `superseded` lists the rest. Those are gone, so it refuses.
+- Making a setting from a step that isn't there is refused, as for a step with no such fixed value.
+- A new setting may take a name that values refer to but that the macro lacks, as after an edit. Those values then use that setting.
+- If a host that takes no values runs a replay whole, a command that has some fails its target.
