@@ -25,6 +25,7 @@ pub type Recording<Action: Owned, Id: Owned> = recording.Recording<Action, Id>
 pub type NothingToRedo = recorder.NothingToRedo
 pub type NotAResult = recording.NotAResult
 pub type NotAnInput = recording.NotAnInput
+pub type SharedInputGone = recording.SharedInputGone
 
 pub type Library<Action: Owned> = library.Library<Action>
 pub type LibraryError = library.LibraryError

@@ -1,6 +1,6 @@
 // Keeps track of which object is which, while undos change their identifiers.
 
-import ./recording { Report }
+import ./recording { Report, made_ids }
 
 type Object<Id: Owned> {
   // The identifier that it has now, or had last.
@@ -41,17 +41,6 @@ pub fn Identities.follow<Id: Owned + Key + Copy, Action: Owned>(
   used = report.used.map(id => @number_of(id))
   deleted = report.deleted.map(id => @number_of(id))
   Trace { used, deleted, made: made_ids(report).map(id => @add(id)) }
-}
-
-// A call may hand back an object that it was given. It didn't make that one, which outlasts an
-// undo.
-fn made_ids<Action: Owned, Id: Owned + Key + Copy>(report: Report<Action, Id>) -> Set<Id> {
-  var made = Set.of(report.also_created + report.created)
-  if report.operation is :call(_) {
-    made.remove_all(Set.of(report.used).difference(Set.of(report.deleted + report.also_created)))
-  }
-
-  made
 }
 
 // Each pair has an old identifier and a new one.
@@ -159,6 +148,11 @@ pub fn Identities.aliased<Id: Owned + Key + Copy, Action: Owned + Copy>(
 // An input wasn't made while recording, so its alias is its number.
 pub fn Identities.ids_of<Id: Owned + Key + Copy>(self, inputs: [Int]) -> List<Id> {
   inputs.map(number => @objects[number].id)
+}
+
+// The positions of the inputs whose identifier now stands for some other object.
+pub fn Identities.displaced(self, inputs: [Int]) -> Set<Int> {
+  Set.of(List.filled_by(inputs.size, at => at).filter(at => not @is_holder(inputs[at])))
 }
 
 // The positions of the inputs whose identifier has passed to another of them.

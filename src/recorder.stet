@@ -182,10 +182,11 @@ pub fn Recorder.recording<Action: Owned + Copy, Id: Owned + Key + Copy>(
   if not @identities.have_changed { return Recording.of(name, @kept) }
 
   reports = List.filled_by(@kept.size, at => @identities.aliased(@kept[at], @entries[at].objects))
-  Recording { macro, inputs, .. } = Recording.of(name, reports)
+  Recording { macro, inputs, gone, .. } = Recording.of(name, reports)
   Recording {
     macro,
     inputs: @identities.ids_of(inputs),
+    gone: gone.union(@identities.displaced(inputs)),
     superseded: @identities.superseded(inputs),
   }
 }

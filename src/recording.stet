@@ -1,6 +1,6 @@
 // Turns the commands that a host reported into a macro.
 
-part draft, objects, recording_proof, recording_rules
+part draft, gone, objects, recording_proof, recording_rules
 
 import ./definition { Macro, Operation, Step, are_distinct }
 import ./scratch { Footprint }
@@ -15,8 +15,8 @@ pub data Report<Action: Owned, Id: Owned> {
   // The objects that a macro created besides its results. A replay can't refer to them, so no step
   // may use one. An object that's in `created` too counts as a result.
   also_created: List<Id> = [],
-  // The rest is for finding scratch work, and leaving deleted objects out of the results. If
-  // nothing is reported as deleted, none is found.
+  // The rest is for finding scratch work and deleted inputs, and leaving deleted objects out of the
+  // results. If nothing is reported as deleted, none is found.
   deleted: List<Id> = [],
   // The used objects that the command left as they were.
   only_read: List<Id> = [],
@@ -40,6 +40,19 @@ fn Report.earlier_deleted<Action: Owned, Id: Owned + Key + Copy>(self) -> List<I
   @deleted.filter(id => not made.has(id))
 }
 
+// A call may hand back an object that it was given. It didn't make that one, which outlasts an
+// undo.
+pub fn made_ids<Action: Owned, Id: Owned + Key + Copy>(report: Report<Action, Id>) -> Set<Id> {
+  claim every id: Id { result.has(id) == report.makes_new(id) }
+
+  var made = Set.of(report.also_created + report.created)
+  if report.operation is :call(_) {
+    made.remove_all(Set.of(report.used).difference(Set.of(report.deleted + report.also_created)))
+  }
+
+  made
+}
+
 fn Report.callee<Action: Owned, Id: Owned>(self) -> Text? {
   if @operation is :call(name) { name } else { none }
 }
@@ -48,7 +61,9 @@ pub data Recording<Action: Owned, Id: Owned> {
   macro: Macro<Action>,
   // The object that each of the macro's parameters stood for, by its latest identifier.
   inputs: List<Id>,
-  // The positions of any inputs that are gone, and whose identifier an undo gave to another input.
+  // The positions of any inputs that were left deleted, or whose identifier went to another object.
+  gone: Set<Int> = Set(),
+  // Those of them whose identifier an undo gave to another input.
   superseded: Set<Int> = Set(),
 }
 
@@ -94,6 +109,8 @@ pub fn Recording.of<Action: Owned + Copy, Id: Owned + Key + Copy>(
     result.macro.is_well_wired() and result.macro.parameters.size == result.inputs.size
   }
 
+  claim if succeeds { lists_gone_inputs(result.gone, reports, result.inputs) }
+
   // It's only refused for a step that uses an object which wasn't handed back.
   claim if fails refusal { uses_withheld_object(reports, refusal.step) }
   claim never panics
@@ -126,6 +143,7 @@ pub fn Recording.of<Action: Owned + Copy, Id: Owned + Key + Copy>(
     draft.add_step(reports[at].operation, footprint, objects)
   }
 
+  draft.recording.gone = gone_inputs(reports, draft.recording.inputs)
   proof names_are_right(draft, objects, is_needed, reports, footprints)
   proof results_are_right(draft, objects, is_needed, reports, footprints)
   draft.recording
@@ -137,14 +155,34 @@ NotAnInput is Shown {
   fn text(self) -> Text { "the recording didn't use that object" }
 }
 
+// The targets would share an input that's gone, so a replay would fail, or work on whichever object
+// has its identifier by then.
+pub data SharedInputGone { parameter: Text }
+
+SharedInputGone is Shown {
+  fn text(self) -> Text {
+    "the targets can't share {@parameter}, which was deleted or replaced"
+  }
+}
+
 // Makes a target for each object, in which it takes the place of `original` and the other inputs
-// stay as they were recorded.
+// stay as they were recorded. Only the original may be gone.
 pub fn Recording.targets<Action: Owned, Id: Owned + Equal + Copy>(
   self,
   original: Id,
   objects: [Id],
-) -> List<List<Id>> fails NotAnInput {
-  claim fails == not @inputs.has(original)
+) -> List<List<Id>> fails NotAnInput | SharedInputGone {
+  claim (fails NotAnInput) == not @inputs.has(original)
+  claim succeeds
+    == (@inputs.has(original) and every at in 0..@inputs.size { not @shares_gone(at, original) })
+  claim if fails SharedInputGone(refusal) {
+    any at in 0..@inputs.size {
+      @macro.parameters.get(at) == refusal.parameter
+        and @shares_gone(at, original)
+        and every earlier in 0..at { not @shares_gone(earlier, original) }
+    }
+  }
+
   claim if succeeds { result.size == objects.size }
 
   // Each target has its own object wherever the recording had the original.
@@ -161,9 +199,32 @@ pub fn Recording.targets<Action: Owned, Id: Owned + Equal + Copy>(
     }
   }
 
+  // No target is left with the identifier of an input that's gone.
+  claim if succeeds {
+    every at, target in result {
+      every i, id in target { not @gone.has(i) or objects.get(at) == id }
+    }
+  }
+
   // Without this, every target would repeat the macro on the recording's own inputs.
   if not @inputs.has(original) { fail NotAnInput {} }
+  is_original =
+    List.filled_by(@inputs.size, at => @inputs[at] == original and not @superseded.has(at))
+  for at in 0..@inputs.size {
+    if @gone.has(at) and not is_original[at] {
+      fail SharedInputGone { parameter: @macro.parameters[at] }
+    }
+  }
+
   objects.map(object => List.filled_by(@inputs.size, at => {
-    if @inputs[at] == original and not @superseded.has(at) { object } else { @inputs[at] }
+    if is_original[at] { object } else { @inputs[at] }
   }))
+}
+
+spec fn Recording.shares_gone<Action: Owned, Id: Owned + Equal>(
+  self,
+  at: Int,
+  original: Id,
+) -> Bool {
+  @gone.has(at) and (@inputs.get(at) != original or @superseded.has(at))
 }

@@ -6,6 +6,15 @@ spec fn Report.makes<Action: Owned, Id: Owned + Equal>(self, id: Id) -> Bool {
   @created.has(id) or @also_created.has(id)
 }
 
+// The same, unless it's a call that only handed back an object which it was given.
+spec fn Report.makes_new<Action: Owned, Id: Owned + Equal>(self, id: Id) -> Bool {
+  @makes(id)
+    and (@operation is :command(_)
+      or not @used.has(id)
+      or @deleted.has(id)
+      or @also_created.has(id))
+}
+
 // Whether it deleted the object that had this identifier before it. A call that also made an object
 // with that identifier may have deleted that one instead.
 spec fn Report.deletes<Action: Owned, Id: Owned + Equal>(self, id: Id) -> Bool {
@@ -205,4 +214,35 @@ spec fn Recording.is_name_of<Action: Owned, Id: Owned + Equal>(
 
 spec fn is_paired<Id: Owned + Equal>(name: Text, id: Id, names: [Text], ids: [Id]) -> Bool {
   any at, other in ids { other == id and names.get(at) == name }
+}
+
+spec fn lists_gone_inputs<Action: Owned, Id: Owned + Equal>(
+  gone: Set<Int>,
+  reports: [Report<Action, Id>],
+  inputs: [Id],
+) -> Bool {
+  every at: Int {
+    gone.has(at)
+      == (inputs.get(at) is some(id)
+        and (is_left_deleted(reports, id, reports.size) or is_reused(reports, id, reports.size)))
+  }
+}
+
+// Whether a report before `end` gave this identifier to a new object.
+spec fn is_reused<Action: Owned, Id: Owned + Equal>(
+  reports: [Report<Action, Id>],
+  id: Id,
+  end: Int,
+) -> Bool {
+  any at, report in reports { at < end and report.makes_new(id) }
+}
+
+// Whether the last report before `end` that changed an object with this identifier deleted it.
+spec fn is_left_deleted<Action: Owned, Id: Owned + Equal>(
+  reports: [Report<Action, Id>],
+  id: Id,
+  end: Int,
+) -> Bool {
+  last = reports.get(end - 1) else return false
+  if last.changes(id) { last.deletes(id) } else { is_left_deleted(reports, id, end - 1) }
 }

@@ -3,7 +3,7 @@
 // changes. The recorder, which only sees identifiers, has to make the macro that those would give.
 // It also has exports, which aren't on its undo stack.
 
-import macros { Operation, Recorder, Recording, Report }
+import macros { Operation, Recorder, Recording, Report, SharedInputGone }
 import random { Rng }
 
 // A command, and the objects that existed before and after it. All are serial numbers.
@@ -175,11 +175,24 @@ fn Editor.check(self) {
 
   expect recording.macro == expected.macro
   expect recording.inputs == @ids_of(expected.inputs)
+
+  // The same goes for an input, so one whose identifier is free may have gone unnoticed.
+  for at, input in expected.inputs {
+    if @reports_deletions or not @is_free(@ids[input]) {
+      expect recording.gone.has(at) == not @existing.has(input)
+    }
+  }
+
   for at, input in expected.inputs {
     if not @existing.has(input) { continue }
-    var target = copy recording.inputs
-    target[at] = 99
-    expect recording.targets(@ids[input], [99]) == [target]
+    if recording.gone.keys().min() is some(first) {
+      expect recording.targets(@ids[input], [99]) fails SharedInputGone { parameter }
+        and parameter == "input{first + 1}"
+    } else {
+      var target = copy recording.inputs
+      target[at] = 99
+      expect recording.targets(@ids[input], [99]) == [target]
+    }
   }
 }
 

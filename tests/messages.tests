@@ -1,6 +1,6 @@
 // A host shows these to its user, so they count steps and targets from 1.
 
-import macros { Cause, Failure, LibraryError, NotAResult, StartError }
+import macros { Cause, Failure, LibraryError, NotAResult, SharedInputGone, StartError }
 
 fn library_message(error: LibraryError) -> Text { "{error}" }
 
@@ -20,6 +20,9 @@ test recording_message {
   1, "tag" => "step 2 uses an object made by tag, so the object has to be among that macro's results"
   1, none  => "step 2 uses an object that an earlier command made but didn't hand back"
 }
+
+expect "{SharedInputGone { parameter: "cutter" }}"
+  == "the targets can't share cutter, which was deleted or replaced"
 
 fn start_message(error: StartError) -> Text { "{error}" }
 

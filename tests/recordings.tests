@@ -49,6 +49,20 @@ fn is_latest(reports: [Report<Int, Int>], object: Object) -> Bool {
   objects_of(reports, reports.size, reports.flat_map(report => all_made(report))).has(object)
 }
 
+fn is_gone(reports: [Report<Int, Int>], input: Int) -> Bool {
+  var is_deleted = false
+  for report in reports {
+    is_handed_back = report.operation is :call(_)
+      and report.used.has(input)
+      and not (report.deleted + report.also_created).has(input)
+    if all_made(report).has(input) and not is_handed_back { return true }
+    if report.used.has(input) and not report.only_read.has(input) { is_deleted = false }
+    if report.deleted.has(input) { is_deleted = true }
+  }
+
+  is_deleted
+}
+
 fn kept_positions(reports: [Report<Int, Int>]) -> List<Int> {
   var kept = List<Int>(), touched = Set<Object>()
   for _ in reports {
@@ -97,7 +111,8 @@ fn plain_recording(reports: [Report<Int, Int>]) -> Recording<Int, Int> fails Not
   }
 
   macro.parameters = List.filled_by(inputs.size, at => "input{at + 1}")
-  Recording { macro, inputs }
+  gone = List.filled_by(inputs.size, at => at).filter(at => is_gone(reports, inputs[at]))
+  Recording { macro, inputs, gone: Set.of(gone) }
 }
 
 fn random_ids(edit rng: Rng, chance: F64) -> List<Int> {

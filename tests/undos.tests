@@ -1,6 +1,6 @@
 // Recordings in which an undo does more than take back the latest report.
 
-import macros { Host, Library, Recorder, Replay, Report }
+import macros { Host, Library, Recorder, Replay, Report, SharedInputGone }
 
 fn command(action: Str, used: [Int], created: [Int] = []) -> Report<Text, Int> {
   Report { operation: :command(action), used, created }
@@ -98,7 +98,8 @@ test "a target doesn't take the place of a deleted input that had the same ident
   recorder.undo([(6, 5)])
   recording = recorder.recording("m")
   expect steps(recorder) == "move input1, delete input2"
-  expect recording.inputs == [5, 5] and recording.targets(5, [8]) == [[8, 5]]
+  expect recording.inputs == [5, 5]
+  expect recording.targets(5, [8]) fails SharedInputGone { parameter: "input2" }
 }
 
 test "undoing a command from before the recording may change an input's identifier" {
