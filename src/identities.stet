@@ -25,12 +25,22 @@ pub type Identities<Id: Owned + Key> {
   // Objects that had lost their identifier when their making was undone. The call that made one
   // must have deleted it too, so a redo doesn't bring it back.
   short_lived: Set<Int> = Set(),
+  // The objects that a report deleted, and that no later one used.
+  deleted: Set<Int> = Set(),
   // Whether an undo has ever changed an identifier.
   pub readonly have_changed: Bool = false,
 }
 
 // The numbers of a report's objects.
-pub data Trace { used: List<Int> = [], deleted: List<Int> = [], made: List<Int> = [] }
+pub data Trace {
+  used: List<Int> = [],
+  deleted: List<Int> = [],
+  made: List<Int> = [],
+  // The used objects that had been deleted, and the deleted ones that hadn't. If a call deletes an
+  // object of its own, `deleted` may have a long gone one that had the same identifier.
+  revived: List<Int> = [],
+  newly_deleted: List<Int> = [],
+}
 
 pub fn Identities.new() -> Identities<Id> { Identities {} }
 
@@ -40,7 +50,9 @@ pub fn Identities.follow<Id: Owned + Key + Copy, Action: Owned>(
 ) -> Trace {
   used = report.used.map(id => @number_of(id))
   deleted = report.deleted.map(id => @number_of(id))
-  Trace { used, deleted, made: made_ids(report).map(id => @add(id)) }
+  revived = used.filter(number => @deleted.swap_remove(number))
+  newly_deleted = deleted.filter(number => @deleted.add(number))
+  Trace { used, deleted, made: made_ids(report).map(id => @add(id)), revived, newly_deleted }
 }
 
 // Each pair has an old identifier and a new one.
@@ -54,10 +66,12 @@ pub fn Identities.undo<Id: Owned + Key + Copy>(edit self, undone: Trace, returne
   }
 
   @restore(undone.used)
+  for number in undone.newly_deleted { @deleted.swap_remove(number) }
+  @deleted.extend(undone.revived)
 
   // The pairs count all at once, so every object is found before any is changed. An old identifier
   // means what the undone command deleted, even if another object has that identifier by now.
-  deleted = Set.of(undone.deleted)
+  deleted = Set.of(undone.newly_deleted)
   numbers =
     returned.map(((old_id, _)) => { @latest_among(deleted, old_id) else @number_of(old_id) })
 
@@ -73,6 +87,8 @@ pub fn Identities.redo<Id: Owned + Key + Copy>(edit self, redone: Trace) {
   claim @has_same_objects(old self)
 
   @restore(redone.used)
+  for number in redone.revived { @deleted.swap_remove(number) }
+  @deleted.extend(redone.newly_deleted)
   for number in redone.made {
     edit numbers = @holders.get_or_insert(@objects[number].id, [])
     numbers.insert(if @short_lived.has(number) { 0 } else { numbers.size }, number)

@@ -161,6 +161,23 @@ test "an object that a call deleted isn't mistaken for a long gone one" {
   expect steps(recorder) == "delete input1, box input2, fill object1"
 }
 
+test "a call that deletes an object of its own hasn't deleted the one that had its identifier" {
+  call = Report<Text, Int> { operation: :call("tidy"), used: [3], also_created: [2], deleted: [2] }
+  var recorder = recorded([deletion([2]), call])
+  recorder.undo([(3, 4)])
+  recorder.undo([(2, 3)])
+  recorder.redo()
+  recorder.redo()
+
+  // The deleted input had 3 last, but it's the other one that moves both times.
+  recorder.undo([(4, 3)])
+  recorder.redo()
+  recorder.undo([(3, 9)])
+  recorder.record(command("fill", [9]))
+  expect steps(recorder) == "delete input1, fill input2"
+  expect recorder.recording("m").inputs == [3, 9]
+}
+
 test "a result that's in also_created too is one object, and gives up its old identifier" {
   call = Report<Text, Int> { operation: :call("tag"), used: [1], created: [10], also_created: [10] }
   var recorder = recorded([call, deletion([10])])
