@@ -17,6 +17,7 @@ import ./src/walk
 pub type Macro<Action: Owned> = definition.Macro<Action>
 pub type Step<Action: Owned> = definition.Step<Action>
 pub type Operation<Action: Owned> = definition.Operation<Action>
+pub type Value = definition.Value
 pub type WiringError = definition.WiringError
 
 pub type Recorder<Action: Owned, Id: Owned + Key> = recorder.Recorder<Action, Id>

@@ -18,15 +18,33 @@ pub data Step<Action: Owned> {
   operation: Operation<Action>,
   used: List<Text> = [],
   created: List<Text> = [],
+  values: Map<Text, Value> = Map(),
 }
 
 pub type Operation<Action: Owned> = command(Action) | call(Text)
+
+pub type Value = fixed(Text)
+
+pub fn fixed_values(texts: Map<Text, Text>) -> Map<Text, Value> {
+  claim are_fixed_at(result, texts)
+
+  var values = Map<Text, Value>()
+  for name, text in texts { values[name] = :fixed(text) }
+  values
+}
+
+pub spec fn are_fixed_at(values: Map<Text, Value>, texts: Map<Text, Text>) -> Bool {
+  every name: Text {
+    values.get(name) == texts.get(name).map(text => Value.fixed(text))
+  }
+}
 
 pub fn Step.calls(self, macro: Str) -> Bool { @operation is :call(callee) and callee == macro }
 
 pub Macro<Action: Json> is Json
 pub Step<Action: Json> is Json
 pub Operation<Action: Json> is Json
+pub Value is Json
 
 // Steps are counted from 0.
 pub type WiringError =
@@ -135,6 +153,7 @@ spec fn Macro.is_renamed(self, was: Macro<Action>, from: Str, to: Str) -> Bool {
     and @steps.size == was.steps.size
     and every at, step in @steps {
       identical(step.operation, was.steps[at].operation)
+        and identical(step.values, was.steps[at].values)
         and are_renamed(step.used, was.steps[at].used, from, to)
         and are_renamed(step.created, was.steps[at].created, from, to)
     }

@@ -109,6 +109,7 @@ fn Draft.add_inputs<Action: Owned, Id: Owned + Key + Copy>(
 fn Draft.add_step<Action: Owned, Id: Owned + Key + Copy>(
   edit self,
   take operation: Operation<Action>,
+  values: Map<Text, Text>,
   footprint: Footprint,
   objects: Objects<Id>,
 ) {
@@ -131,6 +132,7 @@ fn Draft.add_step<Action: Owned, Id: Owned + Key + Copy>(
 
   claim @recording.macro.steps.last() is some(step)
     and identical(step.operation, old operation)
+    and are_fixed_at(step.values, values)
     and @is_step_for(step, footprint)
     and identical(@recording.macro.steps, old @recording.macro.steps + [step])
 
@@ -162,6 +164,7 @@ fn Draft.add_step<Action: Owned, Id: Owned + Key + Copy>(
     operation,
     used: footprint.used.map(object => @names[object]),
     created: footprint.created.map(object => @names[object]),
+    values: fixed_values(values),
   })
 }
 

@@ -17,8 +17,20 @@ pub trait Host {
   // Sets a savepoint. Only one is set at a time.
   begin(edit self) fails HostError
 
-  // Runs a command, and returns the objects that it created.
+  // Runs a command that has no values, and returns the objects that it created.
   apply(edit self, action: Self.Action, used: [Self.Id]) -> List<Self.Id> fails HostError
+
+  // The same, for any command. By default it refuses one with values, which would do something else
+  // if it were run without them.
+  apply_with_values(
+    edit self,
+    action: Self.Action,
+    used: [Self.Id],
+    values: Map<Text, Text>,
+  ) -> List<Self.Id> fails HostError {
+    if not values.is_empty() { fail HostError { reason: "this host takes no values" } }
+    @apply(action, used)
+  }
 
   // Keeps the changes since the savepoint, and releases it.
   commit(edit self) fails HostError
@@ -48,7 +60,7 @@ fn Host.carry_out(edit self, request: Request<Self.Action, Self.Id>) -> List<Sel
     fails HostError {
   match request {
     :begin(_) => @begin()
-    :apply(command) => return @apply(command.action, command.used)
+    :apply(command) => return @apply_with_values(command.action, command.used, command.values)
     :commit => @commit()
     :roll_back => @roll_back()
   }

@@ -152,6 +152,7 @@ pub fn Identities.aliased<Id: Owned + Key + Copy, Action: Owned + Copy>(
   for at, id in made_ids(report) { aliases[id] = @objects[numbers.made[at]].alias }
   Report {
     operation: report.operation,
+    values: report.values,
     used: report.used.map(id => aliases[id]),
     created: report.created.map(id => aliases[id]),
     also_created: report.also_created.map(id => aliases[id]),

@@ -54,18 +54,20 @@ pub fn Recorder.record_without_undo<Action: Owned, Id: Owned + Key + Copy>(
   edit self,
   take operation: Operation<Action>,
   used: [Id],
+  take values: Map<Text, Text> = Map(),
 ) {
   claim @kept.last() is some(added)
     and identical(@kept, old @kept + [added])
     and identical(added.operation, old operation)
     and added.used == used
+    and identical(added.values, old values)
     and added.has_other_effects
 
   // It changes neither what an undo would take back, nor what a redo would bring back.
   claim @latest_undoable() == (old self).latest_undoable()
   claim identical(@undone, old @undone) and @earlier_undone == old @earlier_undone
 
-  report = Report<Action, Id> { operation, used, only_read: used, has_other_effects: true }
+  report = Report<Action, Id> { operation, values, used, only_read: used, has_other_effects: true }
   @entries.push(Entry { objects: @identities.follow(report), is_undoable: false })
   @kept.push(report)
 }

@@ -2,13 +2,15 @@
 
 part draft, gone, objects, recording_proof, recording_rules
 
-import ./definition { Macro, Operation, Step, are_distinct }
+import ./definition { Macro, Operation, Step, are_distinct, are_fixed_at, fixed_values }
 import ./scratch { Footprint }
 
 // One command that succeeded, or one macro that the user ran. The action mustn't hold identifiers,
 // since only those in the lists are replaced in a replay.
 pub data Report<Action: Owned, Id: Owned> {
   operation: Operation<Action>,
+  // The values that a setting could later change. For a call, just the settings that the user gave.
+  values: Map<Text, Text> = Map(),
   // A replay supplies and expects identifiers in the same order.
   used: List<Id> = [],
   created: List<Id> = [],
@@ -140,7 +142,7 @@ pub fn Recording.of<Action: Owned + Copy, Id: Owned + Key + Copy>(
       fail NotAResult { step: at, callee: reports[by].callee() }
     }
 
-    draft.add_step(reports[at].operation, footprint, objects)
+    draft.add_step(reports[at].operation, reports[at].values, footprint, objects)
   }
 
   draft.recording.gone = gone_inputs(reports, draft.recording.inputs)

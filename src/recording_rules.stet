@@ -140,6 +140,7 @@ spec fn Recording.repeats<Action: Owned, Id: Owned + Equal>(
     if at < end and stays.get(at) == true {
       @macro.steps.get(steps_before(stays, at)) is some(step)
         and identical(step.operation, report.operation)
+        and are_fixed_at(step.values, report.values)
     }
   }
 }

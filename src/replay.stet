@@ -127,9 +127,9 @@ fn Replay.request_next_step<Action: Owned + Copy, Id: Owned + Copy + Key>(
         return @request_rollback(Failure { cause: :object_gone, path: walk.path() })
       }
 
-      Command { action, used, created_count } = take command
+      Command { action, used, created_count, values } = take command
       @phase = :applying(walk, created_count)
-      :apply(Command { action, used: ids_of(used), created_count })
+      :apply(Command { action, used: ids_of(used), created_count, values })
     }
     :finished(results) => {
       @phase = :committing(ids_of(results))

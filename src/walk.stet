@@ -2,12 +2,17 @@
 
 part walk_meaning
 
-import ./definition { Macro, Step }
+import ./definition { Macro, Step, Value }
 import ./library { Library }
 import ./meaning { Due, Ending, Run, look_up, run_from, with_names }
 
 // A command for the host to run, which has to create `created_count` objects.
-pub data Command<Action: Owned, Id: Owned> { action: Action, used: List<Id>, created_count: Int }
+pub data Command<Action: Owned, Id: Owned> {
+  action: Action,
+  used: List<Id>,
+  created_count: Int,
+  values: Map<Text, Text> = Map(),
+}
 
 // A step of a macro, counted from 0.
 pub data Place { macro: Text, step: Int }
@@ -78,9 +83,10 @@ pub fn Walk.advance<Id: Owned + Copy + Equal, Action: Owned + Copy>(
     macro = find(library, @current.place.macro)
     if macro.steps.get(@current.place.step) is some(step) {
       used = @current.resolve(step.used)
+      values = texts_of(step.values)
       match step.operation {
         :command(action) => {
-          return :command(Command { action, used, created_count: step.created.size })
+          return :command(Command { action, used, created_count: step.created.size, values })
         }
         :call(name) => @callers.push(replace(edit @current, Frame.new(find(library, name), used)))
       }
@@ -179,6 +185,17 @@ fn Frame.resolve<Id: Owned + Copy + Equal>(self, names: [Text]) -> List<Id> {
   claim every id in result { @holds(id) }
 
   names.map(name => @objects.get(name) else panic("a library's macros are well wired"))
+}
+
+fn texts_of(values: Map<Text, Value>) -> Map<Text, Text> {
+  var texts = Map<Text, Text>()
+  for name, value in values {
+    texts[name] = match value {
+      :fixed(text) => text
+    }
+  }
+
+  texts
 }
 
 // Whether the walk knows of this identifier, and so could hand it out.

@@ -58,6 +58,7 @@ fn Editor.record(edit self, take report: Report<Int, Int>) {
   if not @reports_deletions { report.deleted.clear() }
   @recorder.record(Report {
     operation: report.operation,
+    values: report.values,
     used: @ids_of(report.used),
     created: @ids_of(report.created),
     also_created: @ids_of(report.also_created),
@@ -70,10 +71,12 @@ fn Editor.record(edit self, take report: Report<Int, Int>) {
   @undos.clear()
 }
 
+fn values_of(action: Int) -> Map<Text, Text> { Map.of_pairs([("number", "{action}")]) }
+
 fn Editor.perform(edit self, action: Int) {
   before = copy @existing
   used = @some_of(before, 0.4)
-  var report = Report<Int, Int> { operation: :command(action), used }
+  var report = Report<Int, Int> { operation: :command(action), values: values_of(action), used }
   report.has_other_effects = @rng.chance(0.1)
   report.deleted =
     @some_of(if @reports_deletions and @rng.chance(0.2) { before } else { used }, 0.5)
@@ -102,9 +105,10 @@ fn Editor.perform(edit self, action: Int) {
 
 fn Editor.export_some(edit self, action: Int) {
   used = @some_of(@existing, 0.4)
-  @expected.push(Report { operation: :command(action), used, only_read: used })
+  values = values_of(action)
+  @expected.push(Report { operation: :command(action), values, used, only_read: used })
   for edit undo in @undos { undo.has_export_since = true }
-  @recorder.record_without_undo(:command(action), @ids_of(used))
+  @recorder.record_without_undo(:command(action), @ids_of(used), values)
 }
 
 fn Editor.undo(edit self) {

@@ -85,6 +85,7 @@ fn plain_recording(reports: [Report<Int, Int>]) -> Recording<Int, Int> fails Not
   var macro = Macro<Int> { name: "m" }, inputs = List<Int>(), handed_back = List<Object>()
   for at in kept_positions(reports) {
     var step = Step { operation: reports[at].operation }
+    for name, text in reports[at].values { step.values[name] = :fixed(text) }
     for object in objects_of(reports, at, reports[at].used) {
       match object {
         :outside(id) => {
@@ -125,6 +126,7 @@ fn random_report(edit rng: Rng, at: Int) -> Report<Int, Int> {
   used = random_ids(edit rng, 0.6)
   Report {
     operation: if rng.chance(0.1) { :call("{at}") } else { :command(at) },
+    values: Map.of(used, id => ("v{id}", "{at}")),
     used,
     created: random_ids(edit rng, 0.5),
     also_created: random_ids(edit rng, 0.1),

@@ -1,0 +1,94 @@
+// Macros whose commands carry values, from the recording to the replay.
+
+import macros { Host, HostError, Library, Macro, Recorder, Replay, Report }
+
+fn texts(take pairs: List<(Text, Text)>) -> Map<Text, Text> { Map.of_pairs(pairs) }
+
+// Notes each command, as in "label text=Pump tip=Pump".
+type Journal { commands: List<Text> = [], failing: Text? = none }
+
+Journal is Host {
+  Action = Text
+  Id = Int
+
+  fn begin(edit self) {}
+  fn commit(edit self) {}
+  fn roll_back(edit self) {}
+
+  fn apply(edit self, action: Text, used: [Int]) -> List<Int> {
+    @apply_with_values(action, used, Map())
+  }
+
+  fn apply_with_values(
+    edit self,
+    action: Text,
+    _used: [Int],
+    values: Map<Text, Text>,
+  ) -> List<Int> {
+    command = action + values.map((name, text) => " {name}={text}").join("")
+    @commands.push(command)
+    if @failing == command { fail HostError { reason: "no" } }
+    if action == "box" or action == "label" { [100 + @commands.size] } else { [] }
+  }
+}
+
+fn commands_of(take replay: Replay<Text, Int>) -> List<Text> {
+  var journal = Journal {}
+  _ = journal.run_replay(replay)
+  journal.commands
+}
+
+fn replayed(macro: Macro<Text>) -> List<Text> {
+  commands_of(Replay.new(Library.of([macro]), macro.name, [[2]]))
+}
+
+// A box, a label and an export, after a fill was undone.
+fn pump_recorder() -> Recorder<Text, Int> {
+  var recorder = Recorder<Text, Int>.new()
+  values = texts([("text", "Pump"), ("tip", "Pump")])
+  recorder.record(Report { operation: :command("box"), used: [1], created: [10] })
+  recorder.record(Report { operation: :command("label"), values, used: [10], created: [11] })
+  recorder.record(Report {
+    operation: :command("fill"),
+    values: texts([("color", "red")]),
+    used: [10],
+  })
+
+  recorder.record_without_undo(:command("export"), [10], texts([("file", "pump.png")]))
+  recorder.undo()
+  recorder
+}
+
+fn pump() -> Macro<Text> { pump_recorder().recording("m").macro }
+
+test "a replay hands out the values that were recorded" {
+  expect replayed(pump()) == ["box", "label text=Pump tip=Pump", "export file=pump.png"]
+
+  var recorder = pump_recorder()
+  recorder.redo()
+  expect replayed(recorder.recording("m").macro)
+    == ["box", "label text=Pump tip=Pump", "fill color=red", "export file=pump.png"]
+}
+
+type PlainHost { requests: List<Text> = [] }
+
+PlainHost is Host {
+  Action = Text
+  Id = Int
+
+  fn begin(edit self) {}
+  fn commit(edit self) { @requests.push("commit") }
+  fn roll_back(edit self) { @requests.push("roll back") }
+
+  fn apply(edit self, action: Text, _used: [Int]) -> List<Int> {
+    @requests.push(action)
+    [100]
+  }
+}
+
+test "a host that takes no values doesn't run a command without them" {
+  var host = PlainHost {}
+  expect host.run_replay(Replay.new(Library.of([pump()]), "m", [[2]])) is [:failed(failure)]
+    and "{failure}" == "step 2 of m: this host takes no values"
+  expect host.requests == ["box", "roll back"]
+}
