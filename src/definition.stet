@@ -8,6 +8,8 @@ pub data Macro<Action: Owned> {
   name: Text,
   // The objects that each target supplies.
   parameters: List<Text> = [],
+  // Each setting's default, by its name. These names have nothing to do with those of objects.
+  settings: Map<Text, Text> = Map(),
   steps: List<Step<Action>> = [],
   // The objects that are handed back, to the host or to a macro that calls this one.
   results: List<Text> = [],
@@ -23,7 +25,7 @@ pub data Step<Action: Owned> {
 
 pub type Operation<Action: Owned> = command(Action) | call(Text)
 
-pub type Value = fixed(Text)
+pub type Value = fixed(Text) | setting(name: Text)
 
 pub fn fixed_values(texts: Map<Text, Text>) -> Map<Text, Value> {
   claim are_fixed_at(result, texts)
@@ -51,6 +53,7 @@ pub type WiringError =
   | used_before_created(step: Int, object: Text)
   | unknown_result(Text)
   | duplicate_name(Text)
+  | unknown_setting(step: Int, setting: Text)
 
 WiringError is Shown {
   fn text(self) -> Text {
@@ -58,11 +61,14 @@ WiringError is Shown {
       :used_before_created(step, object) => "step {step + 1} uses {object}, which doesn't exist yet"
       :unknown_result(object) => "the result {object} is never created"
       :duplicate_name(object) => "two objects are named {object}"
+      :unknown_setting(step, setting) =>
+        "step {step + 1} refers to {setting}, which isn't a setting"
     }
   }
 }
 
-// Fails unless each name stands for one object, which exists by the time it's used.
+// Fails unless each name stands for one object, which exists by the time it's used, and the macro
+// has each setting that a value refers to.
 pub fn Macro.check_wiring(self) fails WiringError {
   claim succeeds == @is_well_wired()
 
@@ -75,6 +81,10 @@ pub fn Macro.check_wiring(self) fails WiringError {
       if not known.has(object) { fail :used_before_created(at, object) }
     }
 
+    for _, value in step.values {
+      if value is :setting(name) and not @settings.has(name) { fail :unknown_setting(at, name) }
+    }
+
     introduce(edit known, step.created)
   }
 
@@ -83,7 +93,19 @@ pub fn Macro.check_wiring(self) fails WiringError {
   }
 }
 
-pub spec fn Macro.is_well_wired(self) -> Bool { @uses_only_what_exists() and @has_distinct_names() }
+pub spec fn Macro.is_well_wired(self) -> Bool {
+  @uses_only_what_exists() and @has_distinct_names() and @has_its_settings()
+}
+
+pub spec fn Macro.has_its_settings(self) -> Bool {
+  every step in @steps { refer_only_to(step.values, @settings) }
+}
+
+pub spec fn refer_only_to(values: Map<Text, Value>, settings: Map<Text, Text>) -> Bool {
+  every _, value in values {
+    if value is :setting(name) { settings.has(name) }
+  }
+}
 
 pub spec fn Macro.uses_only_what_exists(self) -> Bool {
   (every object in @results { @exists_before(object, @steps.size) }) and every at, step in @steps {
@@ -148,6 +170,7 @@ pub fn Macro.rename_object(edit self, from: Str, to: Str) -> Bool fails WiringEr
 
 spec fn Macro.is_renamed(self, was: Macro<Action>, from: Str, to: Str) -> Bool {
   @name == was.name
+    and identical(@settings, was.settings)
     and are_renamed(@parameters, was.parameters, from, to)
     and are_renamed(@results, was.results, from, to)
     and @steps.size == was.steps.size
@@ -189,8 +212,8 @@ fn rename(edit names: [Text], from: Str, to: Str) {
 }
 
 // Removes a step, along with the steps and results that can't do without what it created. Returns
-// the positions that the removed steps had. The parameters stay, so targets keep their shape. A
-// name isn't lost if a parameter or a step that stays supplies it too, as after a paste.
+// the positions that the removed steps had. The parameters and settings stay, so targets keep their
+// shape. A name isn't lost if a parameter or a step that stays supplies it too, as after a paste.
 pub fn Macro.remove_with_dependents(edit self, position: Size) -> List<Int> {
   require position < @steps.size
 
@@ -203,6 +226,7 @@ pub fn Macro.remove_with_dependents(edit self, position: Size) -> List<Int> {
   claim identical(@steps, was.steps_left(position, was.steps.size))
   claim @results == was.results.filter(object => not was.loses(object, position, was.steps.size))
   claim @name == was.name and @parameters == was.parameters
+  claim identical(@settings, was.settings)
 
   // No result goes while its object is still there, and a step that adds no name goes by itself.
   claim every object in was.results {
@@ -243,7 +267,7 @@ pub fn Macro.remove_with_dependents(edit self, position: Size) -> List<Int> {
       }
     }
 
-    invariant if was.is_well_wired() { @has_distinct_names() }
+    invariant if was.is_well_wired() { @has_distinct_names() and @has_its_settings() }
     invariant if was.is_well_wired() {
       every i, kept in @steps {
         every object in kept.used { @exists_before(object, i) }

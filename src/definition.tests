@@ -101,3 +101,56 @@ test "a later copy supplies the result, but not the steps before it" {
   expect macro.remove_with_dependents(0) == [0, 1]
   expect macro == boxing([box()])
 }
+
+// Its parameter and its setting have the same name.
+fn captioned(default: Str = "Pump") -> Macro<Text> {
+  values = Map<Text, Value>.of_pairs([("text", :setting("caption")), ("tip", :fixed("caption"))])
+  Macro {
+    name: "m",
+    parameters: ["caption"],
+    settings: Map.of_pairs([("caption", default)]),
+    steps: [Step { operation: :command("label"), used: ["caption"], values }],
+  }
+}
+
+test "a value can't refer to a setting that its macro lacks, even if an object has that name" {
+  expect captioned().check_wiring() succeeds
+  expect Macro { ..captioned(), settings: Map() }.check_wiring() fails :unknown_setting(
+    0,
+    "caption",
+  )
+}
+
+test "renaming an object and removing a step leave the settings alone" {
+  var macro = captioned()
+  expect macro.rename_object("caption", "shape") and macro.steps[0].used == ["shape"]
+  expect macro.settings == captioned().settings
+  expect macro.steps[0].values == captioned().steps[0].values
+
+  expect macro.remove_with_dependents(0) == [0]
+  expect macro.settings == captioned().settings
+}
+
+test "values and settings survive JSON" (drawn: Text) {
+  for default in [drawn, "", "a \"quote\",\na newline and é"] {
+    var macro = captioned(default)
+    macro.steps[0].values[default] = :fixed(default)
+    expect json.decode_strict<Macro<Text>>(json.encode(macro)) == macro
+  }
+}
+
+test "values and settings are JSON objects, in which a name can't come twice" {
+  saved = json.encode(captioned())
+  expect saved.contains(`"settings":{"caption":"Pump"}`)
+  expect saved.contains(`"values":{"text":{"setting":"caption"},"tip":{"fixed":"caption"}}`)
+
+  (from, to) = each((`"tip"`, `"text"`), (`"Pump"`, `"Pump","caption":"Valve"`))
+  expect json.decode_strict<Macro<Text>>(saved.replace(from, to)) fails _
+}
+
+test "a macro that was saved before there were settings still loads strictly" {
+  saved = `{"name":"m","parameters":["s"],"steps":[{"operation":{"command":"box"},`
+    + `"used":["s"],"created":["b"]}],"results":["b"]}`
+  macro = json.decode_strict<Macro<Text>>(saved)
+  expect macro == boxing([box()]) and macro.settings.is_empty()
+}

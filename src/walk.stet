@@ -83,7 +83,7 @@ pub fn Walk.advance<Id: Owned + Copy + Equal, Action: Owned + Copy>(
     macro = find(library, @current.place.macro)
     if macro.steps.get(@current.place.step) is some(step) {
       used = @current.resolve(step.used)
-      values = texts_of(step.values)
+      values = texts_of(step.values, macro.settings)
       match step.operation {
         :command(action) => {
           return :command(Command { action, used, created_count: step.created.size, values })
@@ -187,11 +187,12 @@ fn Frame.resolve<Id: Owned + Copy + Equal>(self, names: [Text]) -> List<Id> {
   names.map(name => @objects.get(name) else panic("a library's macros are well wired"))
 }
 
-fn texts_of(values: Map<Text, Value>) -> Map<Text, Text> {
+fn texts_of(values: Map<Text, Value>, defaults: Map<Text, Text>) -> Map<Text, Text> {
   var texts = Map<Text, Text>()
   for name, value in values {
     texts[name] = match value {
       :fixed(text) => text
+      :setting(setting) => defaults[setting]
     }
   }
 

@@ -58,7 +58,7 @@ fn remove_by_hand(edit macro: Macro<Int>, position: Int) -> List<Int> {
       match problem {
         :used_before_created(at, _) => next = at
         :unknown_result(lost) => macro.results.retain(name => name != lost)
-        :duplicate_name(_) => panic("the macro was well wired")
+        :duplicate_name(_) | :unknown_setting(_, _) => panic("the macro was well wired")
       }
 
       continue

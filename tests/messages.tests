@@ -8,6 +8,7 @@ test library_message {
   :bad_wiring("m", :used_before_created(0, "x")) => "in m, step 1 uses x, which doesn't exist yet"
   :bad_wiring("m", :unknown_result("x"))         => "in m, the result x is never created"
   :bad_wiring("m", :duplicate_name("x"))         => "in m, two objects are named x"
+  :bad_wiring("m", :unknown_setting(0, "x"))     => "in m, step 1 refers to x, which isn't a setting"
   :duplicate_macro("m")                          => "two macros are named m"
   :missing_macro("m", 1, "n")                    => "step 2 of m needs the macro n"
   :mismatched_call("m", 1, "n")                  => "step 2 of m doesn't match the parameters and results of n"
