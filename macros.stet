@@ -19,6 +19,7 @@ pub type Step<Action: Owned> = definition.Step<Action>
 pub type Operation<Action: Owned> = definition.Operation<Action>
 pub type Value = definition.Value
 pub type WiringError = definition.WiringError
+pub type SettingError = definition.SettingError
 
 pub type Recorder<Action: Owned, Id: Owned + Key> = recorder.Recorder<Action, Id>
 pub type Report<Action: Owned, Id: Owned> = recording.Report<Action, Id>

@@ -1,5 +1,7 @@
 // A macro, as plain data that can be edited and saved.
 
+part settings
+
 import json { Json }
 
 // A macro refers to objects only by names of its own. It has nowhere to keep an identifier, so none

@@ -1,6 +1,8 @@
 // A host shows these to its user, so they count steps and targets from 1.
 
-import macros { Cause, Failure, LibraryError, NotAResult, SharedInputGone, StartError }
+import macros {
+  Cause, Failure, LibraryError, NotAResult, SettingError, SharedInputGone, StartError,
+}
 
 fn library_message(error: LibraryError) -> Text { "{error}" }
 
@@ -13,6 +15,13 @@ test library_message {
   :missing_macro("m", 1, "n")                    => "step 2 of m needs the macro n"
   :mismatched_call("m", 1, "n")                  => "step 2 of m doesn't match the parameters and results of n"
   :reordered("m", 1, "n")                        => "step 2 of m relies on the order of the parameters and results of n"
+}
+
+fn setting_message(error: SettingError) -> Text { "{error}" }
+
+test setting_message {
+  :no_fixed_value(1, "tip")  => "step 2 has no fixed value named tip"
+  :different_default("path") => "the setting path already has a different default"
 }
 
 fn recording_message(step: Int, callee: Text?) -> Text { "{NotAResult { step, callee }}" }

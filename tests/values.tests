@@ -92,3 +92,34 @@ test "a host that takes no values doesn't run a command without them" {
     and "{failure}" == "step 2 of m: this host takes no values"
   expect host.requests == ["box", "roll back"]
 }
+
+fn pump_with_settings() -> Macro<Text> {
+  var macro = pump()
+  macro.make_setting(1, "text", "caption")
+  macro.make_setting(2, "file", "path")
+  macro
+}
+
+test "a value becomes its setting's default, and an equal one stays fixed" {
+  macro = pump_with_settings()
+  expect macro.settings == texts([("caption", "Pump"), ("path", "pump.png")])
+  expect macro.steps[1].values.values() == [:setting("caption"), :fixed("Pump")]
+  expect replayed(macro) == replayed(pump())
+}
+
+test "a setting needs a fixed value, which equals any default that it has" {
+  var macro = pump_with_settings()
+  expect macro.make_setting(1, "tip", "path") fails :different_default("path")
+  expect macro.make_setting(1, "text", each("other", "caption")) fails :no_fixed_value(1, "text")
+  expect macro.make_setting(0, "tip", "other") fails :no_fixed_value(0, "tip")
+  expect macro.make_setting(3, "tip", "other") fails :no_fixed_value(3, "tip")
+  expect macro == pump_with_settings()
+}
+
+test "removing a setting fixes every value that had joined it" {
+  var macro = pump_with_settings()
+  macro.make_setting(1, "tip", "caption")
+  expect macro.remove_setting("caption") and macro.remove_setting("path")
+  expect macro == pump()
+  expect not macro.remove_setting("path") and macro == pump()
+}
