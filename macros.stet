@@ -33,6 +33,7 @@ pub type Library<Action: Owned> = library.Library<Action>
 pub type LibraryError = library.LibraryError
 
 pub type Replay<Action: Owned, Id: Owned + Key> = replay.Replay<Action, Id>
+pub type Target<Id: Owned> = replay.Target<Id>
 pub type OnFailure = replay.OnFailure
 pub type StartError = replay.StartError
 pub type Request<Action: Owned, Id: Owned> = replay.Request<Action, Id>

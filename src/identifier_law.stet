@@ -7,13 +7,13 @@ part of replay
 pub fn identifiers_stay_with_their_target(
   library: Library<Int>,
   macro: Str,
-  targets: List<List<Int>>,
+  targets: List<Target<Int>>,
   on_failure: OnFailure,
   events: [Event],
 ) -> Bool {
   claim result
 
-  var replay = Replay.new(library, macro, targets, on_failure) catch _ { return true }
+  var replay = Replay.with_settings(library, macro, targets, on_failure) catch _ { return true }
   var allowed = List<Int>(), made = List<Int>(), committed = List<Int>()
   for event in events {
     invariant holds_only(replay, allowed, made)
@@ -23,7 +23,7 @@ pub fn identifiers_stay_with_their_target(
       :next => if not replay.is_waiting() {
         match replay.next() {
           some(:begin(target)) => {
-            allowed = targets[target].filter(id => not committed.has(id))
+            allowed = targets[target].objects.filter(id => not committed.has(id))
             made.clear()
           }
           some(:apply(command)) => if not command.used.all(id => allowed.has(id)) { return false }
@@ -56,7 +56,7 @@ spec fn holds_only(replay: Replay<Int, Int>, allowed: [Int], made: [Int]) -> Boo
     :beginning => {
       made.is_empty()
         and replay.targets.get(replay.outcomes.size) is some(target)
-        and every id in target { allowed.has(id) or replay.committed.has(id) }
+        and every id in target.objects { allowed.has(id) or replay.committed.has(id) }
     }
     :between_commands(walk) | :applying(walk, _) => {
       made == replay.uncommitted.ids and every object: Handle<Int> {

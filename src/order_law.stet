@@ -20,14 +20,17 @@ data Attempt {
 pub fn every_step_is_replayed_in_order(
   library: Library<Int>,
   macro: Text,
-  targets: List<List<Int>>,
+  targets: List<Target<Int>>,
   on_failure: OnFailure,
   events: [Event],
 ) -> ProofOnly<Bool> {
   claim result
   claim never panics
 
-  var replay = Replay.new(library, macro, targets, on_failure) catch _ { return proof_only(true) }
+  var replay = Replay.with_settings(library, macro, targets, on_failure) catch _ {
+    return proof_only(true)
+  }
+
   var attempt = Attempt {}
   spec var is_right = true
   for event in events {
@@ -129,7 +132,7 @@ fn Attempt.ask(edit self, edit replay: Replay<Int, Int>) -> Request<Int, Int>? {
   }
 
   if request is some(:begin(at)) {
-    self = Attempt { target: replay.targets[at].map(id => Handle { id, since: 0 }) }
+    self = Attempt { target: replay.targets[at].objects.map(id => Handle { id, since: 0 }) }
   }
 
   request
@@ -194,8 +197,9 @@ spec fn is_on_course(replay: Replay<Int, Int>, attempt: Attempt) -> Bool {
   match replay.phase {
     :between_targets => true
     :beginning => {
-      replay.targets.get(replay.outcomes.size) is some(target)
-        and identical(attempt, Attempt { target: target.map(id => Handle { id, since: 0 }) })
+      replay.targets.get(replay.outcomes.size) is some(target) and identical(attempt, Attempt {
+        target: target.objects.map(id => Handle { id, since: 0 }),
+      })
     }
     :between_commands(walk) | :applying(walk, _) => {
       replay.uncommitted.ids == attempt.made and completes_run(replay, attempt, walk)

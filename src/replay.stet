@@ -15,13 +15,20 @@ pub type Request<Action: Owned, Id: Owned> =
   | commit     // Keep the changes, and release the savepoint.
   | roll_back  // Go back to the savepoint, and release it.
 
+pub data Target<Id: Owned> {
+  // One for each of the macro's parameters.
+  objects: List<Id>,
+  // Values for some of the macro's settings, by name. The rest take their defaults.
+  settings: Map<Text, Text> = Map(),
+}
+
 pub type OnFailure = carry_on | stop
 
 pub type Replay<Action: Owned, Id: Owned + Key> {
   // This is a copy, so editing a macro doesn't affect a replay that's under way.
   library: Library<Action>,
   macro: Text,
-  targets: List<List<Id>>,
+  targets: List<Target<Id>>,
   on_failure: OnFailure,
   phase: Phase<Id> = :between_targets,
   is_stopping: Bool = false,
@@ -32,7 +39,7 @@ pub type Replay<Action: Owned, Id: Owned + Key> {
   pub readonly outcomes: List<Outcome<Id>> = [],
 }
   claim @library.get(@macro) is some(macro)
-    and every target in @targets { target.size == macro.parameters.size }
+    and every target in @targets { target.objects.size == macro.parameters.size }
   claim @outcomes.size < @targets.size
     or (@outcomes.size == @targets.size and @phase is :between_targets)
   claim if @phase is :between_commands(walk) { walk.fits(@library) }
@@ -54,6 +61,7 @@ type Phase<Id: Owned> =
 pub type StartError =
   | unknown_macro(Text)
   | wrong_input_count(target: Int, expected: Int, found: Int)
+  | unknown_setting(target: Int, setting: Text)
 
 StartError is Shown {
   fn text(self) -> Text {
@@ -62,11 +70,14 @@ StartError is Shown {
       :wrong_input_count(target, expected, found) => {
         "target {target + 1} has {found.with_noun("object", "objects")} instead of {expected}"
       }
+      :unknown_setting(target, setting) => {
+        "target {target + 1} gives {setting}, which isn't a setting"
+      }
     }
   }
 }
 
-// Each target has an object for each of the macro's parameters.
+// Each target has an object for each of the macro's parameters, and gives no settings.
 pub fn Replay.new(
   take library: Library<Action>,
   macro: Str,
@@ -78,9 +89,44 @@ pub fn Replay.new(
     == ((old library).get(macro) is some(found)
       and every target in old targets { target.size == found.parameters.size })
 
-  expected = (library.get(macro) else fail :unknown_macro(macro)).parameters.size
+  // The laws are about `with_settings`, and this is the replay that it starts.
+  claim if succeeds {
+    identical(result, Replay { library: old library, macro, targets: result.targets, on_failure })
+      and result.targets.size == old targets.size
+      and every at, target in result.targets {
+        target.objects == (old targets)[at] and target.settings.is_empty()
+      }
+  }
+
+  var plain = List<Target<Id>>()
+  for objects in take targets { plain.push(Target { objects }) }
+  Replay.with_settings(library, macro, plain, on_failure)
+}
+
+// The same, for targets that may have values of their own.
+pub fn Replay.with_settings(
+  take library: Library<Action>,
+  macro: Str,
+  take targets: List<Target<Id>>,
+  on_failure: OnFailure = :carry_on,
+) -> Replay<Action, Id> fails StartError {
+  claim never panics
+  claim succeeds
+    == ((old library).get(macro) is some(found) and every target in old targets {
+      target.objects.size == found.parameters.size
+        and every name, _ in target.settings { found.settings.has(name) }
+    })
+
+  saved = library.get(macro) else fail :unknown_macro(macro)
+  expected = saved.parameters.size
   for at, target in targets {
-    if target.size != expected { fail :wrong_input_count(at, expected, target.size) }
+    if target.objects.size != expected {
+      fail :wrong_input_count(at, expected, target.objects.size)
+    }
+
+    for name, _ in target.settings {
+      if not saved.settings.has(name) { fail :unknown_setting(at, name) }
+    }
   }
 
   Replay { library, macro, targets, on_failure }
@@ -182,9 +228,9 @@ fn Replay.start_target<Action: Owned, Id: Owned + Copy + Key>(edit self) {
 
   // The targets were chosen before the replay began. If one of their identifiers has been given out
   // since, its object is gone, and the host would take it for an earlier target's new one.
-  @phase = match target.find_where(id => @committed.has(id)) {
+  @phase = match target.objects.find_where(id => @committed.has(id)) {
     some(at) => :rollback_due(Failure { cause: :input_gone(macro.parameters[at]) })
-    none => :between_commands(Walk.new(macro, handles(target, 0)))
+    none => :between_commands(Walk.new(macro, handles(target.objects, 0), target.settings))
   }
 }
 

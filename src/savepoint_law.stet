@@ -49,14 +49,14 @@ table after_answer(document: Document, request: Request<Int, Int>, is_ok: Bool) 
 pub fn targets_are_all_or_nothing(
   library: Library<Int>,
   macro: Str,
-  targets: List<List<Int>>,
+  targets: List<Target<Int>>,
   on_failure: OnFailure,
   events: [Event],
 ) -> Bool {
   claim result
   claim never panics
 
-  var replay = Replay.new(library, macro, targets, on_failure) catch _ { return true }
+  var replay = Replay.with_settings(library, macro, targets, on_failure) catch _ { return true }
   var document = Document.settled, pending: Request<Int, Int>? = none
   var current = 0, committed = List<Int>(), is_stopping = false
   var made = List<Int>(), taken = List<Int>()
@@ -105,7 +105,7 @@ pub fn targets_are_all_or_nothing(
         match request {
           :begin(_) => {
             made.clear()
-            if targets[current].any(id => taken.has(id)) { document = :spoiled }
+            if targets[current].objects.any(id => taken.has(id)) { document = :spoiled }
           }
           :apply(_) => made.extend(created)
           :commit => {

@@ -1,4 +1,5 @@
-// Steps through a macro and those that it calls, for one target, and wires in identifiers.
+// Steps through a macro and those that it calls, for one target, and wires in identifiers and
+// values.
 
 part walk_meaning
 
@@ -20,7 +21,12 @@ pub data Place { macro: Text, step: Int }
 pub type Progress<Action: Owned, Id: Owned> = command(Command<Action, Id>) | finished(List<Id>)
 
 // One call of a macro. It has names of its own, so two calls never share an object by accident.
-type Frame<Id: Owned> { place: Place, objects: Map<Text, Id> }
+type Frame<Id: Owned> {
+  place: Place,
+  objects: Map<Text, Id>,
+  // The settings that the target or the calling step gave.
+  given: Map<Text, Text>,
+}
 
 // Calls are kept in a list and followed as they come up, so neither a deep nest of them nor one
 // that expands to a huge number of commands is a problem. Every method has to be given the same
@@ -30,6 +36,7 @@ pub type Walk<Id: Owned> { current: Frame<Id>, callers: List<Frame<Id>> = [] }
 pub fn Walk.new<Id: Owned + Copy + Equal, Action: Owned>(
   macro: Macro<Action>,
   target: [Id],
+  take settings: Map<Text, Text> = Map(),
 ) -> Walk<Id> {
   require target.size == macro.parameters.size
 
@@ -37,7 +44,7 @@ pub fn Walk.new<Id: Owned + Copy + Equal, Action: Owned>(
     if result.holds(id) { target.has(id) }
   }
 
-  Walk { current: Frame.new(macro, target) }
+  Walk { current: Frame.new(macro, target, settings) }
 }
 
 // Enters and leaves calls until it reaches a command, or the end and the macro's results.
@@ -83,12 +90,13 @@ pub fn Walk.advance<Id: Owned + Copy + Equal, Action: Owned + Copy>(
     macro = find(library, @current.place.macro)
     if macro.steps.get(@current.place.step) is some(step) {
       used = @current.resolve(step.used)
-      values = texts_of(step.values, macro.settings)
+      values = @current.resolve_values(step.values, macro.settings)
       match step.operation {
         :command(action) => {
           return :command(Command { action, used, created_count: step.created.size, values })
         }
-        :call(name) => @callers.push(replace(edit @current, Frame.new(find(library, name), used)))
+        :call(name) =>
+          @callers.push(replace(edit @current, Frame.new(find(library, name), used, Map())))
       }
     } else {
       results = @current.resolve(macro.results)
@@ -142,6 +150,7 @@ fn find<Action: Owned>(library: Library<Action>, name: Str) -> read Macro<Action
 fn Frame.new<Id: Owned + Copy + Equal, Action: Owned>(
   macro: Macro<Action>,
   inputs: [Id],
+  take given: Map<Text, Text>,
 ) -> Frame<Id> {
   claim result.place.macro == macro.name and result.place.step == 0
   claim identical(
@@ -153,7 +162,7 @@ fn Frame.new<Id: Owned + Copy + Equal, Action: Owned>(
     if result.holds(id) { inputs.has(id) }
   }
 
-  var frame = Frame<Id> { place: Place { macro: macro.name, step: 0 }, objects: Map() }
+  var frame = Frame<Id> { place: Place { macro: macro.name, step: 0 }, objects: Map(), given }
   frame.bind(macro.parameters, inputs)
   frame
 }
@@ -187,12 +196,16 @@ fn Frame.resolve<Id: Owned + Copy + Equal>(self, names: [Text]) -> List<Id> {
   names.map(name => @objects.get(name) else panic("a library's macros are well wired"))
 }
 
-fn texts_of(values: Map<Text, Value>, defaults: Map<Text, Text>) -> Map<Text, Text> {
+fn Frame.resolve_values(
+  self,
+  values: Map<Text, Value>,
+  defaults: Map<Text, Text>,
+) -> Map<Text, Text> {
   var texts = Map<Text, Text>()
   for name, value in values {
     texts[name] = match value {
       :fixed(text) => text
-      :setting(setting) => defaults[setting]
+      :setting(setting) => @given.get(setting) else defaults[setting]
     }
   }
 

@@ -39,6 +39,7 @@ fn start_message(error: StartError) -> Text { "{error}" }
 test start_message {
   :unknown_macro("m")         => "there's no macro named m"
   :wrong_input_count(0, 2, 1) => "target 1 has 1 object instead of 2"
+  :unknown_setting(2, "size") => "target 3 gives size, which isn't a setting"
 }
 
 fn failure_message(cause: Cause) -> Text { "{Failure { cause }}" }

@@ -1,6 +1,6 @@
 // Macros whose commands carry values, from the recording to the replay.
 
-import macros { Host, HostError, Library, Macro, Recorder, Replay, Report }
+import macros { Host, HostError, Library, Macro, Recorder, Replay, Report, Target }
 
 fn texts(take pairs: List<(Text, Text)>) -> Map<Text, Text> { Map.of_pairs(pairs) }
 
@@ -122,4 +122,49 @@ test "removing a setting fixes every value that had joined it" {
   expect macro.remove_setting("caption") and macro.remove_setting("path")
   expect macro == pump()
   expect not macro.remove_setting("path") and macro == pump()
+}
+
+fn target(object: Int, take settings: List<(Text, Text)> = []) -> Target<Int> {
+  Target { objects: [object], settings: texts(settings) }
+}
+
+fn start(take targets: List<Target<Int>>) -> Replay<Text, Int> {
+  Replay.with_settings(Library.of([pump_with_settings()]), "m", targets)
+}
+
+test "each target gets its own values, even after one that fails" {
+  valve = target(2, [("caption", "Valve"), ("path", "valve.png")])
+  var journal = Journal { failing: each<Text?>(none, "export file=valve.png") }
+  outcomes = journal.run_replay(start([valve, target(3), target(4, [("caption", "")])]))
+  expect outcomes.map(outcome => outcome is :applied(_)) == [journal.failing is none, true, true]
+  expect journal.commands.chunks(3).map(commands => commands.join(", ")) == [
+    "box, label text=Valve tip=Pump, export file=valve.png",
+    "box, label text=Pump tip=Pump, export file=pump.png",
+    "box, label text= tip=Pump, export file=pump.png",
+  ]
+}
+
+test "a replay doesn't start if a target gives a setting that the macro lacks" {
+  targets: List<Target<Int>> = [
+    target(2, [("caption", "Valve")]),
+    target(3),
+    target(4, [("path", "a.png"), ("captoin", "")]),
+    target(5, [("text", "Tank")]),
+  ]
+
+  expect start(targets) fails :unknown_setting(2, "captoin")
+}
+
+test "a target's setting goes to every value that has joined it" {
+  var macro = pump_with_settings()
+  macro.make_setting(1, "tip", "caption")
+  replay = Replay.with_settings(Library.of([macro]), "m", [target(2, [("caption", "Valve")])])
+  expect commands_of(replay)[1] == "label text=Valve tip=Valve"
+}
+
+test "a target that's made from a recording may give any text" (text: Text) {
+  settings = texts([("path", text)])
+  targets =
+    pump_recorder().recording("m").targets(1, [2]).map(objects => Target { objects, settings })
+  expect commands_of(start(targets))[2] == "export file={text}"
 }
