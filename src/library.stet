@@ -23,6 +23,7 @@ pub type LibraryError =
   | duplicate_macro(Text)
   | missing_macro(caller: Text, step: Int, callee: Text)
   | mismatched_call(caller: Text, step: Int, callee: Text)
+  | missing_setting(caller: Text, step: Int, callee: Text, setting: Text)
   | reordered(caller: Text, step: Int, callee: Text)
   | cycle(List<Text>)  // Each calls the next, and the last calls the first.
 
@@ -34,6 +35,9 @@ LibraryError is Shown {
       :missing_macro(caller, step, callee) => "step {step + 1} of {caller} needs the macro {callee}"
       :mismatched_call(caller, step, callee) => {
         "step {step + 1} of {caller} doesn't match the parameters and results of {callee}"
+      }
+      :missing_setting(caller, step, callee, setting) => {
+        "step {step + 1} of {caller} passes {setting}, which isn't a setting of {callee}"
       }
       :reordered(caller, step, callee) => {
         "step {step + 1} of {caller} relies on the order of the parameters and results of {callee}"
@@ -212,12 +216,17 @@ fn Library.append(edit self, take macro: Frozen<Macro<Action>>) fails LibraryErr
     if step.used.size != callee.parameters.size or step.created.size != callee.results.size {
       fail :mismatched_call(macro.name, at, name)
     }
+
+    for setting, _ in step.values {
+      if not callee.settings.has(setting) { fail :missing_setting(macro.name, at, name, setting) }
+    }
   }
 
   @by_name[macro.name] = macro
 }
 
-// Whether a call gives an object for each of its macro's parameters, and a name for each result.
+// Whether a call gives an object for each of its macro's parameters and a name for each result, and
+// passes only settings that the macro has.
 spec fn matches_callee<Action: Owned>(
   by_name: Map<Text, Frozen<Macro<Action>>>,
   step: Step<Action>,
@@ -226,6 +235,7 @@ spec fn matches_callee<Action: Owned>(
   by_name.get(name) is some(callee)
     and step.used.size == callee.parameters.size
     and step.created.size == callee.results.size
+    and every setting, _ in step.values { callee.settings.has(setting) }
 }
 
 spec fn is_before<V: Owned>(by_name: Map<Text, V>, first: Text, second: Text) -> Bool {

@@ -96,7 +96,7 @@ pub fn Walk.advance<Id: Owned + Copy + Equal, Action: Owned + Copy>(
           return :command(Command { action, used, created_count: step.created.size, values })
         }
         :call(name) =>
-          @callers.push(replace(edit @current, Frame.new(find(library, name), used, Map())))
+          @callers.push(replace(edit @current, Frame.new(find(library, name), used, values)))
       }
     } else {
       results = @current.resolve(macro.results)

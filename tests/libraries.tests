@@ -36,6 +36,12 @@ fn has_fault(list: [Macro<Int>], refusal: LibraryError) -> Bool {
         and named(list, name) is some(callee)
         and not fits(step, callee)
     }
+    :missing_setting(caller, at, name, setting) => {
+      call_at(list, caller, at, name) is some(step)
+        and named(list, name) is some(callee)
+        and step.values.has(setting)
+        and not callee.settings.has(setting)
+    }
     :reordered(_, _, _) => false
     :cycle(names) => {
       not names.is_empty() and every at, name in names {

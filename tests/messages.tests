@@ -14,6 +14,7 @@ test library_message {
   :duplicate_macro("m")                          => "two macros are named m"
   :missing_macro("m", 1, "n")                    => "step 2 of m needs the macro n"
   :mismatched_call("m", 1, "n")                  => "step 2 of m doesn't match the parameters and results of n"
+  :missing_setting("m", 1, "n", "x")             => "step 2 of m passes x, which isn't a setting of n"
   :reordered("m", 1, "n")                        => "step 2 of m relies on the order of the parameters and results of n"
 }
 

@@ -1,6 +1,6 @@
 // Macros whose commands carry values, from the recording to the replay.
 
-import macros { Host, HostError, Library, Macro, Recorder, Replay, Report, Target }
+import macros { Host, HostError, Library, Macro, Recorder, Replay, Report, Step, Target, Value }
 
 fn texts(take pairs: List<(Text, Text)>) -> Map<Text, Text> { Map.of_pairs(pairs) }
 
@@ -167,4 +167,91 @@ test "a target that's made from a recording may give any text" (text: Text) {
   targets =
     pump_recorder().recording("m").targets(1, [2]).map(objects => Target { objects, settings })
   expect commands_of(start(targets))[2] == "export file={text}"
+}
+
+fn tag(default: Str = "Tag") -> Macro<Text> {
+  values = Map<Text, Value>.of_pairs([("text", :setting("caption"))])
+  Macro {
+    name: "tag",
+    parameters: ["shape"],
+    settings: texts([("caption", default)]),
+    steps: [Step { operation: :command("label"), used: ["shape"], created: ["label"], values }],
+  }
+}
+
+fn trio() -> Macro<Text> {
+  var steps = List.filled(3, Step<Text> { operation: :call("tag"), used: ["shape"] })
+  steps[0].values["caption"] = :setting("caption")
+  steps[1].values["caption"] = :fixed("caption")
+  Macro { name: "trio", parameters: ["shape"], settings: texts([("caption", "Mine")]), steps }
+}
+
+fn labels_of(take replay: Replay<Text, Int>) -> List<Text> {
+  commands_of(replay).map(command => copy command.trim_prefix("label text="))
+}
+
+fn labels(library: Library<Text>, name: Str, take settings: List<(Text, Text)> = []) -> List<Text> {
+  labels_of(Replay.with_settings(library, name, [target(2, settings)]))
+}
+
+test "a called macro gets what its call passes, or else its own default" {
+  library = Library.of([tag(), trio()])
+  expect labels(library, "trio", [("caption", "A")]) == ["A", "caption", "Tag"]
+  expect labels(library, "trio") == ["Mine", "caption", "Tag"]
+}
+
+test "a new default reaches the callers, but not a replay that has started" {
+  var library = Library.of([tag(), trio()])
+  started = Replay<Text, Int>.new(library, "trio", [[2]])
+  library.define(tag("New"))
+  expect labels(library, "trio") == ["Mine", "caption", "New"]
+  expect labels_of(started) == ["Mine", "caption", "Tag"]
+}
+
+test "a call can't pass a setting that its macro lacks, whichever of the two is saved" {
+  var bare = tag()
+  expect bare.remove_setting("caption")
+
+  var library = Library.of([tag(), trio()])
+  expect library.define(bare) fails :missing_setting("trio", 0, "tag", "caption")
+  expect library.macros() == [tag(), trio()]
+
+  library = Library.of([bare])
+  expect library.define(trio()) fails :missing_setting("trio", 0, "tag", "caption")
+  expect library.macros() == [bare]
+  expect Library.of([trio(), bare]) fails :missing_setting("trio", 0, "tag", "caption")
+}
+
+test "a called macro's settings can be added to and reordered, and aren't its caller's" {
+  var library = Library.of([tag(), trio()])
+  for names in [["size", "caption"], ["caption", "size"]] {
+    library.define(Macro { ..tag(), settings: Map.of(names, name => (name, "Tag")) })
+    expect labels(library, "trio", [("caption", "A")]) == ["A", "caption", "Tag"]
+    expect labels(library, "trio", [("size", "9")]) fails :unknown_setting(0, "size")
+  }
+}
+
+test "a macro that refers to a setting which it lacks isn't saved" {
+  var library = Library.of([tag(), trio()])
+  expect library.define(Macro { ..tag(), name: "m", settings: Map() }) fails :bad_wiring(
+    "m",
+    :unknown_setting(0, "caption"),
+  )
+}
+
+test "a recorded call passes just the settings that the user gave, and both edits work on those" {
+  var recorder = Recorder<Text, Int>.new()
+  recorder.record(Report { operation: :call("tag"), values: texts([("caption", "In")]), used: [1] })
+  recorder.record(Report { operation: :call("tag"), used: [1] })
+  var macro = recorder.recording("m").macro
+  var library = Library.of([tag(), macro])
+  expect labels(library, "m") == ["In", "Tag"]
+
+  library.define(tag("New"))
+  expect labels(library, "m") == ["In", "New"]
+
+  macro.make_setting(0, "caption", "side")
+  library.define(macro)
+  expect labels(library, "m", [("side", "Out")]) == ["Out", "New"]
+  expect macro.remove_setting("side") and macro == recorder.recording("m").macro
 }
