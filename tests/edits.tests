@@ -1,6 +1,6 @@
 // Edits random macros, including ones that an earlier edit left badly wired.
 
-import macros { Macro, Step }
+import macros { Library, Macro, Replay, Request, Step }
 import random
 import ./samples { is_wired, random_macro, tamper }
 
@@ -111,5 +111,40 @@ test "in any macro, a step or a result goes exactly if an object that it had is 
         expect removed.has(at) == (at == position or left != used)
       }
     }
+  }
+}
+
+fn requests_without_settings(saved: [Macro<Int>]) -> List<Request<Int, Int>> {
+  top = saved[saved.size - 1]
+  target = List.filled_by(top.parameters.size, at => at)
+  var replay = Replay.new(Library.of(saved), top.name, [target])
+  var requests = List<Request<Int, Int>>()
+  while replay.next() is some(request) {
+    count = if request is :apply(command) { command.created_count } else { 0 }
+    requests.push(request)
+    replay.succeeded(List.filled_by(count, at => 10 * requests.size + at))
+  }
+
+  requests
+}
+
+test "making and removing settings doesn't change a replay that gives none" (seed: u64) {
+  var rng = random.new(seed)
+  callee = random_macro(edit rng, "callee", [])
+  var macro = random_macro(edit rng, "m", [callee])
+  expected = requests_without_settings([callee, macro])
+  for _ in 0..30 {
+    before = copy macro
+    setting = "x{rng.below(5)}"
+    if rng.chance(0.3) {
+      expect macro.remove_setting(setting) == before.settings.has(setting)
+      expect macro.settings.keys() == before.settings.keys().filter(name => name != setting)
+    } else {
+      macro.make_setting(rng.below(macro.steps.size + 1), "x{rng.below(3)}", setting) catch _ {
+        expect macro == before
+      }
+    }
+
+    expect requests_without_settings([callee, macro]) == expected
   }
 }

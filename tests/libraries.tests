@@ -8,6 +8,7 @@ fn named(list: [Macro<Int>], name: Str) -> Macro<Int>? { list.first_where(one =>
 
 fn fits(step: Step<Int>, callee: Macro<Int>) -> Bool {
   (step.used.size, step.created.size) == (callee.parameters.size, callee.results.size)
+    and step.values.keys().all(name => callee.settings.has(name))
 }
 
 // Whether the macro can be run to its end, with calls that go no deeper than `limit`.

@@ -3,9 +3,10 @@
 
 import macros {
   Command, Failure, Host, HostError, Library, Macro, OnFailure, Outcome, Place, Replay, Request,
+  Target,
 }
 import random
-import ./samples { random_macro }
+import ./samples { random_macro, random_texts }
 
 type Mishap = refusal | extra_object | missing_object | cancel
 
@@ -58,7 +59,14 @@ Understudy is Host {
   }
 
   fn apply(edit self, action: Int, used: [Int]) -> List<Int> {
-    expect @script.requests[@turn] is :apply(due) and due.action == action and due.used == used
+    @apply_with_values(action, used, Map())
+  }
+
+  fn apply_with_values(edit self, action: Int, used: [Int], values: Map<Text, Text>) -> List<Int> {
+    expect @script.requests[@turn] is :apply(due)
+      and due.action == action
+      and due.used == used
+      and due.values == values
     @repeat_answer()
   }
 
@@ -77,19 +85,26 @@ fn interpret(
   edit host: ScriptedHost,
   saved: [Macro<Int>],
   name: Str,
-  inputs: [Int],
+  target: Target<Int>,
   callers: [Place],
 ) -> List<Int> fails Failure {
   macro = saved.first_where(one => one.name == name) else panic("no such macro")
-  var names = copy macro.parameters, ids = copy inputs
+  var names = copy macro.parameters, ids = copy target.objects, settings = copy macro.settings
+  for setting, text in target.settings { settings[setting] = text }
   for at, step in macro.steps {
     path = callers + [Place { macro: name, step: at }]
     used = look_up(step.used, names, ids)
+    values = Map.of_pairs(step.values.map((key, value) => match value {
+      :fixed(text) => (key, text)
+      :setting(setting) => (key, settings[setting])
+    }))
+
     created = match step.operation {
-      :call(callee) => interpret(edit host, saved, callee, used, path)
+      :call(callee) =>
+        interpret(edit host, saved, callee, Target { objects: used, settings: values }, path)
       :command(action) => {
         if host.is_canceled { fail Failure { cause: :canceled } }
-        host.answer(:apply(Command { action, used, created_count: step.created.size }))
+        host.answer(:apply(Command { action, used, created_count: step.created.size, values }))
           else fail Failure { cause: :command_failed(host.reason()), path }
       }
     }
@@ -113,7 +128,7 @@ fn interpret_target(
   edit host: ScriptedHost,
   saved: [Macro<Int>],
   at: Int,
-  target: [Int],
+  target: Target<Int>,
 ) -> Outcome<Int> {
   if host.answer(:begin(at)) is none {
     return :failed(Failure { cause: :begin_failed(host.reason()) })
@@ -128,7 +143,7 @@ fn interpret_target(
 fn interpret_and_commit(
   edit host: ScriptedHost,
   saved: [Macro<Int>],
-  target: [Int],
+  target: Target<Int>,
 ) -> Outcome<Int> {
   results = interpret(edit host, saved, "top", target, [])
   if host.is_canceled { fail Failure { cause: :canceled } }
@@ -137,10 +152,12 @@ fn interpret_and_commit(
 }
 
 // Returns the number of requests.
-fn compare(saved: [Macro<Int>], on_failure: OnFailure, mishaps: Map<Int, Mishap>) -> Int {
-  parameters = saved[saved.size - 1].parameters
-  targets = List.filled_by(3, target => List.filled_by(parameters.size, at => 10 * target + at))
-
+fn compare(
+  saved: [Macro<Int>],
+  targets: [Target<Int>],
+  on_failure: OnFailure,
+  mishaps: Map<Int, Mishap>,
+) -> Int {
   var model = ScriptedHost { mishaps }, outcomes = List<Outcome<Int>>()
   for at, target in targets {
     is_over = model.is_canceled
@@ -150,7 +167,7 @@ fn compare(saved: [Macro<Int>], on_failure: OnFailure, mishaps: Map<Int, Mishap>
   }
 
   var host = ScriptedHost { mishaps }
-  var replay = Replay.new(Library.of(saved), "top", targets, on_failure)
+  var replay = Replay.with_settings(Library.of(saved), "top", targets, on_failure)
   while replay.next() is some(request) {
     answer = host.answer(request)
     if host.is_canceled { replay.cancel() }
@@ -163,8 +180,9 @@ fn compare(saved: [Macro<Int>], on_failure: OnFailure, mishaps: Map<Int, Mishap>
   // `run_replay` has no way to cancel.
   if not model.is_canceled {
     var understudy = Understudy { script: model }
-    expect understudy.run_replay(Replay.new(Library.of(saved), "top", targets, on_failure))
-      == outcomes
+    expect understudy.run_replay(
+      Replay.with_settings(Library.of(saved), "top", targets, on_failure)
+    ) == outcomes
     expect understudy.turn == model.requests.size
   }
 
@@ -178,7 +196,13 @@ test "a replay of nested calls agrees with a plain interpreter, whatever goes wr
   var rng = random.new(seed), saved = List<Macro<Int>>()
   for name in ["a", "b", "c", "d", "top"] { saved.push(random_macro(edit rng, name, saved)) }
 
-  request_count = compare(saved, on_failure, Map())
+  top = saved[saved.size - 1]
+  targets = List.filled_by(3, target => Target {
+    objects: List.filled_by(top.parameters.size, at => 10 * target + at),
+    settings: random_texts(edit rng, top.settings.keys()),
+  })
+
+  request_count = compare(saved, targets, on_failure, Map())
   for mishap in Mishap.all {
     at = rng.below(request_count)
     var mishaps = Map.of_pairs([(at, mishap)])
@@ -188,6 +212,6 @@ test "a replay of nested calls agrees with a plain interpreter, whatever goes wr
       mishaps[at + rng.between(1, 3)] = Mishap.all[rng.below(Mishap.all.size)]
     }
 
-    _ = compare(saved, on_failure, mishaps)
+    _ = compare(saved, targets, on_failure, mishaps)
   }
 }
