@@ -1,8 +1,10 @@
-// Builds one labeled box by hand on a small canvas, and repeats it around forty other shapes.
+// Builds one labeled box by hand on a small canvas, and repeats it around forty other shapes, each
+// with a caption of its own.
 
-import macros { Host, HostError, Library, Macro, Recorder, Replay, Report, Step }
+import macros { Host, HostError, Library, Macro, Recorder, Replay, Report, Step, Target }
 
-// A command, without the identifiers of the objects that it works on.
+// A command, without the identifiers of the objects that it works on, or the values that may
+// differ between targets.
 type Action =
   | draw_box
   | pad(Int)
@@ -34,9 +36,21 @@ Canvas is Host {
   fn roll_back(edit self) { @objects = replace(edit @savepoint, []) }
 
   fn apply(edit self, action: Action, used: [Int]) -> List<Int> {
+    @apply_with_values(action, used, Map())
+  }
+
+  fn apply_with_values(
+    edit self,
+    action: Action,
+    used: [Int],
+    values: Map<Text, Text>,
+  ) -> List<Int> {
     change = match action {
       :draw_box => return [@add("box around #{used[0]}")]
-      :add_label => return [@add("label \"{@objects[used[0]].description}\"")]
+      :add_label => {
+        text = values.get("text") else @objects[used[0]].description
+        return [@add("label \"{text}\"")]
+      }
       :group => {
         if used.any(id => @objects[id].is_locked) { fail HostError { reason: "it's locked" } }
         return [@add("group of {used.map(id => "#{id}").join(" ")}")]
@@ -60,9 +74,10 @@ fn perform(
   edit recorder: Recorder<Action, Int>,
   action: Action,
   used: [Int],
+  values: Map<Text, Text> = Map(),
 ) -> List<Int> {
-  created = canvas.apply(action, used)
-  recorder.record(Report { operation: :command(action), used, created })
+  created = canvas.apply_with_values(action, used, values)
+  recorder.record(Report { operation: :command(action), values, used, created })
   created
 }
 
@@ -79,7 +94,8 @@ fn build_by_hand(edit canvas: Canvas, shape: Int, layer: Int) -> Recorder<Action
 
   _ = perform(edit canvas, edit recorder, :fill("cream"), [box])
   _ = perform(edit canvas, edit recorder, :round_corners(4), [box])
-  label = perform(edit canvas, edit recorder, :add_label, [shape])[0]
+  label =
+    perform(edit canvas, edit recorder, :add_label, [shape], Map.of_pairs([("text", "Pump")]))[0]
   _ = perform(edit canvas, edit recorder, :set_bold, [label])
   _ = perform(edit canvas, edit recorder, :align_top, [label, box])
   group = perform(edit canvas, edit recorder, :group, [shape, box, label])[0]
@@ -88,15 +104,21 @@ fn build_by_hand(edit canvas: Canvas, shape: Int, layer: Int) -> Recorder<Action
 }
 
 fn print_macro(macro: Macro<Action>) {
-  Console.print("{macro.name}({macro.parameters.join(", ")})")
+  settings = macro.settings.map((name, default) => "{name} = \"{default}\"")
+  Console.print("{macro.name}({(macro.parameters + settings).join(", ")})")
   for step in macro.steps {
     operation = match step.operation {
       :command(action) => "{action}"
       :call(name) => "call {name}"
     }
 
+    values = step.values.map((name, value) => match value {
+      :fixed(text) => "{name}: \"{text}\""
+      :setting(setting) => "{name}: {setting}"
+    })
+
     created = if step.created.is_empty() { "" } else { " -> {step.created.join(", ")}" }
-    Console.print("  {operation} {step.used.join(", ")}{created}")
+    Console.print("  {operation} {(step.used + values).join(", ")}{created}")
   }
 }
 
@@ -112,15 +134,20 @@ fn main() {
   for at, name in ["shape", "layer"] { _ = macro.rename_object(macro.parameters[at], name) }
   for at, name in ["box", "label", "group"] { _ = macro.rename_object(macro.results[at], name) }
 
+  // The fifth step's text was "Pump", which becomes the default.
+  macro.make_setting(4, "text", "caption")
+
   // A second macro, written by hand, calls the first.
   warning = Macro<Action> {
     name: "warning",
     parameters: ["shape", "layer"],
+    settings: Map.of_pairs([("notice", "Warning")]),
     steps: [
       Step {
         operation: :call("labeled box"),
         used: ["shape", "layer"],
         created: ["box", "label", "group"],
+        values: Map.of_pairs([("caption", :setting("notice"))]),
       },
       Step { operation: :command(:fill("amber")), used: ["label"] },
     ],
@@ -130,16 +157,18 @@ fn main() {
   print_macro(macro)
   print_macro(warning)
   library = Library.of([macro, warning])
-  outcomes = canvas.run_replay(Replay.new(library, "warning", recording.targets(original, shapes)))
+  var targets = recording.targets(original, shapes).map(objects => Target { objects })
+  for at, edit target in targets { target.settings["notice"] = "Close V-{at + 1}" }
+  outcomes = canvas.run_replay(Replay.with_settings(library, "warning", targets))
 
   for at, outcome in outcomes {
     if outcome is :failed(failure) { Console.print("valve {at + 1} was rolled back: {failure}") }
   }
 
   Console.print(
-    "{outcomes.count(outcome => outcome is :applied(_))} valves are done. The last has:"
+    "{outcomes.count(outcome => outcome is :applied(_))} valves are done. The last two have:"
   )
-  for id in canvas.objects.size - 3..canvas.objects.size {
+  for id in canvas.objects.size - 6..canvas.objects.size {
     Console.print("  #{id} {canvas.objects[id].description}")
   }
 }

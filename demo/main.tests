@@ -9,11 +9,14 @@ test "the undone step is left out, and the locked valve leaves nothing behind" {
   expect not printed.contains("red")
 
   // There are 45 objects before the replay, and each finished valve adds three.
-  expect printed.lines().last_items(5) == [
+  expect printed.lines().last_items(8) == [
     "valve 13 was rolled back: step 1 of warning: step 8 of labeled box: it's locked",
-    "39 valves are done. The last has:",
+    "39 valves are done. The last two have:",
+    "  #156 box around #40, padded by 8, cream, radius 4",
+    `  #157 label "Close V-39", bold, on top of #156, amber`,
+    "  #158 group of #40 #156 #157, in #0",
     "  #159 box around #41, padded by 8, cream, radius 4",
-    `  #160 label "valve 40", bold, on top of #159, amber`,
+    `  #160 label "Close V-40", bold, on top of #159, amber`,
     "  #161 group of #41 #159 #160, in #0",
   ]
 }
