@@ -1,6 +1,6 @@
 // Runs each part of the package at a size where quadratic time or deep recursion would show.
 
-import macros { Host, Library, Macro, Operation, Recorder, Replay, Report, Step }
+import macros { Host, Library, Macro, Operation, Recorder, Replay, Report, Step, Target }
 
 type Counter { next_id: Int = 1 }
 
@@ -102,6 +102,61 @@ fn nested(depth: Int) -> Library<Int> {
   library
 }
 
+// One command deletes every input, and another brings back every second one.
+fn count_gone(pairs: Size) -> Int {
+  var recorder = Recorder<Int, Int>.new()
+  inputs = List.filled_by(2 * pairs, id => id)
+  only_read = inputs.filter(id => id % 2 == 0)
+  recorder.record(Report { operation: :command(0), used: inputs, deleted: inputs })
+  recorder.record(Report { operation: :command(1), used: inputs, only_read })
+  recorder.recording("gone").gone.size
+}
+
+// Counts the values that a replay hands out which equal their own target's number.
+fn count_own_values(library: Library<Int>, macro: Str, count: Size) -> Int {
+  targets = List.filled_by(count, at => Target<Int> {
+    objects: [0],
+    settings: Map.of_pairs([("0", "{at}")]),
+  })
+
+  var replay = Replay.with_settings(library, macro, targets), found = 0
+  while replay.next() is some(request) {
+    if request is :apply(command) {
+      found += command.values.count((_, text) => text == "{replay.outcomes.size}")
+      replay.succeeded(List.filled(command.created_count, 1))
+    } else {
+      replay.succeeded()
+    }
+  }
+
+  found
+}
+
+// Each step's value becomes a setting. Then all but the first step go, and the settings stay.
+fn many_settings(steps: Size) -> Library<Int> {
+  var recorder = Recorder<Int, Int>.new()
+  for id in 0..steps {
+    values = Map<Text, Text>.of_pairs([("text", "default")])
+    recorder.record(Report { operation: :command(0), values, used: [id], created: [id + 1] })
+  }
+
+  var macro = recorder.recording("many").macro
+  for at in 0..steps { macro.make_setting(at, "text", "{at}") }
+  _ = macro.remove_setting("1")
+  _ = macro.remove_with_dependents(1)
+  Library.of([macro])
+}
+
+// Each macro passes its setting to the one before it.
+fn passed_down(depth: Size) -> Library<Int> {
+  Library.of(List.filled_by(depth + 1, level => {
+    var macro = wrapper(level, if level == 0 { :command(0) } else { :call("{level - 1}") })
+    macro.settings["0"] = "default"
+    macro.steps[0].values["0"] = :setting("0")
+    macro
+  }))
+}
+
 fn measure<E>(title: Str, expected: Int, count: fn() -> Int fails E) {
   start = Clock.monotonic()
   found = count()
@@ -125,4 +180,15 @@ fn main() {
   measure("100,000 steps removed", 100_000, () => count_removed(100_000))
   measure("100,000 targets", 900_000, () => count_commands(recorded(9), "recorded", 100_000))
   measure("100,000 nested calls", 1, () => count_commands(nested(100_000), "100000", 1))
+  measure("100,000 inputs gone", 100_000, () => count_gone(100_000))
+  measure(
+    "100,000 settings and targets",
+    100_000,
+    () => count_own_values(many_settings(100_000), "many", 100_000),
+  )
+  measure(
+    "100,000 calls with a value",
+    1,
+    () => count_own_values(passed_down(100_000), "100000", 1),
+  )
 }
