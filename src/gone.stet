@@ -11,29 +11,44 @@ fn gone_inputs<Action: Owned, Id: Owned + Key + Copy>(
   claim lists_gone_inputs(result, reports, inputs)
   claim never panics
 
-  var unreplaced = Set.of(inputs), deleted = Set<Id>()
+  wanted = Set.of(inputs)
+  var reused = Set<Id>(), deleted = Set<Id>()
   for at, report in reports {
-    invariant every id: Id {
-      unreplaced.has(id) == (inputs.has(id) and not is_reused(reports, id, at))
+    invariant every id in inputs { reused.has(id) == is_reused(reports, id, at) }
+    invariant every id in inputs {
+      reused.has(id) or deleted.has(id) == is_left_deleted(reports, id, at)
     }
 
-    invariant every id in unreplaced { deleted.has(id) == is_left_deleted(reports, id, at) }
+    bring_back(edit deleted, report)
+    deleted.extend(report.deleted.filter(id => wanted.has(id)))
 
-    // Few reports bring back or replace an input, and the others needn't build any sets.
-    if report.used.any(id => deleted.has(id)) {
-      for id in Set.of(report.used).difference(Set.of(report.only_read)) { deleted.swap_remove(id) }
-    }
-
-    deleted.extend(report.deleted.filter(id => unreplaced.has(id)))
-    if (report.also_created + report.created).any(id => unreplaced.has(id)) {
-      for id in made_ids(report) { unreplaced.swap_remove(id) }
+    // Few reports list an input as created, and the others needn't build a set.
+    if (report.also_created + report.created).any(id => wanted.has(id)) {
+      reused.add_all(made_ids(report))
     }
   }
 
   var gone = Set<Int>()
   for at, input in inputs {
-    if deleted.has(input) or not unreplaced.has(input) { gone.add(at) }
+    if deleted.has(input) or reused.has(input) { gone.add(at) }
   }
 
   gone
+}
+
+// A deleted object that a later command changes is there again.
+fn bring_back<Action: Owned, Id: Owned + Key + Copy>(
+  edit deleted: Set<Id>,
+  report: Report<Action, Id>,
+) {
+  claim every id: Id {
+    deleted.has(id)
+      == ((old deleted).has(id) and (report.only_read.has(id) or not report.used.has(id)))
+  }
+
+  if not report.used.any(id => deleted.has(id)) { return }
+  only_read = Set.of(report.only_read)
+  for id in report.used {
+    if not only_read.has(id) { deleted.swap_remove(id) }
+  }
 }

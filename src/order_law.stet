@@ -5,6 +5,7 @@ part of replay
 // The current target as the host sees it, going only by the requests and its own answers.
 data Attempt {
   target: List<Handle<Int>> = [],
+  settings: Map<Text, Text> = Map(),
   // What each command that succeeded has created, and all of those identifiers in one list.
   answers: List<List<Handle<Int>>> = [],
   made: List<Int> = [],
@@ -15,8 +16,8 @@ data Attempt {
 }
 
 // Whatever the host does, it's handed the commands of `whole_run`, in order and with exactly those
-// identifiers, and it's only asked to commit after the last of them. A command is held back just if
-// one of its objects has lost its identifier to a newer one.
+// identifiers and values, and it's only asked to commit after the last of them. A command is held
+// back just if one of its objects has lost its identifier to a newer one.
 pub fn every_step_is_replayed_in_order(
   library: Library<Int>,
   macro: Text,
@@ -39,9 +40,10 @@ pub fn every_step_is_replayed_in_order(
     invariant identical(replay.library, library) and replay.macro == macro
 
     // An attempt takes its target from the replay, so this ties it to what the caller gave.
-    invariant replay.targets == targets
+    invariant identical(replay.targets, targets)
 
-    spec expected = whole_run(library, macro, attempt.target, attempt.answers)
+    spec expected =
+      whole_run(library, macro, attempt.target, SpecMap.of(attempt.settings), attempt.answers)
     spec finished = replay.outcomes.size
     match event {
       :next => if not replay.is_waiting() {
@@ -69,6 +71,7 @@ spec fn is_right_request(
     some(:apply(command)) => commands.get(attempt.answers.size) is some(due)
       and (due.action, due.created_count) == (command.action, command.created_count)
       and due.used.map(object => object.id) == command.used
+      and identical(due.values, SpecMap.of(command.values))
       and not attempt.has_lost_any(due.used)
     some(:commit) => attempt.answers.size == commands.size
     some(:begin(_)) | some(:roll_back) | none => true
@@ -107,6 +110,10 @@ spec fn Attempt.has_lost_any(self, objects: [Handle<Int>]) -> Bool {
   any object in objects { is_replaced(object, @made) }
 }
 
+fn Attempt.new(target: Target<Int>) -> Attempt {
+  Attempt { target: target.objects.map(id => Handle { id, since: 0 }), settings: target.settings }
+}
+
 fn Attempt.ask(edit self, edit replay: Replay<Int, Int>) -> Request<Int, Int>? {
   proved require not replay.is_waiting() and is_on_course(replay, self)
 
@@ -131,9 +138,7 @@ fn Attempt.ask(edit self, edit replay: Replay<Int, Int>) -> Request<Int, Int>? {
     proof next_is_expected(replay, self, walk)
   }
 
-  if request is some(:begin(at)) {
-    self = Attempt { target: replay.targets[at].objects.map(id => Handle { id, since: 0 }) }
-  }
+  if request is some(:begin(at)) { self = Attempt.new(replay.targets[at]) }
 
   request
 }
@@ -186,20 +191,19 @@ fn Attempt.refuse(edit self, edit replay: Replay<Int, Int>) {
 spec fn is_same_job(replay: Replay<Int, Int>, earlier: Replay<Int, Int>) -> Bool {
   identical(replay.library, earlier.library)
     and replay.macro == earlier.macro
-    and replay.targets == earlier.targets
+    and identical(replay.targets, earlier.targets)
 }
 
 spec fn Attempt.expected(self, replay: Replay<Int, Int>) -> Ending<Int, Handle<Int>> {
-  whole_run(replay.library, replay.macro, @target, @answers)
+  whole_run(replay.library, replay.macro, @target, SpecMap.of(@settings), @answers)
 }
 
 spec fn is_on_course(replay: Replay<Int, Int>, attempt: Attempt) -> Bool {
   match replay.phase {
     :between_targets => true
     :beginning => {
-      replay.targets.get(replay.outcomes.size) is some(target) and identical(attempt, Attempt {
-        target: target.objects.map(id => Handle { id, since: 0 }),
-      })
+      replay.targets.get(replay.outcomes.size) is some(target)
+        and identical(attempt, Attempt.new(target))
     }
     :between_commands(walk) | :applying(walk, _) => {
       replay.uncommitted.ids == attempt.made and completes_run(replay, attempt, walk)
@@ -220,7 +224,13 @@ spec fn completes_run(replay: Replay<Int, Int>, attempt: Attempt, walk: Walk<Han
       if attempt.answers.is_prefix_of(run.answers) and identical(run.commands, attempt.done) {
         identical(
           walk.finish(replay.library, run),
-          whole_run(replay.library, replay.macro, attempt.target, run.answers),
+          whole_run(
+            replay.library,
+            replay.macro,
+            attempt.target,
+            SpecMap.of(attempt.settings),
+            run.answers,
+          ),
         )
       }
     }
@@ -251,7 +261,13 @@ proof fn answer_keeps_course(
         and identical(run.commands, attempt.done + [due]) {
       identical(
         walk.finish_after_step(replay.library, Ending { run, results: created }),
-        whole_run(replay.library, replay.macro, attempt.target, run.answers),
+        whole_run(
+          replay.library,
+          replay.macro,
+          attempt.target,
+          SpecMap.of(attempt.settings),
+          run.answers,
+        ),
       )
     }
   } by {

@@ -80,14 +80,23 @@ pub fn Macro.remove_setting(edit self, setting: Str) -> Bool {
   claim if was.is_well_wired() { @is_well_wired() and @has_same_default_texts(was) }
 
   default = @settings.get(setting) else return false
-  for edit step in @steps {
-    for _, edit value in step.values {
-      if value is :setting(name) and name == setting { value = :fixed(default) }
+  for edit step in @steps { fix_references(edit step.values, setting, default) }
+  @settings.retain((name, _) => name != setting)
+  true
+}
+
+fn fix_references(edit values: Map<Text, Value>, setting: Str, text: Str) {
+  claim every name: Text {
+    if (old values).get(name) is some(:setting(found)) and found == setting {
+      values.get(name) is some(:fixed(fixed)) and fixed == text
+    } else {
+      values.get(name) == (old values).get(name)
     }
   }
 
-  @settings.retain((name, _) => name != setting)
-  true
+  for _, edit value in values {
+    if value is :setting(name) and name == setting { value = :fixed(text) }
+  }
 }
 
 spec fn Macro.value_at(self, step: Int, name: Str) -> Value? {

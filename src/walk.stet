@@ -3,9 +3,9 @@
 
 part walk_meaning
 
-import ./definition { Macro, Step, Value }
+import ./definition { Macro, Step, Value, refer_only_to }
 import ./library { Library }
-import ./meaning { Due, Ending, Run, look_up, run_from, with_names }
+import ./meaning { Due, Ending, Run, look_up, run_from, texts_of, with_names }
 
 // A command for the host to run, which has to create `created_count` objects.
 pub data Command<Action: Owned, Id: Owned> {
@@ -157,6 +157,7 @@ fn Frame.new<Id: Owned + Copy + Equal, Action: Owned>(
     SpecMap.of(result.objects),
     with_names(SpecMap<Text, Id>(), macro.parameters, inputs),
   )
+  claim identical(result.given, old given)
   claim every name in macro.parameters { result.objects.has(name) }
   claim every id: Id {
     if result.holds(id) { inputs.has(id) }
@@ -201,9 +202,22 @@ fn Frame.resolve_values(
   values: Map<Text, Value>,
   defaults: Map<Text, Text>,
 ) -> Map<Text, Text> {
+  proved require refer_only_to(values, defaults)
+
+  claim identical(
+    SpecMap.of(result),
+    texts_of(values.entry_list(), SpecMap.of(@given), SpecMap.of(defaults)),
+  )
+  claim never panics
+
   var texts = Map<Text, Text>()
-  for name, value in values {
-    texts[name] = match value {
+  for at in 0..values.size {
+    invariant identical(
+      SpecMap.of(texts),
+      texts_of(values.entry_list()[..at], SpecMap.of(@given), SpecMap.of(defaults)),
+    )
+
+    texts[values.key_at(at)] = match values.value_at(at) {
       :fixed(text) => text
       :setting(setting) => @given.get(setting) else defaults[setting]
     }

@@ -12,7 +12,8 @@ pub spec fn Walk.finish<Id: Owned, Action: Owned>(
 
   place = @current.place
   objects = SpecMap.of(@current.objects)
-  ending = run_from(library, places(@callers), place.macro, place.step, objects, run)
+  given = SpecMap.of(@current.given)
+  ending = run_from(library, places(@callers), place.macro, place.step, objects, given, run)
   return_to(library, @callers, ending)
 }
 
@@ -38,7 +39,9 @@ spec fn return_to<Id: Owned, Action: Owned>(
   callers = frames[..frames.size - 1]
   objects = with_names(SpecMap.of(frame.objects), step.created, inner.results)
   place = frame.place
-  ending = run_from(library, places(callers), place.macro, place.step + 1, objects, inner.run)
+  given = SpecMap.of(frame.given)
+  ending =
+    run_from(library, places(callers), place.macro, place.step + 1, objects, given, inner.run)
   return_to(library, callers, ending)
 }
 
@@ -49,7 +52,15 @@ pub spec fn Walk.due<Id: Owned, Action: Owned>(self, library: Library<Action>) -
   step = try @current.step(library)
   :command(action) = step.operation else return none
   used = look_up(SpecMap.of(@current.objects), step.used)
-  Due { path: places(@callers) + [@current.place], action, used, created_count: step.created.size }
+  defaults = SpecMap.of((try library.get(@current.place.macro)).settings)
+  values = texts_of(step.values.entry_list(), SpecMap.of(@current.given), defaults)
+  Due {
+    path: places(@callers) + [@current.place],
+    action,
+    used,
+    created_count: step.created.size,
+    values,
+  }
 }
 
 pub proof fn due_comes_next<Id: Owned, Action: Owned>(
