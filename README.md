@@ -64,25 +64,28 @@ blue box around valve
 rolled back: step 1 of boxed: no such object
 blue box around tank
 ```
-demo/main.stet goes further, with nine steps, an undo, edits, a macro that calls another, and forty targets.
+demo/main.stet goes further, with nine steps, an undo, edits, a macro that calls another, and forty targets with captions of their own.
 
 ## Recording
 | Call | What it does |
 |-|-|
-| `recorder.record(report)` | Adds a command that succeeded. If the user ran a macro, send one report with `:call(name)`, its inputs as `used`, its results as `created`, and every other object that it created as `also_created`. |
-| `recorder.record_without_undo(operation, used)` | Adds a command that isn't on your undo stack, such as an export. It may only read its objects. |
+| `recorder.record(report)` | Adds a command that succeeded, with any `values`. If the user ran a macro, send one report with `:call(name)`, its inputs as `used`, its results as `created`, and every other object that it created as `also_created`. |
+| `recorder.record_without_undo(operation, used, values)` | Adds a command that isn't on your undo stack, such as an export. It may only read its objects. `values` can be left out. |
 | `recorder.undo()`, `redo()` | Follow the user's undo and redo, one command at a time. `undo` returns any other reports that had to go with it. If `redo` fails, `record` the command again. If your redo gives a recorded command's objects other identifiers than they had last, call `record` in place of `redo`. |
 | `recorder.undo([(10, 20)])` | An undo that brought objects back under new identifiers, as pairs of old and new. |
 | `recorder.recording(name)` | Returns the `macro` so far, and the `inputs` that its parameters stood for. It can fail with `NotAResult`, as below. |
-| `recording.targets(original, objects)` | Makes a target for each object, in place of one input. The other inputs, such as a layer, stay the same. |
+| `recording.targets(original, objects)` | Makes a target for each object, in place of one input. The other inputs, such as a layer, stay the same. It can fail with `SharedInputGone`, as below. |
 
 **Each `record` has to be one entry on your undo stack.** If that doesn't suit you, keep the list of reports yourself, and call `Recording.of(name, reports)`. For an export, or any other command that you give to `record_without_undo`:
 - An undo passes over it, and recording it doesn't prevent a redo.
 - If an undo takes back the command or call that made one of its objects, it's left out too. `undo` returns its report, so **tell the user**. `redo` brings it back, but a `record` in place of that doesn't.
 - A redo restores the order as it was. But if such a command was recorded since that undo, what's redone goes at the end.
 - **A replayed export doesn't show work that was undone after it.** After box, fill, export and undo, the user's file has a filled box, and a replay's has a blank one.
+- **The recorder doesn't know what a command from before the recording made.** If the user exports an object and then undoes the earlier command that made it, the export stays, with that object as an input. And if another outside object then comes back with the same identifier, the two may be confused.
 
 **Tell `undo` which objects came back under new identifiers**, or they're taken for outside objects. The pairs count all at once, so two objects may trade identifiers. Use the new ones in later reports. The macro is what it would have been had none changed, and `inputs` and `targets` go by the identifiers that the objects have now.
+
+**Targets can't share an input that's gone**, because the recording left it deleted or its identifier went to another object. `targets` then fails with `SharedInputGone`, which names the first such parameter, and `recording.gone` has the positions of them all. The input that's being replaced may be gone. One that an undo brought back, or that a call only handed back, isn't. Targets that you write by hand aren't checked.
 
 **Report all that a macro created**, including through the macros that it calls. An object that you don't report is taken for an outside one: if a step uses it, it becomes an input, and a replay would work on the recording's own object. An `:applied` outcome lists only the results, so collect the identifiers as you run the commands. You can pass them all as `also_created`, since one that's in `created` too counts as a result.
 
@@ -95,14 +98,16 @@ The recorder is unchanged, so the user can undo and go on. Undone steps and drop
 If your reports list what they `deleted`, scratch work is dropped too: objects that were made and deleted again without affecting any other. A command is assumed to change all that it uses, apart from what it lists as `only_read`. Once you report deletions, **set `has_other_effects` on a command such as cut or export**, or it may be dropped along with its object.
 
 ## Editing
-A `Macro` is plain data, with `parameters`, `steps` and `results`, and its objects have names such as `input1` and `object2`. Insert, move or change steps as in any list. A step's `operation` is `:command(action)` or `:call(name)`. A macro is `Json` if your `Action` is. **Load one with `json.decode_strict`**, which catches a misspelled field. `json.decode` skips it, so `"step"` for `"steps"` would load as an empty macro.
+A `Macro` is plain data, with `parameters`, `settings`, `steps` and `results`, and its objects have names such as `input1` and `object2`. Insert, move or change steps as in any list. A step's `operation` is `:command(action)` or `:call(name)`. A macro is `Json` if your `Action` is. **Load one with `json.decode_strict`**, which catches a misspelled field. `json.decode` skips it, so `"step"` for `"steps"` would load as an empty macro.
 
 | Call | What it does |
 |-|-|
 | `macro.rename_object(from, to)` | Renames an object wherever it appears. |
 | `macro.remove_with_dependents(position)` | Removes a step and those that need what it created, and returns their positions. A step or a result stays if a parameter or an earlier step that stays supplies the same name, so you can take out a pasted copy. |
-| `macro.check_wiring()` | Fails if an object is used before it exists, or two share a name. |
-| `library.define(macro)`, `remove(name)` | Add, replace or remove a macro. They refuse bad wiring, a cycle, and a call that's left without a matching macro. |
+| `macro.make_setting(position, value, setting)` | Has one fixed value of a step refer to a setting, and makes it the default. It fails if the step has no such fixed value, or the setting already has another default. |
+| `macro.remove_setting(setting)` | Fixes each value that referred to it at the default. Returns false if there's no such setting. |
+| `macro.check_wiring()` | Fails if an object is used before it exists, two share a name, or a value refers to a setting that the macro lacks. |
+| `library.define(macro)`, `remove(name)` | Add, replace or remove a macro. They refuse bad wiring, a cycle, a call that's left without a matching macro, and one that passes a setting which its macro lacks (`:missing_setting`). |
 | `library.get(name)`, `macros()` | Return macros to show, edit or save. |
 | `Library.new()`, `Library.of(macros)` | Make a library. `of` takes macros in any order, so use it to load them, or to change a macro and its callers together. |
 
@@ -118,11 +123,68 @@ Targets may share objects, and you may reuse the identifier of an object that's 
 | Request | What you do |
 |-|-|
 | `:begin(target)` | Set a savepoint. |
-| `:apply(command)` | Run `command.action` on `command.used`, and answer `succeeded(created)`. |
+| `:apply(command)` | Run `command.action` on `command.used` with `command.values`, and answer `succeeded(created)`. |
 | `:commit` | Keep the changes, and release the savepoint. |
 | `:roll_back` | Go back to the savepoint, and release it. |
 
 `replay.cancel()` has the current target rolled back and skips the rest, so keep answering after it. The package only asks for a rollback. Restoring the document is your job, as it is if you drop a replay partway.
+
+## Values for each target
+An action is the same for every target. So report what may differ, such as a label's text or a file's name, as named `values`. A recorded step keeps them as `:fixed(text)`, until `make_setting` turns one into a `:setting(name)`. Then start the replay with `Replay.with_settings`, whose targets may each give some of the settings.
+
+```stet
+import my/macros { Host, Library, Recorder, Replay, Report, Target }
+
+type Printer {}
+
+Printer is Host {
+  Action = Text
+  Id = Int
+
+  fn begin(edit self) {}
+  fn commit(edit self) {}
+  fn roll_back(edit self) {}
+
+  fn apply(edit self, action: Text, used: [Int]) -> List<Int> {
+    @apply_with_values(action, used, Map())
+  }
+
+  fn apply_with_values(edit self, action: Text, used: [Int], values: Map<Text, Text>) -> List<Int> {
+    for name, text in values { Console.print("{action} {used[0]} with {name} {text}") }
+    []
+  }
+}
+
+fn main() {
+  var recorder = Recorder<Text, Int>.new()
+  values = Map<Text, Text>.of_pairs([("text", "Pump")])
+  recorder.record(Report { operation: :command("label"), values, used: [1] })
+  recorder.record_without_undo(:command("export"), [1], Map.of_pairs([("file", "pump.png")]))
+
+  var recording = recorder.recording("publish")
+  recording.macro.make_setting(0, "text", "caption")
+  recording.macro.make_setting(1, "file", "path")
+
+  var targets = recording.targets(1, [2, 3]).map(objects => Target { objects })
+  targets[0].settings = Map.of_pairs([("caption", "Valve"), ("path", "valve.png")])
+  targets[1].settings["path"] = "spare.png"
+
+  var printer = Printer {}
+  _ = printer.run_replay(Replay.with_settings(Library.of([recording.macro]), "publish", targets))
+}
+```
+It prints:
+```
+label 2 with text Valve
+export 2 with file valve.png
+label 3 with text Pump
+export 3 with file spare.png
+```
+- `run_replay` hands every command to `apply_with_values`. If your host has only `apply`, a command with values fails its target.
+- If a target gives a setting that the macro lacks, the replay doesn't start, and `:unknown_setting` names the first such target and the setting.
+- A call's values go to the called macro's settings of those names. The rest take that macro's own defaults, even if the caller has settings of the same names. So when the user runs a macro while recording, **report just the settings that they gave**.
+- You can add to a called macro's settings, reorder them or change a default. Renaming objects and removing steps leave settings alone.
+- In JSON they look like `"settings":{"caption":"Pump"}` and `"values":{"text":{"setting":"caption"},"tip":{"fixed":"Pump"}}`. Both are always written, and either may be missing, so older macros still load.
 
 ## What's proved
 These are proved with Int for `Id`, and Int or the demo's type for `Action`. They're about calls that return, and they take the host's reports and answers at their word.
@@ -130,33 +192,36 @@ These are proved with Int for `Id`, and Int or the demo's type for `Action`. The
 **Recording** (the rules are in src/recording_rules.stet)
 - An undo takes the latest command that can be undone off the list that the macro is made from. Nothing else goes but the later commands that were found to use an object which it made, and it returns just those. Finding which object an identifier means is only tested.
 - If that undo changed no identifier, a redo right after it restores the list, in order, and the objects that each report meant.
-- Each report on that list becomes a step, in order, unless it's scratch work: a plain command with no other effects, which made or changed only objects that were made while recording, ended up deleted, and weren't made, used or deleted by any step that stays.
+- Each report on that list becomes a step, in order and with just its values, all fixed, unless it's scratch work: a plain command with no other effects, which made or changed only objects that were made while recording, ended up deleted, and weren't made, used or deleted by any step that stays.
 - Each step names the objects that its report used, even if an identifier was reused. An object that was made while recording goes by the name that its own step gave it, and only an outside one goes by a parameter.
 - Each input is an identifier that a report used before any listed it as `created` or `also_created`.
 - The macro's results are the objects that were listed as `created`, apart from any that ended up deleted or whose identifier a later report gave out again.
 - A recorded macro passes `check_wiring`. Making one never panics, and it's only refused if the step that's named uses an object that wasn't handed back.
-- `targets` puts each object in place of the original, and keeps the other inputs, including any that the recording lists as `superseded`.
+- An input is listed as `gone` exactly if the last report to change it deleted it, or a report made a new object with its identifier. A call that only hands it back makes none.
+- `targets` puts each object in place of the original, and keeps the other inputs. For an original that's an input, it fails exactly if one of the others is listed as `gone`, and names the first.
 
-Once an undo has changed an identifier, the macro is made from a copy of the list in which that change is hidden. The rules hold for that copy, and making it is only tested.
+Once an undo has changed an identifier, the macro is made from a copy of the list in which that change is hidden. The rules hold for that copy, and making it is only tested. So is adding to `gone` the inputs whose identifiers an undo gave away.
 
 **Editing**
-- `check_wiring` passes exactly if each object exists before it's used, and no two share a name.
+- `check_wiring` passes exactly if each object exists before it's used, no two share a name, and the macro has each setting that a value refers to.
 - `rename_object` changes that name everywhere, and nothing else. It fails exactly if that would merge two objects.
-- `remove_with_dependents` removes just the step, the steps that need it directly or through others, and the results that only they created. A step doesn't need it for a name that a parameter or an earlier step that stays supplies. Both edits leave a well wired macro well wired.
-- Every macro in a library is well wired, and each call has the right number of parameters and results for a macro that's there. No chain of calls leads back to the macro that it started from.
+- `remove_with_dependents` removes just the step, the steps that need it directly or through others, and the results that only they created. A step doesn't need it for a name that a parameter or an earlier step that stays supplies. Both edits leave a well wired macro well wired, and its settings as they were.
+- `make_setting` changes just that value and that setting, and fails exactly for the two reasons above. `remove_setting` changes just that setting and the values that referred to it, and nothing if there's no such setting. After either, a well wired macro is still well wired, and each value comes to the same text if the macro is given no settings.
+- Every macro in a library is well wired, and each call has the right number of parameters and results for a macro that's there, and passes only settings that it has. No chain of calls leads back to the macro that it started from.
 - If a macro has a caller, no `define` moves a name to another position among its parameters, or among its results.
-- A `define`, `remove` or `rename_object` that fails changes nothing.
+- A `define`, `remove`, `rename_object` or `make_setting` that fails changes nothing.
 - A `define` or `remove` that succeeds saves or removes that macro and changes no other. `Library.of` keeps each macro that it's given, and `macros()` returns them all. That sorting the macros leaves none out is checked on every call, with a panic.
 
 **Replaying**, whatever the host answers and whenever it cancels (the laws are in src/*_law.stet)
 - A target is handed the commands of its macro and of those that it calls, each once and in order, and the commit comes only after the last. Each identifier in a command or in the results is exactly the one that its name stands for in that call. src/meaning.stet defines this as a plain recursion.
 - Each such identifier was reported as created since that target's savepoint, or is one of the target's own that no applied target has created.
+- A command gets just its step's values. Each is the fixed text, or what its own target or call gave for that setting, or else its own macro's default.
 - No command is handed an object whose identifier the target has since given to a newer one. The command is held back with `:object_gone` instead, and only then.
 - If a command fails or is held back, the failure's `path` is that command's step, after the calls that led to it. Any other failure has no path.
 - Commands are handed out only under a savepoint. After a command or a commit fails, the next request is a rollback, and after a rollback fails there are no more. A replay doesn't end with a savepoint unresolved, unless its rollback failed.
 - A target is only rolled back after a failure, a cancel or a command that's held back, or if an applied target has created one of its identifiers. It's only skipped after a cancel, a failed rollback, or a failure under `:stop`, and after those no target is begun.
 - When a replay ends, every target has an outcome, in order. It's `:applied` exactly if its commit succeeded, and `:rollback_failed` exactly if its rollback failed.
-- `Replay.new` accepts any macro in the library with targets of the right size. `next`, `succeeded` and `failed` never panic if they're called in turn, and `next` never loops forever.
+- `Replay.new` accepts any macro in the library with targets of the right size. So does `with_settings`, exactly if they give only settings that the macro has. `next`, `succeeded` and `failed` never panic if they're called in turn, and `next` never loops forever.
 
 These laws are about identifiers, since a replay isn't told what a command deletes. A step that uses a deleted object is still handed out if the replay hasn't seen its identifier reused, so fail it. And a macro that lists a deleted object as a result hands back its old identifier.
 
@@ -164,9 +229,10 @@ Calling `next` or answering out of turn is checked at run time, and panics. So d
 
 ## What's only tested
 - That recording and then replaying gives the document that the user would have made by hand. Undoing, making the macro and replaying it are proved separately, and no proof joins them up or knows what a command does. Generated sessions in a small editor, with undos, failures and calls three deep, are replayed and compared with doing the same by hand (tests/sessions.tests). They also have to come out the same whether or not the editor reuses identifiers, even on targets that overlap.
-- That changed identifiers don't change the macro, so that no undo makes an input of an object that was made while recording, and that `inputs` and `targets` follow them. So is the order after several undos and redos. Random histories with exports, in an editor that hands out any free identifier, are compared with the same ones in serial numbers (tests/histories.tests).
+- That changed identifiers don't change the macro, so that no undo makes an input of an object that was made while recording, and that `inputs`, `gone` and `targets` follow them. So is the order after several undos and redos. Random histories with exports, in an editor that hands out any free identifier, are compared with the same ones in serial numbers (tests/histories.tests).
 - That *all* scratch work is dropped, the order of a recorded macro's parameters and results, that none is listed twice, and that a refusal names the first step that would stay and the right macro. Random reports are compared with a plain version (tests/recordings.tests).
 - That a library accepts every sound change, and that a refusal gives a true reason. Random macros with parameters and results are compared with a plain list (tests/libraries.tests).
 - That `run_replay` passes each request and answer on faithfully, and a failure's `cause`. Random calls up to five deep, with each kind of failure, are compared with a plain interpreter (tests/nested.tests).
-- JSON, and the messages.
-- Size: 300,000 reports, calls nested 100,000 deep, and 100,000 recorded calls, changed identifiers, left-out exports, removed steps or targets each take under half a second (test/large.stet). An undo or a redo goes through every export that it passes over. Replacing or removing a macro checks the whole library again.
+- That a whole replay without settings is the same after making or removing a setting of its macro. The proof is about one macro's values. Random macros with calls are replayed after each edit (tests/edits.tests).
+- Which target and setting a replay's refusal names, JSON, and the messages.
+- Size: 300,000 reports, calls nested 100,000 deep, and 100,000 recorded calls, changed identifiers, left-out exports, removed steps, gone inputs, settings or targets each take about half a second or less (test/large.stet). An undo or a redo goes through every export that it passes over. Replacing or removing a macro checks the whole library again.
