@@ -1,7 +1,7 @@
 # Notes
 
 ## Open questions
-- **Is a replay still "without settings" if a call in it passes one?** It's taken not to be. Say that `trio` passes `caption` to `tag`, and I join the tip of `tag`'s label to `caption` and save `tag`. The tip then gets what `trio` passes, even for a target of `trio` that gives nothing. The alternative is for `define` to refuse that save.
+None.
 
 ## Rules that must always hold
 1. A replayed step works on the target that I chose and on what this replay made for it, and never on an object from the recording or from another target.
@@ -16,7 +16,8 @@
 10. An undo leaves out what my editor took back. If anything else has to go with it, I can be told.
 11. Saving one macro with the same names in another order never changes what its callers do.
 12. Each value that a replayed command gets is its step's fixed one, or what its own target or call gave for that setting, or else the default. It never comes from another target or call.
-13. Making or removing a setting never changes what a replay without settings does.
+13. Making or removing a setting never changes what a replay without settings does. A call that passes a setting counts as giving it.
+14. However often I retry or cancel, no target is applied twice, and an applied one never loses its outcome.
 
 ## Other rules
 - Parameters are in order of first use. A recorded macro's results are the objects that it created or that a call handed back, in order, unless they were deleted or their identifier was given out again.
@@ -41,6 +42,9 @@
 - A command that creates more or fewer objects than its step names fails its target.
 - If a savepoint can't be set, that target fails with no rollback. If a rollback fails, the other targets are skipped.
 - A cancel doesn't take back a commit that was already handed out.
+- During a retry, a target shows its previous outcome until it has a new one. The previous one doesn't count for another retry, which is refused until this one is over.
+- If a rollback has failed and a target has no outcome yet, a retry is refused because the replay isn't over.
+- A retried target fails with `:input_gone` if any applied target has created one of its identifiers, even one that's later in the list or was applied before the retry.
 - A macro doesn't know which steps delete. If a step uses an object after its deletion, it's up to the host to fail that command, unless the replay has seen the identifier go to a new object.
 - An object may be renamed to a name that steps use but that nothing creates, as after an edit. Those steps then use that object.
 - An input is gone if the reports that weren't undone leave it deleted, or if one of them, even scratch work, made an object with its identifier, or if an undo gave that to another object. It keeps its last identifier in `inputs`.
