@@ -183,6 +183,7 @@ export 3 with file spare.png
 - `run_replay` hands every command to `apply_with_values`. If your host has only `apply`, a command with values fails its target.
 - If a target gives a setting that the macro lacks, the replay doesn't start, and `:unknown_setting` names the first such target and the setting.
 - A call's values go to the called macro's settings of those names. The rest take that macro's own defaults, even if the caller has settings of the same names. So when the user runs a macro while recording, **report just the settings that they gave**.
+- A call that passes a setting counts as giving it. So **joining another value to that setting may change what the caller does**, even for a target that gives nothing: the value now gets what the call passes. `define` accepts that save.
 - You can add to a called macro's settings, reorder them or change a default. Renaming objects and removing steps leave settings alone.
 - In JSON they look like `"settings":{"caption":"Pump"}` and `"values":{"text":{"setting":"caption"},"tip":{"fixed":"Pump"}}`. Both are always written, and either may be missing, so older macros still load.
 

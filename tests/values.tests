@@ -231,6 +231,17 @@ test "a called macro's settings can be added to and reordered, and aren't its ca
   }
 }
 
+test "a value may join a setting that a caller passes, and then gets what's passed" {
+  var macro = tag()
+  macro.steps[0].values["tip"] = :fixed("Tag")
+  var library = Library.of([macro, trio()])
+  expect labels(library, "trio") == ["Mine tip=Tag", "caption tip=Tag", "Tag tip=Tag"]
+
+  macro.make_setting(0, "tip", "caption")
+  library.define(macro)
+  expect labels(library, "trio") == ["Mine tip=Mine", "caption tip=caption", "Tag tip=Tag"]
+}
+
 test "a macro that refers to a setting which it lacks isn't saved" {
   var library = Library.of([tag(), trio()])
   expect library.define(Macro { ..tag(), name: "m", settings: Map() }) fails :bad_wiring(
