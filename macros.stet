@@ -36,6 +36,7 @@ pub type Replay<Action: Owned, Id: Owned + Key> = replay.Replay<Action, Id>
 pub type Target<Id: Owned> = replay.Target<Id>
 pub type OnFailure = replay.OnFailure
 pub type StartError = replay.StartError
+pub type RetryError = replay.RetryError
 pub type Request<Action: Owned, Id: Owned> = replay.Request<Action, Id>
 pub type Command<Action: Owned, Id: Owned> = walk.Command<Action, Id>
 pub type Outcome<Id: Owned> = outcome.Outcome<Id>

@@ -14,7 +14,7 @@ pub data Failure { cause: Cause, path: List<Place> = [] }
 // The Text of each case that failed is the reason that the host gave.
 pub type Cause =
   | begin_failed(Text)
-  | input_gone(parameter: Text)  // An earlier target created an object with its identifier.
+  | input_gone(parameter: Text)  // An applied target created an object with its identifier.
   | object_gone  // The step uses an object whose identifier has since gone to a new one.
   | command_failed(Text)
   | wrong_created_count(expected: Int, found: Int)

@@ -31,17 +31,22 @@ pub type Replay<Action: Owned, Id: Owned + Key> {
   targets: List<Target<Id>>,
   on_failure: OnFailure,
   phase: Phase<Id> = :between_targets,
+  // The position of the target that's under way or comes next, or the end of the list.
+  position: Int = 0,
   is_stopping: Bool = false,
   // What the current target's commands have created, and what those of the applied targets did.
   uncommitted: Creations<Id> = Creations.new(),
   committed: Set<Id> = Set(),
-  // One for each target that's over, in order.
+  // One for each target that's over, in order. During a retry there's one for every target, and
+  // each stays until a new one takes its place.
   pub readonly outcomes: List<Outcome<Id>> = [],
 }
   claim @library.get(@macro) is some(macro)
     and every target in @targets { target.objects.size == macro.parameters.size }
-  claim @outcomes.size < @targets.size
-    or (@outcomes.size == @targets.size and @phase is :between_targets)
+  claim 0 <= @position <= @targets.size
+  claim @position < @targets.size or @phase is :between_targets
+  claim @outcomes.size == @position or @outcomes.size == @targets.size
+  claim @outcomes.get(@position) is not some(:applied(_))
   claim if @phase is :between_commands(walk) { walk.fits(@library) }
   claim if @phase is :applying(walk, count) {
     walk.fits(@library) and walk.is_at_command(@library, count)
@@ -73,6 +78,17 @@ StartError is Shown {
       :unknown_setting(target, setting) => {
         "target {target + 1} gives {setting}, which isn't a setting"
       }
+    }
+  }
+}
+
+pub type RetryError = not_over | rollback_failed(target: Int)
+
+RetryError is Shown {
+  fn text(self) -> Text {
+    match self {
+      :not_over => "the replay isn't over yet"
+      :rollback_failed(target) => "target {target + 1} couldn't be rolled back"
     }
   }
 }
@@ -137,7 +153,7 @@ pub fn Replay.is_waiting(self) -> Bool {
   @phase is :beginning | :applying(_, _) | :committing(_) | :rolling_back(_)
 }
 
-// Hands out the next request, or none once every target has an outcome.
+// Hands out the next request, or none once the replay or the retry is over.
 pub fn Replay.next<Action: Owned + Copy, Id: Owned + Copy + Key>(
   edit self,
 ) -> Request<Action, Id>? {
@@ -148,10 +164,10 @@ pub fn Replay.next<Action: Owned + Copy, Id: Owned + Copy + Key>(
 
   match replace(edit @phase, :between_targets) {
     :between_targets => {
-      if @is_stopping { @outcomes.grow_to(@targets.size, :skipped) }
-      if @outcomes.size == @targets.size { return none }
+      if @is_stopping { @skip_remaining() }
+      if @position == @targets.size { return none }
       @phase = :beginning
-      :begin(@outcomes.size)
+      :begin(@position)
     }
     :between_commands(_) if @is_stopping => @request_rollback(Failure { cause: :canceled })
     :between_commands(walk) => @request_next_step(walk)
@@ -164,7 +180,7 @@ fn Replay.request_next_step<Action: Owned + Copy, Id: Owned + Copy + Key>(
   edit self,
   take walk: Walk<Handle<Id>>,
 ) -> Request<Action, Id> {
-  proved require @outcomes.size < @targets.size and walk.fits(@library)
+  proved require @position < @targets.size and walk.fits(@library)
 
   match walk.advance(@library) {
     :command(command) => {
@@ -185,7 +201,7 @@ fn Replay.request_next_step<Action: Owned + Copy, Id: Owned + Copy + Key>(
 }
 
 fn Replay.request_rollback(edit self, take failure: Failure) -> Request<Action, Id> {
-  proved require @outcomes.size < @targets.size
+  proved require @position < @targets.size
 
   @phase = :rolling_back(failure)
   :roll_back
@@ -212,7 +228,7 @@ pub fn Replay.succeeded<Action: Owned, Id: Owned + Copy + Key>(edit self, create
     }
     :committing(results) => {
       @committed.extend(@uncommitted.ids)
-      @outcomes.push(:applied(results))
+      @end_target(:applied(results))
     }
     :rolling_back(failure) => @give_up_target(failure)
     :between_targets | :between_commands(_) | :rollback_due(_) => panic("no request")
@@ -220,11 +236,11 @@ pub fn Replay.succeeded<Action: Owned, Id: Owned + Copy + Key>(edit self, create
 }
 
 fn Replay.start_target<Action: Owned, Id: Owned + Copy + Key>(edit self) {
-  proved require @outcomes.size < @targets.size
+  proved require @position < @targets.size
 
   @uncommitted = Creations.new()
   macro = @library.get(@macro) else panic("`new` found the macro")
-  target = @targets[@outcomes.size]
+  target = @targets[@position]
 
   // The targets were chosen before the replay began. If one of their identifiers has been given out
   // since, its object is gone, and the host would take it for an earlier target's new one.
@@ -248,7 +264,7 @@ pub fn Replay.failed(edit self, reason: Str) {
     :committing(_) => @phase = :rollback_due(Failure { cause: :commit_failed(reason) })
     // The document is now in an unknown state, so it isn't safe to go on.
     :rolling_back(failure) => {
-      @outcomes.push(:rollback_failed(failure, reason))
+      @end_target(:rollback_failed(failure, reason))
       @is_stopping = true
     }
     :between_targets | :between_commands(_) | :rollback_due(_) => panic("no request")
@@ -256,12 +272,43 @@ pub fn Replay.failed(edit self, reason: Str) {
 }
 
 fn Replay.give_up_target(edit self, take failure: Failure) {
-  proved require @outcomes.size < @targets.size and @phase is :between_targets
+  proved require @position < @targets.size and @phase is :between_targets
 
-  @outcomes.push(:failed(failure))
+  @end_target(:failed(failure))
   if @on_failure is :stop { @is_stopping = true }
+}
+
+fn Replay.skip_remaining(edit self) {
+  proved require @phase is :between_targets
+
+  while @position < @targets.size { @end_target(:skipped) }
+}
+
+fn Replay.end_target(edit self, take outcome: Outcome<Id>) {
+  proved require @position < @targets.size and @phase is :between_targets
+
+  if @position < @outcomes.size { @outcomes[@position] = outcome } else { @outcomes.push(outcome) }
+  @position = first_unapplied(@outcomes, @position + 1)
+}
+
+fn first_unapplied<Id: Owned>(outcomes: [Outcome<Id>], from: Int) -> Int {
+  var at = from
+  while outcomes.get(at) is some(:applied(_)) { at += 1 }
+  at
 }
 
 // Has the current target rolled back, unless its commit was already handed out, and skips the rest.
 // The host still has to answer requests until `next` returns none.
 pub fn Replay.cancel(edit self) { @is_stopping = true }
+
+// Starts again on the targets that failed or were skipped, once the replay is over.
+pub fn Replay.retry(edit self) fails RetryError {
+  if @position < @targets.size { fail :not_over }
+  if @outcomes.find_where(outcome => outcome is :rollback_failed(_, _)) is some(at) {
+    fail :rollback_failed(at)
+  }
+
+  // `committed` stays, so that a retried target isn't run on an object that an applied one made.
+  @position = first_unapplied(@outcomes, 0)
+  @is_stopping = false
+}

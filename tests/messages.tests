@@ -1,7 +1,7 @@
 // A host shows these to its user, so they count steps and targets from 1.
 
 import macros {
-  Cause, Failure, LibraryError, NotAResult, SettingError, SharedInputGone, StartError,
+  Cause, Failure, LibraryError, NotAResult, RetryError, SettingError, SharedInputGone, StartError,
 }
 
 fn library_message(error: LibraryError) -> Text { "{error}" }
@@ -41,6 +41,13 @@ test start_message {
   :unknown_macro("m")         => "there's no macro named m"
   :wrong_input_count(0, 2, 1) => "target 1 has 1 object instead of 2"
   :unknown_setting(2, "size") => "target 3 gives size, which isn't a setting"
+}
+
+fn retry_message(error: RetryError) -> Text { "{error}" }
+
+test retry_message {
+  :not_over           => "the replay isn't over yet"
+  :rollback_failed(1) => "target 2 couldn't be rolled back"
 }
 
 fn failure_message(cause: Cause) -> Text { "{Failure { cause }}" }
