@@ -44,6 +44,12 @@ pub fn Host.run_replay(
   edit self,
   take replay: Replay<Self.Action, Self.Id>,
 ) -> List<Outcome<Self.Id>> {
+  @finish_replay(edit replay)
+  replay.outcomes
+}
+
+// The same, but the outcomes are left in the caller's replay, so that it can be retried.
+pub fn Host.finish_replay(edit self, edit replay: Replay<Self.Action, Self.Id>) {
   while replay.next() is some(request) {
     created = @carry_out(request) catch error {
       replay.failed(error.reason)
@@ -52,8 +58,6 @@ pub fn Host.run_replay(
 
     replay.succeeded(created)
   }
-
-  replay.outcomes
 }
 
 fn Host.carry_out(edit self, request: Request<Self.Action, Self.Id>) -> List<Self.Id>

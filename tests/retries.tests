@@ -1,8 +1,8 @@
 // Retries of a macro that draws a box on each of three shapes, and labels it.
 
 import macros {
-  Failure, HostError, Library, Macro, OnFailure, Outcome, Place, Replay, Request, Step, Target,
-  Value,
+  Failure, Host, HostError, Library, Macro, OnFailure, Outcome, Place, Replay, Request, Step,
+  Target, Value,
 }
 
 fn tag(default: Str = "Tag") -> Macro<Text> {
@@ -43,19 +43,32 @@ fn Editor.note(edit self, request: Str) fails HostError {
   if @refusals.get(request) is some(reason) { fail HostError { reason } }
 }
 
-fn Editor.perform(edit self, action: Text, used: [Int], values: Map<Text, Text>) -> List<Int> {
-  @note("{action} {used[0]}" + values.map((_, text) => " {text}").join(""))
-  if action == "label" { return [] }
-  @next_box += 1
-  [@next_box - 1]
+Editor is Host {
+  Action = Text
+  Id = Int
+
+  fn begin(edit self) { @note("begin") }
+  fn commit(edit self) { @note("commit {@next_box - 1}") }
+  fn roll_back(edit self) { @note("roll back") }
+
+  fn apply(edit self, action: Text, used: [Int]) -> List<Int> {
+    @apply_with_values(action, used, Map())
+  }
+
+  fn apply_with_values(edit self, action: Text, used: [Int], values: Map<Text, Text>) -> List<Int> {
+    @note("{action} {used[0]}" + values.map((_, text) => " {text}").join(""))
+    if action == "label" { return [] }
+    @next_box += 1
+    [@next_box - 1]
+  }
 }
 
 fn Editor.carry_out(edit self, request: Request<Text, Int>) -> List<Int> {
   match request {
     :begin(target) => @note("begin {target}")
-    :apply(command) => return @perform(command.action, command.used, command.values)
-    :commit => @note("commit {@next_box - 1}")
-    :roll_back => @note("roll back")
+    :apply(command) => return @apply_with_values(command.action, command.used, command.values)
+    :commit => @commit()
+    :roll_back => @roll_back()
   }
 
   []
@@ -110,6 +123,20 @@ test "a retry does just the target that failed, and another does nothing" {
   replay.retry()
   expect editor.retry(edit replay) == ""
   expect replay.outcomes == [:applied([10]), :applied([13]), :applied([12])]
+}
+
+test "a host that has it all run whole sees the same" {
+  var editor = refusing([("label 11 B", "locked")]), replay = start()
+  editor.finish_replay(edit replay)
+  expect replay.outcomes == [:applied([10]), locked(), :applied([12])]
+
+  for requests in ["begin; box 3; label 13 B; commit 13", ""] {
+    editor.requests.clear()
+    replay.retry()
+    editor.finish_replay(edit replay)
+    expect editor.requests.join("; ") == requests
+    expect replay.outcomes == [:applied([10]), :applied([13]), :applied([12])]
+  }
 }
 
 test "a target that fails again has its new failure, and can be retried again" {

@@ -57,6 +57,21 @@ test "a target that's rolled back gives up the identifiers that it took" {
   expect sheet.objects == sheet_with(["c minus star", "a", "b", "b minus moon", "c"]).objects
 }
 
+test "a retry doesn't take a later target's object for the input that had its identifier" {
+  var replay = punches([[1, 0], [2, 0]])
+  _ = replay.next()
+  replay.failed("busy")
+
+  var sheet = sheet_with(["star", "a", "b"])
+  sheet.finish_replay(edit replay)
+  for _ in 0..2 {
+    replay.retry()
+    sheet.finish_replay(edit replay)
+    expect replay.outcomes == [:failed(Failure { cause: :input_gone("cutter") }), :applied([0])]
+    expect sheet.objects == sheet_with(["b minus star", "a", "b"]).objects
+  }
+}
+
 test "a step isn't run on an object that a called macro used up" {
   punch = Step<Text> { operation: :command("punch"), used: ["shape", "cutter"], created: ["part"] }
   call = Step<Text> { operation: :call("once"), used: ["shape", "cutter"] }
