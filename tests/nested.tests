@@ -5,7 +5,7 @@ import macros {
   Command, Failure, Host, HostError, Library, Macro, OnFailure, Outcome, Place, Replay, Request,
   Target,
 }
-import random
+import random { Rng }
 import ./samples { random_macro, random_texts }
 
 type Mishap = refusal | extra_object | missing_object | cancel
@@ -151,57 +151,94 @@ fn interpret_and_commit(
   :applied(results)
 }
 
+// Tries each target that isn't applied yet.
+fn interpret_round(
+  edit model: ScriptedHost,
+  saved: [Macro<Int>],
+  targets: [Target<Int>],
+  on_failure: OnFailure,
+  edit outcomes: List<Outcome<Int>>,
+) {
+  model.is_canceled = false
+  var round = List<Outcome<Int>>()
+  for at, target in targets {
+    if outcomes[at] is :applied(_) { continue }
+    is_over = model.is_canceled
+      or round.any(outcome => outcome is :rollback_failed(_, _))
+      or (on_failure is :stop and round.any(outcome => outcome is :failed(_)))
+    outcomes[at] = if is_over { :skipped } else { interpret_target(edit model, saved, at, target) }
+    round.push(outcomes[at])
+  }
+}
+
+fn ScriptedHost.drive(edit self, edit replay: Replay<Int, Int>) {
+  @is_canceled = false
+  while replay.next() is some(request) {
+    answer = @answer(request)
+    if @is_canceled { replay.cancel() }
+    expect replay.retry() fails :not_over
+    if answer is some(created) { replay.succeeded(created) } else { replay.failed(@reason()) }
+  }
+}
+
 // Returns the number of requests.
 fn compare(
   saved: [Macro<Int>],
   targets: [Target<Int>],
   on_failure: OnFailure,
   mishaps: Map<Int, Mishap>,
+  retries: Int = 0,
 ) -> Int {
-  var model = ScriptedHost { mishaps }, outcomes = List<Outcome<Int>>()
-  for at, target in targets {
-    is_over = model.is_canceled
-      or outcomes.any(outcome => outcome is :rollback_failed(_, _))
-      or (on_failure is :stop and outcomes.any(outcome => outcome is :failed(_)))
-    outcomes.push(if is_over { :skipped } else { interpret_target(edit model, saved, at, target) })
-  }
-
+  var model = ScriptedHost { mishaps }, outcomes = List.filled(targets.size, Outcome<Int>.skipped)
   var host = ScriptedHost { mishaps }
   var replay = Replay.with_settings(Library.of(saved), "top", targets, on_failure)
-  while replay.next() is some(request) {
-    answer = host.answer(request)
-    if host.is_canceled { replay.cancel() }
-    if answer is some(created) { replay.succeeded(created) } else { replay.failed(host.reason()) }
-  }
+  for _ in 0..=retries {
+    turn = model.requests.size
+    interpret_round(edit model, saved, targets, on_failure, edit outcomes)
 
-  expect host.requests == model.requests
-  expect replay.outcomes == outcomes
+    // `run_replay` has no way to cancel.
+    if not model.is_canceled {
+      var understudy = Understudy { script: model, turn }
+      expect understudy.run_replay(copy replay) == outcomes
+      expect understudy.turn == model.requests.size
+    }
 
-  // `run_replay` has no way to cancel.
-  if not model.is_canceled {
-    var understudy = Understudy { script: model }
-    expect understudy.run_replay(
-      Replay.with_settings(Library.of(saved), "top", targets, on_failure)
-    ) == outcomes
-    expect understudy.turn == model.requests.size
+    host.drive(edit replay)
+    expect host.requests == model.requests
+    expect replay.outcomes == outcomes
+
+    if outcomes.find_where(outcome => outcome is :rollback_failed(_, _)) is some(at) {
+      expect replay.retry() fails :rollback_failed(at)
+      expect replay.next() is none and replay.outcomes == outcomes
+      break
+    }
+
+    replay.retry()
   }
 
   host.requests.size
+}
+
+fn random_macros(edit rng: Rng) -> List<Macro<Int>> {
+  var saved = List<Macro<Int>>()
+  for name in ["a", "b", "c", "d", "top"] { saved.push(random_macro(edit rng, name, saved)) }
+  saved
+}
+
+fn random_targets(edit rng: Rng, top: Macro<Int>, count: Size) -> List<Target<Int>> {
+  List.filled_by(count, target => Target {
+    objects: List.filled_by(top.parameters.size, at => 10 * target + at),
+    settings: random_texts(edit rng, top.settings.keys()),
+  })
 }
 
 test "a replay of nested calls agrees with a plain interpreter, whatever goes wrong" (
   seed: u64,
   on_failure: OnFailure,
 ) {
-  var rng = random.new(seed), saved = List<Macro<Int>>()
-  for name in ["a", "b", "c", "d", "top"] { saved.push(random_macro(edit rng, name, saved)) }
-
-  top = saved[saved.size - 1]
-  targets = List.filled_by(3, target => Target {
-    objects: List.filled_by(top.parameters.size, at => 10 * target + at),
-    settings: random_texts(edit rng, top.settings.keys()),
-  })
-
+  var rng = random.new(seed)
+  saved = random_macros(edit rng)
+  targets = random_targets(edit rng, saved[saved.size - 1], 3)
   request_count = compare(saved, targets, on_failure, Map())
   for mishap in Mishap.all {
     at = rng.below(request_count)
@@ -214,4 +251,19 @@ test "a replay of nested calls agrees with a plain interpreter, whatever goes wr
 
     _ = compare(saved, targets, on_failure, mishaps)
   }
+}
+
+test "so does each of several retries" (seed: u64, on_failure: OnFailure) {
+  var rng = random.new(seed)
+  saved = random_macros(edit rng)
+  targets = random_targets(edit rng, saved[saved.size - 1], rng.below(7))
+  request_count = compare(saved, targets, on_failure, Map(), retries: 1)
+
+  // There's about one mishap for each attempt, so most targets need a retry.
+  var mishaps = Map<Int, Mishap>()
+  for _ in 0..3 * targets.size {
+    mishaps[rng.below(3 * request_count)] = Mishap.all[rng.below(Mishap.all.size)]
+  }
+
+  _ = compare(saved, targets, on_failure, mishaps, retries: 8)
 }

@@ -395,3 +395,35 @@ test "a target's own new object isn't taken for an input that an earlier target 
   expect applied == [true, false]
   expect appearance == replay_on_four(macro, [[1, 0]], reuses_ids: true).1
 }
+
+// The first `busy` targets get no savepoint until the retry, so they run after the others.
+fn retried_on_four(
+  macro: Macro<Action>,
+  targets: [List<Int>],
+  busy: Int,
+  reuses_ids: Bool,
+) -> (List<Bool>, (List<Frozen<Text>>, Text)) {
+  var replay = Replay.new(library_with(macro), macro.name, targets)
+  for _ in 0..busy {
+    _ = replay.next()
+    replay.failed("busy")
+  }
+
+  var editor = Editor { reuses_ids }
+  for name in ["a", "b", "c", "d"] { _ = editor.add(name) }
+  editor.finish_replay(edit replay)
+  replay.retry()
+  editor.finish_replay(edit replay)
+  (replay.outcomes.map(outcome => outcome is :applied(_)), editor.appearance())
+}
+
+test "reusing identifiers doesn't change what a retry does to targets that overlap" (
+  gestures: [Gesture],
+  pairs: [[Pick; 2]; 3],
+  busy: Pick,
+) {
+  recording = recorded_on_two(gestures, reuses_ids: false)
+  targets = pairs.map(pair => recording.inputs.map(input => Int(pair[input])))
+  expect retried_on_four(recording.macro, targets, busy, reuses_ids: true)
+    == retried_on_four(recording.macro, targets, busy, reuses_ids: false)
+}
