@@ -1,7 +1,7 @@
 // Builds one labeled box by hand on a small canvas, and repeats it around forty other shapes, each
-// with a caption of its own.
+// with a caption of its own. One is locked, so it's unlocked and retried.
 
-import macros { Host, HostError, Library, Macro, Recorder, Replay, Report, Step, Target }
+import macros { Host, HostError, Library, Macro, Outcome, Recorder, Replay, Report, Step, Target }
 
 // A command, without the identifiers of the objects that it works on, or the values that may
 // differ between targets.
@@ -122,6 +122,19 @@ fn print_macro(macro: Macro<Action>) {
   }
 }
 
+fn print_outcomes(canvas: Canvas, outcomes: [Outcome<Int>]) {
+  for at, outcome in outcomes {
+    if outcome is :failed(failure) { Console.print("valve {at + 1} was rolled back: {failure}") }
+  }
+
+  Console.print(
+    "{outcomes.count(outcome => outcome is :applied(_))} valves are done. The last two have:"
+  )
+  for id in canvas.objects.size - 6..canvas.objects.size {
+    Console.print("  #{id} {canvas.objects[id].description}")
+  }
+}
+
 fn main() {
   var canvas = Canvas {}
   layer = canvas.add("layer")
@@ -159,16 +172,13 @@ fn main() {
   library = Library.of([macro, warning])
   var targets = recording.targets(original, shapes).map(objects => Target { objects })
   for at, edit target in targets { target.settings["notice"] = "Close V-{at + 1}" }
-  outcomes = canvas.run_replay(Replay.with_settings(library, "warning", targets))
+  var replay = Replay.with_settings(library, "warning", targets)
+  canvas.finish_replay(edit replay)
+  print_outcomes(canvas, replay.outcomes)
 
-  for at, outcome in outcomes {
-    if outcome is :failed(failure) { Console.print("valve {at + 1} was rolled back: {failure}") }
-  }
-
-  Console.print(
-    "{outcomes.count(outcome => outcome is :applied(_))} valves are done. The last two have:"
-  )
-  for id in canvas.objects.size - 6..canvas.objects.size {
-    Console.print("  #{id} {canvas.objects[id].description}")
-  }
+  Console.print("Unlocking valve 13, and retrying.")
+  canvas.objects[shapes[12]].is_locked = false
+  replay.retry()
+  canvas.finish_replay(edit replay)
+  print_outcomes(canvas, replay.outcomes)
 }

@@ -1,6 +1,6 @@
 import system { FakeLog, FakeStdout }
 
-test "the undone step is left out, and the locked valve leaves nothing behind" {
+test "the undone step is left out, and the locked valve leaves nothing behind until its retry" {
   var stdout = FakeStdout.new()
   code = with Console = edit stdout, Log = FakeLog.new() { main() }
   expect code == 0
@@ -9,7 +9,7 @@ test "the undone step is left out, and the locked valve leaves nothing behind" {
   expect not printed.contains("red")
 
   // There are 45 objects before the replay, and each finished valve adds three.
-  expect printed.lines().last_items(8) == [
+  expect printed.lines().last_items(16) == [
     "valve 13 was rolled back: step 1 of warning: step 8 of labeled box: it's locked",
     "39 valves are done. The last two have:",
     "  #156 box around #40, padded by 8, cream, radius 4",
@@ -18,6 +18,14 @@ test "the undone step is left out, and the locked valve leaves nothing behind" {
     "  #159 box around #41, padded by 8, cream, radius 4",
     `  #160 label "Close V-40", bold, on top of #159, amber`,
     "  #161 group of #41 #159 #160, in #0",
+    "Unlocking valve 13, and retrying.",
+    "40 valves are done. The last two have:",
+    "  #159 box around #41, padded by 8, cream, radius 4",
+    `  #160 label "Close V-40", bold, on top of #159, amber`,
+    "  #161 group of #41 #159 #160, in #0",
+    "  #162 box around #14, padded by 8, cream, radius 4",
+    `  #163 label "Close V-13", bold, on top of #162, amber`,
+    "  #164 group of #14 #162 #163, in #0",
   ]
 }
 
