@@ -157,6 +157,27 @@ fn passed_down(depth: Size) -> Library<Int> {
   }))
 }
 
+// Every second target gets no savepoint. One retry is canceled, and the next does those targets.
+fn count_retried(pairs: Size) -> Int {
+  var replay = Replay.new(recorded(1), "recorded", List.filled(2 * pairs, [0].list()))
+  while replay.next() is some(request) {
+    match request {
+      :begin(target) if target % 2 == 0 => replay.failed("busy")
+      :apply(_) => replay.succeeded([-1])
+      else => replay.succeeded()
+    }
+  }
+
+  var counter = Counter {}
+  for round in 0..3 {
+    replay.retry()
+    if round == 0 { replay.cancel() }
+    counter.finish_replay(edit replay)
+  }
+
+  counter.next_id - 1
+}
+
 fn measure<E>(title: Str, expected: Int, count: fn() -> Int fails E) {
   start = Clock.monotonic()
   found = count()
@@ -179,6 +200,7 @@ fn main() {
   measure("100,000 exports left out", 100_000, () => count_left_out(100_000))
   measure("100,000 steps removed", 100_000, () => count_removed(100_000))
   measure("100,000 targets", 900_000, () => count_commands(recorded(9), "recorded", 100_000))
+  measure("100,000 targets retried", 100_000, () => count_retried(100_000))
   measure("100,000 nested calls", 1, () => count_commands(nested(100_000), "100000", 1))
   measure("100,000 inputs gone", 100_000, () => count_gone(100_000))
   measure(
