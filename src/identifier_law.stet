@@ -31,20 +31,21 @@ pub fn identifiers_stay_with_their_target(
         }
       }
       :succeeded(created) => if replay.is_waiting() {
-        finished = replay.outcomes.size
+        position = replay.position
         if replay.phase is :applying(_, _) {
           allowed.extend(created)
           made.extend(created)
         }
 
         replay.succeeded(created)
-        if replay.outcomes.get(finished) is some(:applied(results)) {
+        if replay.outcomes.get(position) is some(:applied(results)) {
           if not results.all(id => allowed.has(id)) { return false }
           committed.extend(made)
         }
       }
       :failed => if replay.is_waiting() { replay.failed("no") }
       :cancel => replay.cancel()
+      :retry => replay.retry() catch _ {}
     }
   }
 
@@ -55,7 +56,7 @@ spec fn holds_only(replay: Replay<Int, Int>, allowed: [Int], made: [Int]) -> Boo
   match replay.phase {
     :beginning => {
       made.is_empty()
-        and replay.targets.get(replay.outcomes.size) is some(target)
+        and replay.targets.get(replay.position) is some(target)
         and every id in target.objects { allowed.has(id) or replay.committed.has(id) }
     }
     :between_commands(walk) | :applying(walk, _) => {

@@ -44,7 +44,7 @@ pub fn every_step_is_replayed_in_order(
 
     spec expected =
       whole_run(library, macro, attempt.target, SpecMap.of(attempt.settings), attempt.answers)
-    spec finished = replay.outcomes.size
+    spec position = replay.position
     match event {
       :next => if not replay.is_waiting() {
         request = attempt.ask(edit replay)
@@ -53,9 +53,10 @@ pub fn every_step_is_replayed_in_order(
       :succeeded(created) => if replay.is_waiting() { attempt.succeed(edit replay, created) }
       :failed => if replay.is_waiting() { attempt.refuse(edit replay) }
       :cancel => replay.cancel()
+      :retry => replay.retry() catch _ {}
     }
 
-    spec is_right = is_right and is_right_outcome(replay.outcomes.get(finished), attempt, expected)
+    spec is_right = is_right and is_right_outcome(new_outcome(replay, position), attempt, expected)
   }
 
   proof_only(is_right)
@@ -76,6 +77,12 @@ spec fn is_right_request(
     some(:commit) => attempt.answers.size == commands.size
     some(:begin(_)) | some(:roll_back) | none => true
   }
+}
+
+// A target's outcome, once the replay has moved past it. Until then, it may have one from before a
+// retry.
+spec fn new_outcome(replay: Replay<Int, Int>, target: Int) -> Outcome<Int>? {
+  if target < replay.position { replay.outcomes.get(target) } else { none }
 }
 
 // A target's results are the macro's, and a failure's path is that of the command that failed.
@@ -119,7 +126,7 @@ fn Attempt.ask(edit self, edit replay: Replay<Int, Int>) -> Request<Int, Int>? {
 
   claim is_on_course(replay, self) and is_same_job(replay, old replay)
   claim is_right_request(result, self, (old self).expected(old replay))
-  claim replay.outcomes.get(old replay.outcomes.size) is none | some(:skipped)
+  claim new_outcome(replay, old replay.position) is none | some(:skipped)
 
   // A replay drops its walk when it holds a command back, so look at that command first.
   if replay.phase is :between_commands(walk) {
@@ -148,7 +155,7 @@ fn Attempt.succeed(edit self, edit replay: Replay<Int, Int>, created: [Int]) {
 
   claim is_on_course(replay, self) and is_same_job(replay, old replay)
   claim is_right_outcome(
-    replay.outcomes.get(old replay.outcomes.size),
+    new_outcome(replay, old replay.position),
     self,
     (old self).expected(old replay),
   )
@@ -175,7 +182,7 @@ fn Attempt.refuse(edit self, edit replay: Replay<Int, Int>) {
 
   claim is_on_course(replay, self) and is_same_job(replay, old replay)
   claim is_right_outcome(
-    replay.outcomes.get(old replay.outcomes.size),
+    new_outcome(replay, old replay.position),
     self,
     (old self).expected(old replay),
   )
@@ -202,7 +209,7 @@ spec fn is_on_course(replay: Replay<Int, Int>, attempt: Attempt) -> Bool {
   match replay.phase {
     :between_targets => true
     :beginning => {
-      replay.targets.get(replay.outcomes.size) is some(target)
+      replay.targets.get(replay.position) is some(target)
         and identical(attempt, Attempt.new(target))
     }
     :between_commands(walk) | :applying(walk, _) => {

@@ -1,6 +1,6 @@
 // Repeats a macro on a list of targets, under a savepoint for each.
 
-part identifier_law, order_law, savepoint_law
+part identifier_law, order_law, retry_law, savepoint_law
 
 import ./creations { Creations, Handle, handles, ids_of, is_replaced }
 import ./library { Library }
@@ -281,7 +281,20 @@ fn Replay.give_up_target(edit self, take failure: Failure) {
 fn Replay.skip_remaining(edit self) {
   proved require @phase is :between_targets
 
-  while @position < @targets.size { @end_target(:skipped) }
+  while @position < @targets.size {
+    decreases @targets.size - @position
+    invariant old @position <= @position
+    invariant @outcomes.size == max(old @outcomes.size, @position)
+    invariant every at, outcome in @outcomes {
+      if old @position <= at < @position and (old @outcomes).get(at) is not some(:applied(_)) {
+        outcome is :skipped
+      } else {
+        identical(some(outcome), (old @outcomes).get(at))
+      }
+    }
+
+    @end_target(:skipped)
+  }
 }
 
 fn Replay.end_target(edit self, take outcome: Outcome<Id>) {
@@ -292,8 +305,17 @@ fn Replay.end_target(edit self, take outcome: Outcome<Id>) {
 }
 
 fn first_unapplied<Id: Owned>(outcomes: [Outcome<Id>], from: Int) -> Int {
+  claim from <= result <= max(from, outcomes.size)
+  claim every passed in from..result { outcomes.get(passed) is some(:applied(_)) }
+  claim outcomes.get(result) is not some(:applied(_))
+
   var at = from
-  while outcomes.get(at) is some(:applied(_)) { at += 1 }
+  while outcomes.get(at) is some(:applied(_)) {
+    decreases outcomes.size - at
+
+    at += 1
+  }
+
   at
 }
 
@@ -303,6 +325,9 @@ pub fn Replay.cancel(edit self) { @is_stopping = true }
 
 // Starts again on the targets that failed or were skipped, once the replay is over.
 pub fn Replay.retry(edit self) fails RetryError {
+  claim never panics
+  claim if fails { identical(self, old self) }
+
   if @position < @targets.size { fail :not_over }
   if @outcomes.find_where(outcome => outcome is :rollback_failed(_, _)) is some(at) {
     fail :rollback_failed(at)

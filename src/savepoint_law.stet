@@ -3,7 +3,7 @@
 part of replay
 
 // Anything that a host can do. An event that's out of turn is ignored.
-pub type Event = next | succeeded(List<Int>) | failed | cancel
+pub type Event = next | succeeded(List<Int>) | failed | cancel | retry
 
 // The document as the host sees it, going only by the requests and its own answers.
 type Document =
@@ -12,7 +12,8 @@ type Document =
   | spoiled  // Something has failed since the savepoint, or one of the target's objects is gone.
   | damaged  // A rollback has failed.
 
-// It's stopping after a cancel or a failed rollback, or under `:stop` once a target has failed.
+// It's stopping after a cancel or a failed rollback, or under `:stop` once a target has failed,
+// until a retry is accepted.
 table is_allowed(document: Document, is_stopping: Bool, request: Request<Int, Int>?) -> Bool {
   :settled     | false | some(:begin(_)) or none          => true
   :settled     | true  | none                             => true
@@ -23,7 +24,7 @@ table is_allowed(document: Document, is_stopping: Bool, request: Request<Int, In
   _            | _     | _                                => false
 }
 
-// The outcome that an answer adds, if any.
+// The outcome that an answer gives its target, if any.
 table is_true_outcome(request: Request<Int, Int>, is_ok: Bool, outcome: Outcome<Int>?) -> Bool {
   :begin(_)  | true  | none                         => true
   :begin(_)  | false | some(:failed(_))             => true
@@ -45,7 +46,8 @@ table after_answer(document: Document, request: Request<Int, Int>, is_ok: Bool) 
 }
 
 // Whatever the host does, each request is safe, and no target is rolled back or skipped without
-// cause. An outcome says what happened to its target, and never changes.
+// cause. An outcome says what happened to its target, and only a retry of that target changes it.
+// The replay and each retry go through just the targets that haven't been committed, in order.
 pub fn targets_are_all_or_nothing(
   library: Library<Int>,
   macro: Str,
@@ -60,6 +62,9 @@ pub fn targets_are_all_or_nothing(
   var document = Document.settled, pending: Request<Int, Int>? = none
   var current = 0, committed = List<Int>(), is_stopping = false
   var made = List<Int>(), taken = List<Int>()
+
+  // The replay, or its latest retry, is done with the targets before this position.
+  var reached = 0
   for event in events {
     invariant agrees(replay, document, pending)
     invariant replay.is_stopping == is_stopping
@@ -67,13 +72,21 @@ pub fn targets_are_all_or_nothing(
     invariant every id: Int { replay.committed.has(id) == taken.has(id) }
     invariant if document is :in_progress { replay.uncommitted.ids == made }
     invariant if replay.phase is not :between_targets {
-      current == replay.outcomes.size and current < targets.size
+      current == replay.position and current < targets.size
+    }
+
+    invariant 0 <= reached <= replay.position
+    invariant every at in reached..replay.position { committed.has(at) }
+    invariant if document is :damaged { 0 <= current < reached }
+    invariant every at, outcome in replay.outcomes {
+      (outcome is :rollback_failed(_, _)) == (document is :damaged and at == current)
     }
 
     invariant every at in committed { at < replay.outcomes.size }
     invariant every at, outcome in replay.outcomes { (outcome is :applied(_)) == committed.has(at) }
 
     before = copy replay.outcomes
+    is_answer = event is :succeeded(_) | :failed and pending is not none
     match event {
       :next => if pending is none {
         pending = replay.next()
@@ -85,11 +98,25 @@ pub fn targets_are_all_or_nothing(
         }
 
         if not is_allowed(document, is_stopping, pending) { return false }
-        if pending is none and replay.outcomes.size != targets.size { return false }
-        if pending is some(:begin(target)) { current = target }
-        if pending is not none and current != before.size { return false }
-        if not replay.outcomes[before.size..].all(added => is_stopping and added is :skipped) {
-          return false
+        if pending is some(:begin(target)) {
+          if target < reached or committed.has(target) { return false }
+          if has_uncommitted(committed, reached, target) { return false }
+          current = target
+        }
+
+        if pending is none {
+          is_complete = replay.outcomes.size == targets.size
+            and every at, outcome in replay.outcomes {
+              if at < reached or committed.has(at) {
+                before.get(at) == outcome
+              } else {
+                is_stopping and outcome is :skipped
+              }
+            }
+
+          if not is_complete { return false }
+          reached = targets.size
+          continue
         }
       }
       :succeeded(created) => if pending.take() is some(request) {
@@ -101,7 +128,10 @@ pub fn targets_are_all_or_nothing(
         }
 
         document = after_answer(document, request, is_ok)
-        if not is_true_outcome(request, is_ok, replay.outcomes.get(before.size)) { return false }
+        if not is_true_outcome(request, is_ok, outcome_if_over(replay, document, current)) {
+          return false
+        }
+
         match request {
           :begin(_) => {
             made.clear()
@@ -118,23 +148,77 @@ pub fn targets_are_all_or_nothing(
       :failed => if pending.take() is some(request) {
         replay.failed("no")
         document = after_answer(document, request, false)
-        if not is_true_outcome(request, false, replay.outcomes.get(before.size)) { return false }
+        if not is_true_outcome(request, false, outcome_if_over(replay, document, current)) {
+          return false
+        }
       }
       :cancel => replay.cancel()
+      :retry => {
+        prove not committed.has(replay.position)
+        prove has_uncommitted(committed, reached, targets.size)
+            == (replay.position < targets.size) by {
+          first_gap_decides(committed, reached, replay.position, targets.size)
+        }
+
+        prove if document is :damaged { replay.outcomes[current] is :rollback_failed(_, _) }
+        expected = due_refusal(document, current, committed, reached, targets.size)
+        if try_retry(edit replay) != expected { return false }
+        if expected is none { (reached, is_stopping) = (0, false) }
+      }
     }
 
-    if replay.outcomes.first_items(before.size) != before { return false }
-    added_count = replay.outcomes.size - before.size
-    if event is :cancel and added_count > 0 { return false }
-    if event is :succeeded(_) | :failed and added_count > 1 { return false }
+    ended = if is_answer { outcome_if_over(replay, document, current) } else { none }
+    if ended is none {
+      if replay.outcomes != before { return false }
+    } else {
+      if not differs_only_at(replay.outcomes, before, current) { return false }
+      reached = current + 1
+    }
 
-    has_failed = replay.outcomes.get(before.size) is some(:failed(_))
+    has_failed = ended is some(:failed(_))
     if event is :cancel or document is :damaged or (has_failed and on_failure is :stop) {
       is_stopping = true
     }
   }
 
   every at in 0..replay.outcomes.size { (replay.outcomes[at] is :applied(_)) == committed.has(at) }
+}
+
+// A target is over once an answer leaves it without a savepoint. Until then, it may have an outcome
+// from before a retry.
+fn outcome_if_over(replay: Replay<Int, Int>, document: Document, target: Int) -> Outcome<Int>? {
+  if document is :settled | :damaged { replay.outcomes.get(target) } else { none }
+}
+
+fn differs_only_at(after: [Outcome<Int>], before: [Outcome<Int>], target: Int) -> Bool {
+  every at in 0..max(after.size, before.size) { at == target or after.get(at) == before.get(at) }
+}
+
+fn due_refusal(
+  document: Document,
+  current: Int,
+  committed: [Int],
+  reached: Int,
+  target_count: Int,
+) -> RetryError? {
+  if has_uncommitted(committed, reached, target_count) { return :not_over }
+  if document is :damaged { :rollback_failed(current) } else { none }
+}
+
+fn has_uncommitted(committed: [Int], from: Int, to: Int) -> Bool {
+  any at in from..to { not committed.has(at) }
+}
+
+// Returns the refusal, if there is one.
+fn try_retry(edit replay: Replay<Int, Int>) -> RetryError? {
+  replay.retry() catch refusal { return refusal }
+  none
+}
+
+proof fn first_gap_decides(committed: List<Int>, from: Int, gap: Int, to: Int) {
+  require from <= gap and not committed.has(gap) and every at in from..gap { committed.has(at) }
+
+  claim (any at in from..to { not committed.has(at) }) == (gap < to)
 }
 
 spec fn agrees(replay: Replay<Int, Int>, document: Document, pending: Request<Int, Int>?) -> Bool {
