@@ -37,6 +37,8 @@ pub fn every_step_is_replayed_in_order(
   for event in events {
     // This is the heart of the proof: each event keeps the replay on course.
     invariant is_right and is_on_course(replay, attempt)
+
+    // Even a retry uses the macros that the replay started with.
     invariant identical(replay.library, library) and replay.macro == macro
 
     // An attempt takes its target from the replay, so this ties it to what the caller gave.
