@@ -64,7 +64,7 @@ blue box around valve
 rolled back: step 1 of boxed: no such object
 blue box around tank
 ```
-demo/main.stet goes further, with nine steps, an undo, edits, a macro that calls another, and forty targets with captions of their own.
+demo/main.stet goes further, with nine steps, an undo, edits, a macro that calls another, forty targets with captions of their own, and a retry.
 
 ## Recording
 | Call | What it does |
@@ -118,7 +118,7 @@ Calls pass objects by position. So `define` refuses to replace a macro that anot
 
 Targets may share objects, and you may reuse the identifier of an object that's gone. If an applied target has created an object with an identifier that a later one lists, the later one fails with `:input_gone` before any of its commands is run. And if a target's own command takes the identifier of an object that a later step uses, that step fails with `:object_gone`. So list an object as `created` only if it's new, and not if a command changed it in place.
 
-`host.run_replay(replay)` does the whole job. To show progress, wait for a server or offer a Cancel button, drive it yourself instead. Call `replay.next()` until it returns none, and answer each request with `replay.succeeded()` or `replay.failed(reason)` before you ask for another. `replay.outcomes` has one entry for each target that's over.
+`host.run_replay(replay)` does the whole job. To show progress, wait for a server or offer a Cancel button, drive it yourself instead. Call `replay.next()` until it returns none, and answer each request with `replay.succeeded()` or `replay.failed(reason)` before you ask for another. `replay.outcomes` has one entry for each target that's over, or for every target during a retry.
 
 | Request | What you do |
 |-|-|
@@ -128,6 +128,60 @@ Targets may share objects, and you may reuse the identifier of an object that's 
 | `:roll_back` | Go back to the savepoint, and release it. |
 
 `replay.cancel()` has the current target rolled back and skips the rest, so keep answering after it. The package only asks for a rollback. Restoring the document is your job, as it is if you drop a replay partway.
+
+## Retrying
+Once a replay is over, `replay.retry()` starts it again on just the targets that failed or were skipped. Then drive it as before, or have it run whole with `host.finish_replay(edit replay)`. **If you may retry, use `finish_replay` in place of `run_replay`, from the first run on.** `run_replay` works on a copy, so your own replay wouldn't know which targets were done.
+
+```stet
+import my/macros { Host, HostError, Library, Macro, Replay, Step }
+
+type Plant { locked: List<Int> }
+
+Plant is Host {
+  Action = Text
+  Id = Int
+
+  fn begin(edit self) {}
+  fn commit(edit self) {}
+  fn roll_back(edit self) {}
+
+  fn apply(edit self, action: Text, used: [Int]) -> List<Int> {
+    if @locked.has(used[0]) { fail HostError { reason: "locked" } }
+    Console.print("{action} valve {used[0]}")
+    []
+  }
+}
+
+fn main() {
+  step = Step<Text> { operation: :command("close"), used: ["valve"] }
+  library = Library.of([Macro { name: "shut", parameters: ["valve"], steps: [step] }])
+
+  var plant = Plant { locked: [3] }
+  var replay = Replay<Text, Int>.new(library, "shut", [[2], [3], [4]])
+  plant.finish_replay(edit replay)
+  Console.print("applied: {replay.outcomes.map(outcome => outcome is :applied(_))}")
+
+  // The user unlocks the valve, and presses Retry.
+  plant.locked.clear()
+  replay.retry()
+  plant.finish_replay(edit replay)
+  Console.print("applied: {replay.outcomes.map(outcome => outcome is :applied(_))}")
+}
+```
+It prints:
+```
+close valve 2
+close valve 4
+applied: [true, false, true]
+close valve 3
+applied: [true, true, true]
+```
+- Each target keeps its objects, its settings and its position, both in `:begin` and in `outcomes`. The macros and `on_failure` are those that the replay started with.
+- An applied target keeps its outcome throughout. Each of the others shows its previous one until it has a new one, so **follow a retry's progress by its requests**, and not by `outcomes.size`.
+- An earlier cancel doesn't carry over. If you cancel the retry, or it stops at a failure, the targets that it had left to try are `:skipped`, even if they had failed before.
+- You can retry as often as you like. If every target is applied, there are no requests.
+- `retry` fails with a `RetryError`, and changes nothing, while the replay or its latest retry is `:not_over`. After that, it fails with `:rollback_failed(target)` if a rollback did. After a cancel, keep calling `next` until it returns none, and then retry.
+- A target fails with `:input_gone` if any applied one has created an object with one of its identifiers, even one that's later in the list. **The replay isn't told what the user does in between.** If they undo an applied target, or a new object takes the identifier of one that a target lists, start a new replay.
 
 ## Values for each target
 An action is the same for every target. So report what may differ, such as a label's text or a file's name, as named `values`. A recorded step keeps them as `:fixed(text)`, until `make_setting` turns one into a `:setting(name)`. Then start the replay with `Replay.with_settings`, whose targets may each give some of the settings.
@@ -213,27 +267,30 @@ Once an undo has changed an identifier, the macro is made from a copy of the lis
 - A `define`, `remove`, `rename_object` or `make_setting` that fails changes nothing.
 - A `define` or `remove` that succeeds saves or removes that macro and changes no other. `Library.of` keeps each macro that it's given, and `macros()` returns them all. That sorting the macros leaves none out is checked on every call, with a panic.
 
-**Replaying**, whatever the host answers and whenever it cancels (the laws are in src/*_law.stet)
+**Replaying**, whatever the host answers and whenever it cancels or retries (the laws are in src/*_law.stet)
 - A target is handed the commands of its macro and of those that it calls, each once and in order, and the commit comes only after the last. Each identifier in a command or in the results is exactly the one that its name stands for in that call. src/meaning.stet defines this as a plain recursion.
 - Each such identifier was reported as created since that target's savepoint, or is one of the target's own that no applied target has created.
 - A command gets just its step's values. Each is the fixed text, or what its own target or call gave for that setting, or else its own macro's default.
 - No command is handed an object whose identifier the target has since given to a newer one. The command is held back with `:object_gone` instead, and only then.
 - If a command fails or is held back, the failure's `path` is that command's step, after the calls that led to it. Any other failure has no path.
 - Commands are handed out only under a savepoint. After a command or a commit fails, the next request is a rollback, and after a rollback fails there are no more. A replay doesn't end with a savepoint unresolved, unless its rollback failed.
-- A target is only rolled back after a failure, a cancel or a command that's held back, or if an applied target has created one of its identifiers. It's only skipped after a cancel, a failed rollback, or a failure under `:stop`, and after those no target is begun.
-- When a replay ends, every target has an outcome, in order. It's `:applied` exactly if its commit succeeded, and `:rollback_failed` exactly if its rollback failed.
-- `Replay.new` accepts any macro in the library with targets of the right size. So does `with_settings`, exactly if they give only settings that the macro has. `next`, `succeeded` and `failed` never panic if they're called in turn, and `next` never loops forever.
+- A target is only rolled back after a failure, a cancel or a command that's held back, or if an applied target has created one of its identifiers. It's only skipped after a cancel, a failed rollback, or a failure under `:stop`, and after those no target is begun unless a retry is accepted.
+- When a replay or a retry ends, every target has an outcome, in order. It's `:applied` exactly if its commit succeeded, and `:rollback_failed` exactly if its rollback failed.
+- A retry goes through just the targets that aren't applied, in order and under their original positions, with the objects, settings and macros that the replay started with.
+- Once a target's commit has succeeded, that replay hands out no more requests for it, and its outcome never changes or goes missing. A copy of a replay goes its own way.
+- A retry is refused exactly if the replay or its latest retry isn't over, or a rollback failed. The refusal says which, and changes nothing.
+- `Replay.new` accepts any macro in the library with targets of the right size. So does `with_settings`, exactly if they give only settings that the macro has. `next`, `succeeded` and `failed` never panic if they're called in turn, nor does `retry` at any time, and `next` never loops forever.
 
 These laws are about identifiers, since a replay isn't told what a command deletes. A step that uses a deleted object is still handed out if the replay hasn't seen its identifier reused, so fail it. And a macro that lists a deleted object as a result hands back its old identifier.
 
 Calling `next` or answering out of turn is checked at run time, and panics. So does removing a step that isn't there.
 
 ## What's only tested
-- That recording and then replaying gives the document that the user would have made by hand. Undoing, making the macro and replaying it are proved separately, and no proof joins them up or knows what a command does. Generated sessions in a small editor, with undos, failures and calls three deep, are replayed and compared with doing the same by hand (tests/sessions.tests). They also have to come out the same whether or not the editor reuses identifiers, even on targets that overlap.
+- That recording and then replaying gives the document that the user would have made by hand. Undoing, making the macro and replaying it are proved separately, and no proof joins them up or knows what a command does. Generated sessions in a small editor, with undos, failures and calls three deep, are replayed and compared with doing the same by hand (tests/sessions.tests). They also have to come out the same whether or not the editor reuses identifiers, even on targets that overlap or are retried.
 - That changed identifiers don't change the macro, so that no undo makes an input of an object that was made while recording, and that `inputs`, `gone` and `targets` follow them. So is the order after several undos and redos. Random histories with exports, in an editor that hands out any free identifier, are compared with the same ones in serial numbers (tests/histories.tests).
 - That *all* scratch work is dropped, the order of a recorded macro's parameters and results, that none is listed twice, and that a refusal names the first step that would stay and the right macro. Random reports are compared with a plain version (tests/recordings.tests).
 - That a library accepts every sound change, and that a refusal gives a true reason. Random macros with parameters and results are compared with a plain list (tests/libraries.tests).
-- That `run_replay` passes each request and answer on faithfully, and a failure's `cause`. Random calls up to five deep, with each kind of failure, are compared with a plain interpreter (tests/nested.tests).
+- That `run_replay` and `finish_replay` pass each request and answer on faithfully, and a failure's `cause`. Random calls up to five deep, with each kind of failure and several retries, are compared with a plain interpreter (tests/nested.tests).
 - That a whole replay without settings is the same after making or removing a setting of its macro. The proof is about one macro's values. Random macros with calls are replayed after each edit (tests/edits.tests).
 - Which target and setting a replay's refusal names, JSON, and the messages.
-- Size: 300,000 reports, calls nested 100,000 deep, and 100,000 recorded calls, changed identifiers, left-out exports, removed steps, gone inputs, settings or targets each take about half a second or less (test/large.stet). An undo or a redo goes through every export that it passes over. Replacing or removing a macro checks the whole library again.
+- Size: 300,000 reports, calls nested 100,000 deep, and 100,000 recorded calls, changed identifiers, left-out exports, removed steps, gone inputs, settings, targets or retried targets each take about half a second or less (test/large.stet). An undo or a redo goes through every export that it passes over. Each retry goes through the whole list of outcomes. Replacing or removing a macro checks the whole library again.
