@@ -245,25 +245,26 @@ export 3 with file spare.png
 These are proved with Int for `Id`, and Int or the demo's type for `Action`. They're about calls that return, and they take the host's reports and answers at their word.
 
 **Recording** (the rules are in src/recording_rules.stet)
-- An undo takes the latest command that can be undone off the list that the macro is made from. Nothing else goes but the later commands that were found to use an object which it made, and it returns just those. Finding which object an identifier means is only tested.
-- If that undo changed no identifier, a redo right after it restores the list, in order, and the objects that each report meant.
-- Each report on that list becomes a step, in order and with just its values, all fixed, unless it's scratch work: a plain command with no other effects, which made or changed only objects that were made while recording, ended up deleted, and weren't made, used or deleted by any step that stays.
+- An undo takes the latest command that can be undone off the recorder's list of reports. The only others that go are the later commands that were found to use an object which it made, and it returns just those. Finding them is only tested.
+- If that undo changed no identifier, a redo right after it restores the list, in order.
+- Each report becomes a step, in order and with just its values, all fixed. Only scratch work is left out: a plain command with no other effects, which made or changed only scratch objects. A scratch object is one that was made while recording and ended up deleted, and that no step which stays made, used or deleted.
 - Each step names the objects that its report used, even if an identifier was reused. An object that was made while recording goes by the name that its own step gave it, and only an outside one goes by a parameter.
-- Each input is an identifier that a report used before any listed it as `created` or `also_created`.
+- No object that was reported as `created` or `also_created` becomes an input.
 - The macro's results are the objects that were listed as `created`, apart from any that ended up deleted or whose identifier a later report gave out again.
 - A recorded macro passes `check_wiring`. Making one never panics, and it's only refused if the step that's named uses an object that wasn't handed back.
 - An input is listed as `gone` exactly if the last report to change it deleted it, or a report made a new object with its identifier. A call that only hands it back makes none.
 - `targets` puts each object in place of the original, and keeps the other inputs. For an original that's an input, it fails exactly if one of the others is listed as `gone`, and names the first.
 
-Once an undo has changed an identifier, the macro is made from a copy of the list in which that change is hidden. The rules hold for that copy, and making it is only tested. So is adding to `gone` the inputs whose identifiers an undo gave away.
+The rules on steps, inputs and results are proved for `Recording.of`, which takes a list of reports. That `recorder.recording` gives it the right list is only tested. **Once an undo has changed an identifier**, the recorder has to rewrite that list, so it isn't proved that steps name the right objects, or that `inputs` and `gone` are right. REVIEWS.md has two cases where they aren't.
 
 **Editing**
 - `check_wiring` passes exactly if each object exists before it's used, no two share a name, and the macro has each setting that a value refers to.
 - `rename_object` changes that name everywhere, and nothing else. It fails exactly if that would merge two objects.
-- `remove_with_dependents` removes just the step, the steps that need it directly or through others, and the results that only they created. A step doesn't need it for a name that a parameter or an earlier step that stays supplies. Both edits leave a well wired macro well wired, and its settings as they were.
+- `remove_with_dependents` removes just the step, the steps that need it directly or through others, and the results that only they created. A step doesn't need it for a name that a parameter or an earlier step that stays supplies.
+- Renaming an object or removing a step leaves a well wired macro well wired, and its settings as they were.
 - `make_setting` changes just that value and that setting, and fails exactly for the two reasons above. `remove_setting` changes just that setting and the values that referred to it, and nothing if there's no such setting. After either, a well wired macro is still well wired, and each value comes to the same text if the macro is given no settings.
 - Every macro in a library is well wired, and each call has the right number of parameters and results for a macro that's there, and passes only settings that it has. No chain of calls leads back to the macro that it started from.
-- If a macro has a caller, no `define` moves a name to another position among its parameters, or among its results.
+- If a macro has a caller, no `define` moves a name to another position among its parameters, or among its results. That the names keep their meaning isn't checked. If you record a macro again and touch its objects in another order, `input1` stands for another of them, and the save is accepted.
 - A `define`, `remove`, `rename_object` or `make_setting` that fails changes nothing.
 - A `define` or `remove` that succeeds saves or removes that macro and changes no other. `Library.of` keeps each macro that it's given, and `macros()` returns them all. That sorting the macros leaves none out is checked on every call, with a panic.
 
@@ -274,20 +275,21 @@ Once an undo has changed an identifier, the macro is made from a copy of the lis
 - No command is handed an object whose identifier the target has since given to a newer one. The command is held back with `:object_gone` instead, and only then.
 - If a command fails or is held back, the failure's `path` is that command's step, after the calls that led to it. Any other failure has no path.
 - Commands are handed out only under a savepoint. After a command or a commit fails, the next request is a rollback, and after a rollback fails there are no more. A replay doesn't end with a savepoint unresolved, unless its rollback failed.
-- A target is only rolled back after a failure, a cancel or a command that's held back, or if an applied target has created one of its identifiers. It's only skipped after a cancel, a failed rollback, or a failure under `:stop`, and after those no target is begun unless a retry is accepted.
+- A target is only rolled back after a failure, a cancel or a command that's held back, or if an applied target has created one of its identifiers.
+- A target is only skipped after a cancel, a failed rollback, or a failure under `:stop`. After any of those, no target is begun unless a retry is accepted.
 - When a replay or a retry ends, every target has an outcome, in order. It's `:applied` exactly if its commit succeeded, and `:rollback_failed` exactly if its rollback failed.
 - A retry goes through just the targets that aren't applied, in order and under their original positions, with the objects, settings and macros that the replay started with.
-- Once a target's commit has succeeded, that replay hands out no more requests for it, and its outcome never changes or goes missing. A copy of a replay goes its own way.
+- Once a target's commit has succeeded, that replay hands out no more requests for it, and its outcome never changes or goes missing. This doesn't cover copies: **`run_replay` runs a copy, so running the same replay after it applies those targets again.**
 - A retry is refused exactly if the replay or its latest retry isn't over, or a rollback failed. The refusal says which, and changes nothing.
 - `Replay.new` accepts any macro in the library with targets of the right size. So does `with_settings`, exactly if they give only settings that the macro has. `next`, `succeeded` and `failed` never panic if they're called in turn, nor does `retry` at any time, and `next` never loops forever.
 
-These laws are about identifiers, since a replay isn't told what a command deletes. A step that uses a deleted object is still handed out if the replay hasn't seen its identifier reused, so fail it. And a macro that lists a deleted object as a result hands back its old identifier.
+These laws are about identifiers, since a replay isn't told what a command deletes, or what the user does before a retry. A step that uses a deleted object is still handed out if the replay hasn't seen its identifier reused, so fail it. And a macro that lists a deleted object as a result hands back its old identifier.
 
 Calling `next` or answering out of turn is checked at run time, and panics. So does removing a step that isn't there.
 
 ## What's only tested
 - That recording and then replaying gives the document that the user would have made by hand. Undoing, making the macro and replaying it are proved separately, and no proof joins them up or knows what a command does. Generated sessions in a small editor, with undos, failures and calls three deep, are replayed and compared with doing the same by hand (tests/sessions.tests). They also have to come out the same whether or not the editor reuses identifiers, even on targets that overlap or are retried.
-- That changed identifiers don't change the macro, so that no undo makes an input of an object that was made while recording, and that `inputs`, `gone` and `targets` follow them. So is the order after several undos and redos. Random histories with exports, in an editor that hands out any free identifier, are compared with the same ones in serial numbers (tests/histories.tests).
+- That changed identifiers don't change the macro, so that no undo makes an input of an object that was made while recording, and that `inputs`, `gone` and `targets` follow them. So is the order after several undos and redos. Random histories with exports, in an editor that hands out any free identifier, are compared with the same ones in serial numbers (tests/histories.tests). They never undo a command from before the recording, or delete an object without reporting it as used or deleted, and REVIEWS.md has a bug in each of those cases.
 - That *all* scratch work is dropped, the order of a recorded macro's parameters and results, that none is listed twice, and that a refusal names the first step that would stay and the right macro. Random reports are compared with a plain version (tests/recordings.tests).
 - That a library accepts every sound change, and that a refusal gives a true reason. Random macros with parameters and results are compared with a plain list (tests/libraries.tests).
 - That `run_replay` and `finish_replay` pass each request and answer on faithfully, and a failure's `cause`. Random calls up to five deep, with each kind of failure and several retries, are compared with a plain interpreter (tests/nested.tests).
