@@ -45,3 +45,56 @@ README.md or NOTES.md names each of these, at least in part. I saw each give a w
 4. **A retry works on whatever has the identifier by then.** Valve 3 fails. The user deletes it and draws a pump, which gets 3. The retry fills the pump. Should a host be able to report what happened between runs?
 5. **An export can lose work that the user kept.** After box, fill, export of the box, undo, export of something else and redo, both the user's document and their file have a filled box. A replay exports it blank. This is as its ticket asked.
 6. **An object that the host doesn't report as made becomes a shared input,** so every target changes the recording's own. This too is as its ticket asked.
+
+## 2027-01-08, at 81973c0
+I looked where the review above didn't, and didn't try its bugs again. From a separate program, I tried undos that rebuild an object, calls that make and delete objects of their own, plain commands with `also_created`, rollbacks that change identifiers, and saving a macro while a recording calls it. I ran 600,000 random histories, most with repeated identifiers in a report, a call's guides made at other times, or a redo that doesn't make the guides again. The last of those found bug 5. Six types of `Action` came back from JSON unchanged, and records and text work as `Id`.
+
+Wide commands, long cycles and 1,000 retries were quick. The slowest was 100,000 undos with a pair, all on one reused identifier and with no deletions reported. That took 9.5 s in a development build, but no real recording is that long.
+
+I found three bugs. The numbers go on from those above. The editor gives each new object the lowest free identifier, from 1. In bugs 3 and 5, it undoes a change by building the object again and then dropping the changed one, and tells `undo` of the new identifier. `center(shape)` draws a guide, aligns the shape to it and deletes the guide.
+
+### Bug 3: a replay changes the recording's own box, after an undo of a call that deleted its guide
+The pump is 1. Every creation, deletion and new identifier is reported.
+
+1. Box on the pump: `used: [1], created: [2]`.
+2. Run `center` on the box: `:call("center"), used: [2], also_created: [3], deleted: [3]`.
+3. Fill the box: `used: [2]`.
+4. `undo([(2, 3)])`. The box is now 3.
+5. `undo([(3, 2)])`. This takes back the call, and the box is 2 again.
+6. Make the box bold: `used: [2]`.
+7. Replay the macro on `targets(1, [7, 8])`.
+
+**Right answer:** the only input is 1, and each target's new box is made bold. That's what happens if no identifier changes, or if step 2 leaves out `deleted`. The pair in step 5 can only mean the box, since the guide didn't exist before the call. SPEC.md says that a replayed step never refers to an object from the recording, and so do rules 1, 7 and 9 in NOTES.md.
+
+**What it did:** the inputs are `[1, 2]`, and none is gone. The replay hands out box on 7, **bold on 2**, box on 8 and **bold on 2**, and both targets are applied. Unlike bugs 1 and 2, this needs no unreported deletion, and no command from before the recording.
+
+### Bug 4: a target works on what another target made, if a plain command has `also_created`
+NOTES.md says that a plain command may report `also_created`. Here `explode` deletes a shape, and makes a handle and a body. The pump is 1, the valve 2 and the tank 3.
+
+1. Explode the pump: `used: [1], deleted: [1], created: [4], also_created: [1]`.
+2. Replay the macro on `targets(1, [2, 3, 2])`, which lists the valve twice. The valve's handle gets 2.
+
+**Right answer:** the first two targets are applied, and the third fails with `:input_gone`. README.md says so for a target whose identifier an applied one has created, and rule 1 says that no step works on an object from another target.
+
+**What it did:** there's no answer that the host can give to get that. If `apply` returns just the body, the third target **explodes the first one's handle**, and all three are applied. If it returns both objects, every target fails with "created 2 objects instead of 1".
+
+### Bug 5: after a redo of a call, a sound recording is refused
+1. Box on the pump: `used: [1], created: [2]`.
+2. Run `center` on the box, reported as in bug 3.
+3. `undo([(2, 3)])`. The box is now 3.
+4. `redo()`. The editor moves the box back to the center, still as 3, and has no need to draw the guide again.
+5. Make the box bold: `used: [3]`.
+
+**Right answer:** the macro is box, `center` and bold of that box, as it is if the box comes back as 4. README.md says that the macro is what it would have been had no identifier changed. It only asks for `record` in place of `redo` if the redo gives an object another identifier, and this one gave none.
+
+**What it did:** `recording` fails with "step 3 uses an object made by center, so the object has to be among that macro's results". In the random histories, an input that came back in this way was listed as `gone`, though it was still there.
+
+### More gaps for the owner to decide
+I saw each of these. The first four give a wrong macro or document with no warning.
+
+7. **A call that replaces its input is taken to have handed it back.** `trace` deletes shape 1 and draws its outline, which gets 1. Reported as README.md's table says, with no `deleted`, that's `used: [1], created: [1]`. Align 2 to the outline. `targets(2, [3, 4])` isn't refused, and the first target traces the recording's own outline, and is applied. Or export the outline and undo: the export stays, now of the input, and `undo` returns nothing. Both are right if the outline is in `also_created` too, which only NOTES.md explains. Should README.md require that?
+8. **A rollback can't say that it changed identifiers, though an undo can.** The demo suggests the undo stack for a savepoint. A macro aligns a valve to guide 1, deletes the guide and note 2, and fails on the locked valve. The rollback brings the note back as 1 and the guide as 2. The retry aligns the valve to the note, and is applied. Should the answer to `:roll_back` take pairs, or README.md require the same identifiers?
+9. **A recording doesn't count as a caller until it's saved.** Record a call of `punch(shape, cutter)`, save `punch` as `(cutter, shape)`, and then save the recording. Both saves are accepted, and its replay cuts the cutter with the shape. Should rule 11 cover that?
+10. **A pair can't tell two objects with one old identifier apart.** Draw box 2 and guide 3. Merge the box into the guide (`used: [3, 2], deleted: [2]`), fill 3, and `undo([(3, 2)])`. The next undo rebuilds the guide as 3 and brings the box back as 2. After `undo([(2, 3)])`, bold 3 is recorded on the box. With `[(2, 3), (2, 2)]`, the guide becomes an input. NOTES.md says that the pair means the object that was "deleted or used", and here there's one of each. Should `recording` refuse?
+11. **A failed target may have exported already.** With the steps export and fill, a locked target writes its file and is then reported as `:failed`, and each retry exports again. Rule 4 says that it gets the whole macro or none of it. Should README.md warn that a savepoint has to hold back such commands?
+12. **Under `:stop`, a retry never gets past `:input_gone`.** A macro replaces its shape and keeps the identifier, and the targets are `[[1], [1], [2], [3]]`. Every retry fails on the second and skips the last two, whatever the user does. Should a retry pass over a target that can never be applied?
