@@ -1,0 +1,50 @@
+// However a host has a replay run, the replay has to know afterward what was done.
+
+import macros { Host, HostError, Library, Macro, OnFailure, Replay, Step }
+
+// `closed` lists a valve each time that it's closed.
+type Plant { locked: List<Int>, closed: List<Int> = [] }
+
+Plant is Host {
+  Action = Text
+  Id = Int
+
+  fn begin(edit self) {}
+  fn commit(edit self) {}
+  fn roll_back(edit self) {}
+
+  fn apply(edit self, _action: Text, used: [Int]) -> List<Int> {
+    if @locked.has(used[0]) { fail HostError { reason: "locked" } }
+    @closed.push(used[0])
+    []
+  }
+}
+
+type Way = run_replay | finish_replay
+
+fn Plant.run_whole(edit self, edit replay: Replay<Text, Int>, way: Way) {
+  match way {
+    :run_replay => {
+      outcomes = @run_replay(replay)
+      expect outcomes == replay.outcomes
+    }
+    :finish_replay => @finish_replay(edit replay)
+  }
+}
+
+fn closing(valves: [Int], on_failure: OnFailure = :carry_on) -> Replay<Text, Int> {
+  step = Step<Text> { operation: :command("close"), used: ["valve"] }
+  library = Library.of([Macro { name: "shut", parameters: ["valve"], steps: [step] }])
+  Replay.new(library, "shut", valves.map(valve => [valve].list()), on_failure)
+}
+
+test "a replay that was run whole can be retried, and closes no valve again" {
+  var plant = Plant { locked: [3] }, replay = closing([2, 3, 4])
+  plant.run_whole(edit replay, each(Way.all))
+  plant.locked.clear()
+  replay.retry()
+  plant.run_whole(edit replay, each(Way.all))
+  plant.run_whole(edit replay, each(Way.all))
+  expect plant.closed == [2, 4, 3]
+  expect replay.outcomes == [:applied([]), :applied([]), :applied([])]
+}
