@@ -48,3 +48,42 @@ test "a replay that was run whole can be retried, and closes no valve again" {
   expect plant.closed == [2, 4, 3]
   expect replay.outcomes == [:applied([]), :applied([]), :applied([])]
 }
+
+// Drives the replay by hand, to the end of its next target.
+fn Plant.drive_one_target(edit self, edit replay: Replay<Text, Int>) {
+  while replay.next() is some(request) {
+    if request is :apply(command) {
+      _ = @apply(command.action, command.used) catch error {
+        replay.failed(error.reason)
+        continue
+      }
+    }
+
+    replay.succeeded()
+    if request is :commit | :roll_back { return }
+  }
+}
+
+type Valve = Int where 0 <= it <= 3
+type Move = run_whole(Way) | drive_one_target | lock_only(List<Valve>) | cancel | retry
+
+test "a valve is closed once if its target is applied, and otherwise never" (
+  moves: [Move],
+  on_failure: OnFailure,
+) {
+  var plant = Plant { locked: [1] }, replay = closing([0, 1, 2, 3], on_failure)
+  for move in moves {
+    match move {
+      :run_whole(way) => plant.run_whole(edit replay, way)
+      :drive_one_target => plant.drive_one_target(edit replay)
+      :lock_only(valves) => plant.locked = valves.map(valve => Int(valve))
+      :cancel => replay.cancel()
+      :retry => replay.retry() catch :not_over {}
+    }
+
+    for valve in 0..4 {
+      is_applied = replay.outcomes.get(valve) is some(:applied(_))
+      expect plant.closed.count(closed => closed == valve) == if is_applied { 1 } else { 0 }
+    }
+  }
+}
