@@ -17,7 +17,7 @@ None.
 11. Saving one macro with the same names in another order never changes what its callers do.
 12. Each value that a replayed command gets is its step's fixed one, or what its own target or call gave for that setting, or else the default. It never comes from another target or call.
 13. Making or removing a setting never changes what a replay without settings does. A call that passes a setting counts as giving it.
-14. However often I retry or cancel, no target is applied twice, and an applied one never loses its outcome.
+14. However I have my replay run, and however often I retry or cancel, no target is applied twice, and an applied one never loses its outcome.
 
 ## Other rules
 - Parameters are in order of first use. A recorded macro's results are the objects that it created or that a call handed back, in order, unless they were deleted or their identifier was given out again.

@@ -47,8 +47,8 @@ fn main() {
   library = Library.of([recording.macro])
 
   // The same is done with objects 1, 99 and 2 in place of object 0.
-  replay = Replay.new(library, "boxed", recording.targets(0, [1, 99, 2]))
-  for outcome in canvas.run_replay(replay) {
+  var replay = Replay.new(library, "boxed", recording.targets(0, [1, 99, 2]))
+  for outcome in canvas.run_replay(edit replay) {
     match outcome {
       :applied(results) => Console.print(canvas.objects[results[0]])
       :failed(failure) => Console.print("rolled back: {failure}")
@@ -118,7 +118,7 @@ Calls pass objects by position. So `define` refuses to replace a macro that anot
 
 Targets may share objects, and you may reuse the identifier of an object that's gone. If an applied target has created an object with an identifier that a later one lists, the later one fails with `:input_gone` before any of its commands is run. And if a target's own command takes the identifier of an object that a later step uses, that step fails with `:object_gone`. So list an object as `created` only if it's new, and not if a command changed it in place.
 
-`host.run_replay(replay)` does the whole job. To show progress, wait for a server or offer a Cancel button, drive it yourself instead. Call `replay.next()` until it returns none, and answer each request with `replay.succeeded()` or `replay.failed(reason)` before you ask for another. `replay.outcomes` has one entry for each target that's over, or for every target during a retry.
+`host.run_replay(edit replay)` does the whole job, and returns the outcomes. `host.finish_replay(edit replay)` is the same, but returns nothing. Either way, your replay knows afterward what was done. To show progress, wait for a server or offer a Cancel button, drive it yourself instead. Call `replay.next()` until it returns none, and answer each request with `replay.succeeded()` or `replay.failed(reason)` before you ask for another. `replay.outcomes` has one entry for each target that's over, or for every target during a retry.
 
 | Request | What you do |
 |-|-|
@@ -130,7 +130,7 @@ Targets may share objects, and you may reuse the identifier of an object that's 
 `replay.cancel()` has the current target rolled back and skips the rest, so keep answering after it. The package only asks for a rollback. Restoring the document is your job, as it is if you drop a replay partway.
 
 ## Retrying
-Once a replay is over, `replay.retry()` starts it again on just the targets that failed or were skipped. Then drive it as before, or have it run whole with `host.finish_replay(edit replay)`. **If you may retry, use `finish_replay` in place of `run_replay`, from the first run on.** `run_replay` works on a copy, so your own replay wouldn't know which targets were done.
+Once a replay is over, `replay.retry()` starts it again on just the targets that failed or were skipped. Then drive it as before, or have it run whole.
 
 ```stet
 import my/macros { Host, HostError, Library, Macro, Replay, Step }
@@ -224,7 +224,8 @@ fn main() {
   targets[1].settings["path"] = "spare.png"
 
   var printer = Printer {}
-  _ = printer.run_replay(Replay.with_settings(Library.of([recording.macro]), "publish", targets))
+  var replay = Replay.with_settings(Library.of([recording.macro]), "publish", targets)
+  _ = printer.run_replay(edit replay)
 }
 ```
 It prints:
@@ -279,7 +280,7 @@ The rules on steps, inputs and results are proved for `Recording.of`, which take
 - A target is only skipped after a cancel, a failed rollback, or a failure under `:stop`. After any of those, no target is begun unless a retry is accepted.
 - When a replay or a retry ends, every target has an outcome, in order. It's `:applied` exactly if its commit succeeded, and `:rollback_failed` exactly if its rollback failed.
 - A retry goes through just the targets that aren't applied, in order and under their original positions, with the objects, settings and macros that the replay started with.
-- Once a target's commit has succeeded, that replay hands out no more requests for it, and its outcome never changes or goes missing. This doesn't cover copies: **`run_replay` runs a copy, so running the same replay after it applies those targets again.**
+- Once a target's commit has succeeded, that replay hands out no more requests for it, and its outcome never changes or goes missing. A copy that you make yourself is another replay, and neither knows what the other does.
 - A retry is refused exactly if the replay or its latest retry isn't over, or a rollback failed. The refusal says which, and changes nothing.
 - `Replay.new` accepts any macro in the library with targets of the right size. So does `with_settings`, exactly if they give only settings that the macro has. `next`, `succeeded` and `failed` never panic if they're called in turn, nor does `retry` at any time, and `next` never loops forever.
 
@@ -293,6 +294,7 @@ Calling `next` or answering out of turn is checked at run time, and panics. So d
 - That *all* scratch work is dropped, the order of a recorded macro's parameters and results, that none is listed twice, and that a refusal names the first step that would stay and the right macro. Random reports are compared with a plain version (tests/recordings.tests).
 - That a library accepts every sound change, and that a refusal gives a true reason. Random macros with parameters and results are compared with a plain list (tests/libraries.tests).
 - That `run_replay` and `finish_replay` pass each request and answer on faithfully, and a failure's `cause`. Random calls up to five deep, with each kind of failure and several retries, are compared with a plain interpreter (tests/nested.tests).
+- That both of those leave your own replay knowing what was done, so that no mix of them, driving by hand, cancels and retries applies a target twice (tests/whole_runs.tests).
 - That a whole replay without settings is the same after making or removing a setting of its macro. The proof is about one macro's values. Random macros with calls are replayed after each edit (tests/edits.tests).
 - Which target and setting a replay's refusal names, JSON, and the messages.
 - Size: 300,000 reports, calls nested 100,000 deep, and 100,000 recorded calls, changed identifiers, left-out exports, removed steps, gone inputs, settings, targets or retried targets each take about half a second or less (test/large.stet). An undo or a redo goes through every export that it passes over. Each retry goes through the whole list of outcomes. Replacing or removing a macro checks the whole library again.

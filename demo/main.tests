@@ -49,7 +49,8 @@ fn pad_warnings(edit canvas: Canvas, warning: Macro<Action>) {
   tank = canvas.add("tank")
   var library = Library.of([warning]), recorder = Recorder<Action, Int>.new()
 
-  outcomes = canvas.run_replay(Replay.new(library, "warning", [[tank]]))
+  var on_tank = Replay.new(library, "warning", [[tank]])
+  outcomes = canvas.run_replay(edit on_tank)
   :applied(created) = outcomes[0] else panic("nothing is locked")
   (box, label, group) = (tank + 1, tank + 2, tank + 3)
   also_created = [box, label, group].filter(id => not created.has(id))
@@ -58,7 +59,8 @@ fn pad_warnings(edit canvas: Canvas, warning: Macro<Action>) {
 
   recording = recorder.recording("padded")
   library.define(recording.macro)
-  _ = canvas.run_replay(Replay.new(library, "padded", recording.targets(tank, valves)))
+  var replay = Replay.new(library, "padded", recording.targets(tank, valves))
+  _ = canvas.run_replay(edit replay)
 }
 
 fn Canvas.labels(self) -> List<Text> {

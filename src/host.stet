@@ -39,16 +39,17 @@ pub trait Host {
   roll_back(edit self) fails HostError
 }
 
-// Has the host carry out every request in turn, and returns an outcome for each target.
+// Has the host carry out every request in turn, and returns an outcome for each target. With `take`
+// in place of `edit`, it would run a copy, and the caller's replay could apply those targets again.
 pub fn Host.run_replay(
   edit self,
-  take replay: Replay<Self.Action, Self.Id>,
+  edit replay: Replay<Self.Action, Self.Id>,
 ) -> List<Outcome<Self.Id>> {
   @finish_replay(edit replay)
   replay.outcomes
 }
 
-// The same, but the outcomes are left in the caller's replay, so that it can be retried.
+// The same, for a caller that reads `replay.outcomes` itself.
 pub fn Host.finish_replay(edit self, edit replay: Replay<Self.Action, Self.Id>) {
   while replay.next() is some(request) {
     created = @carry_out(request) catch error {

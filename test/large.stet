@@ -21,7 +21,8 @@ Counter is Host {
 
 fn count_commands(library: Library<Int>, macro: Str, targets: Size) -> Int {
   var counter = Counter {}
-  _ = counter.run_replay(Replay.new(library, macro, List.filled(targets, [0].list())))
+  var replay = Replay.new(library, macro, List.filled(targets, [0].list()))
+  _ = counter.run_replay(edit replay)
   counter.next_id - 1
 }
 

@@ -66,7 +66,8 @@ test "using the label is refused, and the user can undo that and go on" {
 
   var journal = Journal {}
   library = Library.of([tag(), recording.macro])
-  outcomes = journal.run_replay(Replay.new(library, "m", recording.targets(1, [2])))
+  var replay = Replay.new(library, "m", recording.targets(1, [2]))
+  outcomes = journal.run_replay(edit replay)
   expect journal.commands == ["box 2", "label 2", "fill 20"]
   expect outcomes == [:applied([20])]
 }

@@ -199,7 +199,8 @@ fn compare(
     // `run_replay` has no way to cancel.
     if not model.is_canceled {
       var understudy = Understudy { script: model, turn }
-      expect understudy.run_replay(copy replay) == outcomes
+      var twin = copy replay
+      expect understudy.run_replay(edit twin) == outcomes
       expect understudy.turn == model.requests.size
     }
 

@@ -35,7 +35,8 @@ fn punches(take targets: List<List<Int>>) -> Replay<Text, Int> {
 
 test "a finished target's object isn't taken for the input that had its identifier" {
   var sheet = sheet_with(["star", "a", "b", "c"])
-  outcomes = sheet.run_replay(punches([[1, 0], [2, 0], [3, 0]]))
+  var replay = punches([[1, 0], [2, 0], [3, 0]])
+  outcomes = sheet.run_replay(edit replay)
   expect sheet.objects == sheet_with(["a minus star", "a", "b", "c"]).objects
 
   gone = Failure { cause: :input_gone("cutter") }
@@ -53,7 +54,7 @@ test "a target that's rolled back gives up the identifiers that it took" {
 
   var sheet = sheet_with(["star", "a", "b", "moon", "c"])
   sheet.savepoint = sheet.objects
-  expect sheet.run_replay(replay) is [:failed(_), :applied(_), :applied(_)]
+  expect sheet.run_replay(edit replay) is [:failed(_), :applied(_), :applied(_)]
   expect sheet.objects == sheet_with(["c minus star", "a", "b", "b minus moon", "c"]).objects
 }
 
@@ -80,7 +81,7 @@ test "a step isn't run on an object that a called macro used up" {
 
   var sheet = sheet_with(["star", "a"])
   path: List<Place> = [Place { macro: "twice", step: 1 }, Place { macro: "once", step: 0 }]
-  expect sheet.run_replay(Replay.new(library, "twice", [[1, 0]]))
-    == [:failed(Failure { cause: :object_gone, path })]
+  var replay = Replay.new(library, "twice", [[1, 0]])
+  expect sheet.run_replay(edit replay) == [:failed(Failure { cause: :object_gone, path })]
   expect sheet.objects == sheet_with(["star", "a"]).objects
 }

@@ -290,7 +290,8 @@ fn check_session(gestures: [Gesture], reuses_ids: Bool, is_careful: Bool, failin
   var expected = copy editor
   editor.failing_command = failing_command
   targets = others.map(pair => recording.inputs.map(input => pair[input]))
-  outcomes = editor.run_replay(Replay.new(library_with(recording.macro), "session", targets))
+  var replay = Replay.new(library_with(recording.macro), "session", targets)
+  outcomes = editor.run_replay(edit replay)
 
   expect outcomes.size == 3 and editor.savepoint is none
   paths = command_paths(recording.macro)
@@ -361,7 +362,8 @@ fn replay_on_four(
 ) -> (List<Bool>, (List<Frozen<Text>>, Text)) {
   var editor = Editor { reuses_ids }
   for name in ["a", "b", "c", "d"] { _ = editor.add(name) }
-  outcomes = editor.run_replay(Replay.new(library_with(macro), macro.name, targets))
+  var replay = Replay.new(library_with(macro), macro.name, targets)
+  outcomes = editor.run_replay(edit replay)
   (outcomes.map(outcome => outcome is :applied(_)), editor.appearance())
 }
 

@@ -50,7 +50,8 @@ test "a box that comes back under a new identifier is still the macro's own" {
   expect recording.inputs == [1] and recording.macro.results == ["object1"]
 
   var journal = Journal {}
-  _ = journal.run_replay(Replay.new(Library.of([recording.macro]), "m", recording.targets(1, [2])))
+  var replay = Replay.new(Library.of([recording.macro]), "m", recording.targets(1, [2]))
+  _ = journal.run_replay(edit replay)
   expect journal.commands == ["box 2", "fill 50"]
 
   recorder.undo()

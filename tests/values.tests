@@ -34,7 +34,7 @@ Journal is Host {
 
 fn commands_of(take replay: Replay<Text, Int>) -> List<Text> {
   var journal = Journal {}
-  _ = journal.run_replay(replay)
+  _ = journal.run_replay(edit replay)
   journal.commands
 }
 
@@ -88,7 +88,8 @@ PlainHost is Host {
 
 test "a host that takes no values doesn't run a command without them" {
   var host = PlainHost {}
-  expect host.run_replay(Replay.new(Library.of([pump()]), "m", [[2]])) is [:failed(failure)]
+  var replay = Replay.new(Library.of([pump()]), "m", [[2]])
+  expect host.run_replay(edit replay) is [:failed(failure)]
     and "{failure}" == "step 2 of m: this host takes no values"
   expect host.requests == ["box", "roll back"]
 }
@@ -135,7 +136,8 @@ fn start(take targets: List<Target<Int>>) -> Replay<Text, Int> {
 test "each target gets its own values, even after one that fails" {
   valve = target(2, [("caption", "Valve"), ("path", "valve.png")])
   var journal = Journal { failing: each<Text?>(none, "export file=valve.png") }
-  outcomes = journal.run_replay(start([valve, target(3), target(4, [("caption", "")])]))
+  var replay = start([valve, target(3), target(4, [("caption", "")])])
+  outcomes = journal.run_replay(edit replay)
   expect outcomes.map(outcome => outcome is :applied(_)) == [journal.failing is none, true, true]
   expect journal.commands.chunks(3).map(commands => commands.join(", ")) == [
     "box, label text=Valve tip=Pump, export file=valve.png",

@@ -25,7 +25,7 @@ type Way = run_replay | finish_replay
 fn Plant.run_whole(edit self, edit replay: Replay<Text, Int>, way: Way) {
   match way {
     :run_replay => {
-      outcomes = @run_replay(replay)
+      outcomes = @run_replay(edit replay)
       expect outcomes == replay.outcomes
     }
     :finish_replay => @finish_replay(edit replay)
