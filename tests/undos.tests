@@ -246,3 +246,28 @@ test "an undo passes over an export to a command from before the recording" {
   expect steps(recorder) == "export input1, print input1, fill input1"
   expect recorder.recording("m").inputs == [7] and not recorder.can_redo()
 }
+
+// A run of a macro that draws a guide, aligns the shape to it and deletes the guide.
+fn center(shape: Int, guide: Int) -> Report<Text, Int> {
+  Report { operation: :call("center"), used: [shape], also_created: [guide], deleted: [guide] }
+}
+
+test "a box that briefly has the identifier of a call's guide is still the macro's own" {
+  var recorder = recorded([command("box", [1], [2]), center(2, guide: 3), command("fill", [2])])
+  recorder.undo([(2, 3)])
+  recorder.undo([(3, 2)])
+  recorder.record(command("bold", [2]))
+  recording = recorder.recording("m")
+  expect steps(recorder) == "box input1, bold object1"
+  expect recording.inputs == [1] and recording.macro.results == ["object1"]
+}
+
+test "a redo doesn't give the guide an identifier that another object has by then" {
+  var recorder = recorded([command("box", [1], [2]), center(2, guide: 3)])
+  (object, name) = each((2, "object1"), (1, "input1"))
+  recorder.undo([(object, 3)])
+  recorder.redo()
+  recorder.record(command("bold", [3]))
+  expect steps(recorder) == "box input1, center object1, bold {name}"
+  expect recorder.recording("m").gone.is_empty()
+}
