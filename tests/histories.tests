@@ -19,7 +19,7 @@ data Undo {
 type Editor {
   rng: Rng,
   reports_deletions: Bool,
-  // Whether it undoes a change by making the object again, and redoes a call by running it again.
+  // Whether it may undo a change by making the object again, and redo a call by running it again.
   rebuilds: Bool,
   // Each object's latest identifier, by its serial number.
   ids: List<Int> = [0, 1, 2, 3],
@@ -83,24 +83,30 @@ fn Editor.perform(edit self, action: Int) {
   survivors = used.filter(object => not report.deleted.has(object))
   report.only_read = @some_of(survivors, 0.6)
   @existing.retain(object => not report.deleted.has(object))
+  is_call = @rng.chance(0.2)
+  if is_call { @draw_guide(edit report) }
   report.created = @create(@rng.below(3))
 
-  // A call may keep an object back, hand back some that it was given, and delete one of its own.
-  if @rng.chance(0.2) {
+  // A call may keep an object back, and hand back some that it was given.
+  if is_call {
     report.operation = :call("{action}")
-    report.also_created = @create(if @rng.chance(0.2) { 1 } else { 0 })
+    report.also_created.append(@create(if @rng.chance(0.2) { 1 } else { 0 }))
     if not @reports_deletions { report.also_created.extend(report.created) }
     report.created.append(@some_of(survivors, 0.7))
-
-    guides = @create(@rng.below(2))
-    report.also_created.extend(guides)
-    report.deleted.extend(guides)
-    @existing.retain(object => not guides.has(object))
+    @draw_guide(edit report)
   }
 
   @done.push(Change { report, before, after: @existing })
   @undone.clear()
   @record(report)
+}
+
+// Half the time, makes an object and deletes it again.
+fn Editor.draw_guide(edit self, edit call: Report<Int, Int>) {
+  guides = @create(@rng.below(2))
+  call.also_created.extend(guides)
+  call.deleted.extend(guides)
+  @existing.retain(object => not guides.has(object))
 }
 
 fn Editor.export_some(edit self, action: Int) {
@@ -114,8 +120,11 @@ fn Editor.export_some(edit self, action: Int) {
 fn Editor.undo(edit self) {
   change = @done.pop() else return
   var returning = change.report.deleted.filter(object => change.before.has(object))
+
+  // A pair can't tell a rebuilt object from a deleted one that comes back from the same identifier.
+  shared_ids = @ids_of(returning)
   for object in @some_of(change.report.used, 0.4) {
-    if @rebuilds and not @ids_of(change.report.deleted).has(@ids[object]) { returning.push(object) }
+    if @rebuilds and not shared_ids.has(@ids[object]) { returning.push(object) }
   }
 
   var pairs = List<(Int, Int)>()
@@ -143,7 +152,10 @@ fn Editor.undo(edit self) {
 fn Editor.redo(edit self) {
   change = @undone.pop() else return
   all_made = (change.after + change.report.deleted).filter(object => not change.before.has(object))
-  made = all_made.filter(object => @rebuilds or change.after.has(object))
+
+  // A guide that wasn't reported as deleted can't be told from an object that a redo brings back.
+  draws_guides = @rebuilds and (not @reports_deletions or @rng.chance(0.5))
+  made = all_made.filter(object => draws_guides or change.after.has(object))
   @existing.retain(object => change.after.has(object))
   if made.all(object => @is_free(@ids[object])) and @undos.pop() is some(undo) {
     @existing.extend(made)
