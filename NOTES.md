@@ -34,6 +34,7 @@ None.
 - A recorded call is never scratch work, and nor is a command that changed no object. A deleted object that a later command changes counts as brought back.
 - What a recorded call made isn't scratch work either. So a step that uses and changes an object that the call didn't hand back is refused, even if that step or a later one deletes the object.
 - A report's deletions come before its creations, so an identifier in both stands for a new object that's still there. A call may list objects of its own as `deleted`, and that keeps no earlier scratch work in the macro.
+- If a call lists an identifier as `deleted` and `also_created`, but not as used or as a result, that's a guide: an object that it made and deleted again. No undo or redo brings it back. But if a later report or pair names that object, the call replaced an earlier one instead.
 - If a plain command reports `also_created`, those objects are treated like a call's, and a refusal names no macro.
 - A refused step's number counts every report that hasn't been undone or left out, including scratch work and commands that aren't on the undo stack.
 - Macros call each other by name, so a caller runs the latest version. A replay keeps the versions that it started with.

@@ -89,6 +89,8 @@ demo/main.stet goes further, with nine steps, an undo, edits, a macro that calls
 
 **Report all that a macro created**, including through the macros that it calls. An object that you don't report is taken for an outside one: if a step uses it, it becomes an input, and a replay would work on the recording's own object. An `:applied` outcome lists only the results, so collect the identifiers as you run the commands. You can pass them all as `also_created`, since one that's in `created` too counts as a result.
 
+If the macro deleted one of those again, such as a guide, list it as `deleted` too. It's then gone for good, and other objects may take its identifier in an undo and keep it through a redo. List an identifier once for each object that had it.
+
 A replay can refer only to a called macro's results. So if a step that would stay in the macro uses one of the other objects, even just to read it, `recording` fails with `NotAResult`. Its `step` is the first such report's position in `recorder.kept`, and its `callee` is the macro that made the object:
 ```
 step 2 uses an object made by tag, so the object has to be among that macro's results

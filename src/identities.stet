@@ -1,5 +1,6 @@
 // Keeps track of which object is which, while undos change their identifiers.
 
+import ./guides { Guides }
 import ./recording { Report, made_ids }
 
 type Object<Id: Owned> {
@@ -22,9 +23,10 @@ pub type Identities<Id: Owned + Key> {
   // The predecessors of the listed objects. If one could have two successors, those might exist
   // together under one alias.
   replaced: Set<Int> = Set(),
-  // Objects that had lost their identifier when their making was undone. The call that made one
-  // must have deleted it too, so a redo doesn't bring it back.
-  short_lived: Set<Int> = Set(),
+  // A guide is an object that a call made and deleted again. Its report looks just like that of a
+  // call which replaced an earlier object. So this has each likely guide, and each earlier object
+  // that's known only from such a report, until another report or a pair shows that it's there.
+  unconfirmed: Set<Int> = Set(),
   // The objects that a report deleted, and that no later one used.
   deleted: Set<Int> = Set(),
   // Whether an undo has ever changed an identifier.
@@ -40,6 +42,8 @@ pub data Trace {
   // object of its own, `deleted` may have a long gone one that had the same identifier.
   revived: List<Int> = [],
   newly_deleted: List<Int> = [],
+  // The deleted objects that may be listed only because a guide had their identifier.
+  maybe_deleted: List<Int> = [],
 }
 
 pub fn Identities.new() -> Identities<Id> { Identities {} }
@@ -49,33 +53,57 @@ pub fn Identities.follow<Id: Owned + Key + Copy, Action: Owned>(
   report: Report<Action, Id>,
 ) -> Trace {
   used = report.used.map(id => @number_of(id))
+  for number in used { @confirm(number) }
+
+  guides = Guides.of(report)
+  known_count = @objects.size
   deleted = report.deleted.map(id => @number_of(id))
+  var maybe_deleted = List<Int>()
+  for at, number in deleted {
+    if guides.explain_deletion(report.deleted[at]) {
+      maybe_deleted.push(number)
+      if number >= known_count { @unconfirmed.add(number) }
+    } else {
+      @confirm(number)
+    }
+  }
+
+  made = made_ids(report).map(id => @add(id))
+  @unconfirmed.extend(made.filter(number => guides.had_last(@objects[number].id)))
+
   revived = used.filter(number => @deleted.swap_remove(number))
   newly_deleted = deleted.filter(number => @deleted.add(number))
-  Trace { used, deleted, made: made_ids(report).map(id => @add(id)), revived, newly_deleted }
+  Trace { used, deleted, made, revived, newly_deleted, maybe_deleted }
 }
 
 // Each pair has an old identifier and a new one.
 pub fn Identities.undo<Id: Owned + Key + Copy>(edit self, undone: Trace, returned: [(Id, Id)]) {
   claim if returned.is_empty() { @has_same_objects(old self) }
 
+  var deleted = Set.of(undone.newly_deleted)
+  maybe_deleted = Set.of(undone.maybe_deleted)
   for number in reverse undone.made {
-    if not @is_holder(number) { @short_lived.add(number) }
+    // If it has lost its identifier, it didn't outlast the call that made it.
+    is_guide = not @is_holder(number)
+    if is_guide { @unconfirmed.add(number) }
     @release(number)
-    if @objects[number].predecessor is some(earlier) { @replaced.swap_remove(earlier) }
+    earlier = @objects[number].predecessor else continue
+    @replaced.swap_remove(earlier)
+    if is_guide and maybe_deleted.has(earlier) { deleted.swap_remove(earlier) }
   }
 
   @restore(undone.used)
   for number in undone.newly_deleted { @deleted.swap_remove(number) }
   @deleted.extend(undone.revived)
 
-  // The pairs count all at once, so every object is found before any is changed. An old identifier
-  // means what the undone command deleted, even if another object has that identifier by now.
-  deleted = Set.of(undone.newly_deleted)
-  numbers =
-    returned.map(((old_id, _)) => { @latest_among(deleted, old_id) else @number_of(old_id) })
+  // The pairs count all at once, so every object is found before any is changed.
+  used = Set.of(undone.used)
+  numbers = returned.map(((old_id, _)) => {
+    @deleted_or_used(old_id, deleted, used) else @number_of(old_id)
+  })
 
   for at, number in numbers {
+    @confirm(number)
     @release(number)
     @objects[number].id = returned[at].1
     @hold(number)
@@ -90,9 +118,15 @@ pub fn Identities.redo<Id: Owned + Key + Copy>(edit self, redone: Trace) {
   for number in redone.revived { @deleted.swap_remove(number) }
   @deleted.extend(redone.newly_deleted)
   for number in redone.made {
-    edit numbers = @holders.get_or_insert(@objects[number].id, [])
-    numbers.insert(if @short_lived.has(number) { 0 } else { numbers.size }, number)
     if @objects[number].predecessor is some(earlier) { @replaced.add(earlier) }
+
+    // A guide doesn't come back, so whatever has its identifier by now keeps it.
+    id = @objects[number].id
+    if @unconfirmed.has(number) and @holder(id) is some(other) and @may_exist(other) {
+      @holders[id].insert(0, number)
+    } else {
+      @hold(number)
+    }
   }
 }
 
@@ -106,8 +140,24 @@ fn Identities.restore<Id: Owned + Key + Copy>(edit self, numbers: [Int]) {
 
 fn Identities.holder(self, id: Id) -> Int? { try (try @holders.get(id)).last() }
 
-fn Identities.latest_among(self, numbers: Set<Int>, id: Id) -> Int? {
-  try (try @holders.get(id)).last_where(number => numbers.has(number))
+// Which of an undone command's objects an old identifier means. What it surely deleted comes first,
+// even if another object has that identifier by now.
+fn Identities.deleted_or_used(self, id: Id, deleted: Set<Int>, used: Set<Int>) -> Int? {
+  numbers = try @holders.get(id)
+  surely_deleted =
+    numbers.last_where(number => deleted.has(number) and not @unconfirmed.has(number))
+  try (surely_deleted else numbers.last_where(number => used.has(number) or deleted.has(number)))
+}
+
+fn Identities.may_exist(self, number: Int) -> Bool {
+  not (@deleted.has(number) or @replaced.has(number) or @unconfirmed.has(number))
+}
+
+// If a likely guide is there after all, then its call did replace an earlier object.
+fn Identities.confirm(edit self, number: Int) {
+  if @unconfirmed.swap_remove(number) and @objects[number].predecessor is some(earlier) {
+    @unconfirmed.swap_remove(earlier)
+  }
 }
 
 fn Identities.is_holder(self, number: Int) -> Bool { @holder(@objects[number].id) == number }

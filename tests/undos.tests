@@ -271,3 +271,27 @@ test "a redo doesn't give the guide an identifier that another object has by the
   expect steps(recorder) == "box input1, center object1, bold {name}"
   expect recorder.recording("m").gone.is_empty()
 }
+
+test "a guide's deletion isn't taken for that of an earlier object with its identifier" {
+  earlier = each<List<Report<Text, Int>>>(
+    [center(1, guide: 3)],
+    [command("label", [5], [3]), command("delete", [5])],
+  )
+
+  var recorder = recorded([command("box", [1], [2])].list() + earlier)
+  recorder.record(center(2, guide: 3))
+  recorder.record(command("fill", [2]))
+  recorder.undo([(2, 3)])
+  recorder.undo([(3, 2)])
+  recorder.record(command("bold", [2]))
+  expect steps(recorder).ends_with(", bold object1")
+}
+
+test "a call whose other object is still there did replace an earlier one" {
+  relabel = Report { ..center(1, guide: 10), operation: :call("relabel") }
+  var recorder = recorded([command("label", [1], [10]), relabel, deletion([1, 10])])
+  recorder.undo([(1, 10), (10, 20)])
+  recorder.undo([(10, 30)])
+  recorder.record(command("align", [30, 10]))
+  expect steps(recorder) == "label input1, align object1 input1"
+}
