@@ -295,3 +295,27 @@ test "a call whose other object is still there did replace an earlier one" {
   recorder.record(command("align", [30, 10]))
   expect steps(recorder) == "label input1, align object1 input1"
 }
+
+// A delete that takes other objects along, and lists at most the one that it used.
+fn deletion_with_others(object: Int, is_listed: Bool) -> Report<Text, Int> {
+  if is_listed { deletion([object]) } else { command("delete", [object]) }
+}
+
+// The valve is 2. Its label was 1, and went with it. The tank was 3, and has come back as 1.
+fn after_losing_label(is_listed: Bool) -> Recorder<Text, Int> {
+  var recorder = recorded([command("label", [2], [1])])
+  for object in [2, 3] { recorder.record(deletion_with_others(object, is_listed)) }
+  recorder.undo([(3, 1)])
+  recorder
+}
+
+test "a label that was deleted unreported is still the macro's own when it comes back" {
+  var recorder = after_losing_label(is_listed: each(false, true))
+  recorder.undo([(1, 3)])
+  recorder.record(command("bold", [3]))
+  expect steps(recorder) == "label input1, bold object1" and recorder.recording("m").inputs == [2]
+
+  recorder.record(command("fill", [1]))
+  recording = recorder.recording("m")
+  expect recording.inputs == [2, 1] and recording.gone.is_empty()
+}
