@@ -6,8 +6,14 @@
 import macros { Operation, Recorder, Recording, Report, SharedInputGone }
 import random { Rng }
 
-// A command, and the objects that existed before and after it. All are serial numbers.
-data Change { report: Report<Int, Int>, before: List<Int>, after: List<Int> }
+// A command, the objects that existed before and after it, and those that it deleted without
+// listing them at all. All are serial numbers.
+data Change {
+  report: Report<Int, Int>,
+  before: List<Int>,
+  after: List<Int>,
+  taken_along: List<Int> = [],
+}
 
 // `reports` is the list as it was before the undo, which took `removed` out of it.
 data Undo {
@@ -21,9 +27,13 @@ type Editor {
   reports_deletions: Bool,
   // Whether it may undo a change by making the object again, and redo a call by running it again.
   rebuilds: Bool,
+  // Whether a command may delete objects that its report doesn't list at all.
+  takes_along: Bool,
   // Each object's latest identifier, by its serial number.
   ids: List<Int> = [0, 1, 2, 3],
   existing: List<Int> = [0, 1, 2, 3],
+  // The objects that were deleted unreported, and whose identifier an undo then gave to another.
+  displaced: Set<Int> = Set(),
   done: List<Change> = [],
   undone: List<Change> = [],
   recorder: Recorder<Int, Int> = Recorder.new(),
@@ -54,6 +64,11 @@ fn Editor.create(edit self, count: Int) -> List<Int> {
 
 fn Editor.ids_of(self, objects: [Int]) -> List<Int> { objects.map(object => @ids[object]) }
 
+// The recorder can't follow an object that it was never told of.
+fn Editor.is_known(self, object: Int) -> Bool {
+  @expected.any(report => (report.used + report.created).has(object))
+}
+
 fn Editor.record(edit self, take report: Report<Int, Int>) {
   if not @reports_deletions { report.deleted.clear() }
   @recorder.record(Report {
@@ -82,9 +97,15 @@ fn Editor.perform(edit self, action: Int) {
     @some_of(if @reports_deletions and @rng.chance(0.2) { before } else { used }, 0.5)
   survivors = used.filter(object => not report.deleted.has(object))
   report.only_read = @some_of(survivors, 0.6)
-  @existing.retain(object => not report.deleted.has(object))
+  bystanders =
+    before.filter(object => not (used + report.deleted).has(object) and @is_known(object))
+  taken_along = @some_of(bystanders, if @takes_along { 0.3 } else { 0.0 })
+  @existing.retain(object => not (report.deleted + taken_along).has(object))
   is_call = @rng.chance(0.2)
-  if is_call { @draw_guide(edit report) }
+
+  // If an object that was taken along, a guide and a result had one identifier in turn, the report
+  // would be just that of a call which replaced the first with the last.
+  if is_call and not @takes_along { @draw_guide(edit report) }
   report.created = @create(@rng.below(3))
 
   // A call may keep an object back, and hand back some that it was given.
@@ -96,7 +117,7 @@ fn Editor.perform(edit self, action: Int) {
     @draw_guide(edit report)
   }
 
-  @done.push(Change { report, before, after: @existing })
+  @done.push(Change { report, before, after: @existing, taken_along })
   @undone.clear()
   @record(report)
 }
@@ -117,12 +138,36 @@ fn Editor.export_some(edit self, action: Int) {
   @recorder.record_without_undo(:command(action), @ids_of(used), values)
 }
 
+// Whether the next undo would bring back an object that was taken along, and README.md says that
+// its pair would be taken for another.
+fn Editor.would_mislead(self) -> Bool {
+  change = @done.last() else return false
+  change.taken_along.any(object => {
+    @ids_of(change.report.used + change.report.deleted).has(@ids[object])
+      or @displaced.any(other => {
+        @ids[other] == @ids[object]
+          and other != object
+          and (is_outside(object) or not is_outside(other))
+      })
+  })
+}
+
+// The objects that these changes deleted without reporting them as deleted.
+fn Editor.unreported(self, changes: [Change]) -> List<Int> {
+  changes.flat_map(change => {
+    change.taken_along + change.report.deleted.filter(_ => not @reports_deletions)
+  })
+}
+
+fn is_outside(object: Int) -> Bool { object < 4 }
+
 fn Editor.undo(edit self) {
   change = @done.pop() else return
   var returning = change.report.deleted.filter(object => change.before.has(object))
 
   // A pair can't tell a rebuilt object from a deleted one that comes back from the same identifier.
   shared_ids = @ids_of(returning)
+  returning.extend(change.taken_along)
   for object in @some_of(change.report.used, 0.4) {
     if @rebuilds and not shared_ids.has(@ids[object]) { returning.push(object) }
   }
@@ -132,9 +177,9 @@ fn Editor.undo(edit self) {
   for object in returning {
     old_id = @ids[object]
     @place(object)
-    if @ids[object] != old_id or not change.report.deleted.has(object) {
-      pairs.push((old_id, @ids[object]))
-    }
+    if @ids[object] != old_id or change.after.has(object) { pairs.push((old_id, @ids[object])) }
+    @displaced.swap_remove(object)
+    @displaced.extend(@unreported(@done).filter(other => @ids[other] == @ids[object]))
   }
 
   made = change.after.filter(object => not change.before.has(object))
@@ -149,6 +194,16 @@ fn Editor.undo(edit self) {
   @undone.push(change)
 }
 
+// Whether a redo would give one of a call's other objects the identifier of one that was taken
+// along. The reports are then just those of a guide, and of an object that's still there.
+fn Editor.would_pass_for_guide(self, change: Change) -> Bool {
+  gone = @ids_of(@unreported(@done + [change]))
+  @reports_deletions
+    and change.report.also_created.any(
+      object => change.after.has(object) and gone.has(@ids[object])
+    )
+}
+
 fn Editor.redo(edit self) {
   change = @undone.pop() else return
   all_made = (change.after + change.report.deleted).filter(object => not change.before.has(object))
@@ -157,7 +212,8 @@ fn Editor.redo(edit self) {
   draws_guides = @rebuilds and (not @reports_deletions or @rng.chance(0.5))
   made = all_made.filter(object => draws_guides or change.after.has(object))
   @existing.retain(object => change.after.has(object))
-  if made.all(object => @is_free(@ids[object])) and @undos.pop() is some(undo) {
+  has_same_ids = made.all(object => @is_free(@ids[object]))
+  if has_same_ids and not @would_pass_for_guide(change) and @undos.pop() is some(undo) {
     @existing.extend(made)
     @expected = if undo.has_export_since { @expected + undo.removed } else { undo.reports }
     @recorder.redo()
@@ -185,7 +241,8 @@ fn Editor.check(self) {
   recording = @recorder.recording("m")
 
   // Without deletions, only a reused identifier shows that a result is gone.
-  if not @reports_deletions {
+  lists_all_deletions = @reports_deletions and not @takes_along
+  if not lists_all_deletions {
     expected.macro.results.retain(name => recording.macro.results.has(name))
   }
 
@@ -194,7 +251,7 @@ fn Editor.check(self) {
 
   // The same goes for an input, so one whose identifier is free may have gone unnoticed.
   for at, input in expected.inputs {
-    if @reports_deletions or not @is_free(@ids[input]) {
+    if lists_all_deletions or not @is_free(@ids[input]) {
       expect recording.gone.has(at) == not @existing.has(input)
     }
   }
@@ -212,12 +269,12 @@ fn Editor.check(self) {
   }
 }
 
-fn check_history(seed: u64, reports_deletions: Bool, rebuilds: Bool) {
-  var editor = Editor { rng: random.new(seed), reports_deletions, rebuilds }
+fn check_history(seed: u64, reports_deletions: Bool, rebuilds: Bool, takes_along: Bool) {
+  var editor = Editor { rng: random.new(seed), reports_deletions, rebuilds, takes_along }
   for action in 0..30 {
     match editor.rng.below(12) {
       0..=2 => editor.perform(action)
-      3..=6 => editor.undo()
+      3..=6 => if not editor.would_mislead() { editor.undo() }
       7..=9 => editor.redo()
       else => editor.export_some(action)
     }
@@ -230,8 +287,9 @@ test "the macro is what the editor kept, as if no identifier had changed" (
   seed: u64,
   reports_deletions: Bool,
   rebuilds: Bool,
+  takes_along: Bool,
 ) {
   for offset in 0..10 {
-    check_history(seed +% u64(offset), reports_deletions, rebuilds)
+    check_history(seed +% u64(offset), reports_deletions, rebuilds, takes_along)
   }
 }
