@@ -1,7 +1,7 @@
 # Notes
 
 ## Open questions
-None.
+- Should a pair ever mean an object that was gone before the undone command ran? The owner's rule says that it means one that lost the identifier to an undo, even if a later command took along the one that has it now. That clashes with rules 1, 7 and 9 if the first is from outside and the second was made while recording, so just there the pair means the second. Elsewhere the owner's rule stands, and later steps can get the wrong object, as README.md warns. Making the exception for all objects would mend that.
 
 ## Rules that must always hold
 1. A replayed step works on the target that I chose and on what this replay made for it, and never on an object from the recording or from another target.
@@ -27,7 +27,7 @@ None.
 - A command that replaces a shared input and keeps its identifier has made a new object, so the later targets that share it fail.
 - A target whose macro hands back an object that it deleted is still applied.
 - Undoing a command from before the recording, or redoing that, doesn't change the macro. Redoing one that was undone before the recording fails.
-- In an undo's pairs, the old identifier is the last one that the object had. If several objects had it last, it means the one that the undone command deleted or used, and otherwise the one that has it now.
+- In an undo's pairs, the old identifier is the last one that the object had. An object that lost an identifier to an undo has it again once the one that took it has moved on.
 - `recorder.kept` and `undo` give each report with the identifiers that it came with, even if its objects have new ones by now.
 - A macro that only reads, and has no results, may be recorded as not on the undo stack too.
 - A call that lists an identifier as both used and created has handed that object back, so the object outlasts an undo of the call. If it's in `deleted` or `also_created` too, the call made a new one.

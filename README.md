@@ -85,6 +85,16 @@ demo/main.stet goes further, with nine steps, an undo, edits, a macro that calls
 
 **Tell `undo` which objects came back under new identifiers**, or they're taken for outside objects. The pairs count all at once, so two objects may trade identifiers. Use the new ones in later reports. The macro is what it would have been had none changed, and `inputs` and `targets` go by the identifiers that the objects have now.
 
+If several objects had a pair's old identifier last, it means the first of these:
+1. One that the undone command deleted, or else used.
+2. The latest one that lost it to an undo without being reported as deleted, such as a label that went along with its valve.
+3. The one that has it now.
+
+**The second is a guess, so list all that a command deletes if you can.** Otherwise a pair can be taken for the wrong object with no warning, and a replay may then work on the recording's own:
+- Say that a tank came back with the label's identifier, and a later command takes the tank along too. When that's undone, the tank's pair is taken for the label's. There's one exception: an outside object that was gone before the undone command ran is never chosen over one that was made while recording.
+- An object that was taken along loses to one that the same command listed, if both had the identifier. And if no report ever mentioned it, its pair is taken for whatever has its identifier now.
+- If a call lists such an object's identifier as both made and deleted, the recorder may not be able to tell a guide from a replacement.
+
 **Targets can't share an input that's gone**, because the recording left it deleted or its identifier went to another object. `targets` then fails with `SharedInputGone`, which names the first such parameter, and `recording.gone` has the positions of them all. The input that's being replaced may be gone. One that an undo brought back, or that a call only handed back, isn't. Targets that you write by hand aren't checked.
 
 **Report all that a macro created**, including through the macros that it calls. An object that you don't report is taken for an outside one: if a step uses it, it becomes an input, and a replay would work on the recording's own object. An `:applied` outcome lists only the results, so collect the identifiers as you run the commands. You can pass them all as `also_created`, since one that's in `created` too counts as a result.

@@ -12,6 +12,10 @@ type Object<Id: Owned> {
   // predecessor's alias, or else its own number. A number alone would hide that an identifier was
   // reused, which may be the only sign that the predecessor is gone.
   alias: Int,
+  // Whether a report made it.
+  is_made: Bool,
+  // Whether its latest pair came with the undo of a command that neither used nor deleted it.
+  was_taken_along: Bool = false,
 }
 
 // An object's number is its position in `objects`.
@@ -20,6 +24,8 @@ pub type Identities<Id: Owned + Key> {
   // The objects that had each identifier last, ending with the one that it stands for now. The
   // others are gone, but an undo may bring them back. One whose making is undone isn't listed.
   holders: Map<Id, List<Int>> = Map(),
+  // The objects that got their identifier from an undo, with the undone report's `order`.
+  placed_by_undo: Map<Int, Int> = Map(),
   // The predecessors of the listed objects. If one could have two successors, those might exist
   // together under one alias.
   replaced: Set<Int> = Set(),
@@ -29,12 +35,16 @@ pub type Identities<Id: Owned + Key> {
   unconfirmed: Set<Int> = Set(),
   // The objects that a report deleted, and that no later one used.
   deleted: Set<Int> = Set(),
+  report_count: Int = 0,
   // Whether an undo has ever changed an identifier.
   pub readonly have_changed: Bool = false,
 }
 
 // The numbers of a report's objects.
 pub data Trace {
+  // How many reports came before it, undone or not. It's -1 for a command from before the
+  // recording.
+  order: Int = -1,
   used: List<Int> = [],
   deleted: List<Int> = [],
   made: List<Int> = [],
@@ -68,45 +78,46 @@ pub fn Identities.follow<Id: Owned + Key + Copy, Action: Owned>(
     }
   }
 
-  made = made_ids(report).map(id => @add(id))
+  made = made_ids(report).map(id => @add(id, is_made: true))
   @unconfirmed.extend(made.filter(number => guides.had_last(@objects[number].id)))
 
   revived = used.filter(number => @deleted.swap_remove(number))
   newly_deleted = deleted.filter(number => @deleted.add(number))
-  Trace { used, deleted, made, revived, newly_deleted, maybe_deleted }
+  order = @report_count
+  @report_count += 1
+  Trace { order, used, deleted, made, revived, newly_deleted, maybe_deleted }
 }
 
 // Each pair has an old identifier and a new one.
 pub fn Identities.undo<Id: Owned + Key + Copy>(edit self, undone: Trace, returned: [(Id, Id)]) {
   claim if returned.is_empty() { @has_same_objects(old self) }
 
-  var deleted = Set.of(undone.newly_deleted)
-  maybe_deleted = Set.of(undone.maybe_deleted)
+  var not_deleted = Set.of(undone.maybe_deleted)
   for number in reverse undone.made {
-    // If it has lost its identifier, it didn't outlast the call that made it.
-    is_guide = not @is_holder(number)
+    is_guide = @is_guide(number)
     if is_guide { @unconfirmed.add(number) }
     @release(number)
     earlier = @objects[number].predecessor else continue
     @replaced.swap_remove(earlier)
-    if is_guide and maybe_deleted.has(earlier) { deleted.swap_remove(earlier) }
+    if not is_guide { not_deleted.swap_remove(earlier) }
   }
 
-  @restore(undone.used)
+  // What it used is there again, so each takes its identifier back from any that has had it since.
+  for number in @non_holders(undone.used) { @bring_back(number, @objects[number].id, undone) }
   for number in undone.newly_deleted { @deleted.swap_remove(number) }
   @deleted.extend(undone.revived)
 
   // The pairs count all at once, so every object is found before any is changed.
+  deleted = Set.of(undone.newly_deleted).difference(not_deleted)
   used = Set.of(undone.used)
   numbers = returned.map(((old_id, _)) => {
-    @deleted_or_used(old_id, deleted, used) else @number_of(old_id)
+    @deleted_or_used(old_id, deleted, used) else @loser_of(old_id, undone) else @number_of(old_id)
   })
 
   for at, number in numbers {
     @confirm(number)
-    @release(number)
-    @objects[number].id = returned[at].1
-    @hold(number)
+    @bring_back(number, returned[at].1, undone)
+    @objects[number].was_taken_along = not used.has(number) and not deleted.has(number)
     @have_changed = true
   }
 }
@@ -114,7 +125,7 @@ pub fn Identities.undo<Id: Owned + Key + Copy>(edit self, undone: Trace, returne
 pub fn Identities.redo<Id: Owned + Key + Copy>(edit self, redone: Trace) {
   claim @has_same_objects(old self)
 
-  @restore(redone.used)
+  for number in @non_holders(redone.used) { @give(number, @objects[number].id) }
   for number in redone.revived { @deleted.swap_remove(number) }
   @deleted.extend(redone.newly_deleted)
   for number in redone.made {
@@ -130,12 +141,18 @@ pub fn Identities.redo<Id: Owned + Key + Copy>(edit self, redone: Trace) {
   }
 }
 
-// These objects are there again, so each takes its identifier back from any that has had it since.
-fn Identities.restore<Id: Owned + Key + Copy>(edit self, numbers: [Int]) {
-  for number in numbers.filter(other => not @is_holder(other)) {
-    @release(number)
-    @hold(number)
-  }
+// After the undo, this object is there with this identifier.
+fn Identities.bring_back<Id: Owned + Key + Copy>(edit self, number: Int, id: Id, undone: Trace) {
+  if @holder(id) == number { return }
+  @give(number, id)
+  @placed_by_undo[number] = undone.order
+}
+
+// The object takes the identifier from any other that has it.
+fn Identities.give<Id: Owned + Key + Copy>(edit self, number: Int, id: Id) {
+  @release(number)
+  @objects[number].id = id
+  @hold(number)
 }
 
 fn Identities.holder(self, id: Id) -> Int? { try (try @holders.get(id)).last() }
@@ -147,6 +164,35 @@ fn Identities.deleted_or_used(self, id: Id, deleted: Set<Int>, used: Set<Int>) -
   surely_deleted =
     numbers.last_where(number => deleted.has(number) and not @unconfirmed.has(number))
   try (surely_deleted else numbers.last_where(number => used.has(number) or deleted.has(number)))
+}
+
+// The latest object that lost this identifier to an undo, though no report had shown that it was
+// gone. Some command must have taken it along, and that may be the undone one.
+fn Identities.loser_of(self, id: Id, undone: Trace) -> Int? {
+  numbers = try @holders.get(id)
+  holder = try numbers.last()
+  for at in reverse 1..numbers.size {
+    lost_to = @placed_by_undo.get(numbers[at]) else continue
+    loser = numbers[at - 1]
+    if not @may_exist(loser) { continue }
+
+    // If it was gone before the undone command ran, it can't be the one that's back. An outside
+    // object mustn't then be chosen over one of the recording's own, which would become an input.
+    was_gone_before = lost_to <= undone.order
+    if was_gone_before and @objects[holder].is_made and not @objects[loser].is_made { return none }
+    return loser
+  }
+
+  none
+}
+
+// Whether an object whose making is being undone turns out not to have outlasted that call. Either
+// it has lost its identifier, or the object that it might have replaced went with another command.
+fn Identities.is_guide(self, number: Int) -> Bool {
+  if not @is_holder(number) { return true }
+  object = @objects[number]
+  earlier = @objects[object.predecessor else return false]
+  @unconfirmed.has(number) and earlier.was_taken_along and earlier.id != object.id
 }
 
 fn Identities.may_exist(self, number: Int) -> Bool {
@@ -162,11 +208,15 @@ fn Identities.confirm(edit self, number: Int) {
 
 fn Identities.is_holder(self, number: Int) -> Bool { @holder(@objects[number].id) == number }
 
-fn Identities.number_of<Id: Owned + Key + Copy>(edit self, id: Id) -> Int {
-  @holder(id) else @add(id)
+fn Identities.non_holders(self, numbers: [Int]) -> List<Int> {
+  numbers.filter(number => not @is_holder(number))
 }
 
-fn Identities.add<Id: Owned + Key + Copy>(edit self, id: Id) -> Int {
+fn Identities.number_of<Id: Owned + Key + Copy>(edit self, id: Id) -> Int {
+  @holder(id) else @add(id, is_made: false)
+}
+
+fn Identities.add<Id: Owned + Key + Copy>(edit self, id: Id, is_made: Bool) -> Int {
   number = @objects.size
   predecessor = if @holder(id) is some(earlier) and @replaced.add(earlier) {
     some(earlier)
@@ -175,7 +225,7 @@ fn Identities.add<Id: Owned + Key + Copy>(edit self, id: Id) -> Int {
   }
 
   alias = predecessor.map(earlier => @objects[earlier].alias) else number
-  @objects.push(Object { id, predecessor, alias })
+  @objects.push(Object { id, predecessor, alias, is_made })
   @hold(number)
   number
 }
@@ -188,6 +238,7 @@ fn Identities.release(edit self, number: Int) {
   edit numbers = @holders[@objects[number].id]
   at = numbers.find_last_where(other => other == number) else panic("its making isn't undone")
   _ = numbers.remove(at)
+  _ = @placed_by_undo.swap_remove(number)
 }
 
 // The same report, with aliases in place of its identifiers.

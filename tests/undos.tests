@@ -319,3 +319,48 @@ test "a label that was deleted unreported is still the macro's own when it comes
   recording = recorder.recording("m")
   expect recording.inputs == [2, 1] and recording.gone.is_empty()
 }
+
+test "a pair means the tank if the undone command used or deleted it, and the label can wait" {
+  var recorder = after_losing_label(is_listed: each(false, true))
+  recorder.record(each(command("fill", [1]), Report { ..command("clear", [9]), deleted: [1] }))
+  recorder.undo([(1, 7)])
+  recorder.undo([(1, 3)])
+  recorder.record(command("align", [3, 7]))
+  expect steps(recorder) == "label input1, align object1 input2"
+  expect recorder.recording("m").inputs == [2, 7]
+}
+
+// This is the limit that README.md gives.
+test "a pair means the label even if the undone command took the tank along" {
+  var recorder = after_losing_label(is_listed: false)
+  recorder.record(command("delete", [9]))
+  recorder.undo([(1, 7)])
+  recorder.record(command("fill", [7]))
+  expect steps(recorder) == "label input1, delete input1, fill object1"
+}
+
+test "but it never means an outside object that was gone already, in place of the macro's own" {
+  // The note is 1, and goes with the valve. The box takes its identifier, and goes with the pump.
+  var recorder = recorded([command("move", [1]), command("box", [4], [3]), command("delete", [2])])
+  recorder.record(command("delete", [4]))
+  recorder.undo([(3, 1)])
+  if each(false, true) { recorder.redo() } else { recorder.record(command("delete", [4])) }
+  recorder.undo([(1, 7)])
+  recorder.undo([(1, 8)])
+  recorder.record(command("align", [7, 8]))
+  expect steps(recorder) == "move input1, box input2, align object1 input1"
+  expect recorder.recording("m").inputs == [8, 4]
+}
+
+test "a call whose guide had the label's identifier isn't taken to have deleted the label" {
+  var recorder = recorded([command("label", [2], [1]), command("delete", [2]), center(4, guide: 1)])
+  recorder.undo()
+  recorder.undo([(1, 3)])
+  recorder.redo()
+  recorder.redo()
+  recorder.record(command("fill", [4]))
+  recorder.undo([(4, 3)])
+  recorder.record_without_undo(:command("export"), [3])
+  recorder.undo([(3, 5)])
+  expect recorder.recording("m").inputs == [2, 5]
+}
