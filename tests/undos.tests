@@ -364,3 +364,52 @@ test "a call whose guide had the label's identifier isn't taken to have deleted 
   recorder.undo([(3, 5)])
   expect recorder.recording("m").inputs == [2, 5]
 }
+
+// Says why there's no macro, if there isn't.
+fn refusal(recorder: Recorder<Text, Int>) -> Text? {
+  _ = recorder.recording("m") catch error { return "{error}" }
+  none
+}
+
+fn unclear_at(step: Int) -> Text { "an undo left it unclear which object step {step} means" }
+
+// Deletes the valve, which is 2, and brings it back as 1.
+fn renumber_valve(edit recorder: Recorder<Text, Int>) {
+  recorder.record(deletion([2]))
+  recorder.undo([(2, 1)])
+}
+
+test "an export is refused if an undo from before the recording may have meant its object" {
+  var recorder = recorded([])
+  recorder.record_without_undo(:command("export"), [2])
+  renumber_valve(edit recorder)
+  recorder.undo([(1, 2)])
+  recorder.record(command("fill", [1]))
+  expect refusal(recorder) == unclear_at(1)
+}
+
+test "so is an undone step on that object, but only if it's redone" {
+  var recorder = recorded([command("fill", [2])])
+  renumber_valve(edit recorder)
+  recorder.undo()
+  recorder.undo([(1, 2)])
+
+  var redone = copy recorder
+  redone.redo()
+  redone.redo()
+  redone.record(command("bold", [1]))
+  expect refusal(redone) == unclear_at(1)
+
+  recorder.record(command("bold", [1]))
+  recording = recorder.recording("m")
+  expect steps(recorder) == "bold input1" and recording.inputs == [1] and recording.gone.is_empty()
+}
+
+test "there's no doubt about an object that no earlier undo gave a new identifier" {
+  var recorder = recorded([])
+  recorder.record_without_undo(:command("export"), [2])
+  if each(false, true) { recorder.undo([(2, 2)]) }
+  recorder.undo([(2, 5)])
+  recorder.record(command("fill", [5]))
+  expect steps(recorder) == "export input1, fill input1" and recorder.recording("m").inputs == [5]
+}
