@@ -1,9 +1,9 @@
 // Records random commands, undos and redos in an editor that gives an object any free identifier,
 // even when an undo brings it back. The editor also knows each object by a serial number that never
 // changes. The recorder, which only sees identifiers, has to make the macro that those would give.
-// It also has exports, which aren't on its undo stack.
+// It also has exports, which aren't on its undo stack, and deletes from before the recording.
 
-import macros { Operation, Recorder, Recording, Report, SharedInputGone }
+import macros { NotAResult, Operation, Recorder, Recording, Report, SharedInputGone }
 import random { Rng }
 
 // A command, the objects that existed before and after it, and those that it deleted without
@@ -13,6 +13,7 @@ data Change {
   before: List<Int>,
   after: List<Int>,
   taken_along: List<Int> = [],
+  is_before_recording: Bool = false,
 }
 
 // `reports` is the list as it was before the undo, which took `removed` out of it.
@@ -34,6 +35,12 @@ type Editor {
   existing: List<Int> = [0, 1, 2, 3],
   // The objects that were deleted unreported, and whose identifier an undo then gave to another.
   displaced: Set<Int> = Set(),
+  // The objects that an undo gave a new identifier, and the commands that use one that's in doubt.
+  renumbered: Set<Int> = Set(),
+  unclear: List<Operation<Int>> = [],
+  // The identifiers that an object in doubt has given up. For all that the reports say, it's still
+  // there, so one that comes back from before the recording with such an identifier passes for it.
+  vacated: Set<Int> = Set(),
   done: List<Change> = [],
   undone: List<Change> = [],
   recorder: Recorder<Int, Int> = Recorder.new(),
@@ -82,6 +89,7 @@ fn Editor.record(edit self, take report: Report<Int, Int>) {
     has_other_effects: report.has_other_effects,
   })
 
+  @unclear.retain(operation => operation != report.operation)
   @expected.push(report)
   @undos.clear()
 }
@@ -105,7 +113,8 @@ fn Editor.perform(edit self, action: Int) {
 
   // If an object that was taken along, a guide and a result had one identifier in turn, the report
   // would be just that of a call which replaced the first with the last.
-  if is_call and not @takes_along { @draw_guide(edit report) }
+  is_all_listed = taken_along.is_empty() and @done.all(change => change.taken_along.is_empty())
+  if is_call and is_all_listed { @draw_guide(edit report) }
   report.created = @create(@rng.below(3))
 
   // A call may keep an object back, and hand back some that it was given.
@@ -128,6 +137,19 @@ fn Editor.draw_guide(edit self, edit call: Report<Int, Int>) {
   call.also_created.extend(guides)
   call.deleted.extend(guides)
   @existing.retain(object => not guides.has(object))
+}
+
+fn Editor.delete_before_recording(edit self, object: Int) {
+  before = copy @existing
+  @existing.retain(other => other != object)
+  report = Report<Int, Int> { operation: :command(-1) }
+  @done.push(Change {
+    report,
+    before,
+    after: @existing,
+    taken_along: [object],
+    is_before_recording: true,
+  })
 }
 
 fn Editor.export_some(edit self, action: Int) {
@@ -161,6 +183,16 @@ fn Editor.unreported(self, changes: [Change]) -> List<Int> {
 
 fn is_outside(object: Int) -> Bool { object < 4 }
 
+// The recorder isn't told what a redo from before the recording deletes. So if no other object has
+// the old identifier, the returning one seems to have it still.
+fn Editor.doubt(edit self, others: [Int], old_id: Int, returning: Int) {
+  holder = others.first_where(object => @ids[object] == old_id) else returning
+  if not @renumbered.has(holder) { return }
+  if holder == returning { @vacated.add(old_id) }
+  reports = @expected + @undos.flat_map(undo => undo.removed)
+  @unclear.append(operations(reports.filter(report => report.used.has(holder))))
+}
+
 fn Editor.undo(edit self) {
   change = @done.pop() else return
   var returning = change.report.deleted.filter(object => change.before.has(object))
@@ -177,6 +209,13 @@ fn Editor.undo(edit self) {
   for object in returning {
     old_id = @ids[object]
     @place(object)
+    if @ids[object] != old_id {
+      if change.is_before_recording { @doubt(change.after, old_id, object) }
+      @renumbered.add(object)
+    } else if change.is_before_recording and @vacated.has(old_id) {
+      @renumbered.add(object)
+    }
+
     if @ids[object] != old_id or change.after.has(object) { pairs.push((old_id, @ids[object])) }
     @displaced.swap_remove(object)
     @displaced.extend(@unreported(@done).filter(other => @ids[other] == @ids[object]))
@@ -190,7 +229,7 @@ fn Editor.undo(edit self) {
   @undos.push(Undo { reports: @expected, removed })
   @expected.retain(report => not removed.has(report))
   left_out = @recorder.undo(pairs)
-  expect operations(left_out) == operations(removed[1..])
+  expect operations(left_out) == operations(removed).filter(one => one != change.report.operation)
   @undone.push(change)
 }
 
@@ -230,11 +269,26 @@ fn operations(reports: [Report<Int, Int>]) -> List<Operation<Int>> {
   reports.map(report => report.operation)
 }
 
+// Whether a command isn't scratch work. Handing back every object keeps `NotAResult` out of the
+// way.
+fn Editor.stays(self, operation: Operation<Int>) -> Bool {
+  reports =
+    @expected.map(report => Report { ..report, created: report.also_created + report.created })
+  Recording.of("m", reports).macro.steps.any(step => step.operation == operation)
+}
+
 fn Editor.check(self) {
   expect @recorder.can_redo() == not @undos.is_empty()
   expect operations(@recorder.kept) == operations(@expected)
+  is_unclear = @expected.map(report => @unclear.has(report.operation) and @stays(report.operation))
+  if is_unclear.find(true) is some(at) {
+    expect @recorder.recording("m") fails found
+      and "{found}" == "an undo left it unclear which object step {at + 1} means"
+    return
+  }
+
   var expected = Recording.of("m", @expected) catch refusal {
-    expect @recorder.recording("m") fails found and found == refusal
+    expect @recorder.recording("m") fails NotAResult(found) and found == refusal
     return
   }
 
@@ -249,8 +303,13 @@ fn Editor.check(self) {
   expect recording.macro == expected.macro
   expect recording.inputs == @ids_of(expected.inputs)
 
-  // The same goes for an input, so one whose identifier is free may have gone unnoticed.
+  // The same goes for an input, so one whose identifier is free may have gone unnoticed. So may
+  // one that a redo from before the recording deleted.
   for at, input in expected.inputs {
+    if @done.any(change => change.is_before_recording and change.taken_along.has(input)) {
+      continue
+    }
+
     if lists_all_deletions or not @is_free(@ids[input]) {
       expect recording.gone.has(at) == not @existing.has(input)
     }
@@ -269,8 +328,15 @@ fn Editor.check(self) {
   }
 }
 
-fn check_history(seed: u64, reports_deletions: Bool, rebuilds: Bool, takes_along: Bool) {
+fn check_history(
+  seed: u64,
+  reports_deletions: Bool,
+  rebuilds: Bool,
+  takes_along: Bool,
+  earlier_deletes: Int,
+) {
   var editor = Editor { rng: random.new(seed), reports_deletions, rebuilds, takes_along }
+  for object in 0..earlier_deletes { editor.delete_before_recording(object) }
   for action in 0..30 {
     match editor.rng.below(12) {
       0..=2 => editor.perform(action)
@@ -290,6 +356,22 @@ test "the macro is what the editor kept, as if no identifier had changed" (
   takes_along: Bool,
 ) {
   for offset in 0..10 {
-    check_history(seed +% u64(offset), reports_deletions, rebuilds, takes_along)
+    check_history(seed +% u64(offset), reports_deletions, rebuilds, takes_along, earlier_deletes: 0)
+  }
+}
+
+test "after undos from before the recording, it's that macro or a refusal for an object in doubt" (
+  seed: u64,
+  reports_deletions: Bool,
+  rebuilds: Bool,
+) {
+  for offset in 0..10 {
+    check_history(
+      seed +% u64(offset),
+      reports_deletions,
+      rebuilds,
+      takes_along: false,
+      earlier_deletes: 2,
+    )
   }
 }
