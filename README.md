@@ -73,7 +73,7 @@ demo/main.stet goes further, with nine steps, an undo, edits, a macro that calls
 | `recorder.record_without_undo(operation, used, values)` | Adds a command that isn't on your undo stack, such as an export. It may only read its objects. `values` can be left out. |
 | `recorder.undo()`, `redo()` | Follow the user's undo and redo, one command at a time. `undo` returns any other reports that had to go with it. If `redo` fails, `record` the command again. If your redo gives a recorded command's objects other identifiers than they had last, call `record` in place of `redo`. |
 | `recorder.undo([(10, 20)])` | An undo that brought objects back under new identifiers, as pairs of old and new. |
-| `recorder.recording(name)` | Returns the `macro` so far, and the `inputs` that its parameters stood for. It can fail with `NotAResult`, as below. |
+| `recorder.recording(name)` | Returns the `macro` so far, and the `inputs` that its parameters stood for. It can fail with `UnclearObject` or `NotAResult`, as below. |
 | `recording.targets(original, objects)` | Makes a target for each object, in place of one input. The other inputs, such as a layer, stay the same. It can fail with `SharedInputGone`, as below. |
 
 **Each `record` has to be one entry on your undo stack.** If that doesn't suit you, keep the list of reports yourself, and call `Recording.of(name, reports)`. For an export, or any other command that you give to `record_without_undo`:
@@ -94,6 +94,15 @@ If several objects had a pair's old identifier last, it means the first of these
 - Say that a tank came back with the label's identifier, and a later command takes the tank along too. When that's undone, the tank's pair is taken for the label's. There's one exception: an outside object that was gone before the undone command ran is never chosen over one that was made while recording.
 - An object that was taken along loses to one that the same command listed, if both had the identifier. And if no report ever mentioned it, its pair is taken for whatever has its identifier now.
 - If a call lists such an object's identifier as both made and deleted, the recorder may not be able to tell a guide from a replacement.
+
+**Undoing a command from before the recording can put an object in doubt.** That happens if an earlier undo gave the object a new identifier, and this one has that as a pair's old identifier while the object still has it. The pair could mean that object, or one that the recorder never saw. `recording` then fails with `UnclearObject` if the object is used by a step that would stay, and that was reported before this undo. Its `step` is the first such report's position in `recorder.kept`:
+```
+an undo left it unclear which object step 1 means
+```
+The recorder is unchanged, so the user can undo that step and go on. An export can't be undone, so that takes a new recording. The check has limits:
+- It refuses even if the pair did mean that object, and the macro would have been right.
+- **It doesn't cover an object that no undo gave a new identifier.** If commands from before the recording reused its identifier, a pair for another object can still be taken for it.
+- The recorder isn't told what such a command deletes when it's redone, so the warnings above about objects that were taken along apply to those too.
 
 **Targets can't share an input that's gone**, because the recording left it deleted or its identifier went to another object. `targets` then fails with `SharedInputGone`, which names the first such parameter, and `recording.gone` has the positions of them all. The input that's being replaced may be gone. One that an undo brought back, or that a call only handed back, isn't. Targets that you write by hand aren't checked.
 

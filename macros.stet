@@ -25,6 +25,7 @@ pub type Recorder<Action: Owned, Id: Owned + Key> = recorder.Recorder<Action, Id
 pub type Report<Action: Owned, Id: Owned> = recording.Report<Action, Id>
 pub type Recording<Action: Owned, Id: Owned> = recording.Recording<Action, Id>
 pub type NothingToRedo = recorder.NothingToRedo
+pub type UnclearObject = recorder.UnclearObject
 pub type NotAResult = recording.NotAResult
 pub type NotAnInput = recording.NotAnInput
 pub type SharedInputGone = recording.SharedInputGone

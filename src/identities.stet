@@ -16,6 +16,10 @@ type Object<Id: Owned> {
   is_made: Bool,
   // Whether its latest pair came with the undo of a command that neither used nor deleted it.
   was_taken_along: Bool = false,
+  // Whether an undo has given it a new identifier.
+  is_renumbered: Bool = false,
+  // It's in doubt for the reports whose `order` is less than this.
+  in_doubt_before: Int = 0,
 }
 
 // An object's number is its position in `objects`.
@@ -110,13 +114,19 @@ pub fn Identities.undo<Id: Owned + Key + Copy>(edit self, undone: Trace, returne
   // The pairs count all at once, so every object is found before any is changed.
   deleted = Set.of(undone.newly_deleted).difference(not_deleted)
   used = Set.of(undone.used)
-  numbers = returned.map(((old_id, _)) => {
+  var numbers = returned.map(((old_id, _)) => {
     @deleted_or_used(old_id, deleted, used) else @loser_of(old_id, undone) else @number_of(old_id)
   })
 
+  if undone.order < 0 {
+    for at, (old_id, _) in returned { numbers[at] = @set_apart(numbers[at], old_id) }
+  }
+
   for at, number in numbers {
+    (old_id, new_id) = returned[at]
     @confirm(number)
-    @bring_back(number, returned[at].1, undone)
+    @bring_back(number, new_id, undone)
+    if new_id != old_id { @objects[number].is_renumbered = true }
     @objects[number].was_taken_along = not used.has(number) and not deleted.has(number)
     @have_changed = true
   }
@@ -186,6 +196,24 @@ fn Identities.loser_of(self, id: Id, undone: Trace) -> Int? {
   none
 }
 
+// A command from before the recording may bring back an object that the recorder never saw. If its
+// old identifier is one that an undo gave to a known object, the pair could mean either. The known
+// one is then in doubt, and stays where it is while a new one stands for whichever has moved.
+fn Identities.set_apart<Id: Owned + Key + Copy>(edit self, meant: Int, old_id: Id) -> Int {
+  holder = @number_of(old_id)
+  if not @objects[holder].is_renumbered { return meant }
+  @objects[holder].in_doubt_before = @report_count
+  if meant != holder { return meant }
+
+  moved = @add(old_id, is_made: false)
+  @objects[moved].is_renumbered = true
+  moved
+}
+
+pub fn Identities.is_unclear(self, report: Trace) -> Bool {
+  report.used.any(number => report.order < @objects[number].in_doubt_before)
+}
+
 // Whether an object whose making is being undone turns out not to have outlasted that call. Either
 // it has lost its identifier, or the object that it might have replaced went with another command.
 fn Identities.is_guide(self, number: Int) -> Bool {
@@ -218,7 +246,7 @@ fn Identities.number_of<Id: Owned + Key + Copy>(edit self, id: Id) -> Int {
 
 fn Identities.add<Id: Owned + Key + Copy>(edit self, id: Id, is_made: Bool) -> Int {
   number = @objects.size
-  predecessor = if @holder(id) is some(earlier) and @replaced.add(earlier) {
+  predecessor = if is_made and @holder(id) is some(earlier) and @replaced.add(earlier) {
     some(earlier)
   } else {
     none

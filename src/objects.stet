@@ -38,6 +38,11 @@ fn Objects.remains<Id: Owned + Key>(self, number: Int) -> Bool {
   @all.get(number) is some(object) and not object.is_deleted and @newest.get(object.id) == number
 }
 
+// Says of each object whether it was made while recording, and ended up deleted.
+fn Objects.are_temporary<Id: Owned + Key>(self) -> List<Bool> {
+  @all.map(object => object.is_deleted and object.origin is not :outside)
+}
+
 // Returns the objects that the report used, and adds those that it may have altered to `changed`.
 fn Objects.follow_uses<Id: Owned + Key + Copy, Action: Owned>(
   edit self,

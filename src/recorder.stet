@@ -3,7 +3,7 @@
 import ./definition { Operation }
 import ./identities { Identities, Trace }
 import ./positions { Positions, parts_settle_the_whole }
-import ./recording { NotAResult, Recording, Report }
+import ./recording { NotAResult, Recording, Report, would_stay }
 
 pub type Recorder<Action: Owned, Id: Owned + Key> {
   // The commands that haven't been undone, oldest first, with the identifiers that they were
@@ -76,7 +76,7 @@ fn Recorder.latest_undoable(self) -> Int? { @entries.find_last_where(entry => en
 
 // Leaves out the latest command that's on the undo stack. Any command that read an object which it
 // made is left out too, and those are returned. Undoing one from before the recording doesn't
-// change the macro.
+// change the macro, but may put an object in doubt, as `UnclearObject` says.
 //
 // `returned` has the old and the new identifier of each object that came back under a new one.
 pub fn Recorder.undo<Action: Owned + Copy, Id: Owned + Key + Copy>(
@@ -176,14 +176,29 @@ pub fn Recorder.redo<Action: Owned, Id: Owned + Key + Copy>(edit self) fails Not
   }
 }
 
+// A step uses an object whose identifier is no longer known. An undo gave it a new one, and then an
+// undo of a command from before the recording had that as a pair's old identifier.
+pub data UnclearObject {
+  // The position of the report that uses it, counted from 0.
+  step: Int,
+}
+
+UnclearObject is Shown {
+  fn text(self) -> Text {
+    "an undo left it unclear which object step {@step + 1} means"
+  }
+}
+
 // Makes a macro of the commands so far. The recorder can go on afterward, even if this fails.
 pub fn Recorder.recording<Action: Owned + Copy, Id: Owned + Key + Copy>(
   self,
   name: Str,
-) -> Recording<Action, Id> fails NotAResult {
+) -> Recording<Action, Id> fails NotAResult | UnclearObject {
   if not @identities.have_changed { return Recording.of(name, @kept) }
 
   reports = List.filled_by(@kept.size, at => @identities.aliased(@kept[at], @entries[at].objects))
+  if @first_unclear_step(reports) is some(step) { fail UnclearObject { step } }
+
   Recording { macro, inputs, gone, .. } = Recording.of(name, reports)
   Recording {
     macro,
@@ -191,6 +206,16 @@ pub fn Recorder.recording<Action: Owned + Copy, Id: Owned + Key + Copy>(
     gone: gone.union(@identities.displaced(inputs)),
     superseded: @identities.superseded(inputs),
   }
+}
+
+fn Recorder.first_unclear_step(self, reports: [Report<Action, Int>]) -> Int? {
+  is_unclear = @entries.map(entry => @identities.is_unclear(entry.objects))
+  if not is_unclear.has(true) { return none }
+  for at, stays in would_stay(reports) {
+    if stays and is_unclear[at] { return at }
+  }
+
+  none
 }
 
 // A law about several calls, which is only here for its proof: a command that's undone leaves no

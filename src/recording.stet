@@ -119,8 +119,7 @@ pub fn Recording.of<Action: Owned + Copy, Id: Owned + Key + Copy>(
 
   var objects = Objects<Id> {}
   footprints = objects.follow_all(reports)
-  is_temporary = objects.all.map(object => object.is_deleted and object.origin is not :outside)
-  is_needed = scratch.needed_steps(footprints, is_temporary)
+  is_needed = scratch.needed_steps(footprints, objects.are_temporary())
   proof only_scratch_is_dropped(objects, is_needed, reports, footprints)
 
   var draft = Draft<Action, Id> { recording: Recording { macro: Macro { name }, inputs: [] } }
@@ -149,6 +148,15 @@ pub fn Recording.of<Action: Owned + Copy, Id: Owned + Key + Copy>(
   proof names_are_right(draft, objects, is_needed, reports, footprints)
   proof results_are_right(draft, objects, is_needed, reports, footprints)
   draft.recording
+}
+
+// Says of each report whether it would become a step, or be dropped as scratch work.
+pub fn would_stay<Action: Owned, Id: Owned + Key + Copy>(
+  reports: [Report<Action, Id>],
+) -> List<Bool> {
+  var objects = Objects<Id> {}
+  footprints = objects.follow_all(reports)
+  scratch.needed_steps(footprints, objects.are_temporary())
 }
 
 pub data NotAnInput {}

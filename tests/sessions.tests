@@ -1,7 +1,9 @@
 // Records generated sessions in a small editor, and compares their replays with doing the same
 // things by hand. It uses the package only as another program would.
 
-import macros { Host, HostError, Library, Macro, Recorder, Recording, Replay, Report, Step }
+import macros {
+  Host, HostError, Library, Macro, NotAResult, Recorder, Recording, Replay, Report, Step,
+}
 
 type Action = draw | duplicate | split | paint(u8) | blend | erase | cut | paste
 
@@ -275,7 +277,7 @@ fn check_session(gestures: [Gesture], reuses_ids: Bool, is_careful: Bool, failin
   var editor = Editor { reuses_ids }
   pairs = ["a", "b", "c", "d"].map(name => [editor.add("{name}1"), editor.add("{name}2")].list())
   recorder = by_hand(edit editor, pairs[0], gestures, is_careful)
-  recording = recorder.recording("session") catch refusal {
+  recording = recorder.recording("session") catch NotAResult(refusal) {
     expect not is_careful
     callee = refusal.callee else panic("only macros keep objects back here")
     expect recorder.kept[refusal.step].used.any(

@@ -1,6 +1,6 @@
 // Recordings in which an undo does more than take back the latest report.
 
-import macros { Host, Library, Recorder, Replay, Report, SharedInputGone }
+import macros { Host, Library, Recorder, Replay, Report, SharedInputGone, UnclearObject }
 
 fn command(action: Str, used: [Int], created: [Int] = []) -> Report<Text, Int> {
   Report { operation: :command(action), used, created }
@@ -412,4 +412,65 @@ test "there's no doubt about an object that no earlier undo gave a new identifie
   recorder.undo([(2, 5)])
   recorder.record(command("fill", [5]))
   expect steps(recorder) == "export input1, fill input1" and recorder.recording("m").inputs == [5]
+}
+
+test "the refusal names the first step that came before that undo and uses the object" {
+  var recorder = recorded([command("move", [8]), command("fill", [2]), command("bold", [2])])
+  renumber_valve(edit recorder)
+  for _ in 0..3 { recorder.undo() }
+  recorder.undo([(1, 2)])
+  recorder.record_without_undo(:command("export"), [1, 2])
+  for _ in 0..4 { recorder.redo() }
+  expect recorder.recording("m") fails UnclearObject { step: 2 }
+
+  // The user can undo those steps, and go on.
+  for _ in 0..2 { recorder.undo() }
+  expect steps(recorder) == "export input1 input2, move input3"
+  expect recorder.recording("m").inputs == [1, 2, 8]
+}
+
+test "scratch work on an object that's in doubt is dropped, with no refusal" {
+  var recorder = recorded([Report { ..command("duplicate", [2], [9]), only_read: [2] }])
+  renumber_valve(edit recorder)
+  recorder.undo()
+  recorder.undo([(1, 2)])
+  recorder.redo()
+  recorder.redo()
+  expect refusal(recorder) == unclear_at(1)
+
+  recorder.record(deletion([9]))
+  expect steps(recorder) == ""
+}
+
+test "either identifier of an unclear pair can be put in doubt again" {
+  var recorder = recorded([])
+  renumber_valve(edit recorder)
+  recorder.undo([(1, 2)])
+  id = each(1, 2)
+  recorder.record_without_undo(:command("export"), [id])
+  expect refusal(recorder) is none
+
+  recorder.undo([(id, 3)])
+  expect refusal(recorder) == unclear_at(1)
+}
+
+test "an object isn't in doubt over an identifier that it has given up" {
+  var recorder = recorded([])
+  recorder.record_without_undo(:command("export"), [2])
+  renumber_valve(edit recorder)
+  recorder.redo()
+  recorder.undo([(1, 4)])
+  recorder.undo([(1, 2)])
+  expect recorder.recording("m").inputs == [4]
+}
+
+test "a redo doesn't give a guide the identifier of an object that's in doubt" {
+  var recorder = recorded([center(5, guide: 1)])
+  renumber_valve(edit recorder)
+  recorder.undo()
+  recorder.undo([(1, 2)])
+  recorder.redo()
+  recorder.redo()
+  recorder.record(command("fill", [1]))
+  expect steps(recorder) == "center input1, fill input2"
 }
