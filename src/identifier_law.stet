@@ -3,7 +3,8 @@
 part of replay
 
 // Whatever the host does, each identifier in a command or a result was created since the current
-// target's savepoint, or is one of that target's that no finished target has created.
+// target's savepoint, or is one of that target's that no finished target has made. A command's
+// other objects count as made, but can't be handed out for that.
 pub fn identifiers_stay_with_their_target(
   library: Library<Int>,
   macro: Str,
@@ -30,11 +31,11 @@ pub fn identifiers_stay_with_their_target(
           some(:commit) | some(:roll_back) | none => {}
         }
       }
-      :succeeded(created) => if replay.is_waiting() {
+      :succeeded(created, also_created) => if replay.is_waiting() {
         position = replay.position
         if replay.phase is :applying(_, _) {
           allowed.extend(created)
-          made.extend(created)
+          made.extend(also_created + created)
         }
 
         replay.succeeded(created)

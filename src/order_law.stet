@@ -6,7 +6,7 @@ part of replay
 data Attempt {
   target: List<Handle<Int>> = [],
   settings: Map<Text, Text> = Map(),
-  // What each command that succeeded has created, and all of those identifiers in one list.
+  // What each command that succeeded has created, and those and its other objects in one list.
   answers: List<List<Handle<Int>>> = [],
   made: List<Int> = [],
   // Whether a command failed, or was held back because an object was gone.
@@ -52,7 +52,9 @@ pub fn every_step_is_replayed_in_order(
         request = attempt.ask(edit replay)
         spec is_right = is_right and is_right_request(request, attempt, expected)
       }
-      :succeeded(created) => if replay.is_waiting() { attempt.succeed(edit replay, created) }
+      :succeeded(created, also_created) => if replay.is_waiting() {
+        attempt.succeed(edit replay, created, also_created)
+      }
       :failed => if replay.is_waiting() { attempt.refuse(edit replay) }
       :cancel => replay.cancel()
       :retry => replay.retry() catch _ {}
@@ -152,7 +154,7 @@ fn Attempt.ask(edit self, edit replay: Replay<Int, Int>) -> Request<Int, Int>? {
   request
 }
 
-fn Attempt.succeed(edit self, edit replay: Replay<Int, Int>, created: [Int]) {
+fn Attempt.succeed(edit self, edit replay: Replay<Int, Int>, created: [Int], also_created: [Int]) {
   proved require replay.is_waiting() and is_on_course(replay, self)
 
   claim is_on_course(replay, self) and is_same_job(replay, old replay)
@@ -165,11 +167,11 @@ fn Attempt.succeed(edit self, edit replay: Replay<Int, Int>, created: [Int]) {
   if replay.phase is :applying(walk, count) {
     proof next_is_expected(replay, self, walk)
     if created.size == count {
-      since = @made.size + created.size
+      since = @made.size + also_created.size + created.size
       answer = created.map(id => Handle { id, since })
       proof answer_keeps_course(replay, self, walk, answer)
       @answers.push(answer)
-      @made.extend(created)
+      @made.extend(also_created + created)
       @done = proof_only(if walk.due(replay.library) is some(due) { @done + [due] } else { @done })
     } else {
       @has_failed_command = true

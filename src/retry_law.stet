@@ -26,7 +26,7 @@ pub fn applied_targets_are_left_alone(
         if request is some(:begin(target)) { current = target }
         if request is not none and applied.has(current) { return false }
       }
-      :succeeded(created) => if replay.is_waiting() {
+      :succeeded(created, _) => if replay.is_waiting() {
         is_commit = replay.phase is :committing(_)
         replay.succeeded(created)
         if is_commit {

@@ -3,7 +3,12 @@
 part of replay
 
 // Anything that a host can do. An event that's out of turn is ignored.
-pub type Event = next | succeeded(List<Int>) | failed | cancel | retry
+pub type Event =
+  | next
+  | succeeded(created: List<Int>, also_created: List<Int>)
+  | failed
+  | cancel
+  | retry
 
 // The document as the host sees it, going only by the requests and its own answers.
 type Document =
@@ -86,7 +91,7 @@ pub fn targets_are_all_or_nothing(
     invariant every at, outcome in replay.outcomes { (outcome is :applied(_)) == committed.has(at) }
 
     before = copy replay.outcomes
-    is_answer = event is :succeeded(_) | :failed and pending is not none
+    is_answer = event is :succeeded(_, _) | :failed and pending is not none
     match event {
       :next => if pending is none {
         pending = replay.next()
@@ -119,7 +124,7 @@ pub fn targets_are_all_or_nothing(
           continue
         }
       }
-      :succeeded(created) => if pending.take() is some(request) {
+      :succeeded(created, also_created) => if pending.take() is some(request) {
         replay.succeeded(created)
         is_ok = if request is :apply(command) {
           created.size == command.created_count
@@ -137,7 +142,7 @@ pub fn targets_are_all_or_nothing(
             made.clear()
             if targets[current].objects.any(id => taken.has(id)) { document = :spoiled }
           }
-          :apply(_) => made.extend(created)
+          :apply(_) => made.extend(also_created + created)
           :commit => {
             committed.push(current)
             taken.extend(made)
