@@ -42,7 +42,7 @@
 - Macros call each other by name, so a caller runs the latest version. A replay keeps the versions that it started with.
 - A save is only refused as `:reordered` if nothing else is wrong with it.
 - If any target has the wrong number of identifiers, the replay doesn't start. The error is about the first target with that fault or an unknown setting, and its identifiers are checked first.
-- A command that creates more or fewer objects than its step names fails its target.
+- A command that creates more or fewer objects than its step names fails its target. Its other objects don't count toward that.
 - If a savepoint can't be set, that target fails with no rollback. If a rollback fails, the other targets are skipped.
 - A cancel doesn't take back a commit that was already handed out.
 - During a retry, a target shows its previous outcome until it has a new one. The previous one doesn't count for another retry, which is refused until this one is over.

@@ -139,12 +139,20 @@ Calls pass objects by position. So `define` refuses to replace a macro that anot
 
 Targets may share objects, and you may reuse the identifier of an object that's gone. If an applied target has created an object with an identifier that a later one lists, the later one fails with `:input_gone` before any of its commands is run. And if a target's own command takes the identifier of an object that a later step uses, that step fails with `:object_gone`. So list an object as `created` only if it's new, and not if a command changed it in place.
 
+**If a command makes objects besides those that it was recorded as `created`, answer with those too,** as `also_created`. There can be any number. They count as that target's in both of those checks, but no step gets them and they aren't results. One that's in both lists counts as created. For a replay that's run whole, give your host this method, which then gets every command:
+```
+fn apply_with_others(edit self, action: Action, used: [Int], values: Map<Text, Text>) -> Made<Int> {
+  …
+  Made { created: [body], also_created: [handle] }
+}
+```
+
 `host.run_replay(edit replay)` does the whole job, and returns the outcomes. `host.finish_replay(edit replay)` is the same, but returns nothing. Either way, your replay knows afterward what was done. To show progress, wait for a server or offer a Cancel button, drive it yourself instead. Call `replay.next()` until it returns none, and answer each request with `replay.succeeded()` or `replay.failed(reason)` before you ask for another. `replay.outcomes` has one entry for each target that's over, or for every target during a retry.
 
 | Request | What you do |
 |-|-|
 | `:begin(target)` | Set a savepoint. |
-| `:apply(command)` | Run `command.action` on `command.used` with `command.values`, and answer `succeeded(created)`. |
+| `:apply(command)` | Run `command.action` on `command.used` with `command.values`, and answer `succeeded(created)`, or `succeeded(created, also_created)`. |
 | `:commit` | Keep the changes, and release the savepoint. |
 | `:roll_back` | Go back to the savepoint, and release it. |
 
@@ -256,7 +264,7 @@ export 2 with file valve.png
 label 3 with text Pump
 export 3 with file spare.png
 ```
-- `run_replay` hands every command to `apply_with_values`. If your host has only `apply`, a command with values fails its target.
+- A replay that's run whole hands every command to `apply_with_values`, unless your host has `apply_with_others`. If your host has only `apply`, a command with values fails its target.
 - If a target gives a setting that the macro lacks, the replay doesn't start, and `:unknown_setting` names the first such target and the setting.
 - A call's values go to the called macro's settings of those names. The rest take that macro's own defaults, even if the caller has settings of the same names. So when the user runs a macro while recording, **report just the settings that they gave**.
 - A call that passes a setting counts as giving it. So **joining another value to that setting may change what the caller does**, even for a target that gives nothing: the value now gets what the call passes. `define` accepts that save.
@@ -292,12 +300,12 @@ The rules on steps, inputs and results are proved for `Recording.of`, which take
 
 **Replaying**, whatever the host answers and whenever it cancels or retries (the laws are in src/*_law.stet)
 - A target is handed the commands of its macro and of those that it calls, each once and in order, and the commit comes only after the last. Each identifier in a command or in the results is exactly the one that its name stands for in that call. src/meaning.stet defines this as a plain recursion.
-- Each such identifier was reported as created since that target's savepoint, or is one of the target's own that no applied target has created.
+- Each such identifier was answered as `created` since that target's savepoint, or is one of the target's own that no applied target has made. Here and below, a command's other objects count as made.
 - A command gets just its step's values. Each is the fixed text, or what its own target or call gave for that setting, or else its own macro's default.
 - No command is handed an object whose identifier the target has since given to a newer one. The command is held back with `:object_gone` instead, and only then.
 - If a command fails or is held back, the failure's `path` is that command's step, after the calls that led to it. Any other failure has no path.
 - Commands are handed out only under a savepoint. After a command or a commit fails, the next request is a rollback, and after a rollback fails there are no more. A replay doesn't end with a savepoint unresolved, unless its rollback failed.
-- A target is only rolled back after a failure, a cancel or a command that's held back, or if an applied target has created one of its identifiers.
+- A target is only rolled back after a failure, a cancel or a command that's held back, or if an applied target has made one of its identifiers.
 - A target is only skipped after a cancel, a failed rollback, or a failure under `:stop`. After any of those, no target is begun unless a retry is accepted.
 - When a replay or a retry ends, every target has an outcome, in order. It's `:applied` exactly if its commit succeeded, and `:rollback_failed` exactly if its rollback failed.
 - A retry goes through just the targets that aren't applied, in order and under their original positions, with the objects, settings and macros that the replay started with.

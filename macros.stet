@@ -46,3 +46,4 @@ pub type Cause = outcome.Cause
 pub type Place = walk.Place
 pub trait Host = host.Host
 pub type HostError = host.HostError
+pub type Made<Id: Owned> = host.Made<Id>

@@ -10,6 +10,9 @@ HostError is Shown {
   fn text(self) -> Text { @reason }
 }
 
+// The objects that a command made, as in its report.
+pub data Made<Id: Owned> { created: List<Id> = [], also_created: List<Id> = [] }
+
 pub trait Host {
   type Action: Owned + Copy
   type Id: Owned + Copy + Key
@@ -32,6 +35,16 @@ pub trait Host {
     @apply(action, used)
   }
 
+  // The same, for a command that may make other objects too. By default it has none.
+  apply_with_others(
+    edit self,
+    action: Self.Action,
+    used: [Self.Id],
+    values: Map<Text, Text>,
+  ) -> Made<Self.Id> fails HostError {
+    Made { created: @apply_with_values(action, used, values) }
+  }
+
   // Keeps the changes since the savepoint, and releases it.
   commit(edit self) fails HostError
 
@@ -52,23 +65,23 @@ pub fn Host.run_replay(
 // The same, for a caller that reads `replay.outcomes` itself.
 pub fn Host.finish_replay(edit self, edit replay: Replay<Self.Action, Self.Id>) {
   while replay.next() is some(request) {
-    created = @carry_out(request) catch error {
+    made = @carry_out(request) catch error {
       replay.failed(error.reason)
       continue
     }
 
-    replay.succeeded(created)
+    replay.succeeded(made.created, made.also_created)
   }
 }
 
-fn Host.carry_out(edit self, request: Request<Self.Action, Self.Id>) -> List<Self.Id>
+fn Host.carry_out(edit self, request: Request<Self.Action, Self.Id>) -> Made<Self.Id>
     fails HostError {
   match request {
     :begin(_) => @begin()
-    :apply(command) => return @apply_with_values(command.action, command.used, command.values)
+    :apply(command) => return @apply_with_others(command.action, command.used, command.values)
     :commit => @commit()
     :roll_back => @roll_back()
   }
 
-  []
+  Made {}
 }

@@ -33,12 +33,7 @@ pub fn identifiers_stay_with_their_target(
       }
       :succeeded(created, also_created) => if replay.is_waiting() {
         position = replay.position
-        if replay.phase is :applying(_, _) {
-          allowed.extend(created)
-          made.extend(also_created + created)
-        }
-
-        replay.succeeded(created)
+        note_success(edit replay, edit allowed, edit made, created, also_created)
         if replay.outcomes.get(position) is some(:applied(results)) {
           if not results.all(id => allowed.has(id)) { return false }
           committed.extend(made)
@@ -51,6 +46,26 @@ pub fn identifiers_stay_with_their_target(
   }
 
   true
+}
+
+// Answers the request, and notes what a command made.
+fn note_success(
+  edit replay: Replay<Int, Int>,
+  edit allowed: List<Int>,
+  edit made: List<Int>,
+  created: [Int],
+  also_created: [Int],
+) {
+  proved require replay.is_waiting() and holds_only(replay, allowed, made)
+
+  claim holds_only(replay, allowed, made)
+
+  if replay.phase is :applying(_, _) {
+    allowed.extend(created)
+    made.extend(also_created + created)
+  }
+
+  replay.succeeded(created, also_created)
 }
 
 spec fn holds_only(replay: Replay<Int, Int>, allowed: [Int], made: [Int]) -> Bool {

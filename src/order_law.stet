@@ -178,7 +178,7 @@ fn Attempt.succeed(edit self, edit replay: Replay<Int, Int>, created: [Int], als
     }
   }
 
-  replay.succeeded(created)
+  replay.succeeded(created, also_created)
 }
 
 fn Attempt.refuse(edit self, edit replay: Replay<Int, Int>) {

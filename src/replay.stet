@@ -208,8 +208,13 @@ fn Replay.request_rollback(edit self, take failure: Failure) -> Request<Action, 
 }
 
 // Says that the request was carried out. For a command, pass the objects that it created, in the
-// same order as when it was recorded.
-pub fn Replay.succeeded<Action: Owned, Id: Owned + Copy + Key>(edit self, created: [Id] = []) {
+// same order as when it was recorded, and any others that it made. No step can refer to those,
+// unless they're in `created` too.
+pub fn Replay.succeeded<Action: Owned, Id: Owned + Copy + Key>(
+  edit self,
+  created: [Id] = [],
+  also_created: [Id] = [],
+) {
   require @is_waiting()
 
   claim never panics
@@ -222,6 +227,8 @@ pub fn Replay.succeeded<Action: Owned, Id: Owned + Copy + Key>(edit self, create
       @phase = :rollback_due(Failure { cause, path: walk.path() })
     }
     :applying(walk, _) => {
+      // The others go first, so that `created` wins if an identifier is in both lists.
+      _ = @uncommitted.add(also_created)
       var moved_on = walk
       moved_on.complete_step(@library, @uncommitted.add(created))
       @phase = :between_commands(moved_on)

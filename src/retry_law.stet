@@ -26,9 +26,9 @@ pub fn applied_targets_are_left_alone(
         if request is some(:begin(target)) { current = target }
         if request is not none and applied.has(current) { return false }
       }
-      :succeeded(created, _) => if replay.is_waiting() {
+      :succeeded(created, also_created) => if replay.is_waiting() {
         is_commit = replay.phase is :committing(_)
-        replay.succeeded(created)
+        replay.succeeded(created, also_created)
         if is_commit {
           some(:applied(results)) = replay.outcomes.get(current) else return false
           applied[current] = results

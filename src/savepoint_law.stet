@@ -125,7 +125,7 @@ pub fn targets_are_all_or_nothing(
         }
       }
       :succeeded(created, also_created) => if pending.take() is some(request) {
-        replay.succeeded(created)
+        replay.succeeded(created, also_created)
         is_ok = if request is :apply(command) {
           created.size == command.created_count
         } else {
