@@ -326,4 +326,4 @@ Calling `next` or answering out of turn is checked at run time, and panics. So d
 - That both of those leave your own replay knowing what was done, so that no mix of them, driving by hand, cancels and retries applies a target twice (tests/whole_runs.tests).
 - That a whole replay without settings is the same after making or removing a setting of its macro. The proof is about one macro's values. Random macros with calls are replayed after each edit (tests/edits.tests).
 - Which target and setting a replay's refusal names, JSON, and the messages.
-- Size: 300,000 reports, calls nested 100,000 deep, and 100,000 recorded calls, changed identifiers, left-out exports, removed steps, gone inputs, settings, targets or retried targets each take about half a second or less (test/large.stet). An undo or a redo goes through every export that it passes over. Each retry goes through the whole list of outcomes. Replacing or removing a macro checks the whole library again.
+- Size: 300,000 reports, calls nested 100,000 deep, and 100,000 recorded calls, changed identifiers, labels taken along, objects in doubt, other objects, left-out exports, removed steps, gone inputs, settings, targets or retried targets each take about a second or less (test/large.stet). An undo or a redo goes through every export that it passes over. A pair may go through every object that has had its old identifier. Each retry goes through the whole list of outcomes. Replacing or removing a macro checks the whole library again.

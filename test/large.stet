@@ -1,6 +1,8 @@
 // Runs each part of the package at a size where quadratic time or deep recursion would show.
 
-import macros { Host, Library, Macro, Operation, Recorder, Replay, Report, Step, Target }
+import macros {
+  Host, Library, Macro, Operation, Recorder, Replay, Report, Step, Target, UnclearObject,
+}
 
 type Counter { next_id: Int = 1 }
 
@@ -65,6 +67,41 @@ fn brought_back(boxes: Int) -> Library<Int> {
   for _ in 0..2 * boxes { recorder.undo() }
   while recorder.can_redo() { recorder.redo() }
   Library.of([recorder.recording("back").macro])
+}
+
+// Each label goes with the valve, and its identifier passes to a guide and then to the tank. The
+// undos bring it back under one of its own.
+fn taken_along(labels: Int) -> Library<Int> {
+  var recorder = Recorder<Int, Int>.new()
+  for id in 1..=labels {
+    recorder.record(Report { operation: :command(0), used: [0], created: [id] })
+    recorder.record(Report { operation: :command(1), used: [0] })
+    recorder.record(Report {
+      operation: :call("0"),
+      used: [-id],
+      also_created: [id],
+      deleted: [id],
+    })
+
+    recorder.undo([(-id, id)])
+    recorder.undo([(id, -id)])
+    recorder.record(Report { operation: :command(2), used: [-id], created: [labels + id] })
+  }
+
+  Library.of([recorder.recording("labels").macro])
+}
+
+// One undo puts every input in doubt, and only the last report is from before it.
+fn count_clear_steps(inputs: Size) -> Int {
+  var recorder = Recorder<Int, Int>.new()
+  ids = List.filled_by(inputs, at => at + 1)
+  recorder.record(Report { operation: :command(0), used: ids, deleted: ids })
+  recorder.undo(ids.map(id => (id, -id)))
+  recorder.undo(ids.map(id => (-id, id)))
+  for id in ids { recorder.record_without_undo(:command(1), [-id]) }
+  while recorder.can_redo() { recorder.redo() }
+  _ = recorder.recording("unclear") catch UnclearObject(refusal) { return refusal.step }
+  panic("the redone step is unclear")
 }
 
 // One undo leaves out every second export, and its redo brings them back.
@@ -179,6 +216,21 @@ fn count_retried(pairs: Size) -> Int {
   counter.next_id - 1
 }
 
+// The first target's other objects take the identifiers of all the rest.
+fn count_taken(others: Size) -> Int {
+  targets = List.filled_by(others + 1, id => [id].list())
+  var replay = Replay.new(recorded(1), "recorded", targets)
+  while replay.next() is some(request) {
+    if request is :apply(_) {
+      replay.succeeded([-1], List.filled_by(others, at => at + 1))
+    } else {
+      replay.succeeded()
+    }
+  }
+
+  replay.outcomes.count(outcome => outcome is :failed(_))
+}
+
 fn measure<E>(title: Str, expected: Int, count: fn() -> Int fails E) {
   start = Clock.monotonic()
   found = count()
@@ -198,6 +250,13 @@ fn main() {
     200_000,
     () => count_commands(brought_back(100_000), "back", 1),
   )
+  measure(
+    "100,000 labels taken along",
+    200_000,
+    () => count_commands(taken_along(100_000), "labels", 1),
+  )
+  measure("100,000 objects in doubt", 100_000, () => count_clear_steps(100_000))
+  measure("100,000 other objects", 100_000, () => count_taken(100_000))
   measure("100,000 exports left out", 100_000, () => count_left_out(100_000))
   measure("100,000 steps removed", 100_000, () => count_removed(100_000))
   measure("100,000 targets", 900_000, () => count_commands(recorded(9), "recorded", 100_000))
