@@ -29,7 +29,7 @@
 - Undoing a command from before the recording, or redoing that, doesn't change the macro, though the undo may put an object in doubt. Redoing one that was undone before the recording fails.
 - In an undo's pairs, the old identifier is the last one that the object had. An object that lost an identifier to an undo has it again once the one that took it has moved on.
 - Steps that are reported after an object was put in doubt may use either identifier of that pair, and each stands for an outside object of its own. Both count as new identifiers, so another such undo can put either in doubt.
-- If a recording has both an object in doubt and one that wasn't handed back, it's refused for the first.
+- If a recording has both an object in doubt and one that wasn't handed back, it's refused for the one in doubt.
 - `recorder.kept` and `undo` give each report with the identifiers that it came with, even if its objects have new ones by now.
 - A macro that only reads, and has no results, may be recorded as not on the undo stack too.
 - A call that lists an identifier as both used and created has handed that object back, so the object outlasts an undo of the call. If it's in `deleted` or `also_created` too, the call made a new one.

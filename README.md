@@ -139,7 +139,7 @@ Calls pass objects by position. So `define` refuses to replace a macro that anot
 
 Targets may share objects, and you may reuse the identifier of an object that's gone. If an applied target has created an object with an identifier that a later one lists, the later one fails with `:input_gone` before any of its commands is run. And if a target's own command takes the identifier of an object that a later step uses, that step fails with `:object_gone`. So list an object as `created` only if it's new, and not if a command changed it in place.
 
-**If a command makes objects besides those that it was recorded as `created`, answer with those too,** as `also_created`. There can be any number. They count as that target's in both of those checks, but no step gets them and they aren't results. One that's in both lists counts as created. For a replay that's run whole, give your host this method, which then gets every command:
+**If a command makes objects besides those that its report listed as `created`, answer with those too,** as `also_created`. There can be any number. They count as that target's in both of those checks, but no step gets them and they aren't results. One that's in both lists counts as created. For a replay that's run whole, give your host this method, which then gets every command:
 ```
 fn apply_with_others(edit self, action: Action, used: [Int], values: Map<Text, Text>) -> Made<Int> {
   …
@@ -285,7 +285,7 @@ These are proved with Int for `Id`, and Int or the demo's type for `Action`. The
 - An input is listed as `gone` exactly if the last report to change it deleted it, or a report made a new object with its identifier. A call that only hands it back makes none.
 - `targets` puts each object in place of the original, and keeps the other inputs. For an original that's an input, it fails exactly if one of the others is listed as `gone`, and names the first.
 
-The rules on steps, inputs and results are proved for `Recording.of`, which takes a list of reports. That `recorder.recording` gives it the right list is only tested. **Once an undo has changed an identifier**, the recorder has to rewrite that list, so it isn't proved that steps name the right objects, or that `inputs` and `gone` are right. REVIEWS.md has two cases where they aren't.
+The rules on steps, inputs and results are proved for `Recording.of`, which takes a list of reports. That `recorder.recording` gives it the right list is only tested. **Once an undo has changed an identifier**, the recorder has to rewrite that list, so it isn't proved that steps name the right objects, or that `inputs` and `gone` are right. It may also refuse with `UnclearObject`, which is only tested.
 
 **Editing**
 - `check_wiring` passes exactly if each object exists before it's used, no two share a name, and the macro has each setting that a value refers to.
@@ -319,10 +319,10 @@ Calling `next` or answering out of turn is checked at run time, and panics. So d
 
 ## What's only tested
 - That recording and then replaying gives the document that the user would have made by hand. Undoing, making the macro and replaying it are proved separately, and no proof joins them up or knows what a command does. Generated sessions in a small editor, with undos, failures and calls three deep, are replayed and compared with doing the same by hand (tests/sessions.tests). They also have to come out the same whether or not the editor reuses identifiers, even on targets that overlap or are retried.
-- That changed identifiers don't change the macro, so that no undo makes an input of an object that was made while recording, and that `inputs`, `gone` and `targets` follow them. So is the order after several undos and redos. Random histories with exports, in an editor that hands out any free identifier, are compared with the same ones in serial numbers (tests/histories.tests). They never undo a command from before the recording, or delete an object without reporting it as used or deleted, and REVIEWS.md has a bug in each of those cases.
+- That changed identifiers don't change the macro, so that no undo makes an input of an object that was made while recording, and that `inputs`, `gone` and `targets` follow them. So is the order after several undos and redos. Random histories with exports, in an editor that hands out any free identifier, are compared with the same ones in serial numbers (tests/histories.tests). They have guides, objects that are taken along, and undos of deletes from before the recording, after which `UnclearObject` has to name the right step. They leave out the cases that Recording warns of, those in which a command's rebuilt and deleted objects share an identifier, and any other command from before the recording.
 - That *all* scratch work is dropped, the order of a recorded macro's parameters and results, that none is listed twice, and that a refusal names the first step that would stay and the right macro. Random reports are compared with a plain version (tests/recordings.tests).
 - That a library accepts every sound change, and that a refusal gives a true reason. Random macros with parameters and results are compared with a plain list (tests/libraries.tests).
-- That `run_replay` and `finish_replay` pass each request and answer on faithfully, and a failure's `cause`. Random calls up to five deep, with each kind of failure and several retries, are compared with a plain interpreter (tests/nested.tests).
+- That `run_replay` and `finish_replay` pass each request and answer on faithfully, and a failure's `cause`. Random calls up to five deep, with each kind of failure and several retries, are compared with a plain interpreter (tests/nested.tests). Answers with other objects are in tests/other_objects.tests.
 - That both of those leave your own replay knowing what was done, so that no mix of them, driving by hand, cancels and retries applies a target twice (tests/whole_runs.tests).
 - That a whole replay without settings is the same after making or removing a setting of its macro. The proof is about one macro's values. Random macros with calls are replayed after each edit (tests/edits.tests).
 - Which target and setting a replay's refusal names, JSON, and the messages.
