@@ -319,11 +319,11 @@ Calling `next` or answering out of turn is checked at run time, and panics. So d
 
 ## What's only tested
 - That recording and then replaying gives the document that the user would have made by hand. Undoing, making the macro and replaying it are proved separately, and no proof joins them up or knows what a command does. Generated sessions in a small editor, with undos, failures and calls three deep, are replayed and compared with doing the same by hand (tests/sessions.tests). They also have to come out the same whether or not the editor reuses identifiers, even on targets that overlap or are retried.
-- That changed identifiers don't change the macro, so that no undo makes an input of an object that was made while recording, and that `inputs`, `gone` and `targets` follow them. So is the order after several undos and redos. Random histories with exports, in an editor that hands out any free identifier, are compared with the same ones in serial numbers (tests/histories.tests). They have guides, objects that are taken along, and undos of deletes from before the recording, after which `UnclearObject` has to name the right step. They leave out the cases that Recording warns of, those in which a command's rebuilt and deleted objects share an identifier, and any other command from before the recording.
+- That changed identifiers don't change the macro, so that no undo makes an input of an object that was made while recording, and that `inputs`, `gone` and `targets` follow them. So is the order after several undos and redos. Random histories with exports, in an editor that hands out any free identifier, are compared with the same ones in serial numbers (tests/histories.tests). They have guides, objects that are taken along, and undos of deletes from before the recording, after which `UnclearObject` has to name the right step. They leave out the cases that the section on recording warns of, those in which a command's rebuilt and deleted objects share an identifier, and any other command from before the recording.
 - That *all* scratch work is dropped, the order of a recorded macro's parameters and results, that none is listed twice, and that a refusal names the first step that would stay and the right macro. Random reports are compared with a plain version (tests/recordings.tests).
 - That a library accepts every sound change, and that a refusal gives a true reason. Random macros with parameters and results are compared with a plain list (tests/libraries.tests).
 - That `run_replay` and `finish_replay` pass each request and answer on faithfully, and a failure's `cause`. Random calls up to five deep, with each kind of failure and several retries, are compared with a plain interpreter (tests/nested.tests). Answers with other objects are in tests/other_objects.tests.
-- That both of those leave your own replay knowing what was done, so that no mix of them, driving by hand, cancels and retries applies a target twice (tests/whole_runs.tests).
+- That running a replay whole leaves your own replay knowing what was done, so that no mix of whole runs, driving by hand, cancels and retries applies a target twice (tests/whole_runs.tests).
 - That a whole replay without settings is the same after making or removing a setting of its macro. The proof is about one macro's values. Random macros with calls are replayed after each edit (tests/edits.tests).
 - Which target and setting a replay's refusal names, JSON, and the messages.
 - Size: 300,000 reports, calls nested 100,000 deep, and 100,000 recorded calls, changed identifiers, labels taken along, objects in doubt, other objects, left-out exports, removed steps, gone inputs, settings, targets or retried targets each take about a second or less (test/large.stet). An undo or a redo goes through every export that it passes over. A pair may go through every object that has had its old identifier. Each retry goes through the whole list of outcomes. Replacing or removing a macro checks the whole library again.
