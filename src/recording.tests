@@ -1,16 +1,10 @@
-fn report(action: Str, used: [Int], created: [Int]) -> Report<Text, Int> {
-  Report { operation: :command(action), used, created }
-}
-
-fn step(action: Str, used: [Text], created: [Text]) -> Step<Text> {
-  Step { operation: :command(action), used, created }
-}
+import /tests/reports { command, deletion, step }
 
 test "outside objects become parameters, and created ones are reconnected" {
   recording = Recording.of("m", [
-    report("box", [7], [20]),
-    report("label", [20, 3], [21, 22]),
-    report("align", [22, 7, 7], []),
+    command("box", [7], [20]),
+    command("label", [20, 3], [21, 22]),
+    command("align", [22, 7, 7]),
   ])
 
   expect recording.inputs == [7, 3]
@@ -20,16 +14,16 @@ test "outside objects become parameters, and created ones are reconnected" {
     steps: [
       step("box", ["input1"], ["object1"]),
       step("label", ["object1", "input2"], ["object2", "object3"]),
-      step("align", ["object3", "input1", "input1"], []),
+      step("align", ["object3", "input1", "input1"]),
     ],
     results: ["object1", "object2", "object3"],
   }
 }
 
 test "a reused identifier stands for the newest object" {
-  recording = Recording.of("m", [report("replace", [1], [1]), report("paint", [1], [])])
+  recording = Recording.of("m", [command("replace", [1], [1]), command("paint", [1])])
   expect recording.macro.steps
-    == [step("replace", ["input1"], ["object1"]), step("paint", ["object1"], [])]
+    == [step("replace", ["input1"], ["object1"]), step("paint", ["object1"])]
 }
 
 test "a macro that the user ran is recorded as a call" {
@@ -106,13 +100,9 @@ test "an object that isn't handed back is refused at its first use, or else chan
 }
 
 test "targets replace one input and keep the others" {
-  recording = Recording.of("m", [report("box", [3, 7], [20])])
+  recording = Recording.of("m", [command("box", [3, 7], [20])])
   expect recording.targets(7, [8, 9]) == [[3, 8], [3, 9]]
   expect recording.targets(20, [8]) fails NotAnInput {}
-}
-
-fn deletion(deleted: [Int]) -> Report<Text, Int> {
-  Report { operation: :command("delete"), used: deleted[..1], deleted }
 }
 
 fn kept_actions(reports: [Report<Text, Int>]) -> Text {
@@ -125,10 +115,10 @@ fn kept_actions(reports: [Report<Text, Int>]) -> Text {
 
 test "scratch work is left out, and so are the inputs that only it read" {
   recording = Recording.of("m", [
-    Report { ..report("duplicate", [2], [10]), only_read: [2] },
-    report("label", [10], [11]),
-    report("box", [1], [12]),
-    deletion([10, 11]),
+    Report { ..command("duplicate", [2], [10]), only_read: [2] },
+    command("label", [10], [11]),
+    command("box", [1], [12]),
+    deletion([10], along: [11]),
   ])
 
   expect recording.inputs == [1] and recording.macro.results == ["object1"]
@@ -137,10 +127,10 @@ test "scratch work is left out, and so are the inputs that only it read" {
 
 test "a temporary object that affected another is kept, but isn't a result" {
   reports = [
-    report("ruler", [], [10]),
-    Report { ..report("guide", [10], [11]), only_read: [10] },
-    report("move", [11], []),
-    Report { ..report("align", [1, 11], []), only_read: [11] },
+    command("ruler", [], [10]),
+    Report { ..command("guide", [10], [11]), only_read: [10] },
+    command("move", [11]),
+    Report { ..command("align", [1, 11]), only_read: [11] },
     deletion([11]),
     deletion([10]),
   ]
@@ -150,31 +140,31 @@ test "a temporary object that affected another is kept, but isn't a result" {
 }
 
 test "a step is assumed to change what it uses" {
-  expect kept_actions([report("split", [1], [10]), deletion([10])]) == "split delete"
+  expect kept_actions([command("split", [1], [10]), deletion([10])]) == "split delete"
 }
 
 test "a step with effects that can't be followed is kept" {
   effect = each(
-    Report { ..report("export", [10], []), has_other_effects: true },
-    Report { ..report("export", [10], []), only_read: [10] },
+    Report { ..command("export", [10]), has_other_effects: true },
+    Report { ..command("export", [10]), only_read: [10] },
     Report<Text, Int> { operation: :call("export"), used: [10] },
   )
 
-  expect kept_actions([report("box", [], [10]), effect, deletion([10])]) == "box export delete"
+  expect kept_actions([command("box", [], [10]), effect, deletion([10])]) == "box export delete"
 }
 
 test "deleting an outside object is kept, even if it only went along with another" {
   expect kept_actions([deletion([1])]) == "delete"
-  reports = [report("box", [], [10]), deletion([10, 1])]
+  reports = [command("box", [], [10]), deletion([10], along: [1])]
   expect kept_actions(reports) == "box delete" and Recording.of("m", reports).inputs.is_empty()
 }
 
 test "an object that's brought back isn't scratch work, or an input" {
-  reports = [report("box", [], [10]), deletion([10]), report("restore", [10], [])]
+  reports = [command("box", [], [10]), deletion([10]), command("restore", [10])]
   expect kept_actions(reports) == "box delete restore"
   expect Recording.of("m", reports).inputs.is_empty()
 }
 
 test "a new object doesn't rescue the scratch work that had its identifier" {
-  expect kept_actions([report("box", [], [10]), deletion([10]), report("dot", [], [10])]) == "dot"
+  expect kept_actions([command("box", [], [10]), deletion([10]), command("dot", [], [10])]) == "dot"
 }

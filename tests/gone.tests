@@ -1,24 +1,7 @@
 // Targets from a recording in which an input was deleted or replaced.
 
 import macros { Library, NotAnInput, Recorder, Replay, Report, SharedInputGone }
-
-fn command(action: Str, used: [Int], created: [Int] = []) -> Report<Text, Int> {
-  Report { operation: :command(action), used, created }
-}
-
-fn deletion(deleted: [Int]) -> Report<Text, Int> {
-  Report { ..command("delete", deleted), deleted }
-}
-
-fn pass_on(object: Int) -> Report<Text, Int> {
-  Report { operation: :call("pass on"), used: [object], created: [object] }
-}
-
-fn recorded(reports: [Report<Text, Int>]) -> Recorder<Text, Int> {
-  var recorder = Recorder<Text, Int>.new()
-  for report in reports { recorder.record(report) }
-  recorder
-}
+import ./reports { command, deletion, pass_on, recorded }
 
 test "a deleted input can be replaced, but not shared" {
   recording = recorded([deletion([5]), command("box", [1], [each(5, 10)])]).recording("m")

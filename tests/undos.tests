@@ -1,20 +1,7 @@
 // Recordings in which an undo does more than take back the latest report.
 
 import macros { Host, Library, Recorder, Replay, Report, SharedInputGone, UnclearObject }
-
-fn command(action: Str, used: [Int], created: [Int] = []) -> Report<Text, Int> {
-  Report { operation: :command(action), used, created }
-}
-
-fn deletion(deleted: [Int]) -> Report<Text, Int> {
-  Report { ..command("delete", deleted), deleted }
-}
-
-fn recorded(reports: [Report<Text, Int>]) -> Recorder<Text, Int> {
-  var recorder = Recorder<Text, Int>.new()
-  for report in reports { recorder.record(report) }
-  recorder
-}
+import ./reports { command, deletion, pass_on, recorded }
 
 // The macro's steps, as in "box input1, fill object1".
 fn steps(recorder: Recorder<Text, Int>) -> Text {
@@ -86,8 +73,7 @@ test "an input may come back under the identifier of scratch work" {
 }
 
 test "an object keeps its new identifier when a call that only handed it back is undone" {
-  pass_on = Report<Text, Int> { operation: :call("pass on"), used: [10], created: [10] }
-  var recorder = recorded([command("box", [1], [10]), pass_on, deletion([10])])
+  var recorder = recorded([command("box", [1], [10]), pass_on(10), deletion([10])])
   recorder.undo([(10, 20)])
   recorder.undo()
   recorder.record(command("fill", [20]))
