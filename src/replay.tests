@@ -1,5 +1,7 @@
 import ./definition { Macro, Step }
+import ./host { HostError, Made }
 import ./walk { Place }
+import /tests/hosts { drive }
 
 fn samples() -> Library<Text> {
   Library.of([
@@ -23,7 +25,7 @@ fn two_targets(on_failure: OnFailure = :carry_on) -> Replay<Text, Int> {
 // 100 plus the number of its request.
 fn play(edit replay: Replay<Text, Int>, failing: [Int] = [], cancel_during: Int? = none) -> Text {
   var requests = List<Text>()
-  while replay.next() is some(request) {
+  drive(edit replay, (request, waiting) => {
     number = requests.size
     requests.push(match request {
       :begin(target) => "begin {target}"
@@ -32,15 +34,11 @@ fn play(edit replay: Replay<Text, Int>, failing: [Int] = [], cancel_during: Int?
       :roll_back => "roll back"
     })
 
-    if cancel_during == number { replay.cancel() }
-    if failing.has(number) {
-      replay.failed("no")
-    } else if request is :apply(command) {
-      replay.succeeded(List.filled(command.created_count, 100 + number))
-    } else {
-      replay.succeeded()
-    }
-  }
+    if cancel_during == number { waiting.cancel() }
+    if failing.has(number) { fail HostError { reason: "no" } }
+    count = if request is :apply(command) { command.created_count } else { 0 }
+    Made { created: List.filled(count, 100 + number) }
+  })
 
   requests.join("; ")
 }

@@ -1,6 +1,7 @@
 // Recordings in which the user runs a macro that doesn't hand back all that it creates.
 
 import macros { Host, Library, Macro, NotAResult, Recorder, Replay, Report, Step }
+import ./hosts { Journal }
 import ./reports { command, deletion, pass_on, recorded, step }
 
 fn tag() -> Macro<Text> {
@@ -17,26 +18,6 @@ fn call_tag() -> Step<Text> {
   Step { operation: :call("tag"), used: ["input1"], created: ["object1"] }
 }
 
-type Journal { commands: List<Text> = [] }
-
-Journal is Host {
-  Action = Text
-  Id = Int
-
-  fn begin(edit self) {}
-  fn commit(edit self) {}
-  fn roll_back(edit self) { panic("nothing fails here") }
-
-  fn apply(edit self, action: Text, used: [Int]) -> List<Int> {
-    @commands.push("{action} {used[0]}")
-    match action {
-      "box" => [20]
-      "label" => [21]
-      else => []
-    }
-  }
-}
-
 test "using the label is refused, and the user can undo that and go on" {
   var recorder = recorded([run_tag(), command("bold", [11])])
   expect recorder.recording("m") fails NotAResult { step: 1, callee: some("tag") }
@@ -47,7 +28,7 @@ test "using the label is refused, and the user can undo that and go on" {
   expect recording.macro.steps == [call_tag(), step("fill", ["object1"])]
   expect recording.inputs == [1]
 
-  var journal = Journal {}
+  var journal = Journal { next_id: 20 }
   library = Library.of([tag(), recording.macro])
   var replay = Replay.new(library, "m", recording.targets(1, [2]))
   outcomes = journal.run_replay(edit replay)

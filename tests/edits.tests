@@ -1,7 +1,8 @@
 // Edits random macros, including ones that an earlier edit left badly wired.
 
-import macros { Library, Macro, Replay, Request, Step }
+import macros { Library, Macro, Made, Replay, Request, Step }
 import random
+import ./hosts { drive }
 import ./samples { is_wired, random_macro, tamper }
 
 fn sample(seed: u64, is_tampered: Bool) -> Macro<Int> {
@@ -118,14 +119,12 @@ fn requests_without_settings(saved: [Macro<Int>]) -> List<Request<Int, Int>> {
   top = saved[saved.size - 1]
   target = List.filled_by(top.parameters.size, at => at)
   var replay = Replay.new(Library.of(saved), top.name, [target])
-  var requests = List<Request<Int, Int>>()
-  while replay.next() is some(request) {
+  var answered = 0
+  drive(edit replay, (request, _) => {
     count = if request is :apply(command) { command.created_count } else { 0 }
-    requests.push(request)
-    replay.succeeded(List.filled_by(count, at => 10 * requests.size + at))
-  }
-
-  requests
+    answered += 1
+    Made { created: List.filled_by(count, at => 10 * answered + at) }
+  })
 }
 
 test "making and removing settings doesn't change a replay that gives none" (seed: u64) {

@@ -2,10 +2,11 @@
 // a plain recursive interpreter.
 
 import macros {
-  Command, Failure, Host, HostError, Library, Macro, OnFailure, Outcome, Place, Replay, Request,
-  Target,
+  Command, Failure, Host, HostError, Library, Macro, Made, OnFailure, Outcome, Place, Replay,
+  Request, Target,
 }
 import random { Rng }
+import ./hosts { drive }
 import ./samples { random_macro, random_texts }
 
 type Mishap = refusal | extra_object | missing_object | cancel
@@ -173,12 +174,12 @@ fn interpret_round(
 
 fn ScriptedHost.drive(edit self, edit replay: Replay<Int, Int>) {
   @is_canceled = false
-  while replay.next() is some(request) {
+  drive(edit replay, (request, waiting) => {
     answer = @answer(request)
-    if @is_canceled { replay.cancel() }
-    expect replay.retry() fails :not_over
-    if answer is some(created) { replay.succeeded(created) } else { replay.failed(@reason()) }
-  }
+    if @is_canceled { waiting.cancel() }
+    expect waiting.retry() fails :not_over
+    Made { created: answer else fail HostError { reason: @reason() } }
+  })
 }
 
 // Returns the number of requests.

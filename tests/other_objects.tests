@@ -3,6 +3,7 @@
 import macros {
   Failure, Host, Library, Macro, Made, Outcome, Place, Recorder, Replay, Report, Step,
 }
+import ./hosts { Way, run }
 
 // Gives each explode the next of its answers.
 type Workshop { answers: List<Made<Int>>, commands: List<Text> = [] }
@@ -32,30 +33,11 @@ Workshop is Host {
 
 fn made(body: Int, others: [Int]) -> Made<Int> { Made { created: [body], also_created: others } }
 
-type Way = by_hand | run_replay | finish_replay
-
 // Runs the replay to its end, and lists the commands and rollbacks.
 fn Workshop.run(edit self, edit replay: Replay<Text, Int>, way: Way) -> Text {
   @commands.clear()
-  match way {
-    :by_hand => @drive(edit replay)
-    :run_replay => _ = @run_replay(edit replay)
-    :finish_replay => @finish_replay(edit replay)
-  }
-
+  run(edit self, edit replay, way)
   @commands.join(", ")
-}
-
-fn Workshop.drive(edit self, edit replay: Replay<Text, Int>) {
-  while replay.next() is some(request) {
-    if request is :apply(command) {
-      answer = @apply_with_others(command.action, command.used, command.values)
-      replay.succeeded(answer.created, answer.also_created)
-    } else {
-      if request is :roll_back { @roll_back() }
-      replay.succeeded()
-    }
-  }
 }
 
 fn exploding(shapes: [Int]) -> Replay<Text, Int> {

@@ -1,9 +1,10 @@
 // Retries of a macro that draws a box on each of three shapes, and labels it.
 
 import macros {
-  Failure, Host, HostError, Library, Macro, OnFailure, Outcome, Place, Replay, Request, Step,
+  Failure, Host, HostError, Library, Macro, Made, OnFailure, Outcome, Place, Replay, Request, Step,
   Target, Value,
 }
+import ./hosts { answer_next, carry_out, drive }
 
 fn tag(default: Str = "Tag") -> Macro<Text> {
   values = Map<Text, Value>.of_pairs([("text", :setting("caption"))])
@@ -63,41 +64,23 @@ Editor is Host {
   }
 }
 
-fn Editor.carry_out(edit self, request: Request<Text, Int>) -> List<Int> {
-  match request {
-    :begin(target) => @note("begin {target}")
-    :apply(command) => return @apply_with_values(command.action, command.used, command.values)
-    :commit => @commit()
-    :roll_back => @roll_back()
-  }
-
-  []
-}
-
-fn Editor.answer(edit self, edit replay: Replay<Text, Int>, request: Request<Text, Int>) {
-  created = @carry_out(request) catch error {
-    replay.failed(error.reason)
-    return
-  }
-
-  replay.succeeded(created)
+// A host that drives the replay is told which target begins, so that's noted too.
+fn Editor.answer(edit self, request: Request<Text, Int>) -> Made<Int> {
+  :begin(target) = request else return carry_out(edit self, request)
+  @note("begin {target}")
+  Made {}
 }
 
 // Answers every request that's left, and lists them.
 fn Editor.drive(edit self, edit replay: Replay<Text, Int>) -> Text {
   @requests.clear()
-  while replay.next() is some(request) { @answer(edit replay, request) }
+  drive(edit replay, (request, _) => @answer(request))
   @requests.join("; ")
-}
-
-fn next_request(edit replay: Replay<Text, Int>) -> Request<Text, Int> {
-  replay.next() else panic("the replay ended early")
 }
 
 fn Editor.answer_only(edit self, edit replay: Replay<Text, Int>, count: Int) {
   for _ in 0..count {
-    request = next_request(edit replay)
-    @answer(edit replay, request)
+    expect answer_next(edit replay, (request, _) => @answer(request)) is not none
   }
 }
 
@@ -183,9 +166,12 @@ test "canceling a retry leaves an applied target alone, and doesn't carry over" 
 
   replay.retry()
   editor.answer_only(edit replay, 1)
-  box = next_request(edit replay)
-  replay.cancel()
-  editor.answer(edit replay, box)
+  box = answer_next(edit replay, (request, waiting) => {
+    waiting.cancel()
+    editor.answer(request)
+  })
+
+  expect box is some(:apply(_))
   expect editor.drive(edit replay) == "roll back"
   expect replay.outcomes == [:failed(Failure { cause: :canceled }), :applied([11]), :skipped]
 
@@ -198,9 +184,12 @@ test "a retry is refused at each point before the end, and the replay goes on" {
   editor.answer_only(edit replay, each(0..12))
   expect replay.retry() fails :not_over
 
-  request = next_request(edit replay)
-  expect replay.retry() fails :not_over
-  editor.answer(edit replay, request)
+  answered = answer_next(edit replay, (request, waiting) => {
+    expect waiting.retry() fails :not_over
+    editor.answer(request)
+  })
+
+  expect answered is not none
   _ = editor.drive(edit replay)
   expect replay.outcomes == [:applied([10]), :applied([11]), :applied([12])]
 }

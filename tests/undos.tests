@@ -1,6 +1,7 @@
 // Recordings in which an undo does more than take back the latest report.
 
 import macros { Host, Library, Recorder, Replay, Report, SharedInputGone, UnclearObject }
+import ./hosts { Journal }
 import ./reports { command, deletion, pass_on, recorded }
 
 // The macro's steps, as in "box input1, fill object1".
@@ -12,22 +13,6 @@ fn steps(recorder: Recorder<Text, Int>) -> Text {
     .join(", ")
 }
 
-type Journal { commands: List<Text> = [] }
-
-Journal is Host {
-  Action = Text
-  Id = Int
-
-  fn begin(edit self) {}
-  fn commit(edit self) {}
-  fn roll_back(edit self) { panic("nothing fails here") }
-
-  fn apply(edit self, action: Text, used: [Int]) -> List<Int> {
-    @commands.push("{action} {used[0]}")
-    if action == "box" { [50] } else { [] }
-  }
-}
-
 test "a box that comes back under a new identifier is still the macro's own" {
   var recorder = recorded([command("box", [1], [10]), deletion([10])])
   recorder.undo([(10, 20)])
@@ -36,7 +21,7 @@ test "a box that comes back under a new identifier is still the macro's own" {
   expect steps(recorder) == "box input1, fill object1"
   expect recording.inputs == [1] and recording.macro.results == ["object1"]
 
-  var journal = Journal {}
+  var journal = Journal { next_id: 50 }
   var replay = Replay.new(Library.of([recording.macro]), "m", recording.targets(1, [2]))
   _ = journal.run_replay(edit replay)
   expect journal.commands == ["box 2", "fill 50"]

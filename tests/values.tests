@@ -1,36 +1,9 @@
 // Macros whose commands carry values, from the recording to the replay.
 
 import macros { Host, HostError, Library, Macro, Recorder, Replay, Report, Step, Target, Value }
+import ./hosts { Journal }
 
 fn texts(take pairs: List<(Text, Text)>) -> Map<Text, Text> { Map.of_pairs(pairs) }
-
-// Notes each command, as in "label text=Pump tip=Pump".
-type Journal { commands: List<Text> = [], failing: Text? = none }
-
-Journal is Host {
-  Action = Text
-  Id = Int
-
-  fn begin(edit self) {}
-  fn commit(edit self) {}
-  fn roll_back(edit self) {}
-
-  fn apply(edit self, action: Text, used: [Int]) -> List<Int> {
-    @apply_with_values(action, used, Map())
-  }
-
-  fn apply_with_values(
-    edit self,
-    action: Text,
-    _used: [Int],
-    values: Map<Text, Text>,
-  ) -> List<Int> {
-    command = action + values.map((name, text) => " {name}={text}").join("")
-    @commands.push(command)
-    if @failing == command { fail HostError { reason: "no" } }
-    if action == "box" or action == "label" { [100 + @commands.size] } else { [] }
-  }
-}
 
 fn commands_of(take replay: Replay<Text, Int>) -> List<Text> {
   var journal = Journal {}
@@ -62,12 +35,12 @@ fn pump_recorder() -> Recorder<Text, Int> {
 fn pump() -> Macro<Text> { pump_recorder().recording("m").macro }
 
 test "a replay hands out the values that were recorded" {
-  expect replayed(pump()) == ["box", "label text=Pump tip=Pump", "export file=pump.png"]
+  expect replayed(pump()) == ["box 2", "label 100 text=Pump tip=Pump", "export 100 file=pump.png"]
 
   var recorder = pump_recorder()
   recorder.redo()
   expect replayed(recorder.recording("m").macro)
-    == ["box", "label text=Pump tip=Pump", "fill color=red", "export file=pump.png"]
+    == ["box 2", "label 100 text=Pump tip=Pump", "fill 100 color=red", "export 100 file=pump.png"]
 }
 
 type PlainHost { requests: List<Text> = [] }
@@ -135,14 +108,14 @@ fn start(take targets: List<Target<Int>>) -> Replay<Text, Int> {
 
 test "each target gets its own values, even after one that fails" {
   valve = target(2, [("caption", "Valve"), ("path", "valve.png")])
-  var journal = Journal { failing: each<Text?>(none, "export file=valve.png") }
+  var journal = Journal { failing: each<Text?>(none, "export 100 file=valve.png") }
   var replay = start([valve, target(3), target(4, [("caption", "")])])
   outcomes = journal.run_replay(edit replay)
   expect outcomes.map(outcome => outcome is :applied(_)) == [journal.failing is none, true, true]
   expect journal.commands.chunks(3).map(commands => commands.join(", ")) == [
-    "box, label text=Valve tip=Pump, export file=valve.png",
-    "box, label text=Pump tip=Pump, export file=pump.png",
-    "box, label text= tip=Pump, export file=pump.png",
+    "box 2, label 100 text=Valve tip=Pump, export 100 file=valve.png",
+    "box 3, label 102 text=Pump tip=Pump, export 102 file=pump.png",
+    "box 4, label 104 text= tip=Pump, export 104 file=pump.png",
   ]
 }
 
@@ -161,14 +134,14 @@ test "a target's setting goes to every value that has joined it" {
   var macro = pump_with_settings()
   macro.make_setting(1, "tip", "caption")
   replay = Replay.with_settings(Library.of([macro]), "m", [target(2, [("caption", "Valve")])])
-  expect commands_of(replay)[1] == "label text=Valve tip=Valve"
+  expect commands_of(replay)[1] == "label 100 text=Valve tip=Valve"
 }
 
 test "a target that's made from a recording may give any text" (text: Text) {
   settings = texts([("path", text)])
   targets =
     pump_recorder().recording("m").targets(1, [2]).map(objects => Target { objects, settings })
-  expect commands_of(start(targets))[2] == "export file={text}"
+  expect commands_of(start(targets))[2] == "export 100 file={text}"
 }
 
 fn tag(default: Str = "Tag") -> Macro<Text> {
@@ -189,7 +162,7 @@ fn trio() -> Macro<Text> {
 }
 
 fn labels_of(take replay: Replay<Text, Int>) -> List<Text> {
-  commands_of(replay).map(command => copy command.trim_prefix("label text="))
+  commands_of(replay).map(command => copy command.trim_prefix("label 2 text="))
 }
 
 fn labels(library: Library<Text>, name: Str, take settings: List<(Text, Text)> = []) -> List<Text> {

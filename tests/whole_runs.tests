@@ -1,6 +1,7 @@
 // However a host has a replay run, the replay has to know afterward what was done.
 
 import macros { Host, HostError, Library, Macro, OnFailure, Replay, Step }
+import ./hosts { Way, answer_next, carry_out, run }
 
 // `closed` lists a valve each time that it's closed.
 type Plant { locked: List<Int>, closed: List<Int> = [] }
@@ -20,18 +21,6 @@ Plant is Host {
   }
 }
 
-type Way = run_replay | finish_replay
-
-fn Plant.run_whole(edit self, edit replay: Replay<Text, Int>, way: Way) {
-  match way {
-    :run_replay => {
-      outcomes = @run_replay(edit replay)
-      expect outcomes == replay.outcomes
-    }
-    :finish_replay => @finish_replay(edit replay)
-  }
-}
-
 fn closing(valves: [Int], on_failure: OnFailure = :carry_on) -> Replay<Text, Int> {
   step = Step<Text> { operation: :command("close"), used: ["valve"] }
   library = Library.of([Macro { name: "shut", parameters: ["valve"], steps: [step] }])
@@ -40,32 +29,24 @@ fn closing(valves: [Int], on_failure: OnFailure = :carry_on) -> Replay<Text, Int
 
 test "a replay that was run whole can be retried, and closes no valve again" {
   var plant = Plant { locked: [3] }, replay = closing([2, 3, 4])
-  plant.run_whole(edit replay, each(Way.all))
+  run(edit plant, edit replay, each(Way.all))
   plant.locked.clear()
   replay.retry()
-  plant.run_whole(edit replay, each(Way.all))
-  plant.run_whole(edit replay, each(Way.all))
+  run(edit plant, edit replay, each(Way.all))
+  run(edit plant, edit replay, each(Way.all))
   expect plant.closed == [2, 4, 3]
   expect replay.outcomes == [:applied([]), :applied([]), :applied([])]
 }
 
 // Drives the replay by hand, to the end of its next target.
 fn Plant.drive_one_target(edit self, edit replay: Replay<Text, Int>) {
-  while replay.next() is some(request) {
-    if request is :apply(command) {
-      _ = @apply(command.action, command.used) catch error {
-        replay.failed(error.reason)
-        continue
-      }
-    }
-
-    replay.succeeded()
-    if request is :commit | :roll_back { return }
+  while answer_next(edit replay, (request, _) => carry_out(edit self, request)) is some(answered) {
+    if answered is :commit | :roll_back { return }
   }
 }
 
 type Valve = Int where 0 <= it <= 3
-type Move = run_whole(Way) | drive_one_target | lock_only(List<Valve>) | cancel | retry
+type Move = run_to_end(Way) | drive_one_target | lock_only(List<Valve>) | cancel | retry
 
 test "a valve is closed once if its target is applied, and otherwise never" (
   moves: [Move],
@@ -74,7 +55,7 @@ test "a valve is closed once if its target is applied, and otherwise never" (
   var plant = Plant { locked: [1] }, replay = closing([0, 1, 2, 3], on_failure)
   for move in moves {
     match move {
-      :run_whole(way) => plant.run_whole(edit replay, way)
+      :run_to_end(way) => run(edit plant, edit replay, way)
       :drive_one_target => plant.drive_one_target(edit replay)
       :lock_only(valves) => plant.locked = valves.map(valve => Int(valve))
       :cancel => replay.cancel()
