@@ -1,6 +1,6 @@
 // Undos of commands from before the recording, which can put an object in doubt.
 
-import macros { Recorder, Report, UnclearObject }
+import macros { NotAResult, Recorder, Report, UnclearObject }
 import ./reports { center, command, deletion, recorded, steps_of }
 
 // Says why there's no macro, if there isn't.
@@ -114,4 +114,17 @@ test "a redo doesn't give a guide the identifier of an object that's in doubt" {
   recorder.redo()
   recorder.record(command("fill", [1]))
   expect steps_of(recorder) == "center input1, fill input2"
+}
+
+test "an object in doubt is refused ahead of an earlier step's that wasn't handed back" {
+  tag = Report<Text, Int> { operation: :call("tag"), used: [5], created: [10], also_created: [11] }
+  var recorder = recorded([tag, command("bold", [11])])
+  recorder.record_without_undo(:command("export"), [2])
+  expect recorder.recording("m") fails NotAResult { step: 1, callee: some("tag") }
+
+  renumber_valve(edit recorder)
+  for _ in 0..2 { recorder.undo() }
+  recorder.undo([(1, 2)])
+  for _ in 0..3 { recorder.redo() }
+  expect refusal(recorder) == unclear_at(3)
 }

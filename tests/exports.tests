@@ -1,6 +1,6 @@
 // Undos and redos around commands that aren't on the undo stack, such as exports.
 
-import macros { Report }
+import macros { NothingToRedo, Report }
 import ./reports { command, recorded, steps_of }
 
 test "an undo passes over an export, and a redo restores the order" {
@@ -60,4 +60,14 @@ test "an undo passes over an export to a command from before the recording" {
   recorder.redo()
   expect steps_of(recorder) == "export input1, print input1, fill input1"
   expect recorder.recording("m").inputs == [7] and not recorder.can_redo()
+}
+
+test "recording a command again, in place of a redo, doesn't bring its export back" {
+  var recorder = recorded([command("box", [1], [2])])
+  recorder.record_without_undo(:command("export"), [2])
+  expect recorder.undo().map(report => report.operation) == [:command("export")]
+
+  recorder.record(command("box", [1], [2]))
+  expect steps_of(recorder) == "box input1"
+  expect recorder.redo() fails NothingToRedo {}
 }

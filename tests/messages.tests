@@ -1,8 +1,10 @@
 // A host shows these to its user, so they count steps and targets from 1.
 
 import macros {
-  Cause, Failure, LibraryError, NotAResult, RetryError, SettingError, SharedInputGone, StartError,
+  Cause, Failure, Library, LibraryError, Macro, NotAResult, Replay, RetryError, SettingError,
+  SharedInputGone, StartError, Target,
 }
+import ./reports { command, recorded }
 
 fn library_message(error: LibraryError) -> Text { "{error}" }
 
@@ -59,4 +61,22 @@ test failure_message {
   :wrong_created_count(1, 2) => "created 2 objects instead of 1"
   :commit_failed("full")     => "couldn't commit: full"
   :canceled                  => "canceled"
+}
+
+test "a redo with no undo, and targets for an object that wasn't used, say why they fail" {
+  var recorder = recorded([command("fill", [1])])
+  expect recorder.redo() fails error
+    and "{error}" == "the recorder didn't see that command being undone"
+  expect recorder.recording("m").targets(9, [2]) fails refusal
+    and "{refusal}" == "the recording didn't use that object"
+}
+
+test "a replay's refusal is about the first bad target, and its objects before its settings" {
+  library = Library.of([Macro<Text> { name: "m", parameters: ["shape"] }])
+  settings = Map<Text, Text>.of_pairs([("size", "9")])
+  both: List<Target<Int>> = [Target { objects: [1], settings }, Target { objects: [2, 3] }]
+  expect Replay.with_settings(library, "m", both) fails first
+    and "{first}" == "target 1 gives size, which isn't a setting"
+  expect Replay.with_settings(library, "m", [Target<Int> { objects: [2, 3], settings }]) fails only
+    and "{only}" == "target 1 has 2 objects instead of 1"
 }

@@ -1,6 +1,8 @@
 // Replays on a host that gives a new object the identifier of one that's gone.
 
-import macros { Failure, Host, HostError, Library, Macro, Place, Replay, Step }
+import macros { Failure, Host, HostError, Library, Macro, Made, Place, Replay, Request, Step }
+import ./hosts { Journal, drive }
+import ./reports { step }
 
 type Sheet { objects: Map<Int, Text>, savepoint: Map<Int, Text> = Map() }
 
@@ -28,8 +30,8 @@ fn sheet_with(objects: [Text]) -> Sheet {
 }
 
 fn punches(take targets: List<List<Int>>) -> Replay<Text, Int> {
-  step = Step<Text> { operation: :command("punch"), used: ["shape", "cutter"], created: ["part"] }
-  macro = Macro { name: "m", parameters: ["shape", "cutter"], steps: [step], results: ["part"] }
+  punch = step("punch", ["shape", "cutter"], ["part"])
+  macro = Macro { name: "m", parameters: ["shape", "cutter"], steps: [punch], results: ["part"] }
   Replay.new(Library.of([macro]), "m", targets)
 }
 
@@ -74,7 +76,7 @@ test "a retry doesn't take a later target's object for the input that had its id
 }
 
 test "a step isn't run on an object that a called macro used up" {
-  punch = Step<Text> { operation: :command("punch"), used: ["shape", "cutter"], created: ["part"] }
+  punch = step("punch", ["shape", "cutter"], ["part"])
   call = Step<Text> { operation: :call("once"), used: ["shape", "cutter"] }
   once = Macro { name: "once", parameters: ["shape", "cutter"], steps: [punch] }
   library = Library.of([once, Macro { ..once, name: "twice", steps: [call, call] }])
@@ -84,4 +86,47 @@ test "a step isn't run on an object that a called macro used up" {
   var replay = Replay.new(library, "twice", [[1, 0]])
   expect sheet.run_replay(edit replay) == [:failed(Failure { cause: :object_gone, path })]
   expect sheet.objects == sheet_with(["star", "a"]).objects
+}
+
+fn outlining(parameters: [Text]) -> Library<Text> {
+  outline = step("outline", ["shape"], ["outline"])
+  Library.of([Macro { name: "m", parameters, steps: [outline], results: ["outline"] }])
+}
+
+// Drives the replay to its end, gives every new object this identifier, and returns the requests.
+fn requests_creating(id: Int, edit replay: Replay<Text, Int>) -> List<Request<Text, Int>> {
+  drive(edit replay, (request, _) => {
+    count = if request is :apply(command) { command.created_count } else { 0 }
+    Made { created: List.filled(count, id) }
+  })
+}
+
+test "under :stop, a retry never gets past a target whose input is gone" {
+  var replay = Replay<Text, Int>.new(outlining(["shape"]), "m", [[1], [1], [2], [3]], :stop)
+  _ = requests_creating(1, edit replay)
+  outcomes = copy replay.outcomes
+  gone = Failure { cause: :input_gone("shape") }
+  expect outcomes == [:applied([1]), :failed(gone), :skipped, :skipped]
+
+  for _ in 0..2 {
+    replay.retry()
+    expect requests_creating(1, edit replay) == [:begin(1), :roll_back]
+    expect replay.outcomes == outcomes
+  }
+}
+
+test "a target fails for an input that's gone, even if no step uses it" {
+  var replay = Replay<Text, Int>.new(outlining(["shape", "layer"]), "m", [[1, 9], [2, 1]])
+  requests = requests_creating(1, edit replay)
+  expect requests is [:begin(0), :apply(_), :commit, :begin(1), :roll_back]
+  expect replay.outcomes == [:applied([1]), :failed(Failure { cause: :input_gone("layer") })]
+}
+
+test "a macro that deletes its own result is applied, and hands back the old identifier" {
+  steps = [step("box", ["shape"], ["box"]), step("delete", ["box"])]
+  macro = Macro { name: "m", parameters: ["shape"], steps, results: ["box"] }
+  var journal = Journal { next_id: 10 }
+  var replay = Replay<Text, Int>.new(Library.of([macro]), "m", [[1]])
+  expect journal.run_replay(edit replay) == [:applied([10])]
+  expect journal.commands == ["box 1", "delete 10"]
 }

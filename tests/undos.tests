@@ -1,9 +1,8 @@
 // Recordings in which an undo brings objects back under new identifiers.
 
-import macros { Library, Replay, Report, SharedInputGone }
+import macros { Host, Library, Replay, Report, SharedInputGone }
 import ./hosts { Journal }
 import ./reports { command, deletion, pass_on, recorded, steps_of }
-import ../src/host { Host }
 
 test "a box that comes back under a new identifier is still the macro's own" {
   var recorder = recorded([command("box", [1], [10]), deletion([10])])
@@ -63,6 +62,8 @@ test "a target doesn't take the place of a deleted input that had the same ident
   recording = recorder.recording("m")
   expect steps_of(recorder) == "move input1, delete input2"
   expect recording.inputs == [5, 5]
+  expect recording.gone.keys() == [1] and recording.superseded.keys() == [1]
+  expect recorder.kept.map(report => report.used) == [[6], [5]]
   expect recording.targets(5, [8]) fails SharedInputGone { parameter: "input2" }
 }
 
