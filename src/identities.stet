@@ -3,7 +3,8 @@
 import ./guides { Guides }
 import ./recording { Report, made_ids }
 
-type Object<Id: Owned> {
+// All that the recorder knows of one object.
+type TrackedObject<Id: Owned> {
   // The identifier that it has now, or had last.
   id: Id,
   // The object whose identifier it was made with.
@@ -20,25 +21,31 @@ type Object<Id: Owned> {
   is_renumbered: Bool = false,
   // It's in doubt for the reports whose `order` is less than this.
   in_doubt_before: Int = 0,
+  presence: Presence = Presence {},
+}
+
+// The signs of whether an object is there. They're all that a redo changes about it, or an undo
+// with no pairs.
+type Presence {
+  // A report deleted it, and no later one used it.
+  is_deleted: Bool = false,
+  // It's the predecessor of an object whose making isn't undone. If it could have two successors,
+  // those might exist together under one alias.
+  is_replaced: Bool = false,
+  // A guide is an object that a call made and deleted again. Its report looks just like that of a
+  // call which replaced an earlier object. So this marks each likely guide, and each earlier object
+  // that's known only from such a report, until another report or a pair shows that it's there.
+  is_unconfirmed: Bool = false,
+  // If it got its identifier from an undo, the undone report's `order`.
+  placed_by_undo_of: Int? = none,
 }
 
 // An object's number is its position in `objects`.
 pub type Identities<Id: Owned + Key> {
-  objects: List<Object<Id>> = [],
+  objects: List<TrackedObject<Id>> = [],
   // The objects that had each identifier last, ending with the one that it stands for now. The
   // others are gone, but an undo may bring them back. One whose making is undone isn't listed.
   holders: Map<Id, List<Int>> = Map(),
-  // The objects that got their identifier from an undo, with the undone report's `order`.
-  placed_by_undo: Map<Int, Int> = Map(),
-  // The predecessors of the listed objects. If one could have two successors, those might exist
-  // together under one alias.
-  replaced: Set<Int> = Set(),
-  // A guide is an object that a call made and deleted again. Its report looks just like that of a
-  // call which replaced an earlier object. So this has each likely guide, and each earlier object
-  // that's known only from such a report, until another report or a pair shows that it's there.
-  unconfirmed: Set<Int> = Set(),
-  // The objects that a report deleted, and that no later one used.
-  deleted: Set<Int> = Set(),
   report_count: Int = 0,
   // Whether an undo has ever changed an identifier.
   pub readonly have_changed: Bool = false,
@@ -76,17 +83,19 @@ pub fn Identities.follow<Id: Owned + Key + Copy, Action: Owned>(
   for at, number in deleted {
     if guides.explain_deletion(report.deleted[at]) {
       maybe_deleted.push(number)
-      if number >= known_count { @unconfirmed.add(number) }
+      if number >= known_count { @objects[number].presence.is_unconfirmed = true }
     } else {
       @confirm(number)
     }
   }
 
   made = made_ids(report).map(id => @add(id, is_made: true))
-  @unconfirmed.extend(made.filter(number => guides.had_last(@objects[number].id)))
+  for number in made {
+    @objects[number].presence.is_unconfirmed = guides.had_last(@objects[number].id)
+  }
 
-  revived = used.filter(number => @deleted.swap_remove(number))
-  newly_deleted = deleted.filter(number => @deleted.add(number))
+  revived = used.filter(number => @mark_deleted(number, false))
+  newly_deleted = deleted.filter(number => @mark_deleted(number, true))
   order = @report_count
   @report_count += 1
   Trace { order, used, deleted, made, revived, newly_deleted, maybe_deleted }
@@ -99,17 +108,17 @@ pub fn Identities.undo<Id: Owned + Key + Copy>(edit self, undone: Trace, returne
   var not_deleted = Set.of(undone.maybe_deleted)
   for number in reverse undone.made {
     is_guide = @is_guide(number)
-    if is_guide { @unconfirmed.add(number) }
+    if is_guide { @objects[number].presence.is_unconfirmed = true }
     @release(number)
     earlier = @objects[number].predecessor else continue
-    @replaced.swap_remove(earlier)
+    @objects[earlier].presence.is_replaced = false
     if not is_guide { not_deleted.swap_remove(earlier) }
   }
 
   // What it used is there again, so each takes its identifier back from any that has had it since.
   for number in @non_holders(undone.used) { @bring_back(number, @objects[number].id, undone) }
-  for number in undone.newly_deleted { @deleted.swap_remove(number) }
-  @deleted.extend(undone.revived)
+  for number in undone.newly_deleted { @mark_deleted(number, false) }
+  for number in undone.revived { @mark_deleted(number, true) }
 
   // The pairs count all at once, so every object is found before any is changed.
   deleted = Set.of(undone.newly_deleted).difference(not_deleted)
@@ -136,14 +145,18 @@ pub fn Identities.redo<Id: Owned + Key + Copy>(edit self, redone: Trace) {
   claim @has_same_objects(old self)
 
   for number in @non_holders(redone.used) { @give(number, @objects[number].id) }
-  for number in redone.revived { @deleted.swap_remove(number) }
-  @deleted.extend(redone.newly_deleted)
+  for number in redone.revived { @mark_deleted(number, false) }
+  for number in redone.newly_deleted { @mark_deleted(number, true) }
   for number in redone.made {
-    if @objects[number].predecessor is some(earlier) { @replaced.add(earlier) }
+    if @objects[number].predecessor is some(earlier) {
+      @objects[earlier].presence.is_replaced = true
+    }
 
     // A guide doesn't come back, so whatever has its identifier by now keeps it.
     id = @objects[number].id
-    if @unconfirmed.has(number) and @holder(id) is some(other) and @may_exist(other) {
+    if @objects[number].presence.is_unconfirmed
+        and @holder(id) is some(other)
+        and @may_exist(other) {
       @holders[id].insert(0, number)
     } else {
       @hold(number)
@@ -155,7 +168,7 @@ pub fn Identities.redo<Id: Owned + Key + Copy>(edit self, redone: Trace) {
 fn Identities.bring_back<Id: Owned + Key + Copy>(edit self, number: Int, id: Id, undone: Trace) {
   if @holder(id) == number { return }
   @give(number, id)
-  @placed_by_undo[number] = undone.order
+  @objects[number].presence.placed_by_undo_of = undone.order
 }
 
 // The object takes the identifier from any other that has it.
@@ -171,8 +184,9 @@ fn Identities.holder(self, id: Id) -> Int? { try (try @holders.get(id)).last() }
 // even if another object has that identifier by now.
 fn Identities.deleted_or_used(self, id: Id, deleted: Set<Int>, used: Set<Int>) -> Int? {
   numbers = try @holders.get(id)
-  surely_deleted =
-    numbers.last_where(number => deleted.has(number) and not @unconfirmed.has(number))
+  surely_deleted = numbers.last_where(
+    number => deleted.has(number) and not @objects[number].presence.is_unconfirmed
+  )
   try (surely_deleted else numbers.last_where(number => used.has(number) or deleted.has(number)))
 }
 
@@ -182,7 +196,7 @@ fn Identities.loser_of(self, id: Id, undone: Trace) -> Int? {
   numbers = try @holders.get(id)
   holder = try numbers.last()
   for at in reverse 1..numbers.size {
-    lost_to = @placed_by_undo.get(numbers[at]) else continue
+    lost_to = @objects[numbers[at]].presence.placed_by_undo_of else continue
     loser = numbers[at - 1]
     if not @may_exist(loser) { continue }
 
@@ -220,18 +234,25 @@ fn Identities.is_guide(self, number: Int) -> Bool {
   if not @is_holder(number) { return true }
   object = @objects[number]
   earlier = @objects[object.predecessor else return false]
-  @unconfirmed.has(number) and earlier.was_taken_along and earlier.id != object.id
+  @objects[number].presence.is_unconfirmed and earlier.was_taken_along and earlier.id != object.id
 }
 
 fn Identities.may_exist(self, number: Int) -> Bool {
-  not (@deleted.has(number) or @replaced.has(number) or @unconfirmed.has(number))
+  presence = @objects[number].presence
+  not (presence.is_deleted or presence.is_replaced or presence.is_unconfirmed)
 }
 
 // If a likely guide is there after all, then its call did replace an earlier object.
 fn Identities.confirm(edit self, number: Int) {
-  if @unconfirmed.swap_remove(number) and @objects[number].predecessor is some(earlier) {
-    @unconfirmed.swap_remove(earlier)
-  }
+  if not @objects[number].presence.is_unconfirmed { return }
+  @objects[number].presence.is_unconfirmed = false
+  earlier = @objects[number].predecessor else return
+  @objects[earlier].presence.is_unconfirmed = false
+}
+
+// Returns whether that's a change.
+fn Identities.mark_deleted(edit self, number: Int, is_deleted: Bool) -> ignorable Bool {
+  replace(edit @objects[number].presence.is_deleted, is_deleted) != is_deleted
 }
 
 fn Identities.is_holder(self, number: Int) -> Bool { @holder(@objects[number].id) == number }
@@ -246,14 +267,14 @@ fn Identities.number_of<Id: Owned + Key + Copy>(edit self, id: Id) -> Int {
 
 fn Identities.add<Id: Owned + Key + Copy>(edit self, id: Id, is_made: Bool) -> Int {
   number = @objects.size
-  predecessor = if is_made and @holder(id) is some(earlier) and @replaced.add(earlier) {
-    some(earlier)
-  } else {
-    none
+  var object = TrackedObject { id, predecessor: none, alias: number, is_made }
+  if is_made and @holder(id) is some(earlier) and not @objects[earlier].presence.is_replaced {
+    @objects[earlier].presence.is_replaced = true
+    object.predecessor = earlier
+    object.alias = @objects[earlier].alias
   }
 
-  alias = predecessor.map(earlier => @objects[earlier].alias) else number
-  @objects.push(Object { id, predecessor, alias, is_made })
+  @objects.push(object)
   @hold(number)
   number
 }
@@ -266,7 +287,7 @@ fn Identities.release(edit self, number: Int) {
   edit numbers = @holders[@objects[number].id]
   at = numbers.find_last_where(other => other == number) else panic("its making isn't undone")
   _ = numbers.remove(at)
-  _ = @placed_by_undo.swap_remove(number)
+  @objects[number].presence.placed_by_undo_of = none
 }
 
 // The same report, with aliases in place of its identifiers.
@@ -314,7 +335,11 @@ pub fn Identities.superseded(self, inputs: [Int]) -> Set<Int> {
   superseded
 }
 
-// Whether they agree on each object's identifier and alias.
-pub fn Identities.has_same_objects(self, other: Identities<Id>) -> Bool {
-  @objects == other.objects and @have_changed == other.have_changed
+// Whether they agree on all but the objects' presence, and so on each identifier and alias.
+pub fn Identities.has_same_objects<Id: Owned + Key + Copy>(self, other: Identities<Id>) -> Bool {
+  @have_changed == other.have_changed
+    and @objects.size == other.objects.size
+    and every at, object in @objects {
+      object == TrackedObject { ..other.objects[at], presence: object.presence }
+    }
 }
