@@ -1,5 +1,7 @@
 // Keeps track of which object is which, while undos change their identifiers.
 
+part pairs
+
 import ./guides { Guides }
 import ./recording { Report, made_ids }
 
@@ -36,8 +38,8 @@ type Presence {
   // call which replaced an earlier object. So this marks each likely guide, and each earlier object
   // that's known only from such a report, until another report or a pair shows that it's there.
   is_unconfirmed: Bool = false,
-  // If it got its identifier from an undo, the undone report's `order`.
-  placed_by_undo_of: Int? = none,
+  // If it got its identifier from an undo, when the undone command ran.
+  placed_by_undo_of: Timing? = none,
 }
 
 // An object's number is its position in `objects`.
@@ -47,15 +49,14 @@ pub type Identities<Id: Owned + Key> {
   // others are gone, but an undo may bring them back. One whose making is undone isn't listed.
   holders: Map<Id, List<Int>> = Map(),
   report_count: Int = 0,
-  // Whether an undo has ever changed an identifier.
+  // Whether an undo has ever come with a pair.
   pub readonly have_changed: Bool = false,
 }
 
 // The numbers of a report's objects.
 pub data Trace {
-  // How many reports came before it, undone or not. It's -1 for a command from before the
-  // recording.
-  order: Int = -1,
+  // How many reports came before it, undone or not.
+  order: Int,
   used: List<Int> = [],
   deleted: List<Int> = [],
   made: List<Int> = [],
@@ -101,10 +102,33 @@ pub fn Identities.follow<Id: Owned + Key + Copy, Action: Owned>(
   Trace { order, used, deleted, made, revived, newly_deleted, maybe_deleted }
 }
 
-// Each pair has an old identifier and a new one.
-pub fn Identities.undo<Id: Owned + Key + Copy>(edit self, undone: Trace, returned: [(Id, Id)]) {
-  claim if returned.is_empty() { @has_same_objects(old self) }
+pub fn Identities.undo<Id: Owned + Key + Copy>(edit self, trace: Trace, pairs: [(Id, Id)]) {
+  claim if pairs.is_empty() { @has_same_objects(old self) }
 
+  not_deleted = @unmake(trace)
+  @restore(trace)
+  undone = UndoneCommand {
+    timing: :recorded(trace.order),
+    used: Set.of(trace.used),
+    deleted: Set.of(trace.newly_deleted).difference(not_deleted),
+  }
+
+  numbers = @resolve(pairs, undone)
+  @renumber(numbers, pairs, undone)
+}
+
+// The recorder never saw such a command, so the pairs are all that it has to go by.
+pub fn Identities.undo_before_recording<Id: Owned + Key + Copy>(edit self, pairs: [(Id, Id)]) {
+  claim if pairs.is_empty() { @has_same_objects(old self) }
+
+  undone = UndoneCommand { timing: :before_recording }
+  var numbers = @resolve(pairs, undone)
+  for at, (old_id, _) in pairs { numbers[at] = @raise_doubt(numbers[at], old_id) }
+  @renumber(numbers, pairs, undone)
+}
+
+// Takes back what a command made, and returns the objects that it only seemed to delete.
+fn Identities.unmake(edit self, undone: Trace) -> Set<Int> {
   var not_deleted = Set.of(undone.maybe_deleted)
   for number in reverse undone.made {
     is_guide = @is_guide(number)
@@ -115,30 +139,18 @@ pub fn Identities.undo<Id: Owned + Key + Copy>(edit self, undone: Trace, returne
     if not is_guide { not_deleted.swap_remove(earlier) }
   }
 
+  not_deleted
+}
+
+// Puts back the objects that a command used or deleted, as they were before it.
+fn Identities.restore<Id: Owned + Key + Copy>(edit self, undone: Trace) {
   // What it used is there again, so each takes its identifier back from any that has had it since.
-  for number in @non_holders(undone.used) { @bring_back(number, @objects[number].id, undone) }
+  for number in @non_holders(undone.used) {
+    @give_by_undo(number, @objects[number].id, :recorded(undone.order))
+  }
+
   for number in undone.newly_deleted { @mark_deleted(number, false) }
   for number in undone.revived { @mark_deleted(number, true) }
-
-  // The pairs count all at once, so every object is found before any is changed.
-  deleted = Set.of(undone.newly_deleted).difference(not_deleted)
-  used = Set.of(undone.used)
-  var numbers = returned.map(((old_id, _)) => {
-    @deleted_or_used(old_id, deleted, used) else @loser_of(old_id, undone) else @number_of(old_id)
-  })
-
-  if undone.order < 0 {
-    for at, (old_id, _) in returned { numbers[at] = @set_apart(numbers[at], old_id) }
-  }
-
-  for at, number in numbers {
-    (old_id, new_id) = returned[at]
-    @confirm(number)
-    @bring_back(number, new_id, undone)
-    if new_id != old_id { @objects[number].is_renumbered = true }
-    @objects[number].was_taken_along = not used.has(number) and not deleted.has(number)
-    @have_changed = true
-  }
 }
 
 pub fn Identities.redo<Id: Owned + Key + Copy>(edit self, redone: Trace) {
@@ -165,10 +177,10 @@ pub fn Identities.redo<Id: Owned + Key + Copy>(edit self, redone: Trace) {
 }
 
 // After the undo, this object is there with this identifier.
-fn Identities.bring_back<Id: Owned + Key + Copy>(edit self, number: Int, id: Id, undone: Trace) {
+fn Identities.give_by_undo<Id: Owned + Key + Copy>(edit self, number: Int, id: Id, undone: Timing) {
   if @holder(id) == number { return }
   @give(number, id)
-  @objects[number].presence.placed_by_undo_of = undone.order
+  @objects[number].presence.placed_by_undo_of = undone
 }
 
 // The object takes the identifier from any other that has it.
@@ -179,54 +191,6 @@ fn Identities.give<Id: Owned + Key + Copy>(edit self, number: Int, id: Id) {
 }
 
 fn Identities.holder(self, id: Id) -> Int? { try (try @holders.get(id)).last() }
-
-// Which of an undone command's objects an old identifier means. What it surely deleted comes first,
-// even if another object has that identifier by now.
-fn Identities.deleted_or_used(self, id: Id, deleted: Set<Int>, used: Set<Int>) -> Int? {
-  numbers = try @holders.get(id)
-  surely_deleted = numbers.last_where(
-    number => deleted.has(number) and not @objects[number].presence.is_unconfirmed
-  )
-  try (surely_deleted else numbers.last_where(number => used.has(number) or deleted.has(number)))
-}
-
-// The latest object that lost this identifier to an undo, though no report had shown that it was
-// gone. Some command must have taken it along, and that may be the undone one.
-fn Identities.loser_of(self, id: Id, undone: Trace) -> Int? {
-  numbers = try @holders.get(id)
-  holder = try numbers.last()
-  for at in reverse 1..numbers.size {
-    lost_to = @objects[numbers[at]].presence.placed_by_undo_of else continue
-    loser = numbers[at - 1]
-    if not @may_exist(loser) { continue }
-
-    // If it was gone before the undone command ran, it can't be the one that's back. An outside
-    // object mustn't then be chosen over one of the recording's own, which would become an input.
-    was_gone_before = lost_to <= undone.order
-    if was_gone_before and @objects[holder].is_made and not @objects[loser].is_made { return none }
-    return loser
-  }
-
-  none
-}
-
-// A command from before the recording may bring back an object that the recorder never saw. If its
-// old identifier is one that an undo gave to a known object, the pair could mean either. The known
-// one is then in doubt, and stays where it is while a new one stands for whichever has moved.
-fn Identities.set_apart<Id: Owned + Key + Copy>(edit self, meant: Int, old_id: Id) -> Int {
-  holder = @number_of(old_id)
-  if not @objects[holder].is_renumbered { return meant }
-  @objects[holder].in_doubt_before = @report_count
-  if meant != holder { return meant }
-
-  moved = @add(old_id, is_made: false)
-  @objects[moved].is_renumbered = true
-  moved
-}
-
-pub fn Identities.is_unclear(self, report: Trace) -> Bool {
-  report.used.any(number => report.order < @objects[number].in_doubt_before)
-}
 
 // Whether an object whose making is being undone turns out not to have outlasted that call. Either
 // it has lost its identifier, or the object that it might have replaced went with another command.

@@ -105,7 +105,7 @@ pub fn Recorder.undo<Action: Owned + Copy, Id: Owned + Key + Copy>(
   }
 
   start = @latest_undoable() else {
-    @identities.undo(Trace {}, returned)
+    @identities.undo_before_recording(returned)
     @earlier_undone += 1
     return []
   }
