@@ -1,8 +1,7 @@
 // Keeps track of which object is which, while undos change their identifiers.
 
-part pairs
+part guides, pairs
 
-import ./guides { Guides }
 import ./recording { Report, made_ids }
 
 // All that the recorder knows of one object.
@@ -34,9 +33,7 @@ type Presence {
   // It's the predecessor of an object whose making isn't undone. If it could have two successors,
   // those might exist together under one alias.
   is_replaced: Bool = false,
-  // A guide is an object that a call made and deleted again. Its report looks just like that of a
-  // call which replaced an earlier object. So this marks each likely guide, and each earlier object
-  // that's known only from such a report, until another report or a pair shows that it's there.
+  // It may be a guide, or one that a guide was mistaken for, as guides.stet decides.
   is_unconfirmed: Bool = false,
   // If it got its identifier from an undo, when the undone command ran.
   placed_by_undo_of: Timing? = none,
@@ -75,31 +72,16 @@ pub fn Identities.follow<Id: Owned + Key + Copy, Action: Owned>(
   report: Report<Action, Id>,
 ) -> Trace {
   used = report.used.map(id => @number_of(id))
-  for number in used { @confirm(number) }
-
-  guides = Guides.of(report)
   known_count = @objects.size
   deleted = report.deleted.map(id => @number_of(id))
-  var maybe_deleted = List<Int>()
-  for at, number in deleted {
-    if guides.explain_deletion(report.deleted[at]) {
-      maybe_deleted.push(number)
-      if number >= known_count { @objects[number].presence.is_unconfirmed = true }
-    } else {
-      @confirm(number)
-    }
-  }
-
   made = made_ids(report).map(id => @add(id, is_made: true))
-  for number in made {
-    @objects[number].presence.is_unconfirmed = guides.had_last(@objects[number].id)
-  }
-
   revived = used.filter(number => @mark_deleted(number, false))
   newly_deleted = deleted.filter(number => @mark_deleted(number, true))
-  order = @report_count
+
+  var trace = Trace { order: @report_count, used, deleted, made, revived, newly_deleted }
+  trace.maybe_deleted = @follow_guides(report, trace, known_count)
   @report_count += 1
-  Trace { order, used, deleted, made, revived, newly_deleted, maybe_deleted }
+  trace
 }
 
 pub fn Identities.undo<Id: Owned + Key + Copy>(edit self, trace: Trace, pairs: [(Id, Id)]) {
@@ -131,12 +113,10 @@ pub fn Identities.undo_before_recording<Id: Owned + Key + Copy>(edit self, pairs
 fn Identities.unmake(edit self, undone: Trace) -> Set<Int> {
   var not_deleted = Set.of(undone.maybe_deleted)
   for number in reverse undone.made {
-    is_guide = @is_guide(number)
-    if is_guide { @objects[number].presence.is_unconfirmed = true }
+    @review_guide(number, edit not_deleted)
     @release(number)
     earlier = @objects[number].predecessor else continue
     @objects[earlier].presence.is_replaced = false
-    if not is_guide { not_deleted.swap_remove(earlier) }
   }
 
   not_deleted
@@ -164,12 +144,8 @@ pub fn Identities.redo<Id: Owned + Key + Copy>(edit self, redone: Trace) {
       @objects[earlier].presence.is_replaced = true
     }
 
-    // A guide doesn't come back, so whatever has its identifier by now keeps it.
-    id = @objects[number].id
-    if @objects[number].presence.is_unconfirmed
-        and @holder(id) is some(other)
-        and @may_exist(other) {
-      @holders[id].insert(0, number)
+    if @is_displaced_guide(number) {
+      @holders[@objects[number].id].insert(0, number)
     } else {
       @hold(number)
     }
@@ -192,26 +168,9 @@ fn Identities.give<Id: Owned + Key + Copy>(edit self, number: Int, id: Id) {
 
 fn Identities.holder(self, id: Id) -> Int? { try (try @holders.get(id)).last() }
 
-// Whether an object whose making is being undone turns out not to have outlasted that call. Either
-// it has lost its identifier, or the object that it might have replaced went with another command.
-fn Identities.is_guide(self, number: Int) -> Bool {
-  if not @is_holder(number) { return true }
-  object = @objects[number]
-  earlier = @objects[object.predecessor else return false]
-  @objects[number].presence.is_unconfirmed and earlier.was_taken_along and earlier.id != object.id
-}
-
 fn Identities.may_exist(self, number: Int) -> Bool {
   presence = @objects[number].presence
   not (presence.is_deleted or presence.is_replaced or presence.is_unconfirmed)
-}
-
-// If a likely guide is there after all, then its call did replace an earlier object.
-fn Identities.confirm(edit self, number: Int) {
-  if not @objects[number].presence.is_unconfirmed { return }
-  @objects[number].presence.is_unconfirmed = false
-  earlier = @objects[number].predecessor else return
-  @objects[earlier].presence.is_unconfirmed = false
 }
 
 // Returns whether that's a change.
