@@ -1,8 +1,8 @@
 // Keeps track of which object is which, while undos change their identifiers.
 
-part guides, pairs
+part aliases, guides, pairs
 
-import ./recording { Report, made_ids }
+import ./recording { Recording, Report, made_ids }
 
 // All that the recorder knows of one object.
 type TrackedObject<Id: Owned> {
@@ -211,51 +211,6 @@ fn Identities.release(edit self, number: Int) {
   at = numbers.find_last_where(other => other == number) else panic("its making isn't undone")
   _ = numbers.remove(at)
   @objects[number].presence.placed_by_undo_of = none
-}
-
-// The same report, with aliases in place of its identifiers.
-pub fn Identities.aliased<Id: Owned + Key + Copy, Action: Owned + Copy>(
-  self,
-  report: Report<Action, Id>,
-  numbers: Trace,
-) -> Report<Action, Int> {
-  var aliases = Map<Id, Int>()
-  for at, id in report.used { aliases[id] = @objects[numbers.used[at]].alias }
-  for at, id in report.deleted { aliases[id] = @objects[numbers.deleted[at]].alias }
-  for at, id in made_ids(report) { aliases[id] = @objects[numbers.made[at]].alias }
-  Report {
-    operation: report.operation,
-    values: report.values,
-    used: report.used.map(id => aliases[id]),
-    created: report.created.map(id => aliases[id]),
-    also_created: report.also_created.map(id => aliases[id]),
-    deleted: report.deleted.map(id => aliases[id]),
-    only_read: report.only_read.filter(id => aliases.has(id)).map(id => aliases[id]),
-    has_other_effects: report.has_other_effects,
-  }
-}
-
-// An input wasn't made while recording, so its alias is its number.
-pub fn Identities.ids_of<Id: Owned + Key + Copy>(self, inputs: [Int]) -> List<Id> {
-  inputs.map(number => @objects[number].id)
-}
-
-// The positions of the inputs whose identifier now stands for some other object.
-pub fn Identities.displaced(self, inputs: [Int]) -> Set<Int> {
-  Set.of(List.filled_by(inputs.size, at => at).filter(at => not @is_holder(inputs[at])))
-}
-
-// The positions of the inputs whose identifier has passed to another of them.
-pub fn Identities.superseded(self, inputs: [Int]) -> Set<Int> {
-  positions = Set.of(inputs)
-  var superseded = Set<Int>()
-  for _, numbers in @holders {
-    var sharers = numbers.filter_map(number => positions.position(number))
-    _ = sharers.pop()
-    superseded.extend(sharers)
-  }
-
-  superseded
 }
 
 // Whether they agree on all but the objects' presence, and so on each identifier and alias.

@@ -194,18 +194,14 @@ pub fn Recorder.recording<Action: Owned + Copy, Id: Owned + Key + Copy>(
   self,
   name: Str,
 ) -> Recording<Action, Id> fails NotAResult | UnclearObject {
+  // Until an undo comes with a pair, the reports can be read as they came. That saves rewriting
+  // them all, and what's proved of `Recording.of` is then about the host's own reports.
   if not @identities.have_changed { return Recording.of(name, @kept) }
 
+  // After that, one object may have different identifiers in different reports, or be in doubt.
   reports = List.filled_by(@kept.size, at => @identities.aliased(@kept[at], @entries[at].objects))
   if @first_unclear_step(reports) is some(step) { fail UnclearObject { step } }
-
-  Recording { macro, inputs, gone, .. } = Recording.of(name, reports)
-  Recording {
-    macro,
-    inputs: @identities.ids_of(inputs),
-    gone: gone.union(@identities.displaced(inputs)),
-    superseded: @identities.superseded(inputs),
-  }
+  @identities.unaliased(Recording.of(name, reports))
 }
 
 fn Recorder.first_unclear_step(self, reports: [Report<Action, Int>]) -> Int? {
