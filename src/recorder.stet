@@ -5,7 +5,7 @@ part undo_law
 import ./definition { Operation }
 import ./identities { Identities, Trace }
 import ./positions { Positions, parts_settle_the_whole }
-import ./recording { NotAResult, Recording, Report, would_stay }
+import ./recording { NotAResult, Recording, Report, Survey }
 
 pub type Recorder<Action: Owned, Id: Owned + Key> {
   // The commands that haven't been undone, oldest first, with the identifiers that they were
@@ -209,8 +209,8 @@ pub fn Recorder.recording<Action: Owned + Copy, Id: Owned + Key + Copy>(
 fn Recorder.first_unclear_step(self, reports: [Report<Action, Int>]) -> Int? {
   is_unclear = @entries.map(entry => @identities.is_unclear(entry.objects))
   if not is_unclear.has(true) { return none }
-  for at, stays in would_stay(reports) {
-    if stays and is_unclear[at] { return at }
+  for at, is_needed in Survey.of(reports).is_needed {
+    if is_needed and is_unclear[at] { return at }
   }
 
   none

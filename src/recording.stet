@@ -33,6 +33,26 @@ NotAResult is Shown {
   }
 }
 
+// What a list of reports did, before any object is named.
+pub type Survey<Id: Owned + Key> {
+  objects: Objects<Id>,
+  footprints: List<Footprint>,
+  // Says of each report whether it becomes a step, or is dropped as scratch work.
+  pub readonly is_needed: List<Bool>,
+}
+
+pub fn Survey.of<Id: Owned + Key + Copy, Action: Owned>(
+  reports: [Report<Action, Id>],
+) -> Survey<Id> {
+  claim result.objects.can_do_with(result.is_needed, reports, result.footprints)
+  claim never panics
+
+  var objects = Objects<Id> {}
+  footprints = objects.follow_all(reports)
+  is_needed = scratch.needed_steps(footprints, objects.are_temporary())
+  Survey { objects, footprints, is_needed }
+}
+
 pub fn Recording.of<Action: Owned + Copy, Id: Owned + Key + Copy>(
   name: Str,
   reports: [Report<Action, Id>],
@@ -63,9 +83,7 @@ pub fn Recording.of<Action: Owned + Copy, Id: Owned + Key + Copy>(
   claim if fails refusal { uses_withheld_object(reports, refusal.step) }
   claim never panics
 
-  var objects = Objects<Id> {}
-  footprints = objects.follow_all(reports)
-  is_needed = scratch.needed_steps(footprints, objects.are_temporary())
+  Survey { objects, footprints, is_needed } = Survey.of(reports)
   proof only_scratch_is_dropped(objects, is_needed, reports, footprints)
 
   var draft = Draft<Action, Id> { recording: Recording { macro: Macro { name }, inputs: [] } }
@@ -94,13 +112,4 @@ pub fn Recording.of<Action: Owned + Copy, Id: Owned + Key + Copy>(
   proof names_are_right(draft, objects, is_needed, reports, footprints)
   proof results_are_right(draft, objects, is_needed, reports, footprints)
   draft.recording
-}
-
-// Says of each report whether it would become a step, or be dropped as scratch work.
-pub fn would_stay<Action: Owned, Id: Owned + Key + Copy>(
-  reports: [Report<Action, Id>],
-) -> List<Bool> {
-  var objects = Objects<Id> {}
-  footprints = objects.follow_all(reports)
-  scratch.needed_steps(footprints, objects.are_temporary())
 }
