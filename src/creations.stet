@@ -1,6 +1,6 @@
 // Tells apart the objects that have had the same identifier while one target was being replayed.
 
-// Refers to the object that had this identifier once the target had created `since` objects.
+// Refers to the object that had this identifier once the target had made `since` objects.
 pub data Handle<Id: Owned> { id: Id, since: Int }
 
 pub fn handles<Id: Owned + Copy>(ids: [Id], since: Int) -> List<Handle<Id>> {
@@ -11,7 +11,7 @@ pub fn ids_of<Id: Owned + Copy>(objects: [Handle<Id>]) -> List<Id> {
   objects.map(object => object.id)
 }
 
-// What one target's commands have created.
+// All that one target's commands have made, whether it was answered as `created` or `also_created`.
 pub type Creations<Id: Owned + Key> {
   pub readonly ids: List<Id> = [],
   // Each identifier's last position in `ids`.
@@ -22,16 +22,16 @@ pub type Creations<Id: Owned + Key> {
 
 pub fn Creations.new() -> Creations<Id> { Creations {} }
 
-pub fn Creations.add<Id: Owned + Key + Copy>(edit self, created: [Id]) -> List<Handle<Id>> {
-  claim @ids == old @ids + created
-  claim result == handles(created, @ids.size)
+pub fn Creations.add<Id: Owned + Key + Copy>(edit self, made: [Id]) -> List<Handle<Id>> {
+  claim @ids == old @ids + made
+  claim result == handles(made, @ids.size)
 
-  for id in created {
+  for id in made {
     @latest[id] = @ids.size
     @ids.push(id)
   }
 
-  handles(created, @ids.size)
+  handles(made, @ids.size)
 }
 
 // Whether the object's identifier has gone to a newer one.
@@ -41,6 +41,6 @@ pub fn Creations.has_replaced(self, object: Handle<Id>) -> Bool {
   @latest.get(object.id) is some(at) and at >= object.since
 }
 
-pub spec fn is_replaced<Id: Owned + Equal>(object: Handle<Id>, created: [Id]) -> Bool {
-  any at, id in created { at >= object.since and id == object.id }
+pub spec fn is_replaced<Id: Owned + Equal>(object: Handle<Id>, made: [Id]) -> Bool {
+  any at, id in made { at >= object.since and id == object.id }
 }

@@ -16,10 +16,10 @@ fn gone_inputs<Action: Owned, Id: Owned + Key + Copy>(
   for at, report in reports {
     invariant every id in inputs { reused.has(id) == is_reused(reports, id, at) }
     invariant every id in inputs {
-      reused.has(id) or deleted.has(id) == is_left_deleted(reports, id, at)
+      reused.has(id) or deleted.has(id) == is_input_deleted(reports, id, at)
     }
 
-    bring_back(edit deleted, report)
+    forget_revived(edit deleted, report)
     deleted.extend(report.deleted.filter(id => wanted.has(id)))
 
     // Few reports list an input as created, and the others needn't build a set.
@@ -36,8 +36,8 @@ fn gone_inputs<Action: Owned, Id: Owned + Key + Copy>(
   gone
 }
 
-// A deleted object that a later command changes is there again.
-fn bring_back<Action: Owned, Id: Owned + Key + Copy>(
+// A deleted object that a later command changes is there again, so this takes it out of `deleted`.
+fn forget_revived<Action: Owned, Id: Owned + Key + Copy>(
   edit deleted: Set<Id>,
   report: Report<Action, Id>,
 ) {

@@ -4,9 +4,11 @@ import ./walk { Place }
 
 pub type Outcome<Id: Owned> =
   | applied(results: List<Id>)
-  | failed(Failure)  // The target is as it was before.
+  | failed(Failure)                                  // The target is as it was before.
   | rollback_failed(failure: Failure, reason: Text)  // The target may be partly changed.
-  | skipped  // The replay stopped before it got to this target.
+  // The replay, or its latest retry, stopped before it got to this target. An earlier try may have
+  // failed.
+  | skipped
 
 // `path` is the step at fault, after the calls that led to it. It's empty if no step was.
 pub data Failure { cause: Cause, path: List<Place> = [] }
@@ -14,7 +16,7 @@ pub data Failure { cause: Cause, path: List<Place> = [] }
 // The Text of each case that failed is the reason that the host gave.
 pub type Cause =
   | begin_failed(Text)
-  | input_gone(parameter: Text)  // An applied target created an object with its identifier.
+  | input_gone(parameter: Text)  // An applied target made an object with its identifier.
   | object_gone  // The step uses an object whose identifier has since gone to a new one.
   | command_failed(Text)
   | wrong_created_count(expected: Int, found: Int)

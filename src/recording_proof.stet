@@ -14,13 +14,15 @@ spec fn Objects.has_followed<Id: Owned + Key, Action: Owned>(
     and (every id: Id { @maker_of(id) == maker(reports, id, end) })
     and (every at, footprint in footprints { @is_footprint(footprint, reports, at) })
     and (every id, number in @newest {
-      if @all[number].maker() is some(made_by) and is_gone(reports, id, made_by, end) {
+      if @all[number].maker() is some(made_by)
+          and is_made_object_deleted(reports, id, made_by, end) {
         @all[number].is_deleted
       }
     })
     and every number, object in @all {
       if object.is_deleted and object.maker() is some(made_by) {
-        @stands_for(number, object.id, made_by) and is_gone(reports, object.id, made_by, end)
+        @stands_for(number, object.id, made_by)
+          and is_made_object_deleted(reports, object.id, made_by, end)
       }
     }
 }
@@ -228,7 +230,7 @@ proof fn results_are_right<Id: Owned + Key, Action: Owned>(
   }
 
   prove every id: Id {
-    if is_left(reports, id) {
+    if is_surviving_result(reports, id) {
       objects.newest.get(id) is some(number) and objects.is_result(number)
     }
   }

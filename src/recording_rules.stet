@@ -65,8 +65,8 @@ spec fn uses_withheld_object<Action: Owned, Id: Owned + Equal>(
   }
 }
 
-// Whether the last change to an object before `end` was its deletion.
-spec fn is_gone<Action: Owned, Id: Owned + Equal>(
+// Whether the last change before `end` to an object that a report made was its deletion.
+spec fn is_made_object_deleted<Action: Owned, Id: Owned + Equal>(
   reports: [Report<Action, Id>],
   id: Id,
   made_by: Int,
@@ -76,17 +76,17 @@ spec fn is_gone<Action: Owned, Id: Owned + Equal>(
 
   last = reports.get(end - 1) else return false
   if last.changes(id) and maker(reports, id, end - 1) == made_by { return last.deletes(id) }
-  is_gone(reports, id, made_by, end - 1)
+  is_made_object_deleted(reports, id, made_by, end - 1)
 }
 
-// Whether an object is gone by the end, and no report that stays made, used or deleted it.
+// Whether an object is deleted by the end, and no report that stays made, used or deleted it.
 spec fn is_scratch_object<Action: Owned, Id: Owned + Equal>(
   reports: [Report<Action, Id>],
   stays: [Bool],
   id: Id,
   made_by: Int,
 ) -> Bool {
-  is_gone(reports, id, made_by, reports.size)
+  is_made_object_deleted(reports, id, made_by, reports.size)
     and stays.get(made_by) == false
     and every at, report in reports {
       if (report.used.has(id) or report.deletes(id)) and maker(reports, id, at) == made_by {
@@ -173,7 +173,7 @@ spec fn Recording.hands_back_what_is_left<Action: Owned, Id: Owned + Equal>(
     any id: Id { @is_result_for(name, id, reports, stays) }
   })
     and every id: Id {
-      if is_left(reports, id) {
+      if is_surviving_result(reports, id) {
         any name in @macro.results { @is_result_for(name, id, reports, stays) }
       }
     }
@@ -186,14 +186,18 @@ spec fn Recording.is_result_for<Action: Owned, Id: Owned + Equal>(
   reports: [Report<Action, Id>],
   stays: [Bool],
 ) -> Bool {
-  is_left(reports, id) and @is_name_of(name, id, maker(reports, id, reports.size), reports, stays)
+  is_surviving_result(reports, id)
+    and @is_name_of(name, id, maker(reports, id, reports.size), reports, stays)
 }
 
-// Whether, at the end, this identifier stands for an object that was handed back and isn't gone.
-spec fn is_left<Action: Owned, Id: Owned + Equal>(reports: [Report<Action, Id>], id: Id) -> Bool {
+// Whether this identifier ends up standing for an object that was handed back and isn't deleted.
+spec fn is_surviving_result<Action: Owned, Id: Owned + Equal>(
+  reports: [Report<Action, Id>],
+  id: Id,
+) -> Bool {
   maker(reports, id, reports.size) is some(made_by)
     and reports[made_by].created.has(id)
-    and not is_gone(reports, id, made_by, reports.size)
+    and not is_made_object_deleted(reports, id, made_by, reports.size)
 }
 
 // An outside object goes by its input's parameter, and any other by the name that its maker gave
@@ -225,7 +229,7 @@ spec fn lists_gone_inputs<Action: Owned, Id: Owned + Equal>(
   every at: Int {
     gone.has(at)
       == (inputs.get(at) is some(id)
-        and (is_left_deleted(reports, id, reports.size) or is_reused(reports, id, reports.size)))
+        and (is_input_deleted(reports, id, reports.size) or is_reused(reports, id, reports.size)))
   }
 }
 
@@ -238,12 +242,13 @@ spec fn is_reused<Action: Owned, Id: Owned + Equal>(
   any at, report in reports { at < end and report.makes_new(id) }
 }
 
-// Whether the last report before `end` that changed an object with this identifier deleted it.
-spec fn is_left_deleted<Action: Owned, Id: Owned + Equal>(
+// Whether the last report before `end` that changed this input deleted it. That goes by identifier,
+// so it only describes an input whose identifier wasn't reused.
+spec fn is_input_deleted<Action: Owned, Id: Owned + Equal>(
   reports: [Report<Action, Id>],
   id: Id,
   end: Int,
 ) -> Bool {
   last = reports.get(end - 1) else return false
-  if last.changes(id) { last.deletes(id) } else { is_left_deleted(reports, id, end - 1) }
+  if last.changes(id) { last.deletes(id) } else { is_input_deleted(reports, id, end - 1) }
 }

@@ -34,7 +34,7 @@ pub type Replay<Action: Owned, Id: Owned + Key> {
   // The position of the target that's under way or comes next, or the end of the list.
   position: Int = 0,
   is_stopping: Bool = false,
-  // What the current target's commands have created, and what those of the applied targets did.
+  // What the current target's commands have made, and what those of the applied targets did.
   uncommitted: Creations<Id> = Creations.new(),
   committed: Set<Id> = Set(),
   // One for each target that's over, in order. During a retry there's one for every target, and

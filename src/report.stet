@@ -11,8 +11,8 @@ pub data Report<Action: Owned, Id: Owned> {
   // A replay supplies and expects identifiers in the same order.
   used: List<Id> = [],
   created: List<Id> = [],
-  // The objects that a macro created besides its results. A replay can't refer to them, so no step
-  // may use one. An object that's in `created` too counts as a result.
+  // Any other objects that the command or the macro made. A replay can't refer to them, so no step
+  // may use one. An object that's in both lists counts as created.
   also_created: List<Id> = [],
   // The rest is for finding scratch work and deleted inputs, and leaving deleted objects out of the
   // results. If nothing is reported as deleted, none is found.

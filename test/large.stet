@@ -234,7 +234,7 @@ fn count_taken(others: Size) -> Int {
 fn measure<E>(title: Str, expected: Int, count: fn() -> Int fails E) {
   start = Clock.monotonic()
   found = count()
-  if found != expected { panic("{title}: {found} commands instead of {expected}") }
+  if found != expected { panic("{title}: counted {found} instead of {expected}") }
   Console.print("{title}: {(Clock.monotonic() - start).ms()} ms")
 }
 

@@ -49,7 +49,7 @@ fn is_latest(reports: [Report<Int, Int>], object: Object) -> Bool {
   objects_of(reports, reports.size, reports.flat_map(report => all_made(report))).has(object)
 }
 
-fn is_gone(reports: [Report<Int, Int>], input: Int) -> Bool {
+fn is_input_gone(reports: [Report<Int, Int>], input: Int) -> Bool {
   var is_deleted = false
   for report in reports {
     is_handed_back = report.operation is :call(_)
@@ -112,7 +112,7 @@ fn plain_recording(reports: [Report<Int, Int>]) -> Recording<Int, Int> fails Not
   }
 
   macro.parameters = List.filled_by(inputs.size, at => "input{at + 1}")
-  gone = List.filled_by(inputs.size, at => at).filter(at => is_gone(reports, inputs[at]))
+  gone = List.filled_by(inputs.size, at => at).filter(at => is_input_gone(reports, inputs[at]))
   Recording { macro, inputs, gone: Set.of(gone) }
 }
 
