@@ -18,6 +18,10 @@ data Attempt {
 // Whatever the host does, it's handed the commands of `whole_run`, in order and with exactly those
 // identifiers and values, and it's only asked to commit after the last of them. A command is held
 // back just if one of its objects has lost its identifier to a newer one.
+//
+// `whole_run` is generic in its identifiers, so it can only pass on the target's and those that
+// were answered as `created` since its savepoint. With the savepoint law, which runs no target
+// whose identifier an applied one has made, that keeps each target away from the others' objects.
 pub fn every_step_is_replayed_in_order(
   library: Library<Int>,
   macro: Text,

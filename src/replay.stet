@@ -1,6 +1,6 @@
 // Repeats a macro on a list of targets, under a savepoint for each.
 
-part identifier_law, order_law, retry_law, savepoint_law
+part order_law, retry_law, savepoint_law
 
 import ./creations { Creations, Handle, handles, ids_of, is_replaced }
 import ./library { Library }

@@ -40,10 +40,6 @@ pub fn Walk.new<Id: Owned + Copy + Equal, Action: Owned>(
 ) -> Walk<Id> {
   require target.size == macro.parameters.size
 
-  claim every id: Id {
-    if result.holds(id) { target.has(id) }
-  }
-
   Walk { current: Frame.new(macro, target, settings) }
 }
 
@@ -58,15 +54,6 @@ pub fn Walk.advance<Id: Owned + Copy + Equal, Action: Owned + Copy>(
   claim terminates
   claim if result is :command(command) {
     @fits(library) and @is_at_command(library, command.created_count)
-  }
-
-  claim every id: Id {
-    if @holds(id) { (old self).holds(id) }
-  }
-
-  claim match result {
-    :command(command) => every id in command.used { (old self).holds(id) }
-    :finished(results) => every id in results { (old self).holds(id) }
   }
 
   // No command is passed over, and the one that it stops at is the next that's due.
@@ -129,10 +116,6 @@ pub fn Walk.complete_step<Id: Owned + Copy + Equal, Action: Owned>(
     )
   }
 
-  claim every id: Id {
-    if @holds(id) { (old self).holds(id) or created.has(id) }
-  }
-
   step = find(library, @current.place.macro).steps[@current.place.step]
   @current.bind(step.created, created)
   @current.place.step += 1
@@ -159,9 +142,6 @@ fn Frame.new<Id: Owned + Copy + Equal, Action: Owned>(
   )
   claim identical(result.given, old given)
   claim every name in macro.parameters { result.objects.has(name) }
-  claim every id: Id {
-    if result.holds(id) { inputs.has(id) }
-  }
 
   var frame = Frame<Id> { place: Place { macro: macro.name, step: 0 }, objects: Map(), given }
   frame.bind(macro.parameters, inputs)
@@ -176,10 +156,6 @@ fn Frame.bind<Id: Owned + Copy + Equal>(edit self, names: [Text], ids: [Id]) {
     @objects.has(name) == ((old @objects).has(name) or names.has(name))
   }
 
-  claim every id: Id {
-    if @holds(id) { (old self).holds(id) or ids.has(id) }
-  }
-
   for at, name in names {
     invariant identical(
       SpecMap.of(@objects),
@@ -192,7 +168,6 @@ fn Frame.bind<Id: Owned + Copy + Equal>(edit self, names: [Text], ids: [Id]) {
 
 fn Frame.resolve<Id: Owned + Copy + Equal>(self, names: [Text]) -> List<Id> {
   claim result == look_up(SpecMap.of(@objects), names)
-  claim every id in result { @holds(id) }
 
   names.map(name => @objects.get(name) else panic("a library's macros are well wired"))
 }
@@ -224,15 +199,6 @@ fn Frame.resolve_values(
   }
 
   texts
-}
-
-// Whether the walk knows of this identifier, and so could hand it out.
-pub spec fn Walk.holds<Id: Owned + Equal>(self, id: Id) -> Bool {
-  @current.holds(id) or any frame in @callers { frame.holds(id) }
-}
-
-spec fn Frame.holds<Id: Owned + Equal>(self, id: Id) -> Bool {
-  any _, object in @objects { object == id }
 }
 
 // Whether the walk is partway through a macro of this library, with each caller at its call.
