@@ -5,7 +5,7 @@
 2. What I undid while recording isn't replayed. An undo leaves out what my editor took back, and if anything else has to go with it, I can be told.
 3. Nothing that I kept is lost: replaying on the objects that I started from gives what I made by hand. If a step can't be replayed on the right objects, I'm told, and it's never silently left out.
 4. Nothing that was reported as made during my recording, by me or by a macro that I ran, becomes an input of the recorded macro, whatever I undo.
-5. A target gets the whole macro or none of it, and never gets it twice. Once it's applied, it keeps its work and its outcome, whatever fails later, however I have my replay run, and however often I retry or cancel.
+5. A target gets the whole macro or none of it, and is never applied twice. Once it's applied, it keeps its work and its outcome, whatever fails later, however I have my replay run, and however often I retry or cancel.
 6. No macro can call itself, directly or through others.
 7. An edit that would break a macro, or one that calls it, is refused, and my saved macros stay as they were. So saving one macro with the same names in another order never changes what its callers do.
 8. Each value that a replayed command gets is its step's fixed one, or what its own target or call gave for that setting, or else the default. It never comes from another target or call.
